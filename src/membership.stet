@@ -1,0 +1,59 @@
+// Who is in the group, once each change has been ruled on.
+import ./change { Change, Id, Person, Role }
+
+// Why a change was canceled. Each id is that of the change which is to blame.
+pub type Reason =
+  // An invitation was made unaware of this removal or departure of the person invited.
+  | unaware_of_exit(Id)
+  // The author was removed by someone who hadn't seen the change.
+  | author_removed(Id)
+  // The invitation that made the author a moderator was canceled.
+  | author_never_joined(Id)
+  // Nothing that the change builds on made its author a moderator.
+  | not_a_moderator
+
+pub type Verdict = stands | canceled(Reason)
+
+pub data Ruling { change: Change, verdict: Verdict }
+
+pub fn Ruling.stands(self) -> Bool { @verdict is not :canceled(_) }
+
+pub data Member { person: Person, role: Role }
+
+// An invitation counts only if it was made knowing of every removal and departure of that person.
+fn still_admits(rulings: [Ruling], entry: Ruling, person: Person) -> Bool {
+  entry.stands() and entry.change.admits(person) and rulings.all(exit => {
+    not (exit.stands() and exit.change.takes_out(person)) or entry.change.knew_of(exit.change)
+  })
+}
+
+// Returns none for someone who isn't in the group. If crossed invitations give different roles,
+// they're a moderator.
+pub fn role_of(rulings: [Ruling], person: Person) -> Role? {
+  claim (result is not none) == is_admitted(rulings, person)
+
+  var role: Role? = none
+  for at, entry in rulings {
+    invariant (role is not none) == any i in 0..at { still_admits(rulings, rulings[i], person) }
+
+    if role != :moderator and still_admits(rulings, entry, person) { role = entry.change.role() }
+  }
+
+  role
+}
+
+pub spec fn is_admitted(rulings: [Ruling], person: Person) -> Bool {
+  any entry in rulings {
+    entry.stands() and entry.change.admits(person) and every exit in rulings {
+      if exit.stands() and exit.change.takes_out(person) { entry.change.knew_of(exit.change) }
+    }
+  }
+}
+
+pub fn members(rulings: [Ruling]) -> List<Member> {
+  claim every person: Person {
+    (any member in result { member.person == person }) == is_admitted(rulings, person)
+  }
+
+  Person.all.filter_map(person => role_of(rulings, person).map(role => Member { person, role }))
+}
