@@ -12,7 +12,7 @@ pub type Reason =
   // Nothing that the change builds on made its author a moderator.
   | not_a_moderator
 
-pub type Verdict = stands | canceled(Reason)
+pub type Verdict = stands | stands_in_standoff | canceled(Reason)
 
 pub data Ruling { change: Change, verdict: Verdict }
 

@@ -1,0 +1,140 @@
+import ./change { Action, Id }
+import ./group { Group }
+import ./phone { Phone }
+
+// Phones that are offline until `sync` is called.
+type Offline { all: List<Phone>, made: List<Change> = [] }
+
+// Ann has made Ben, Cy and Dee moderators, in that order, as changes 1 to 3. Everyone knows.
+fn Offline.new() -> Offline {
+  var phones = Offline { all: List.filled(max_phones, Phone.new()) }
+  for person in [Person.ben, :cy, :dee] { _ = phones.act(:ann, :invite(person, :moderator)) }
+  phones.sync(Person.all)
+  phones
+}
+
+fn Offline.act(edit self, author: Person, action: Action) -> Id {
+  @made.push(@all[Int(author)].make(@made.size + 1, author, action))
+  @made.size
+}
+
+fn Offline.sync(edit self, people: [Person]) {
+  held = people.flat_map(person => @all[Int(person)].held)
+  for person in people {
+    for change in held { @all[Int(person)].receive(change) }
+  }
+}
+
+fn Offline.group(self) -> Group {
+  var phone = Phone.new()
+  for change in @made { phone.receive(change) }
+  Group.on(phone)
+}
+
+fn Offline.verdict(self, id: Id) -> Verdict? { @group().ruling(id)?.verdict }
+
+fn Offline.members(self) -> Text {
+  @group().members.map(member => member.person.title).join(" ")
+}
+
+test "a removal cancels what its target did unseen, but not what the remover had seen" {
+  var phones = Offline.new()
+  seen = phones.act(:ben, :invite(:eve, :member))
+  phones.sync([:ann, :ben])
+  unseen = phones.act(:ben, :invite(:fay, :member))
+  removal = phones.act(:ann, :remove(:ben))
+  purge = phones.act(:ben, :remove(:cy))
+  expect phones.verdict(seen) == :stands and phones.verdict(removal) == :stands
+  expect phones.verdict(each(unseen, purge)) == :canceled(:author_removed(removal))
+  expect phones.members() == "Ann Cy Dee Eve"
+}
+
+test "an invitation that crosses a removal or a departure is canceled" {
+  var phones = Offline.new()
+  _ = phones.act(:ann, :invite(:eve, :member))
+  phones.sync([:ann, :eve])
+  exit = if each(true, false) { phones.act(:ann, :remove(:eve)) } else { phones.act(:eve, :leave) }
+  unaware = phones.act(:ben, :invite(:eve, :member))
+  expect phones.verdict(unaware) == :canceled(:unaware_of_exit(exit))
+  expect phones.members() == "Ann Ben Cy Dee"
+
+  phones.sync([:ann, :ben, :eve])
+  expect phones.verdict(phones.act(:ben, :invite(:eve, :member))) == :stands
+  expect phones.members() == "Ann Ben Cy Dee Eve"
+}
+
+test "knowing of one removal isn't enough if there's another" {
+  var phones = Offline.new()
+  unknown = phones.act(:ann, :remove(:dee))
+  _ = phones.act(:ben, :remove(:dee))
+  invited_back = phones.act(:ben, :invite(:dee, :member))
+  expect phones.verdict(invited_back) == :canceled(:unaware_of_exit(unknown))
+}
+
+test "canceling an invitation cancels what was done with it, unless there's another" {
+  var phones = Offline.new()
+  _ = phones.act(:ann, :remove(:ben))
+  invited = phones.act(:ben, :invite(:eve, :moderator))
+  phones.sync([:ben, :eve])
+  by_eve = phones.act(:eve, :invite(:fay, :member))
+  expect phones.verdict(by_eve) == :canceled(:author_never_joined(invited))
+
+  _ = phones.act(:cy, :invite(:eve, :moderator))
+  phones.sync([:cy, :eve])
+  expect phones.verdict(phones.act(:eve, :invite(:gus, :member))) == :stands
+  expect phones.members() == "Ann Cy Dee Eve Gus"
+}
+
+test "a canceled removal cancels nothing" {
+  var phones = Offline.new()
+  _ = phones.act(:cy, :remove(:dee))
+  _ = phones.act(:ben, :remove(:cy))
+  _ = phones.act(:ann, :remove(:ben))
+  expect phones.members() == "Ann Cy"
+}
+
+test "a moderator who's invited back doesn't revive what was canceled" {
+  var phones = Offline.new()
+  unseen = phones.act(:ben, :invite(:eve, :member))
+  removal = phones.act(:ann, :remove(:ben))
+  phones.sync([:ann, :ben])
+  _ = phones.act(:ann, :invite(:ben, :moderator))
+  expect phones.verdict(unseen) == :canceled(:author_removed(removal))
+  expect phones.members() == "Ann Ben Cy Dee"
+}
+
+test "only a moderator can invite or remove" {
+  var phones = Offline.new()
+  _ = phones.act(:ann, :invite(:eve, :member))
+  phones.sync([:ann, :eve])
+  forged = phones.act(:eve, each(Action.remove(:ann), Action.invite(:eve, :moderator)))
+  expect phones.verdict(forged) == :canceled(:not_a_moderator)
+}
+
+test "two moderators who remove each other both go, and take nobody else along" {
+  var phones = Offline.new()
+  by_ann = phones.act(:ann, :remove(:ben))
+  bystander = phones.act(:ben, :remove(:cy))
+  by_ben = phones.act(:ben, :remove(:ann))
+  expect phones.verdict(each(by_ann, by_ben)) == :stands_in_standoff
+  expect phones.verdict(bystander) == :canceled(:author_removed(by_ann))
+  expect phones.members() == "Cy Dee"
+}
+
+test "a third moderator's removal decides a standoff" {
+  var phones = Offline.new()
+  _ = phones.act(:ann, :remove(:ben))
+  _ = phones.act(:ben, :remove(:ann))
+  _ = phones.act(:cy, :remove(:ann))
+  expect phones.members() == "Ben Cy Dee"
+}
+
+test "a standoff that hangs on another is settled after it" {
+  var phones = Offline.new()
+  _ = phones.act(:cy, :remove(:dee))
+  _ = phones.act(:dee, :remove(:cy))
+  _ = phones.act(:ann, :remove(:ben))
+  _ = phones.act(:ben, :remove(:ann))
+  _ = phones.act(:ben, :remove(:cy))
+  expect phones.members() == ""
+}
