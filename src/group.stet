@@ -3,11 +3,35 @@ import ./change { Id, Person, Role }
 import ./membership { Member, Ruling }
 import ./phone { Phone }
 import ./resolution
+import ./standoff { Rule }
 
 pub data Group { rulings: List<Ruling>, members: List<Member> }
 
-pub fn Group.on(phone: Phone) -> Group {
-  rulings = resolution.resolve(phone.applied())
+pub fn Group.on(phone: Phone, rule: Rule) -> Group {
+  // Nobody is a member without an invitation that stands, other than the founder.
+  claim every member in result.members {
+    any entry in result.rulings { entry.stands() and entry.change.admits(member.person) }
+  }
+
+  // An invitation made without knowledge of a removal or a departure never undoes it.
+  claim every exit in result.rulings {
+    every member in result.members {
+      if exit.stands() and exit.change.takes_out(member.person) {
+        any held in phone.held { held.admits(member.person) and held.knew_of(exit.change) }
+      }
+    }
+  }
+
+  // Nobody is left out who has such an invitation.
+  claim every person: Person {
+    (any member in result.members { member.person == person })
+      == membership.is_admitted(result.rulings, person)
+  }
+
+  // The rulings are on the changes that aren't waiting, and on no others.
+  claim result.rulings.map(ruling => ruling.change) == phone.applied()
+
+  rulings = resolution.resolve(phone.applied(), rule)
   Group { members: membership.members(rulings), rulings }
 }
 
@@ -19,4 +43,13 @@ pub fn Group.role_of(self, person: Person) -> Role? {
 // Returns none for a change that's waiting, or that hasn't arrived.
 pub fn Group.ruling(self, id: Id) -> Ruling? {
   @rulings.first_where(ruling => ruling.change.id == id)
+}
+
+// Phones that hold the same changes show the same members and the same rulings.
+pub proof fn same_changes_show_the_same_group(a: Phone, b: Phone, rule: Rule) {
+  require phone.hold_the_same(a, b)
+
+  claim Group.on(a, rule) == Group.on(b, rule)
+
+  phone.arrival_order_is_forgotten(a, b)
 }

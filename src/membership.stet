@@ -9,6 +9,10 @@ pub type Reason =
   | author_removed(Id)
   // The invitation that made the author a moderator was canceled.
   | author_never_joined(Id)
+  // A removal in a standoff was aimed at the most senior moderator there.
+  | outranked
+  // A removal in a standoff came from someone whose own invitation hung on the outcome.
+  | invitation_in_dispute
   // Nothing that the change builds on made its author a moderator.
   | not_a_moderator
 

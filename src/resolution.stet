@@ -5,6 +5,7 @@
 // when a round settles nothing, the open removals are in a standoff.
 import ./change { Change, Person, max_phones }
 import ./membership { Reason, Ruling, Verdict }
+import ./standoff { Party, Rule }
 
 // An open change has the positions of the open removals that could cancel it.
 type State = settled(Verdict) | open(threats: Set<Size>)
@@ -19,21 +20,21 @@ type Resolver {
 }
 
 // `changes` has to have each change after those it builds on.
-pub fn resolve(changes: [Change]) -> List<Ruling> {
+pub fn resolve(changes: [Change], rule: Rule) -> List<Ruling> {
   claim result.size == changes.size
   claim every i in 0..changes.size { result[i].change == changes[i] }
 
-  states = settle_all(changes)
+  states = settle_all(changes, rule)
   List.filled_by(changes.size, at => {
     :settled(verdict) = states[at] else panic("every change has been settled")
     Ruling { change: changes[at], verdict }
   })
 }
 
-fn settle_all(changes: [Change]) -> List<State> {
+fn settle_all(changes: [Change], rule: Rule) -> List<State> {
   var resolver = Resolver.new(changes)
   while resolver.states.any(state => state is :open(_)) {
-    if not resolver.run_round() { resolver.end_standoff() }
+    if not resolver.run_round() { resolver.end_standoff(rule) }
   }
 
   resolver.states
@@ -144,8 +145,28 @@ fn either(a: State, b: State) -> State {
   }
 }
 
-fn Resolver.end_standoff(edit self) {
-  for at in @find_standoff() { @states[at] = :settled(:stands_in_standoff) }
+fn Resolver.end_standoff(edit self, rule: Rule) {
+  removals = @find_standoff()
+  verdicts = standoff.decide(removals.map(at => @party(@changes[at])), rule)
+  if verdicts.is_empty() {
+    panic("every moderator in a standoff is the target of a removal in it")
+  }
+
+  for at in removals {
+    if verdicts.get(@changes[at].id) is some(verdict) { @states[at] = :settled(verdict) }
+  }
+}
+
+// Seniority dates from the earliest appointment that stands and that the removal can still rest on.
+fn Resolver.party(self, removal: Change) -> Party {
+  appointments = @appointments[Int(removal.author)].filter(at => {
+    removal.knew_of(@changes[at])
+      and @states[at] is :settled(:stands)
+      and @authority_by(at, removal) is not :settled(:canceled(_))
+  })
+
+  earlier_counts = appointments.map(at => @changes.count(other => @changes[at].knew_of(other)))
+  Party { removal, joined_after: earlier_counts.min() }
 }
 
 // Returns open removals that all threaten each other, and that no other removal threatens. The

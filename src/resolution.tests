@@ -3,7 +3,7 @@ import ./group { Group }
 import ./phone { Phone }
 
 // Phones that are offline until `sync` is called.
-type Offline { all: List<Phone>, made: List<Change> = [] }
+type Offline { all: List<Phone>, made: List<Change> = [], rule: Rule = :both_go }
 
 // Ann has made Ben, Cy and Dee moderators, in that order, as changes 1 to 3. Everyone knows.
 fn Offline.new() -> Offline {
@@ -28,7 +28,7 @@ fn Offline.sync(edit self, people: [Person]) {
 fn Offline.group(self) -> Group {
   var phone = Phone.new()
   for change in @made { phone.receive(change) }
-  Group.on(phone)
+  Group.on(phone, @rule)
 }
 
 fn Offline.verdict(self, id: Id) -> Verdict? { @group().ruling(id)?.verdict }
@@ -137,4 +137,66 @@ test "a standoff that hangs on another is settled after it" {
   _ = phones.act(:ben, :remove(:ann))
   _ = phones.act(:ben, :remove(:cy))
   expect phones.members() == ""
+}
+
+test "under the other rule the senior moderator stays, whoever acted first" {
+  var phones = Offline { ..Offline.new(), rule: :senior_stays }
+  (first, second) = each((Person.ben, Person.cy), (Person.cy, Person.ben))
+  ids = [phones.act(first, :remove(second)), phones.act(second, :remove(first))]
+  expect phones.verdict(ids[if first == :cy { 0 } else { 1 }]) == :canceled(:outranked)
+  expect phones.members() == "Ann Ben Dee"
+}
+
+test "the most senior moderator survives a ring of removals, whichever way it runs" {
+  var phones = Offline { ..Offline.new(), rule: :senior_stays }
+  (next, last) = each((Person.ben, Person.cy), (Person.cy, Person.ben))
+  _ = phones.act(:ann, :remove(next))
+  _ = phones.act(next, :remove(last))
+  _ = phones.act(last, :remove(:ann))
+  expect phones.members() == "Ann {last.title} Dee"
+  phones.rule = :both_go
+  expect phones.members() == "Dee"
+}
+
+test "leaving and coming back loses seniority" {
+  var phones = Offline { ..Offline.new(), rule: :senior_stays }
+  _ = phones.act(:ann, :leave)
+  phones.sync(Person.all)
+  _ = phones.act(:ben, :invite(:ann, :moderator))
+  phones.sync(Person.all)
+  _ = phones.act(:ann, :remove(:dee))
+  _ = phones.act(:dee, :remove(:ann))
+  expect phones.members() == "Ben Cy Dee"
+}
+
+test "a tie in seniority goes by name" {
+  var phones = Offline { ..Offline.new(), rule: :senior_stays }
+  (by_ann, by_ben) = each((Person.eve, Person.fay), (Person.fay, Person.eve))
+  _ = phones.act(:ann, :invite(by_ann, :moderator))
+  _ = phones.act(:ben, :invite(by_ben, :moderator))
+  phones.sync(Person.all)
+  _ = phones.act(:fay, :remove(:eve))
+  _ = phones.act(:eve, :remove(:fay))
+  expect phones.members() == "Ann Ben Cy Dee Eve"
+}
+
+test "inviting an ally to remove the remover doesn't undo a removal" {
+  var phones = Offline { ..Offline.new(), rule: each(Rule.all) }
+  _ = phones.act(:dee, :remove(:ann))
+  _ = phones.act(:ann, :invite(:eve, :moderator))
+  phones.sync([:ann, :eve])
+  by_ally = phones.act(:eve, :remove(:dee))
+  expect phones.verdict(by_ally) == :canceled(:invitation_in_dispute)
+  expect phones.members() == "Ben Cy Dee"
+}
+
+test "when each side sends an ally, both removals stand and neither ally joins" {
+  var phones = Offline { ..Offline.new(), rule: each(Rule.all) }
+  for (host, ally, target) in [(Person.ann, Person.eve, Person.ben), (:ben, :fay, :ann)] {
+    _ = phones.act(host, :invite(ally, :moderator))
+    phones.sync([host, ally])
+    _ = phones.act(ally, :remove(target))
+  }
+
+  expect phones.members() == "Cy Dee"
 }

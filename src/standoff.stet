@@ -1,0 +1,47 @@
+// What happens when removals would cancel each other, as when two moderators remove each other.
+import ./change { Change, Id }
+import ./membership { Verdict }
+
+pub table Rule | title: Str {
+  both_go      | "both go"
+  senior_stays | "senior stays"
+}
+
+pub fn Rule.other(self) -> Rule {
+  match self {
+    :both_go => :senior_stays
+    :senior_stays => :both_go
+  }
+}
+
+// A removal in a standoff. `joined_after` is how many changes its author's invitation built on, so
+// the lowest is the most senior. It's none if that invitation itself hangs on the standoff.
+pub data Party { removal: Change, joined_after: Size? }
+
+// Rules on one or more of the removals. Ordinary rules then settle the rest, or they form a smaller
+// standoff.
+pub fn decide(parties: [Party], rule: Rule) -> Map<Id, Verdict> {
+  // These count for nothing against an established moderator's removal. Otherwise someone who's
+  // being removed could undo that by inviting an ally. If there are only allies, the removals win.
+  allies = parties.filter(party => party.joined_after is none)
+  if allies.size == parties.size { return rule_on(parties, :stands_in_standoff) }
+  if not allies.is_empty() { return rule_on(allies, :canceled(:invitation_in_dispute)) }
+
+  match rule {
+    :both_go => rule_on(parties, :stands_in_standoff)
+    :senior_stays => {
+      senior = parties.min_by(
+        party => (
+          party.joined_after else panic("allies were handled above"),
+          Int(party.removal.author),
+        )
+      ) else panic("a standoff isn't empty")
+      against = parties.filter(party => party.removal.takes_out(senior.removal.author))
+      rule_on(against, :canceled(:outranked))
+    }
+  }
+}
+
+fn rule_on(parties: [Party], verdict: Verdict) -> Map<Id, Verdict> {
+  Map.of(parties, party => (party.removal.id, verdict))
+}
