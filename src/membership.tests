@@ -1,4 +1,5 @@
 import ./change { founding }
+import ./helpers { make }
 import ./phone { Phone }
 
 fn standing(changes: [Change]) -> List<Ruling> {
@@ -11,9 +12,9 @@ test "the founder is the first moderator" {
 
 test "someone who was removed can be invited back, in another role" {
   var ann = Phone.new()
-  invited = ann.make(1, :ann, :invite(:ben, :moderator))
-  removed = ann.make(2, :ann, :remove(:ben))
-  invited_back = ann.make(3, :ann, :invite(:ben, :member))
+  invited = make(edit ann, 1, :ann, :invite(:ben, :moderator))
+  removed = make(edit ann, 2, :ann, :remove(:ben))
+  invited_back = make(edit ann, 3, :ann, :invite(:ben, :member))
   expect role_of(standing([invited]), :ben) == :moderator
   expect role_of(standing([invited, removed]), :ben) is none
   expect role_of(standing([invited, removed, invited_back]), :ben) == :member
@@ -21,21 +22,21 @@ test "someone who was removed can be invited back, in another role" {
 
 test "an invitation that's unaware of a removal or a departure doesn't count" {
   var ann = Phone.new(), cy = Phone.new()
-  invited = ann.make(1, :ann, :invite(:ben, :member))
+  invited = make(edit ann, 1, :ann, :invite(:ben, :member))
   exit = if each(true, false) {
-    ann.make(2, :ann, :remove(:ben))
+    make(edit ann, 2, :ann, :remove(:ben))
   } else {
-    ann.make(2, :ben, :leave)
+    make(edit ann, 2, :ben, :leave)
   }
 
-  unaware = cy.make(3, :cy, :invite(:ben, :member))
+  unaware = make(edit cy, 3, :cy, :invite(:ben, :member))
   expect role_of(standing([invited, exit, unaware]), :ben) is none
 }
 
 test "canceled changes don't count" {
   var ann = Phone.new()
-  invited = ann.make(1, :ann, :invite(:ben, :member))
-  removed = ann.make(2, :ann, :remove(:ben))
+  invited = make(edit ann, 1, :ann, :invite(:ben, :member))
+  removed = make(edit ann, 2, :ann, :remove(:ben))
   canceled = Verdict.canceled(:not_a_moderator)
   expect role_of([Ruling { change: invited, verdict: canceled }], :ben) is none
   expect role_of(standing([invited]) + [Ruling { change: removed, verdict: canceled }], :ben)
@@ -45,6 +46,9 @@ test "canceled changes don't count" {
 test "crossed invitations give the higher role" {
   var ann = Phone.new(), cy = Phone.new()
   (first, second) = each((Role.member, Role.moderator), (Role.moderator, Role.member))
-  crossed = [ann.make(1, :ann, :invite(:ben, first)), cy.make(2, :cy, :invite(:ben, second))]
+  crossed = [
+    make(edit ann, 1, :ann, :invite(:ben, first)),
+    make(edit cy, 2, :cy, :invite(:ben, second)),
+  ]
   expect role_of(standing(crossed), :ben) == :moderator
 }

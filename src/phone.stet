@@ -57,17 +57,15 @@ pub fn Phone.applied(self) -> List<Change> {
   applied
 }
 
-pub fn Phone.knowledge(self) -> Knowledge {
+fn Phone.knowledge(self) -> Knowledge {
   var latest: Knowledge = [0; max_phones]
   for change in @applied() { latest[Int(change.author)] = change.id }
   latest
 }
 
-// Makes a change that builds on all that the phone has applied.
-pub fn Phone.make(edit self, id: Id, author: Person, action: Action) -> Change {
-  change = Change { id, author, action, builds_on: @knowledge() }
-  @receive(change)
-  change
+// A new change, which builds on all that the phone has applied.
+pub fn Phone.draft(self, id: Id, author: Person, action: Action) -> Change {
+  Change { id, author, action, builds_on: @knowledge() }
 }
 
 pub spec fn hold_the_same(a: Phone, b: Phone) -> Bool {

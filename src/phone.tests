@@ -1,12 +1,14 @@
+import ./helpers { make }
+
 fn applied_ids(phone: Phone) -> List<Id> { phone.applied().map(change => change.id) }
 
 // Ann invites Ben, who invites Cy, who leaves.
 fn chain() -> List<Change> {
   var phone = Phone.new()
   [
-    phone.make(1, :ann, :invite(:ben, :moderator)),
-    phone.make(2, :ben, :invite(:cy, :member)),
-    phone.make(3, :cy, :leave),
+    make(edit phone, 1, :ann, :invite(:ben, :moderator)),
+    make(edit phone, 2, :ben, :invite(:cy, :member)),
+    make(edit phone, 3, :cy, :leave),
   ]
 }
 
@@ -31,7 +33,7 @@ test "a new change doesn't build on one that's waiting" {
   var phone = Phone.new()
   phone.receive(changes[0])
   phone.receive(changes[2])
-  made = phone.make(4, :ann, :remove(:ben))
+  made = make(edit phone, 4, :ann, :remove(:ben))
   expect applied_ids(phone) == [0, 1, 4]
   expect made.knew_of(founding) and made.knew_of(changes[0]) and not made.crossed(changes[0])
   expect made.crossed(changes[1]) and changes[2].crossed(made) and not made.crossed(made)

@@ -1,5 +1,6 @@
 import ./change { Action, Id }
 import ./group { Group }
+import ./helpers { make }
 import ./phone { Phone }
 
 // Phones that are offline until `sync` is called.
@@ -14,7 +15,7 @@ fn Offline.new() -> Offline {
 }
 
 fn Offline.act(edit self, author: Person, action: Action) -> Id {
-  @made.push(@all[Int(author)].make(@made.size + 1, author, action))
+  @made.push(make(edit @all[Int(author)], @made.size + 1, author, action))
   @made.size
 }
 

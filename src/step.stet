@@ -1,0 +1,12 @@
+// The things that a script can make the phones do.
+import ./change { Id, Person, Role }
+
+pub type Step =
+  | invite(by: Person, whom: Person, role: Role)
+  | remove(by: Person, whom: Person)
+  | leave(by: Person)
+  // Two phones give each other all that they hold.
+  | exchange(by: Person, other: Person)
+  | exchange_all
+  // One phone hands over a single thing, which may arrive before those it builds on.
+  | pass(by: Person, id: Id, to: Person)

@@ -1,0 +1,130 @@
+// All the simulated phones, and what a step of the script does to them.
+import ./change { Action, Change, Id, Person, founding, max_phones }
+import ./group { Group }
+import ./phone { Phone }
+import ./standoff { Rule }
+import ./step { Step }
+
+pub type PhoneCount = Size where 2 <= it <= max_phones
+
+pub fn people(count: PhoneCount) -> List<Person> { copy Person.all[..count] }
+
+// Why a phone wouldn't take a step. It goes only by what that phone knows.
+pub type Refusal =
+  | not_in_group(on: Person, whom: Person)
+  | already_in_group(on: Person, whom: Person)
+  | not_a_moderator(Person)
+  | not_held(on: Person, id: Id)
+  | same_person
+
+pub data Delivery { id: Id, to: Person }
+
+pub type Outcome = made(Change) | delivered(List<Delivery>) | refused(Refusal)
+
+pub type World {
+  phones: List<Phone>,
+  // For each phone, the ids of what it holds, in the order that it got them.
+  arrivals: List<List<Id>>,
+  // What each step did, by its number. The founding is step 0.
+  pub readonly outcomes: List<Outcome>,
+}
+
+pub fn World.new(count: PhoneCount) -> World {
+  World {
+    phones: List.filled(count, Phone.new()),
+    arrivals: List.filled_by(count, _ => [founding.id]),
+    outcomes: [:made(founding)],
+  }
+}
+
+pub fn World.people(self) -> List<Person> { people(@phones.size) }
+
+pub fn World.last_step(self) -> Id { @outcomes.size - 1 }
+
+pub fn World.phone(self, person: Person) -> read Phone { @phones[Int(person)] }
+
+pub fn World.arrivals_on(self, person: Person) -> [Id] { @arrivals[Int(person)] }
+
+// The world as it was after that step.
+pub fn World.rewound(self, last_step: Id) -> World {
+  var earlier = World.new(@phones.size)
+  for outcome in @outcomes[1..last_step + 1] { earlier.record(outcome) }
+  earlier
+}
+
+// A refused step changes no phone, but it still takes up its number.
+pub fn World.play(edit self, step: Step, rule: Rule) {
+  outcome = @outcome_of(step, rule) catch refusal { Outcome.refused(refusal) }
+  @record(outcome)
+}
+
+fn World.outcome_of(self, step: Step, rule: Rule) -> Outcome {
+  match step {
+    :invite(by, whom, role) => {
+      seen = @moderated_by(by, rule)
+      if seen.role_of(whom) is not none { fail Refusal.already_in_group(by, whom) }
+      @make(by, :invite(whom, role))
+    }
+    :remove(by, whom) => {
+      if by == whom { fail Refusal.same_person }
+      seen = @moderated_by(by, rule)
+      if seen.role_of(whom) is none { fail Refusal.not_in_group(by, whom) }
+      @make(by, :remove(whom))
+    }
+    :leave(by) => {
+      _ = @joined_by(by, rule)
+      @make(by, :leave)
+    }
+    :exchange(by, other) => {
+      if by == other { fail Refusal.same_person }
+      @share([by, other])
+    }
+    :exchange_all => @share(@people())
+    :pass(by, id, to) => {
+      if by == to { fail Refusal.same_person }
+      if not @arrivals_on(by).has(id) { fail Refusal.not_held(by, id) }
+      :delivered(@deliveries([id], to))
+    }
+  }
+}
+
+// The group on this person's phone, which has to show them as a member.
+fn World.joined_by(self, person: Person, rule: Rule) -> Group {
+  seen = Group.on(@phone(person), rule)
+  if seen.role_of(person) is none { fail Refusal.not_in_group(person, person) }
+  seen
+}
+
+fn World.moderated_by(self, person: Person, rule: Rule) -> Group {
+  seen = @joined_by(person, rule)
+  if seen.role_of(person) != :moderator { fail Refusal.not_a_moderator(person) }
+  seen
+}
+
+fn World.make(self, author: Person, action: Action) -> Outcome {
+  :made(@phone(author).draft(@outcomes.size, author, action))
+}
+
+fn World.share(self, among: [Person]) -> Outcome {
+  pooled = Set.of(among.flat_map(person => copy @arrivals_on(person))).keys().sorted()
+  :delivered(among.flat_map(person => @deliveries(pooled, person)))
+}
+
+fn World.deliveries(self, ids: [Id], to: Person) -> List<Delivery> {
+  held = Set.of(@arrivals_on(to))
+  ids.filter(id => not held.has(id)).map(id => Delivery { id, to })
+}
+
+fn World.record(edit self, take outcome: Outcome) {
+  deliveries: List<Delivery> = match outcome {
+    :made(change) => [Delivery { id: change.id, to: change.author }]
+    :delivered(deliveries) => deliveries
+    :refused(_) => []
+  }
+
+  @outcomes.push(outcome)
+  for delivery in deliveries {
+    @arrivals[Int(delivery.to)].push(delivery.id)
+    if @outcomes[delivery.id] is :made(change) { @phones[Int(delivery.to)].receive(change) }
+  }
+}

@@ -1,0 +1,73 @@
+// Ann and Ben are moderators and Cy is a member. Dee isn't in the group. All four know that.
+const setup: List<Step> = [
+  :invite(:ann, :ben, :moderator),
+  :invite(:ann, :cy, :member),
+  :exchange_all,
+]
+
+fn after(steps: [Step]) -> World {
+  var world = World.new(4)
+  for step in setup + steps { world.play(step, :both_go) }
+  world
+}
+
+fn members_on(world: World, person: Person) -> Text {
+  Group.on(world.phone(person), :both_go).members.map(member => member.person.title).join(" ")
+}
+
+test "a change stays on its phone until an exchange, which goes both ways" {
+  var world = after([:remove(:ann, :cy), :invite(:ben, :dee, :member)])
+  expect members_on(world, :ann) == "Ann Ben" and members_on(world, :ben) == "Ann Ben Cy Dee"
+
+  world.play(:exchange(:ann, :ben), :both_go)
+  expect members_on(world, each(Person.ann, Person.ben)) == "Ann Ben Dee"
+  expect members_on(world, :cy) == "Ann Ben Cy"
+  expect world.arrivals_on(:ann) == [0, 1, 2, 4, 5] and world.arrivals_on(:ben) == [0, 1, 2, 5, 4]
+}
+
+test "a change that's passed early waits, and is handed on while it waits" {
+  var world = after([:invite(:ann, :dee, :member), :remove(:ann, :cy), :pass(:ann, 5, :ben)])
+  world.play(:exchange(:ben, :cy), :both_go)
+  expect world.arrivals_on(:cy) == [0, 1, 2, 5] and members_on(world, :cy) == "Ann Ben Cy"
+
+  world.play(:pass(:ann, 4, :cy), :both_go)
+  expect members_on(world, :cy) == "Ann Ben Dee"
+}
+
+test "passing something twice delivers it once" {
+  expect after([:pass(:ann, 1, :ben)]).outcomes[4] == :delivered([])
+}
+
+test "a phone refuses what it knows to be impossible, and nothing changes" {
+  cases: List<(Step, Refusal)> = [
+    (:invite(:cy, :dee, :member), :not_a_moderator(:cy)),
+    (:remove(:cy, :ann), :not_a_moderator(:cy)),
+    (:invite(:dee, :dee, :member), :not_in_group(:dee, :dee)),
+    (:leave(:dee), :not_in_group(:dee, :dee)),
+    (:invite(:ann, :cy, :moderator), :already_in_group(:ann, :cy)),
+    (:remove(:ann, :dee), :not_in_group(:ann, :dee)),
+    (:remove(:ann, :ann), :same_person),
+    (:exchange(:ann, :ann), :same_person),
+    (:pass(:ann, 1, :ann), :same_person),
+    (:pass(:ann, 3, :ben), :not_held(:ann, 3)),
+    (:pass(:ann, 99, :ben), :not_held(:ann, 99)),
+  ]
+  (step, refusal) = each(cases)
+  world = after([step])
+  expect world.outcomes[4] == :refused(refusal)
+  expect world.phones == after([]).phones and world.arrivals == after([]).arrivals
+}
+
+test "a removed moderator carries on until the removal arrives" {
+  var world = after([:remove(:ann, :ben), :remove(:ben, :cy)])
+  expect world.outcomes[5] is :made(_)
+  world.play(:exchange(:ann, :ben), :both_go)
+  world.play(:remove(:ben, :ann), :both_go)
+  expect world.outcomes[7] == :refused(:not_in_group(:ben, :ben))
+}
+
+test "rewinding gives the world as it was" {
+  steps: List<Step> = [:remove(:ann, :ben), :leave(:dee), :pass(:ann, 4, :cy), :exchange_all]
+  done = each(0..=4)
+  expect after(steps).rewound(setup.size + done) == after(steps[..done])
+}
