@@ -5,8 +5,9 @@ pub type Step =
   | invite(by: Person, whom: Person, role: Role)
   | remove(by: Person, whom: Person)
   | leave(by: Person)
+  | say(by: Person, text: Text)
   // Two phones give each other all that they hold.
   | exchange(by: Person, other: Person)
   | exchange_all
-  // One phone hands over a single thing, which may arrive before those it builds on.
+  // One phone hands over a single change or message, which may arrive before those it builds on.
   | pass(by: Person, id: Id, to: Person)

@@ -1,6 +1,7 @@
 // All the simulated phones, and what a step of the script does to them.
 import ./change { Action, Change, Id, Person, founding, max_phones }
 import ./group { Group }
+import ./message { Message, missed_exits }
 import ./phone { Phone }
 import ./standoff { Rule }
 import ./step { Step }
@@ -19,7 +20,7 @@ pub type Refusal =
 
 pub data Delivery { id: Id, to: Person }
 
-pub type Outcome = made(Change) | delivered(List<Delivery>) | refused(Refusal)
+pub type Outcome = made(Change) | sent(Message) | delivered(List<Delivery>) | refused(Refusal)
 
 pub type World {
   phones: List<Phone>,
@@ -44,6 +45,11 @@ pub fn World.last_step(self) -> Id { @outcomes.size - 1 }
 pub fn World.phone(self, person: Person) -> read Phone { @phones[Int(person)] }
 
 pub fn World.arrivals_on(self, person: Person) -> [Id] { @arrivals[Int(person)] }
+
+// Every change that's been made, on any phone.
+pub fn World.changes(self) -> List<Change> {
+  @outcomes.filter_map(outcome => if outcome is :made(change) { change } else { none })
+}
 
 // The world as it was after that step.
 pub fn World.rewound(self, last_step: Id) -> World {
@@ -75,6 +81,7 @@ fn World.outcome_of(self, step: Step, rule: Rule) -> Outcome {
       _ = @joined_by(by, rule)
       @make(by, :leave)
     }
+    :say(by, text) => :sent(@compose(by, text, rule))
     :exchange(by, other) => {
       if by == other { fail Refusal.same_person }
       @share([by, other])
@@ -105,6 +112,21 @@ fn World.make(self, author: Person, action: Action) -> Outcome {
   :made(@phone(author).draft(@outcomes.size, author, action))
 }
 
+fn World.compose(self, sender: Person, text: Str, rule: Rule) -> Message {
+  claim if succeeds {
+    result.is_highlighted() == any outcome in @outcomes {
+      outcome is :made(exit)
+        and not @phone(sender).applied().has(exit)
+        and any person in result.recipients { exit.takes_out(person) }
+    }
+  }
+
+  seen = @joined_by(sender, rule)
+  recipients = seen.members.map(member => member.person).filter(person => person != sender)
+  missed = missed_exits(recipients, @changes(), @phone(sender).applied())
+  Message { id: @outcomes.size, sender, text, recipients, missed }
+}
+
 fn World.share(self, among: [Person]) -> Outcome {
   pooled = Set.of(among.flat_map(person => copy @arrivals_on(person))).keys().sorted()
   :delivered(among.flat_map(person => @deliveries(pooled, person)))
@@ -118,6 +140,7 @@ fn World.deliveries(self, ids: [Id], to: Person) -> List<Delivery> {
 fn World.record(edit self, take outcome: Outcome) {
   deliveries: List<Delivery> = match outcome {
     :made(change) => [Delivery { id: change.id, to: change.author }]
+    :sent(message) => [Delivery { id: message.id, to: message.sender }]
     :delivered(deliveries) => deliveries
     :refused(_) => []
   }

@@ -43,6 +43,7 @@ test "a phone refuses what it knows to be impossible, and nothing changes" {
     (:invite(:cy, :dee, :member), :not_a_moderator(:cy)),
     (:remove(:cy, :ann), :not_a_moderator(:cy)),
     (:invite(:dee, :dee, :member), :not_in_group(:dee, :dee)),
+    (:say(:dee, "hi"), :not_in_group(:dee, :dee)),
     (:leave(:dee), :not_in_group(:dee, :dee)),
     (:invite(:ann, :cy, :moderator), :already_in_group(:ann, :cy)),
     (:remove(:ann, :dee), :not_in_group(:ann, :dee)),
@@ -70,4 +71,38 @@ test "rewinding gives the world as it was" {
   steps: List<Step> = [:remove(:ann, :ben), :leave(:dee), :pass(:ann, 4, :cy), :exchange_all]
   done = each(0..=4)
   expect after(steps).rewound(setup.size + done) == after(steps[..done])
+}
+
+// The ids of the exits that the last step's message missed.
+fn missed_by_last(steps: [Step]) -> List<Id> {
+  some(:sent(message)) = after(steps).outcomes.last() else panic("no message was sent")
+  message.missed.map(exit => exit.id)
+}
+
+test "a message is addressed to the members on the sender's phone" {
+  :sent(message) = after([:remove(:ann, :cy), :say(:ann, "hi")]).outcomes[5] else panic("refused")
+  expect message.recipients == [:ben] and not message.is_highlighted()
+  expect message.is_readable_by(each(Person.ann, Person.ben)) and not message.is_readable_by(:cy)
+}
+
+test "a message is highlighted if its sender missed a recipient's removal or departure" {
+  expect missed_by_last([:remove(:ann, :cy), :say(:ben, "hi")]) == [4]
+  expect missed_by_last([:leave(:cy), :remove(:ben, :ann), :say(:ann, "hi")]) == [4]
+  expect missed_by_last([:remove(:ann, :cy), :exchange(:ann, :ben), :say(:ben, "hi")]) == []
+}
+
+test "a removal that's still waiting on the sender's phone was missed too" {
+  steps: List<Step> = [:invite(:ann, :dee, :member), :remove(:ann, :cy), :pass(:ann, 5, :ben)]
+  expect missed_by_last(steps + [:say(:ben, "hi")]) == [5]
+}
+
+test "a message isn't highlighted for a later removal, or for someone knowingly invited back" {
+  expect after([:say(:ben, "hi"), :remove(:ann, :cy), :exchange_all]).outcomes[4] is :sent(message)
+    and not message.is_highlighted()
+  expect missed_by_last([:remove(:ann, :cy), :invite(:ann, :cy, :member), :say(:ann, "hi")]) == []
+}
+
+test "a message that hasn't arrived doesn't hold up a later removal" {
+  world = after([:say(:ann, "hi"), :remove(:ann, :cy), :pass(:ann, 5, :ben)])
+  expect members_on(world, :ben) == "Ann Ben"
 }
