@@ -1,9 +1,55 @@
+import random
 import ./change { Action, Change, Id, Person }
 import ./phone { Phone }
+import ./standoff { Rule }
+import ./step { Step }
+import ./world { World }
 
 // Makes a change on the phone, without asking whether its author may.
 pub fn make(edit phone: Phone, id: Id, author: Person, action: Action) -> Change {
   change = phone.draft(id, author, action)
   phone.receive(change)
   change
+}
+
+pub const story_phones = 6
+
+// A script with no refused steps. It starts with four moderators, and they seldom exchange
+// histories, so that their changes cross.
+pub fn random_story(seed: u64, rule: Rule) -> List<Step> {
+  var rng = random.new(seed), world = World.new(story_phones)
+  var steps: List<Step> = [Person.ben, :cy, :dee].map(whom => Step.invite(:ann, whom, :moderator))
+  steps.push(:exchange_all)
+  for step in steps { world.play(step, rule) }
+
+  for _ in 0..rng.below(120) {
+    step = random_step(edit rng, world)
+    world.play(step, rule)
+    if world.outcomes.last() is some(:refused(_)) {
+      world = world.rewound(steps.size)
+    } else {
+      steps.push(step)
+    }
+  }
+
+  steps
+}
+
+fn random_step(edit rng: random.Rng, world: World) -> Step {
+  (by, other) = (Person.all[rng.below(story_phones)], Person.all[rng.below(story_phones)])
+  match rng.below(20) {
+    0..=5 => :invite(by, other, :moderator)
+    6 => :invite(by, other, :member)
+    7..=11 => :remove(by, other)
+    12 => if rng.below(3) == 0 { :leave(by) } else { :say(by, "see #2, \"soon\"") }
+    13..=14 => :exchange(by, other)
+    15 => :say(by, "hi")
+    else => :pass(by, world.arrivals_on(by).last() else 0, other)
+  }
+}
+
+pub fn played(steps: [Step], rule: Rule) -> World {
+  var world = World.new(story_phones)
+  for step in steps { world.play(step, rule) }
+  world
 }

@@ -8,8 +8,6 @@ import ./step { Step }
 
 pub type PhoneCount = Size where 2 <= it <= max_phones
 
-pub fn people(count: PhoneCount) -> List<Person> { copy Person.all[..count] }
-
 // Why a phone wouldn't take a step. It goes only by what that phone knows.
 pub type Refusal =
   | not_in_group(on: Person, whom: Person)
@@ -38,7 +36,7 @@ pub fn World.new(count: PhoneCount) -> World {
   }
 }
 
-pub fn World.people(self) -> List<Person> { people(@phones.size) }
+pub fn World.people(self) -> List<Person> { copy Person.all[..@phones.size] }
 
 pub fn World.last_step(self) -> Id { @outcomes.size - 1 }
 
