@@ -1,0 +1,85 @@
+import ./script_file
+
+const setup = """
+  phones 5
+  1. Ann invites Ben as moderator
+  2. Ann invites Cy
+  3. Everyone exchanges
+
+  """
+
+fn scene_after(steps: Str, rule: Str = "both go") -> Scene {
+  script = script_file.read("rule {rule}\n{setup}{steps.replace("; ", "\n")}")
+  Scene.new(script.played(), script.rule)
+}
+
+fn change(scene: Scene, id: Id) -> Change {
+  :made(made) = scene.world.outcomes[id] else panic("step {id} made no change")
+  made
+}
+
+fn status_on_ann(steps: Str, id: Id, rule: Str = "both go") -> Text {
+  scene = scene_after("{steps}; Everyone exchanges", rule)
+  of_status(scene, :ann, change(scene, id))
+}
+
+test "a canceled change names what canceled it" {
+  expect status_on_ann("Ann removes Ben; Ben invites Dee", 5)
+    == "Canceled: Ann removed Ben in #4, without having seen this."
+  expect status_on_ann("Ann invites Dee; Ann exchanges with Dee; Dee leaves; Ben invites Dee", 7)
+    == "Canceled: Ben didn't know that Dee left in #6."
+  expect status_on_ann("Ann removes Ben; Ben removes Ann", 5, "senior stays")
+    == "Canceled: in a standoff the senior moderator stays, and that's Ann."
+
+  with_ally = "Ann removes Ben; Ben invites Dee as moderator; Ben exchanges with Dee"
+  expect status_on_ann("{with_ally}; Dee invites Eve", 7)
+    == "Canceled: #5, which made Dee a moderator, was canceled."
+  expect status_on_ann("{with_ally}; Dee removes Ann", 7)
+    == "Canceled: Dee's own invitation hung on this standoff."
+}
+
+test "a waiting change lists only what hasn't arrived" {
+  scene = scene_after(
+    "4. Ann invites Dee; 5. Ann invites Eve; 6. Ann removes Cy; Ann passes #6 to Ben; Ann passes #6 to Cy; Ann passes #5 to Cy"
+  )
+  expect of_status(scene, :ben, change(scene, 6)) == "It waits for #4 and #5, which it builds on."
+  expect of_status(scene, :cy, change(scene, 6)) == "It waits for #4, which it builds on."
+  expect of_status(scene, :dee, change(scene, 6)) == "It hasn't reached Dee."
+  expect scene.unseen_count(:cy) == 1 and scene.waiting_count(:cy) == 2
+}
+
+test "crossings that a phone has seen are told apart from those it hasn't" {
+  scene = scene_after("Ann invites Dee; Ben invites Eve; Cy leaves; Ann exchanges with Ben")
+  expect of_crossings(scene, :ann, change(scene, 2)) == "It crossed no other change."
+  expect of_crossings(scene, :cy, change(scene, 6)) == "It crossed #4 and #5, which Cy hasn't seen."
+  expect of_crossings(scene, :ann, change(scene, 4))
+    == "Made unaware of #5, and vice versa. It also crossed #6, which Ann hasn't seen."
+  expect of_step(scene) == "Ann gets #5. Ben gets #4."
+}
+
+test "a step that does nothing says why" {
+  expect of_step(scene_after("Everyone exchanges")) == "Nothing new changes hands."
+  expect of_step(scene_after("Cy removes Ann"))
+    == "This step is refused. On Cy's phone, Cy isn't a moderator."
+}
+
+test "only the sender and the recipients can read a message" {
+  scene =
+    scene_after("Ann removes Cy; Ben says \"psst\"; Ben exchanges with Cy; Cy exchanges with Dee")
+  [message] = scene.highlighted_messages() else panic("one message is highlighted")
+  expect of_message(scene, :cy, message) == "To Ann and Cy: \"psst\""
+  expect of_message(scene, :dee, message) == "To Ann and Cy. Dee carries it, but can't read it."
+  expect of_message(scene, :ann, message) == "To Ann and Cy. It hasn't reached Ann."
+}
+
+test "a highlighted message says if the removal didn't last" {
+  (steps, fate) = each(
+    ("Ben removes Cy", ""),
+    ("Ben removes Cy; Ann removes Ben", " That removal ends up canceled."),
+    ("Ben removes Cy; Ben invites Cy", " Cy has been invited back."),
+  )
+  scene = scene_after("{steps}; Ann says \"psst\"")
+  [message] = scene.highlighted_messages() else panic("one message is highlighted")
+  expect of_missed_exit(scene, message, message.missed[0])
+    == "Ann sent it unaware that Ben removed Cy in #4.{fate}"
+}
