@@ -1,0 +1,42 @@
+// The marks and colors that the panes share. Each color has a mark, for terminals with no colors.
+import extra/tui { Frame, Run, Style }
+import ./scene { Status }
+
+pub const plain = Style {}
+pub const muted = Style { dim: true }
+pub const strong = Style { bold: true }
+pub const key = Style { color: :cyan, bold: true }
+pub const canceled = Style { color: :red }
+pub const waiting = Style { color: :blue }
+pub const crossed = Style { color: :magenta }
+pub const alarm = Style { color: :yellow, bold: true }
+
+pub fn run(text: Str, style: Style = plain) -> Run { Run { text, style } }
+
+pub fn of_status(status: Status) -> (Str, Style) {
+  match status {
+    :absent => (" ", muted)
+    :waiting => ("…", waiting)
+    :ruled(:canceled(_)) => ("✗", canceled)
+    :ruled(:stands | :stands_in_standoff) => ("✓", plain)
+  }
+}
+
+// Draws as many of a list's rows as fit, around the one at `focus`, and counts the hidden ones.
+pub fn draw_rows(edit frame: Frame, count: Size, focus: Size, row_at: fn(Size) -> List<Run>) {
+  shown = min(count, frame.rows)
+  first = (focus - shown / 2).clamp(0, count - shown)
+  hidden_below = count - first - shown
+  for row in 0..shown {
+    index = first + row
+    runs: List<Run> = if index != focus and row == 0 and first > 0 {
+      [run("↑ {first + 1} more", muted)]
+    } else if index != focus and row == shown - 1 and hidden_below > 0 {
+      [run("↓ {hidden_below + 1} more", muted)]
+    } else {
+      row_at(index)
+    }
+
+    frame.put_row(0, row, runs)
+  }
+}
