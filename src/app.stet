@@ -1,8 +1,12 @@
 // The state of the interface, and what the user can do to it. It knows nothing about the screen.
-import ./change { Id, Person }
+import ./change { Id, Person, max_phones }
+import ./explanation
 import ./scene { Scene }
 import ./script { Script }
-import ./world { World }
+import ./step { Step }
+import ./world { Delivery, World }
+
+type Version { script: Script, step: Id }
 
 // The state is copied for each key, so the large parts are shared.
 pub type App {
@@ -13,6 +17,9 @@ pub type App {
   // The phone that's picked, and the change or message that's being explained.
   pub readonly phone: Person = :ann,
   pub readonly selected: Id = 0,
+  // A remark on the last key, such as why a step was refused.
+  pub notice: Text = "",
+  undo_history: List<Frozen<Version>> = [],
 }
 
 pub fn App.new(take script: Script) -> App {
@@ -31,11 +38,22 @@ pub fn App.go_to(edit self, step: Id) {
   match @ending.outcomes[step] {
     :made(change) => (@phone, @selected) = (change.author, step)
     :sent(message) => (@phone, @selected) = (message.sender, step)
-    :delivered(deliveries) if deliveries.last() is some(last) => {
-      (@phone, @selected) = (last.to, last.id)
+    :delivered(deliveries) if @most_notable(deliveries) is some(delivery) => {
+      (@phone, @selected) = (delivery.to, delivery.id)
     }
     :delivered(_) | :refused(_) => @selected = @latest_arrival()
   }
+}
+
+// The last delivery of a canceled change or a highlighted message, or else just the last.
+fn App.most_notable(self, deliveries: [Delivery]) -> Delivery? {
+  notable = deliveries.last_where(delivery => match @ending.outcomes[delivery.id] {
+    :made(change) => @scene.status(delivery.to, change) is :ruled(:canceled(_))
+    :sent(message) => message.is_highlighted()
+    :delivered(_) | :refused(_) => panic("only changes and messages are delivered")
+  })
+
+  notable else deliveries.last()
 }
 
 pub fn App.step_forward(edit self) {
@@ -64,15 +82,93 @@ fn App.latest_arrival(self) -> Id {
   @scene.world.arrivals_on(@phone).last() else panic("every phone has the founding")
 }
 
-// Plays the same script under the other rule for standoffs.
-pub fn App.switch_rule(edit self) {
-  @script.rule = @script.rule.other()
-  @replay(@step())
+// Adds a step after the one being shown, unless the phone refuses it.
+pub fn App.add_step(edit self, step: Step) {
+  if @scene.world.refusal(step, @script.rule) is some(refusal) {
+    @notice = explanation.of_refusal(refusal)
+    return
+  }
+
+  @remember()
+  @script.insert_after(@step(), step)
+  @replay_after(@step())
+  @go_to(@step() + 1)
+
+  // The user's next step is likely to be on the same phone.
+  if step is :exchange(by, _) | :pass(by, _, _) { @phone = by }
 }
 
-// Keeps the picked phone and the selection, if the step that made it still makes something.
-fn App.replay(edit self, step: Id) {
+pub fn App.delete_step(edit self) {
+  if @step() == 0 {
+    @notice = "The start of the group can't be deleted."
+    return
+  }
+
+  @remember()
+  passes = @script.delete(@step())
+  @replay_after(@step() - 1)
+  @go_to(@step() - 1)
+  if passes > 0 {
+    @notice = "Also deleted {passes.with_noun("step", "steps")} that passed it on. {@notice}"
+  }
+}
+
+// Plays the same script under the other rule for standoffs.
+pub fn App.switch_rule(edit self) {
+  @remember()
+  @script.rule = @script.rule.other()
+  @replay_after(0)
+  @refresh()
+}
+
+pub fn App.add_phone(edit self) {
+  if @script.phones == max_phones {
+    @notice = "Each of the {max_phones} digit keys already has a phone."
+    return
+  }
+
+  @remember()
+  @script.phones += 1
   @ending = Frozen.of(@script.played())
-  @scene = Frozen.of(Scene.new(@ending.rewound(step), @script.rule))
+  @refresh()
+}
+
+pub fn App.undo(edit self) {
+  version = @undo_history.pop() else {
+    @notice = "There's nothing to undo."
+    return
+  }
+
+  @show(version.script, version.step)
+}
+
+fn App.remember(edit self) {
+  @undo_history.push(Frozen.of(Version { script: @script, step: @step() }))
+}
+
+fn App.show(edit self, take script: Script, step: Id) {
+  @script = script
+  @ending = Frozen.of(@script.played())
+  @phone = :ann  // The picked phone may not be in this script.
+  @go_to(step)
+}
+
+// Plays the steps after this one again, and warns if more of them are refused than before.
+fn App.replay_after(edit self, step: Id) {
+  var replayed = @ending.rewound(step)
+  @script.play_on(edit replayed)
+  refused = refused_count(replayed)
+  if refused > refused_count(@ending) {
+    @notice = "The script now has {refused.with_noun("refused step", "refused steps")}, marked ⊘."
+  }
+
+  @ending = Frozen.of(replayed)
+}
+
+fn refused_count(played: World) -> Size { played.outcomes.count(outcome => outcome is :refused(_)) }
+
+// Redraws the same step. The selection stays, unless the step that made it is now refused.
+fn App.refresh(edit self) {
+  @scene = Frozen.of(Scene.new(@ending.rewound(@step()), @script.rule))
   if @ending.outcomes[@selected] is :refused(_) { @selected = @latest_arrival() }
 }

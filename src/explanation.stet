@@ -85,12 +85,13 @@ fn exit_clause(exit: Change) -> Text {
   "{exit.author.title} removed {exit.subject().title} in #{exit.id}"
 }
 
-pub fn of_crossings(scene: Scene, person: Person, change: Change) -> Text {
+// Returns none if the change crossed no other.
+pub fn of_crossings(scene: Scene, person: Person, change: Change) -> Text? {
   here = scene.crossings(person, change)
   elsewhere = scene.unseen_crossings(person, change)
   unseen = "{numbers(elsewhere)}, which {person.title} hasn't seen"
   match (here.is_empty(), elsewhere.is_empty()) {
-    (true, true) => "It crossed no other change."
+    (true, true) => none
     (false, true) => "Made unaware of {numbers(here)}, and vice versa."
     (true, false) => "It crossed {unseen}."
     (false, false) => "Made unaware of {numbers(here)}, and vice versa. It also crossed {unseen}."

@@ -50,7 +50,7 @@ test "a waiting change lists only what hasn't arrived" {
 
 test "crossings that a phone has seen are told apart from those it hasn't" {
   scene = scene_after("Ann invites Dee; Ben invites Eve; Cy leaves; Ann exchanges with Ben")
-  expect of_crossings(scene, :ann, change(scene, 2)) == "It crossed no other change."
+  expect of_crossings(scene, :ann, change(scene, 2)) is none
   expect of_crossings(scene, :cy, change(scene, 6)) == "It crossed #4 and #5, which Cy hasn't seen."
   expect of_crossings(scene, :ann, change(scene, 4))
     == "Made unaware of #5, and vice versa. It also crossed #6, which Ann hasn't seen."

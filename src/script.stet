@@ -16,6 +16,11 @@ pub data Script {
   entries: List<Entry> = [],
 }
 
+// The note on step 0 is the introduction, without the title.
+pub fn Script.note(self, number: Id) -> [Text] {
+  if number == 0 { @introduction[min(1, @introduction.size)..] } else { @entries[number - 1].note }
+}
+
 // Plays the steps that the world hasn't played yet.
 pub fn Script.play_on(self, edit world: World) {
   for entry in @entries[world.last_step()..] { world.play(entry.step, @rule) }

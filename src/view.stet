@@ -4,6 +4,7 @@ import ./app { App }
 import ./keys
 import ./look { run }
 import ./phone_pane
+import ./story_panes
 
 // This runs again after every key, so change the state only inside a handler.
 pub fn show(edit state: App) {
@@ -11,6 +12,11 @@ pub fn show(edit state: App) {
   header(state)
   phone_pane.show_all(state)
   eventual_members(state)
+  ui.row(height: :percent(40), () => {
+    story_panes.show_script(state)
+    story_panes.show_explanation(state)
+  })
+
   ui.label("Space next  b back  ←→ phone  ↑↓ change  t rule  q quit", style: look.muted)
 }
 

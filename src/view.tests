@@ -68,7 +68,7 @@ test "changes that arrive early are shown waiting" {
 }
 
 test "a stray message is marked and colored, and the other is sealed on the removed phone" {
-  frame = frame_after(4, end)
+  frame = frame_after(4, "{end}{up}")  // This moves the selection, which has its own style.
   expect pane(frame.text(), 4).last_items(3)
     == ["!  8 Cy \"Let's me…", "✓  5 Ann -Dee", "   7 Ben (sealed)"]
   expect frame.text().contains("! 1 stray message")
@@ -95,9 +95,43 @@ test "the arrows and digits pick a phone, and a change on it" {
 
 test "a narrow screen shows the page of phones that has the picked one" {
   screen = frame_after(1, "4", (60, 24)).text()
-  expect screen.contains("phones 2-4 of 4") and not screen.contains("1 Ann")
+  expect screen.contains("phones 2-4 of 4") and not screen.contains("╭ 1 Ann")
 }
 
 test "a screen of any size can be drawn" (columns: u8, rows: u8) {
   expect frame_after(4, end, (Int(columns), Int(rows))).rows == rows
+}
+
+// The explanation pane's words, without its line breaks or its scrollbar.
+fn explained(screen: Str) -> Text {
+  lines = screen.lines()
+  top = lines.find_where(line => line.contains("'s phone ─")) else panic("there's no explanation")
+  rows = lines[top + 1..].filter(line => line.starts_with("│"))
+  rows.map(line => line.split_text("│").list()[3].trim_suffix("┃").trim()).join(" ")
+}
+
+test "the script points at the current step, and the introduction is shown first" {
+  expect explained(screen_after(1, "")).contains("Ann and Ben fall out while they're both offline.")
+  screen = screen_after(1, "     ")
+  expect screen.contains("Step 5 of 10") and screen.contains("▶  5 Ann removes Ben")
+}
+
+test "an exchange selects a change that was canceled, and says why" {
+  screen = screen_after(1, end)
+  expect screen.contains("#7 on Dee's phone")
+  expect explained(screen).starts_with(
+    "Ben removes Dee. Canceled: Ann removed Ben in #5, without having seen this. Made unaware of #5,"
+  )
+}
+
+test "the selection can be compared across phones" {
+  expect explained(screen_after(3, "     ")).contains("It waits for #1 and #3, which it builds on.")
+  expect explained(screen_after(3, "     2")).contains("Ben removes Ann. It stands.")
+  expect explained(screen_after(3, "     1")).contains("It hasn't reached Ann.")
+}
+
+test "a stray message says which removal its sender missed" {
+  screen = screen_after(4, "        ")
+  expect screen.contains("▶! 8 Cy says")
+  expect explained(screen).contains("Cy sent it unaware that Ann removed Dee in #5.")
 }

@@ -62,6 +62,11 @@ pub fn World.play(edit self, step: Step, rule: Rule) {
   @record(outcome)
 }
 
+pub fn World.refusal(self, step: Step, rule: Rule) -> Refusal? {
+  _ = @outcome_of(step, rule) catch refusal { return refusal }
+  none
+}
+
 fn World.outcome_of(self, step: Step, rule: Rule) -> Outcome {
   match step {
     :invite(by, whom, role) => {
