@@ -1,10 +1,13 @@
 // The state of the interface, and what the user can do to it. It knows nothing about the screen.
 import ./change { Id, Person, max_phones }
 import ./explanation
+import ./prompt { Prompt, Question }
 import ./scene { Scene }
 import ./script { Script }
 import ./step { Step }
-import ./world { Delivery, World }
+import ./world { Delivery, Refusal, World }
+
+pub const default_message = "Hello, everyone"
 
 type Version { script: Script, step: Id }
 
@@ -19,6 +22,7 @@ pub type App {
   pub readonly selected: Id = 0,
   // A remark on the last key, such as why a step was refused.
   pub notice: Text = "",
+  pub prompt: Prompt? = none,
   undo_history: List<Frozen<Version>> = [],
 }
 
@@ -84,11 +88,7 @@ fn App.latest_arrival(self) -> Id {
 
 // Adds a step after the one being shown, unless the phone refuses it.
 pub fn App.add_step(edit self, step: Step) {
-  if @scene.world.refusal(step, @script.rule) is some(refusal) {
-    @notice = explanation.of_refusal(refusal)
-    return
-  }
-
+  if not @check(step) { return }
   @remember()
   @script.insert_after(@step(), step)
   @replay_after(@step())
@@ -96,6 +96,39 @@ pub fn App.add_step(edit self, step: Step) {
 
   // The user's next step is likely to be on the same phone.
   if step is :exchange(by, _) | :pass(by, _, _) { @phone = by }
+}
+
+// Returns false, with a notice that says why, if the step would be refused.
+fn App.check(edit self, step: Step) -> Bool {
+  refusal = @refusal(step) else return true
+  @notice = explanation.of_refusal(refusal)
+  false
+}
+
+// Asks for the step's second person, unless it would be refused whoever that is.
+pub fn App.ask(edit self, question: Question) {
+  others = @scene.world.people().filter(person => person != @phone)
+  choices = others.filter(other => @refusal(question.step(@phone, other)) is none)
+  if not choices.is_empty() {
+    @prompt = :person(question, choices)
+    return
+  }
+
+  refusal = @refusal(question.step(@phone, others[0])) else panic("every choice is refused")
+  @notice = explanation.of_refusal_for_all(refusal)
+}
+
+fn App.refusal(self, step: Step) -> Refusal? { @scene.world.refusal(step, @script.rule) }
+
+pub fn App.start_message(edit self) {
+  if @check(:say(@phone, default_message)) { @prompt = :message("") }
+}
+
+// A step takes one line of the script's file, so a pasted line break becomes a space.
+pub fn App.send_message(edit self) {
+  some(:message(draft)) = @prompt.take() else panic("a message is being written")
+  text = draft.words().list().join(" ")
+  @add_step(:say(@phone, if text.is_empty() { default_message } else { text }))
 }
 
 pub fn App.delete_step(edit self) {

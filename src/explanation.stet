@@ -37,6 +37,15 @@ pub fn of_refusal(refusal: Refusal) -> Text {
   }
 }
 
+// The same, when the step is refused whoever its second person is.
+pub fn of_refusal_for_all(refusal: Refusal) -> Text {
+  match refusal {
+    :already_in_group(on, _) => "On {on.title}'s phone, everyone is already in the group."
+    :not_in_group(on, whom) if whom != on => "On {on.title}'s phone, nobody else is in the group."
+    else => of_refusal(refusal)
+  }
+}
+
 // What the latest step did, if that's more than making a change or a message.
 pub fn of_step(scene: Scene) -> Text? {
   match scene.world.outcomes[scene.step()] {

@@ -2,9 +2,26 @@
 import extra/term_ui as ui
 import extra/tui { Key }
 import ./app { App }
+import ./prompt { Question }
 
-// Returns false if the key means nothing here.
+// Returns false to leave the key to a widget, such as the message's input.
 pub fn press(edit state: App, key: Key) -> Bool {
+  state.notice.clear()
+  prompt = state.prompt else return move_around(edit state, key) or edit_script(edit state, key)
+  if key is :escape {
+    state.prompt = none
+    return true
+  }
+
+  match prompt {
+    :person(question, _) => answer(edit state, question, key)
+    :message(_) => return false
+  }
+
+  true
+}
+
+fn move_around(edit state: App, key: Key) -> Bool {
   match key {
     :char(' ') | :enter => state.step_forward()
     :char('b') | :backspace => state.step_back()
@@ -15,10 +32,38 @@ pub fn press(edit state: App, key: Key) -> Bool {
     :char(char) if char.to_digit(10) is some(digit) => state.pick_phone(Int(digit) - 1)
     :up => state.move_selection(-1)
     :down => state.move_selection(1)
-    :char('t') => state.switch_rule()
     :char('q') => ui.quit()
     else => return false
   }
 
   true
+}
+
+fn edit_script(edit state: App, key: Key) -> Bool {
+  match key {
+    :char('i') => state.ask(:invite)
+    :char('m') => state.ask(:invite_as_moderator)
+    :char('r') => state.ask(:remove)
+    :char('e') => state.ask(:exchange)
+    :char('p') => state.ask(:pass(state.selected))
+    :char('l') => state.add_step(:leave(state.phone))
+    :char('a') => state.add_step(:exchange_all)
+    :char('s') => state.start_message()
+    :char('x') | :delete => state.delete_step()
+    :char('t') => state.switch_rule()
+    :char('+') => state.add_phone()
+    :char('u') => state.undo()
+    else => return false
+  }
+
+  true
+}
+
+// A person is named by their phone's digit. Any other key leaves the question open.
+fn answer(edit state: App, question: Question, key: Key) {
+  :char(char) = key else return
+  digit = char.to_digit(10) else return
+  other = state.scene.world.people().get(Int(digit) - 1) else return
+  state.prompt = none
+  state.add_step(question.step(state.phone, other))
 }

@@ -49,7 +49,6 @@ fn show(state: App, person: Person, columns: Size) {
     rows = rows_for_members(state.scene, columns)
     ui.column(height: :fixed(rows), () => ui.styled_text(member_list(group.members)))
     ui.label(progress(state.scene, person), style: look.muted)
-    ui.separator()
     ui.canvas((edit frame) => draw_history(edit frame, state, person, columns))
   })
 }

@@ -1,6 +1,7 @@
 // The layout of the screen.
 import extra/term_ui as ui
 import ./app { App }
+import ./footer
 import ./keys
 import ./look { run }
 import ./phone_pane
@@ -17,7 +18,7 @@ pub fn show(edit state: App) {
     story_panes.show_explanation(state)
   })
 
-  ui.label("Space next  b back  ←→ phone  ↑↓ change  t rule  q quit", style: look.muted)
+  footer.show(edit state)
 }
 
 fn header(state: App) {

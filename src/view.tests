@@ -1,11 +1,15 @@
 // A Session runs the view with no terminal.
+import random
 import extra/tui { Frame }
 import ./examples
+import ./script { Script }
+import ./script_file
 
 const up = "\x1b[A"
 const down = "\x1b[B"
 const right = "\x1b[C"
 const left = "\x1b[D"
+const escape = "\x1b"
 const home = "\x1b[H"
 const end = "\x1b[F"
 
@@ -21,13 +25,13 @@ fn frame_after(example: Int, typed: Str, size: (Int, Int) = (80, 24)) -> Frame {
 
 fn screen_after(example: Int, typed: Str) -> Text { frame_after(example, typed).text() }
 
-// The rows of one phone's pane, counted from 1, without its borders, its rule or its blank rows.
+// The rows of one phone's pane, counted from 1, without its borders or its blank rows.
 fn pane(screen: Str, number: Int) -> List<Text> {
   var rows = List<Text>()
   for line in screen.lines()[2..] {
     if not line.starts_with("│") { break }
     row = line.split_text("│").list()[2 * number - 1].trim_end()
-    if not row.is_empty() and not row.starts_with("─") { rows.push(row) }
+    if not row.is_empty() { rows.push(row) }
   }
 
   rows
@@ -134,4 +138,72 @@ test "a stray message says which removal its sender missed" {
   screen = screen_after(4, "        ")
   expect screen.contains("▶! 8 Cy says")
   expect explained(screen).contains("Cy sent it unaware that Ann removed Dee in #5.")
+}
+
+// Types into an empty script, and returns its steps as they'd be saved, and the screen.
+fn scripted(groups: [Str]) -> (Text, Text) {
+  var state = App.new(Script {}), session = ui.Session.new((80, 24)), screen = ""
+  for typed in groups {
+    session.send_keys(typed, uses_alt: false)
+    screen = render(edit session, edit state).text()
+  }
+
+  (state.script.entries.map(entry => script_file.sentence(entry.step)).join("; "), screen)
+}
+
+test "every kind of step can be scripted with single keys" {
+  (steps, _) = scripted(["m2i3a", "2r3p1e3", "1sq is for quit\r", "s\r", "l"])
+  expect steps.split_text("; ").list() == [
+    "Ann invites Ben as moderator",
+    "Ann invites Cy",
+    "Everyone exchanges",
+    "Ben removes Cy",
+    "Ben passes #4 to Ann",
+    "Ben exchanges with Cy",
+    "Ann says \"q is for quit\"",
+    "Ann says \"Hello, everyone\"",
+    "Ann leaves",
+  ]
+}
+
+test "a question offers only the people who make sense, and Esc cancels it" {
+  expect scripted(["i2i"]).1.contains("Ann invites whom?\n 3 Cy  4 Dee  Esc cancel")
+  expect scripted(["i", "9x", escape, "3"]).0 == ""
+  expect scripted(["sdraft", escape, "l"]).0 == "Ann leaves"
+}
+
+test "a step that can't be taken gives a notice, until the next key" {
+  (typed, notice) = each(
+    ("r", "On Ann's phone, nobody else is in the group."),
+    ("i2i3i4m", "On Ann's phone, everyone is already in the group."),
+    ("i2i2", "On Ann's phone, Ben is already in the group."),
+    ("i2a2i", "On Ben's phone, Ben isn't a moderator."),
+    ("2s", "On Ben's phone, Ben isn't in the group."),
+    ("i22p", "Ben's phone doesn't have #1."),
+    ("e1", "That takes two different people."),
+  )
+  expect scripted([typed]).1.contains(notice) and not scripted([typed, "1"]).1.contains(notice)
+}
+
+test "a pasted message stays on one line" {
+  expect scripted(["s", "\x1b[200~one\r\ntwo\x1b[201~", "\r"]).0 == "Ann says \"one two\""
+}
+
+test "x deletes the current step, and u brings it back" {
+  expect scripted(["i2i3bx"]).0 == "Ann invites Cy"
+  expect scripted(["i2i3bxu"]).0 == "Ann invites Ben; Ann invites Cy"
+}
+
+test "no run of keys breaks the screen, or makes a script that can't be read back" (seed: u64) {
+  keys = [up, down, left, right, home, end, escape]
+    + "   bb112233445imrreeplasxtu+o?\r".char_list().map(char => "{char}")
+  var rng = random.new(seed)
+  var state = App.new(examples.all[rng.below(6)])
+  var session = ui.Session.new((80, 24))
+  for _ in 0..60 {
+    session.send_keys(keys[rng.below(keys.size)], uses_alt: false)
+    _ = render(edit session, edit state)
+  }
+
+  expect script_file.read(script_file.write(state.script)) == state.script
 }

@@ -1,0 +1,70 @@
+// The two rows at the bottom, which list the keys, or else ask a question or give a notice.
+import extra/term_ui as ui
+import extra/tui { Run }
+import ./app { App }
+import ./look { run }
+
+const moving_keys = [
+  ("Space", "next"),
+  ("b", "back"),
+  ("←→", "phone"),
+  ("↑↓", "change"),
+  ("t", "rule"),
+  ("u", "undo"),
+  ("q", "quit"),
+]
+
+const acting_keys = [
+  ("i", "invite"),
+  ("m", "as mod"),
+  ("r", "remove"),
+  ("l", "leave"),
+  ("s", "say"),
+  ("e", "exchange"),
+  ("a", "all"),
+  ("p", "pass"),
+]
+
+pub fn show(edit state: App) {
+  match state.prompt {
+    some(:person(question, choices)) => {
+      ui.label(" {question.wording(state.phone)}", style: look.strong)
+      keys = choices.flat_map(person => hint("{Int(person) + 1}", person.title))
+      ui.styled_text(keys + hint("Esc", "cancel"), wraps: false)
+    }
+    some(:message(_)) => {
+      message_input(edit state)
+      ui.styled_text(hints([("Enter", "send"), ("Esc", "cancel")]), wraps: false)
+    }
+    none => {
+      if state.notice.is_empty() {
+        ui.styled_text(
+          [run(" {state.phone.title}:", look.strong)] + hints(acting_keys),
+          wraps: false,
+        )
+      } else {
+        ui.label(" {state.notice}", style: look.alarm)
+      }
+
+      ui.styled_text(hints(moving_keys), wraps: false)
+    }
+  }
+}
+
+fn message_input(edit state: App) {
+  ui.row(() => {
+    ui.label(" {state.phone.title} says: ", style: look.strong)
+    ui.autofocus("message")
+    if edit state.prompt is some(:message(draft)) {
+      if ui.text_input("message", edit draft, placeholder: app.default_message) {
+        state.send_message()
+      }
+    }
+  })
+}
+
+fn hints(keys: [(Str, Str)]) -> List<Run> { keys.flat_map(((key, meaning)) => hint(key, meaning)) }
+
+fn hint(key: Str, meaning: Str) -> List<Run> {
+  [run(" {key}", look.key), run(" {meaning} ", look.muted)]
+}
