@@ -166,6 +166,11 @@ pub fn App.add_phone(edit self) {
   @refresh()
 }
 
+pub fn App.open(edit self, take script: Script) {
+  @remember()
+  @show(script, 0)
+}
+
 pub fn App.undo(edit self) {
   version = @undo_history.pop() else {
     @notice = "There's nothing to undo."

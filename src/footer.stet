@@ -10,7 +10,8 @@ const moving_keys = [
   ("←→", "phone"),
   ("↑↓", "change"),
   ("t", "rule"),
-  ("u", "undo"),
+  ("o", "open"),
+  ("?", "help"),
   ("q", "quit"),
 ]
 
@@ -36,7 +37,7 @@ pub fn show(edit state: App) {
       message_input(edit state)
       ui.styled_text(hints([("Enter", "send"), ("Esc", "cancel")]), wraps: false)
     }
-    none => {
+    none | some(:examples | :help) => {
       if state.notice.is_empty() {
         ui.styled_text(
           [run(" {state.phone.title}:", look.strong)] + hints(acting_keys),

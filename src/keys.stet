@@ -2,7 +2,9 @@
 import extra/term_ui as ui
 import extra/tui { Key }
 import ./app { App }
+import ./examples
 import ./prompt { Question }
+import ./script { Script }
 
 // Returns false to leave the key to a widget, such as the message's input.
 pub fn press(edit state: App, key: Key) -> Bool {
@@ -15,7 +17,9 @@ pub fn press(edit state: App, key: Key) -> Bool {
 
   match prompt {
     :person(question, _) => answer(edit state, question, key)
-    :message(_) => return false
+    :examples => open_example(edit state, key)
+    :help if key is :char('?' | 'q') => state.prompt = none
+    :message(_) | :help => return false
   }
 
   true
@@ -29,9 +33,10 @@ fn move_around(edit state: App, key: Key) -> Bool {
     :end => state.go_to(state.script.entries.size)
     :left => state.pick_phone(Int(state.phone) - 1)
     :right => state.pick_phone(Int(state.phone) + 1)
-    :char(char) if char.to_digit(10) is some(digit) => state.pick_phone(Int(digit) - 1)
+    _ if digit_of(key) is some(digit) => state.pick_phone(digit - 1)
     :up => state.move_selection(-1)
     :down => state.move_selection(1)
+    :char('?') => state.prompt = :help
     :char('q') => ui.quit()
     else => return false
   }
@@ -52,6 +57,7 @@ fn edit_script(edit state: App, key: Key) -> Bool {
     :char('x') | :delete => state.delete_step()
     :char('t') => state.switch_rule()
     :char('+') => state.add_phone()
+    :char('o') => state.prompt = :examples
     :char('u') => state.undo()
     else => return false
   }
@@ -61,9 +67,21 @@ fn edit_script(edit state: App, key: Key) -> Bool {
 
 // A person is named by their phone's digit. Any other key leaves the question open.
 fn answer(edit state: App, question: Question, key: Key) {
-  :char(char) = key else return
-  digit = char.to_digit(10) else return
-  other = state.scene.world.people().get(Int(digit) - 1) else return
+  digit = digit_of(key) else return
+  other = state.scene.world.people().get(digit - 1) else return
   state.prompt = none
   state.add_step(question.step(state.phone, other))
+}
+
+fn open_example(edit state: App, key: Key) {
+  if key == :char('q') { return ui.quit() }
+  digit = digit_of(key) else return
+  if digit > examples.all.size { return }
+  state.prompt = none
+  state.open(if digit == 0 { Script {} } else { examples.all[digit - 1] })
+}
+
+fn digit_of(key: Key) -> Int? {
+  :char(char) = key else return none
+  Int(try char.to_digit(10))
 }

@@ -9,6 +9,8 @@ pub type Prompt =
   // The choices are the people for whom the step wouldn't be refused.
   | person(Question, choices: List<Person>)
   | message(draft: Text)
+  | examples
+  | help
 
 pub fn Question.step(self, by: Person, other: Person) -> Step {
   match self {

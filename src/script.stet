@@ -16,6 +16,8 @@ pub data Script {
   entries: List<Entry> = [],
 }
 
+pub fn Script.title(self) -> Str { @introduction.first() else "Who's Still in the Group" }
+
 // The note on step 0 is the introduction, without the title.
 pub fn Script.note(self, number: Id) -> [Text] {
   if number == 0 { @introduction[min(1, @introduction.size)..] } else { @entries[number - 1].note }

@@ -1,6 +1,7 @@
 // The layout of the screen.
 import extra/term_ui as ui
 import ./app { App }
+import ./dialogs
 import ./footer
 import ./keys
 import ./look { run }
@@ -19,12 +20,13 @@ pub fn show(edit state: App) {
   })
 
   footer.show(edit state)
+  if state.prompt is some(:help) { dialogs.show_help() }
+  if state.prompt is some(:examples) { dialogs.show_examples() }
 }
 
 fn header(state: App) {
   ui.row(gap: 2, () => {
-    title = state.script.introduction.first() else "Who's Still in the Group"
-    ui.label(" {title}", style: look.strong, width: :fill)
+    ui.label(" {state.script.title()}", style: look.strong, width: :fill)
     ui.styled_text(
       [run("Standoffs: ", look.muted), run("{state.script.rule.title} ", look.key)],
       wraps: false,

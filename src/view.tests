@@ -207,3 +207,16 @@ test "no run of keys breaks the screen, or makes a script that can't be read bac
 
   expect script_file.read(script_file.write(state.script)) == state.script
 }
+
+test "o opens an example or an empty script, and u goes back" {
+  expect screen_after(1, "o").contains("3        Changes arrive out of order")
+  expect screen_after(1, "{end}o93") == screen_after(3, "")
+  expect screen_after(1, "o0").contains("Step 0 of 0")
+  expect screen_after(1, "{end}o3u") == screen_after(1, end)
+}
+
+test "the help scrolls to its end, and no key reaches the script while it's open" {
+  expect screen_after(1, "?").contains("Pick a phone")
+  expect screen_after(1, "?{end}").contains("are canceled.")
+  expect screen_after(1, "? l?") == screen_after(1, "")
+}

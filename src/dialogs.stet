@@ -1,0 +1,60 @@
+// The list of examples and the help, which are drawn over the panes.
+import extra/term_ui as ui
+import extra/tui { Style }
+import ./examples
+import ./look
+
+const key_help = [
+  ("Space b", "Take the next step, or go back one. Home and End jump."),
+  ("←→ 1-9", "Pick a phone. ↑↓ pick a change on it to explain."),
+  ("i m r l", "Invite, invite as moderator, remove or leave, on that phone."),
+  ("s", "Send a message to everyone who's in the group on that phone."),
+  ("e a", "Exchange histories with one other phone, or among all."),
+  ("p", "Pass on only the picked change, perhaps out of order."),
+  ("x u", "Delete the current step. Undo any edit."),
+  ("t +", "Switch the rule for standoffs. Add a phone."),
+  ("o", "Open an example or an empty script."),
+]
+
+const marks = [
+  ("✓", look.plain, "The change stands."),
+  ("✗", look.canceled, "The rules below canceled it."),
+  ("…", look.waiting, "It waits for changes that it builds on."),
+  ("∥4,5", look.crossed, "It was made unaware of #4 and #5, and they of it."),
+  ("!", look.alarm, "A message to someone whose removal the sender had missed."),
+  ("⊘", look.canceled, "The phone refuses this step of the script."),
+  ("+ - *", look.plain, "Invites, removes, moderator."),
+]
+
+const rules = [
+  "A removal cancels the invitations and removals by its target that the remover hadn't seen. Canceling an invitation cancels what was done with it.",
+  "An invitation is canceled if it crosses that person's removal or departure.",
+  "Removals that would cancel each other are in a standoff. Under \"both go\" they all stand. Under \"senior stays\", those aimed at the moderator who joined first are canceled.",
+]
+
+pub fn show_help() {
+  ui.dialog("help", "Help (↑↓ scroll, Esc closes)", width: :fixed(76), height: :percent(95), () => {
+    ui.scroll("help", () => {
+      for (keys, meaning) in key_help { entry(keys, look.key, meaning) }
+      ui.separator()
+      for (mark, style, meaning) in marks { entry(mark, style, meaning) }
+      ui.separator()
+      for rule in rules { ui.text("• {rule}") }
+    })
+  })
+}
+
+pub fn show_examples() {
+  ui.dialog("examples", "Open a script (Esc closes)", width: :fixed(64), () => {
+    for at, example in examples.all { entry("{at + 1}", look.key, example.title()) }
+    ui.separator()
+    entry("0", look.key, "An empty script, for a story of your own")
+  })
+}
+
+fn entry(term: Str, style: Style, meaning: Str) {
+  ui.row(() => {
+    ui.label(term, style: style, width: :fixed(9))
+    ui.text(meaning, width: :fill)
+  })
+}
