@@ -1,9 +1,10 @@
 // The state of the interface, and what the user can do to it. It knows nothing about the screen.
 import ./change { Id, Person, max_phones }
+import ./examples
 import ./explanation
 import ./prompt { Prompt, Question }
 import ./scene { Scene }
-import ./script { Script }
+import ./script { Entry, Script }
 import ./step { Step }
 import ./world { Delivery, Refusal, World }
 
@@ -24,6 +25,9 @@ pub type App {
   pub notice: Text = "",
   pub prompt: Prompt? = none,
   undo_history: List<Frozen<Version>> = [],
+  // The steps in the script's file, and that file's text if saving may replace it without asking.
+  saved_entries: List<Entry> = [],
+  pub readonly replaceable_text: Text? = none,
 }
 
 pub fn App.new(take script: Script) -> App {
@@ -169,6 +173,18 @@ pub fn App.add_phone(edit self) {
 pub fn App.open(edit self, take script: Script) {
   @remember()
   @show(script, 0)
+  @replaceable_text = none
+}
+
+pub fn App.mark_saved(edit self, text: Str) {
+  @saved_entries = @script.entries
+  @replaceable_text = text
+}
+
+pub fn App.has_unsaved_steps(self) -> Bool {
+  not @script.entries.is_empty()
+    and @script.entries != @saved_entries
+    and examples.all.all(example => example.entries != @script.entries)
 }
 
 pub fn App.undo(edit self) {

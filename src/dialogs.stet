@@ -13,7 +13,7 @@ const key_help = [
   ("p", "Pass on only the picked change, perhaps out of order."),
   ("x u", "Delete the current step. Undo any edit."),
   ("t +", "Switch the rule for standoffs. Add a phone."),
-  ("o", "Open an example or an empty script."),
+  ("o w", "Open an example or an empty script. Save this one."),
 ]
 
 const marks = [

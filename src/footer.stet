@@ -8,9 +8,10 @@ const moving_keys = [
   ("Space", "next"),
   ("b", "back"),
   ("←→", "phone"),
-  ("↑↓", "change"),
+  ("↑↓", "pick"),
   ("t", "rule"),
   ("o", "open"),
+  ("w", "save"),
   ("?", "help"),
   ("q", "quit"),
 ]
@@ -36,6 +37,14 @@ pub fn show(edit state: App) {
     some(:message(_)) => {
       message_input(edit state)
       ui.styled_text(hints([("Enter", "send"), ("Esc", "cancel")]), wraps: false)
+    }
+    some(:replace_file(name)) => {
+      ui.label(" Another script is in {name}. Replace it?", style: look.alarm)
+      ui.styled_text(hints([("y", "replace"), ("Esc", "cancel")]), wraps: false)
+    }
+    some(:quit_unsaved) => {
+      ui.label(" Your steps aren't saved. Quit anyway?", style: look.alarm)
+      ui.styled_text(hints([("y", "quit"), ("w", "save"), ("Esc", "cancel")]), wraps: false)
     }
     none | some(:examples | :help) => {
       if state.notice.is_empty() {

@@ -5,11 +5,16 @@ import ./app { App }
 import ./examples
 import ./prompt { Question }
 import ./script { Script }
+import ./storage
 
 // Returns false to leave the key to a widget, such as the message's input.
-pub fn press(edit state: App, key: Key) -> Bool {
+pub fn press(edit state: App, key: Key, file: Path) -> Bool {
   state.notice.clear()
-  prompt = state.prompt else return move_around(edit state, key) or edit_script(edit state, key)
+  prompt = state.prompt
+    else return move_around(edit state, key)
+      or edit_script(edit state, key)
+      or finish(edit state, key, file)
+
   if key is :escape {
     state.prompt = none
     return true
@@ -19,6 +24,15 @@ pub fn press(edit state: App, key: Key) -> Bool {
     :person(question, _) => answer(edit state, question, key)
     :examples => open_example(edit state, key)
     :help if key is :char('?' | 'q') => state.prompt = none
+    :replace_file(_) => {
+      state.prompt = none
+      if key == :char('y') { storage.save(edit state, file, may_replace: true) }
+    }
+    :quit_unsaved => {
+      state.prompt = none
+      if key == :char('y') { ui.quit() }
+      if key == :char('w') { storage.save(edit state, file) }
+    }
     :message(_) | :help => return false
   }
 
@@ -37,7 +51,6 @@ fn move_around(edit state: App, key: Key) -> Bool {
     :up => state.move_selection(-1)
     :down => state.move_selection(1)
     :char('?') => state.prompt = :help
-    :char('q') => ui.quit()
     else => return false
   }
 
@@ -65,6 +78,20 @@ fn edit_script(edit state: App, key: Key) -> Bool {
   true
 }
 
+fn finish(edit state: App, key: Key, file: Path) -> Bool {
+  match key {
+    :char('w') => storage.save(edit state, file)
+    :char('q') => quit(edit state)
+    else => return false
+  }
+
+  true
+}
+
+fn quit(edit state: App) {
+  if state.has_unsaved_steps() { state.prompt = :quit_unsaved } else { ui.quit() }
+}
+
 // A person is named by their phone's digit. Any other key leaves the question open.
 fn answer(edit state: App, question: Question, key: Key) {
   digit = digit_of(key) else return
@@ -74,7 +101,7 @@ fn answer(edit state: App, question: Question, key: Key) {
 }
 
 fn open_example(edit state: App, key: Key) {
-  if key == :char('q') { return ui.quit() }
+  if key == :char('q') { return quit(edit state) }
   digit = digit_of(key) else return
   if digit > examples.all.size { return }
   state.prompt = none

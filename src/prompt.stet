@@ -11,6 +11,8 @@ pub type Prompt =
   | message(draft: Text)
   | examples
   | help
+  | replace_file(name: Text)
+  | quit_unsaved
 
 pub fn Question.step(self, by: Person, other: Person) -> Step {
   match self {

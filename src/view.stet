@@ -9,8 +9,8 @@ import ./phone_pane
 import ./story_panes
 
 // This runs again after every key, so change the state only inside a handler.
-pub fn show(edit state: App) {
-  ui.intercept_keys(event => event is :key(key, :plain) and keys.press(edit state, key))
+pub fn show(edit state: App, file: Path) {
+  ui.intercept_keys(event => event is :key(key, :plain) and keys.press(edit state, key, file))
   header(state)
   phone_pane.show_all(state)
   eventual_members(state)

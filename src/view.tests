@@ -1,9 +1,12 @@
 // A Session runs the view with no terminal.
 import random
+import system { FakeDisk }
 import extra/tui { Frame }
 import ./examples
 import ./script { Script }
 import ./script_file
+
+with Fs, Disk, FileInfo, FileControl = FakeDisk.new()
 
 const up = "\x1b[A"
 const down = "\x1b[B"
@@ -14,7 +17,7 @@ const home = "\x1b[H"
 const end = "\x1b[F"
 
 fn render(edit session: ui.Session, edit state: App) -> Frame {
-  session.render((edit provider) => with ui.View = edit provider { show(edit state) })
+  session.render((edit provider) => with ui.View = edit provider { show(edit state, "story.txt") })
 }
 
 fn frame_after(example: Int, typed: Str, size: (Int, Int) = (80, 24)) -> Frame {
@@ -196,7 +199,7 @@ test "x deletes the current step, and u brings it back" {
 
 test "no run of keys breaks the screen, or makes a script that can't be read back" (seed: u64) {
   keys = [up, down, left, right, home, end, escape]
-    + "   bb112233445imrreeplasxtu+o?\r".char_list().map(char => "{char}")
+    + "   bb112233445imrreeplasxtu+o?wy\r".char_list().map(char => "{char}")
   var rng = random.new(seed)
   var state = App.new(examples.all[rng.below(6)])
   var session = ui.Session.new((80, 24))

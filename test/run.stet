@@ -29,7 +29,9 @@ fn main() {
   :started(child) = exec.start(program, options) else panic("it didn't start")
   terminal = Exec.stream(child, :input) else panic("it has no terminal")
   var screen = tui.Pane.new(80, 24, 0)
-  wait_for(terminal, edit screen, "0 Ann starts")
+  wait_for(terminal, edit screen, "Open a script")
+  terminal.add("1".bytes)
+  wait_for(terminal, edit screen, "Step 0 of 10")
   terminal.add(" ".bytes)
   wait_for(terminal, edit screen, "1 Ann +Ben*")
   terminal.add("q".bytes)

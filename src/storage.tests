@@ -1,0 +1,24 @@
+import system { FakeDisk }
+
+with Fs, Disk, FileInfo, FileControl = FakeDisk.new()
+
+test "saving asks before it replaces an edit that was made by hand" {
+  io.save("story.txt", "Ann invites Ben")
+  var state = load("story.txt")
+  io.save("story.txt", "Ann invites Cy")
+  save(edit state, "story.txt")
+  expect state.prompt == :replace_file("story.txt")
+    and io.read_text("story.txt") == "Ann invites Cy"
+}
+
+test "a power cut during a save leaves the old script or the new one" {
+  io.save("story.txt", "Ann invites Ben")
+  var state = load("story.txt")
+  before = state.script
+  state.add_step(:invite(:ann, :cy, :member))
+  Disk.power_loss_after = each(0..10)
+  save(edit state, "story.txt")
+  Disk.restart(each(0..10))
+  after = load("story.txt").script
+  expect after == state.script or (after == before and state.has_unsaved_steps())
+}
