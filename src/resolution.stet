@@ -3,6 +3,7 @@
 // A removal cancels what its target did unseen by the remover, and that may be another removal. So
 // changes are settled in rounds. One stays open while a removal that would cancel it is open, and
 // when a round settles nothing, the open removals are in a standoff.
+import graph { Graph }
 import ./change { Change, Person, max_phones }
 import ./membership { Reason, Ruling, Verdict }
 import ./standoff { Party, Rule }
@@ -33,8 +34,8 @@ pub fn resolve(changes: [Change], rule: Rule) -> List<Ruling> {
 
 fn settle_all(changes: [Change], rule: Rule) -> List<State> {
   var resolver = Resolver.new(changes)
-  while resolver.states.any(state => state is :open(_)) {
-    if not resolver.run_round() { resolver.end_standoff(rule) }
+  for at in 0..changes.size {
+    while resolver.states[at] is :open(_) { resolver.run_round(at, rule) }
   }
 
   resolver.states
@@ -51,16 +52,23 @@ fn Resolver.new(changes: [Change]) -> Resolver {
   Resolver { changes, states: List.filled(changes.size, State.open(Set())), appointments, exits }
 }
 
-// Returns true if any change was settled.
-fn Resolver.run_round(edit self) -> Bool {
-  var has_settled_any = false
-  for at in 0..@changes.size {
-    if @states[at] is :settled(_) { continue }
-    @states[at] = @judge(@changes[at])
-    if @states[at] is :settled(_) { has_settled_any = true }
+// Judges the earliest open change, and goes on only as far as the threats to it lead. The rest of
+// a long history can wait until the conflicts before it are settled, which keeps threats few.
+fn Resolver.run_round(edit self, first: Size, rule: Rule) {
+  var at = first, last = first, has_settled_any = false
+  while at <= last {
+    if @states[at] is :open(_) {
+      @states[at] = @judge(@changes[at])
+      match @states[at] {
+        :settled(_) => has_settled_any = true
+        :open(threats) => for threat in threats { last = max(last, threat) }
+      }
+    }
+
+    at += 1
   }
 
-  has_settled_any
+  if not has_settled_any { @end_standoff(@find_standoff(first, last), rule) }
 }
 
 fn Resolver.judge(self, change: Change) -> State {
@@ -145,8 +153,7 @@ fn either(a: State, b: State) -> State {
   }
 }
 
-fn Resolver.end_standoff(edit self, rule: Rule) {
-  removals = @find_standoff()
+fn Resolver.end_standoff(edit self, removals: [Size], rule: Rule) {
   verdicts = standoff.decide(removals.map(at => @party(@changes[at])), rule)
   if verdicts.is_empty() {
     panic("every moderator in a standoff is the target of a removal in it")
@@ -169,24 +176,19 @@ fn Resolver.party(self, removal: Change) -> Party {
   Party { removal, joined_after: earlier_counts.min() }
 }
 
-// Returns open removals that all threaten each other, and that no other removal threatens. The
-// smallest set of direct and indirect threats is always such a set.
-fn Resolver.find_standoff(self) -> List<Size> {
-  removals = @exits.flat_map(exits => exits.filter(at => @states[at] is :open(_)))
-  smallest = removals.map(at => @all_threats(at)).min_by(threats => threats.size)
-    else panic("a change is only left open by an open removal")
-  smallest.sorted()
-}
+// Returns open removals that all threaten each other, and that no other removal threatens. Every
+// open change in the range has to have been judged since anything was last settled.
+fn Resolver.find_standoff(self, first: Size, last: Size) -> List<Size> {
+  removals = List
+    .filled_by(last + 1 - first, i => first + i)
+    .filter(at => @states[at] is :open(_) and @changes[at].action is :remove(_))
+  nodes = Map.of_pairs(List.filled_by(removals.size, node => (removals[node], node)))
+  threatened_by = Graph.of(removals, (edit edges, at) => {
+    :open(threats) = @states[at] else panic("these removals are open")
+    for threat in threats { edges.add(nodes[threat]) }
+  })
 
-fn Resolver.all_threats(self, start: Size) -> List<Size> {
-  var found = Set<Size>(), to_visit: List<Size> = [start]
-  while to_visit.pop() is some(at) {
-    :open(threats) = @states[at] else panic("after an idle round, every threat is open")
-    for threat in threats {
-      if not found.has(threat) { to_visit.push(threat) }
-      found.add(threat)
-    }
-  }
-
-  found.keys()
+  // No edge leaves the first component.
+  components = threatened_by.strongly_connected_components()
+  components.members(0).map(node => removals[Int(node)])
 }
