@@ -46,6 +46,10 @@ pub fn of_refusal_for_all(refusal: Refusal) -> Text {
   }
 }
 
+fn delivery_list(ids: [Id]) -> Text {
+  if ids.size <= 4 { numbers(ids) } else { "{numbers(ids[..1])} and {ids.size - 1} more" }
+}
+
 // What the latest step did, if that's more than making a change or a message.
 pub fn of_step(scene: Scene) -> Text? {
   match scene.world.outcomes[scene.step()] {
@@ -55,7 +59,7 @@ pub fn of_step(scene: Scene) -> Text? {
     :delivered(deliveries) => scene.world.people()
       .filter_map(person => {
         ids = deliveries.filter(delivery => delivery.to == person).map(delivery => delivery.id)
-        if ids.is_empty() { none } else { "{person.title} gets {numbers(ids)}." }
+        if ids.is_empty() { none } else { "{person.title} gets {delivery_list(ids)}." }
       })
       .join(" ")
   }
@@ -79,7 +83,7 @@ fn of_reason(scene: Scene, change: Change, reason: Reason) -> Text {
     :author_removed(id) => "{exit_by_id(scene, id)}, without having seen this."
     :author_never_joined(id) => "#{id}, which made {author} a moderator, was canceled."
     :outranked => "in a standoff the senior moderator stays, and that's {subject}."
-    :invitation_in_dispute => "{author}'s own invitation hung on this standoff."
+    :invitation_in_dispute => "it's in a standoff that could cancel {author}'s own invitation."
     :not_a_moderator => "{author} wasn't a moderator."
   }
 }

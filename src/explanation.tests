@@ -35,7 +35,7 @@ test "a canceled change names what canceled it" {
   expect status_on_ann("{with_ally}; Dee invites Eve", 7)
     == "Canceled: #5, which made Dee a moderator, was canceled."
   expect status_on_ann("{with_ally}; Dee removes Ann", 7)
-    == "Canceled: Dee's own invitation hung on this standoff."
+    == "Canceled: it's in a standoff that could cancel Dee's own invitation."
 }
 
 test "a waiting change lists only what hasn't arrived" {
@@ -55,6 +55,11 @@ test "crossings that a phone has seen are told apart from those it hasn't" {
   expect of_crossings(scene, :ann, change(scene, 4))
     == "Made unaware of #5, and vice versa. It also crossed #6, which Ann hasn't seen."
   expect of_step(scene) == "Ann gets #5. Ben gets #4."
+}
+
+test "a long delivery is summed up" {
+  scene = scene_after("{"Ann says \"hi\"; ".repeat(5)}Ann exchanges with Ben")
+  expect of_step(scene) == "Ben gets #4 and 4 more."
 }
 
 test "a step that does nothing says why" {
