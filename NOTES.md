@@ -7,6 +7,8 @@
   if its author turns out to have been removed too, and its target is then still in the group.
 - **Is a message highlighted if the removal is made after it was sent?** No. The removal has to come
   earlier in the script, since until then there was nothing for the sender to receive.
+- **Is it still highlighted if that removal is later canceled, or the person is invited back?** Yes,
+  since the sender missed it all the same. The explanation says what became of it.
 
 ## Rules that must always hold
 1. Phones that hold the same changes show the same members, whatever order those arrived in.
@@ -15,5 +17,25 @@
 4. Nobody is in the group without an invitation, and nobody who left is pulled back in by an
    invitation that was made unaware of their leaving.
 5. A message is highlighted exactly when it's addressed to someone whose removal or departure hadn't
-   reached the sender.
+   reached the sender, or was still waiting there.
 6. Stepping back shows exactly what was shown before, and a saved script plays the same way again.
+
+## Other rules that a user would notice
+- There are 2 to 9 phones, so that one digit picks each. All know from the start that Ann founded the
+  group, and learn anything else only by an exchange or a pass, even their own invitation.
+- Any two phones may exchange histories, members or not. They hand over waiting changes too.
+- A message goes to the other members on the sender's phone. Other phones carry it sealed. It never
+  waits, is never canceled, and no change waits for it.
+- A phone refuses a step by what it knows: inviting a member, removing a non-member or oneself, or
+  acting without the right to. So nobody is promoted, except by being removed and invited again.
+- A refused step isn't added. One that becomes refused, after an edit or a switch of rule, stays in
+  the script, is marked ⊘ and does nothing.
+- Crossed invitations with different roles make a moderator.
+- Seniority goes by how many changes a moderator's invitation built on, and then by name. Someone who
+  comes back starts afresh.
+- A group can end up with no moderators, or no members.
+- Deleting a step also deletes the steps that pass on what it made.
+- Saving renumbers the steps and keeps the comments. It asks before it replaces a file that was
+  edited elsewhere, or that holds another script than the one that's open.
+- `q` asks if there are unsaved steps. Ctrl-C doesn't, and exits with 130.
+- A file with a mistake is reported by line, with exit code 1, and is left alone.
