@@ -77,6 +77,4 @@ pub proof fn arrival_order_is_forgotten(a: Phone, b: Phone) {
   require hold_the_same(a, b)
 
   claim identical(a, b)
-
-  same_members_sorted(a.held, b.held, (x, y) => x.id < y.id)
 }
