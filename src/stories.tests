@@ -1,6 +1,5 @@
 // The rules in NOTES.md, tried on random stories against a plain model. The model keeps whole sets
 // of ids where the program has vector clocks, and it settles nothing in rounds.
-import arrays
 import random
 import ./change { Change, Id, Person }
 import ./group { Group }
@@ -149,11 +148,9 @@ fn renumbered(model: Model, edit rng: random.Rng) -> (List<Change>, Map<Id, Id>)
     )
     next = ready[rng.below(ready.size)]
     new_ids[next.id] = changes.size
-    changes.push(Change {
-      ..next,
-      id: changes.size,
-      builds_on: arrays.map(next.builds_on, id => new_ids[id]),
-    })
+    var builds_on = next.builds_on
+    for edit id in builds_on { id = new_ids[id] }
+    changes.push(Change { ..next, id: changes.size, builds_on })
   }
 
   (changes, new_ids)
