@@ -1,5 +1,6 @@
 import random
 import ./change { Action, Change, Id, Person }
+import ./group { Group }
 import ./phone { Phone }
 import ./standoff { Rule }
 import ./step { Step }
@@ -45,6 +46,44 @@ fn random_step(edit rng: random.Rng, world: World) -> Step {
     13..=14 => :exchange(by, other)
     15 => :say(by, "hi")
     else => :pass(by, world.arrivals_on(by).last() else 0, other)
+  }
+}
+
+// A script in which moderators recruit allies and remove each other offline, so that standoffs are
+// common and tangled. Some of its steps are refused.
+pub fn random_feud(seed: u64, rule: Rule) -> List<Step> {
+  var rng = random.new(seed), world = World.new(story_phones), steps = List<Step>()
+  for turn in 0..8 + rng.below(30) {
+    for step in feud_turn(edit rng, world, rule, is_peaceful: turn < 3) {
+      world.play(step, rule)
+      steps.push(step)
+    }
+  }
+
+  steps
+}
+
+fn feud_turn(edit rng: random.Rng, world: World, rule: Rule, is_peaceful: Bool) -> List<Step> {
+  var people = world.people()
+  rng.shuffle(edit people)
+  by = people.first_where(
+    person => Group.on(world.phone(person), rule).role_of(person) == :moderator
+  ) else return []
+
+  seen = Group.on(world.phone(by), rule)
+  insiders = people.filter(person => person != by and seen.role_of(person) is not none)
+  outsiders = people.filter(person => seen.role_of(person) is none)
+  (rival, ally) = (rng.choice(insiders) else by, rng.choice(outsiders) else by)
+  recruit: List<Step> = [:invite(by, ally, :moderator), :exchange(by, ally)]
+  if is_peaceful { return recruit }
+
+  match rng.below(24) {
+    0..=7 => recruit
+    8..=18 => [:remove(by, rival)]
+    19 => [:leave(rival)]
+    20..=21 => [:pass(by, rng.below(world.outcomes.size), rival)]
+    22 => [:exchange(by, rival)]
+    else => [:exchange_all]
   }
 }
 

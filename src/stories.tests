@@ -1,63 +1,17 @@
-// The rules in NOTES.md, tried on random stories against a plain model. The model keeps whole sets
-// of ids where the program has vector clocks, and it settles nothing in rounds.
+// The rules in NOTES.md, tried on random stories against the plain model in model.tests.
 import random
 import ./change { Change, Id, Person }
 import ./group { Group }
-import ./helpers { played, random_story }
+import ./helpers { played, random_feud, random_story }
 import ./membership { Verdict }
+import ./model as plain { Fate, Model, is_exit_of }
 import ./phone { Phone }
 import ./standoff { Rule }
 import ./world { World }
 
-// For each change and message, every change that had taken effect on its author's phone.
-type Model { pasts: Map<Id, Set<Id>>, changes: List<Change> }
-
-fn Model.of(world: World) -> Model {
-  var model = Model { pasts: Map.of_pairs([(0, Set<Id>())]), changes: world.changes() }
-  for id in 1..=world.last_step() {
-    author = match world.outcomes[id] {
-      :made(change) => change.author
-      :sent(message) => message.sender
-      :delivered(_) | :refused(_) => continue
-    }
-
-    past = model.in_effect(world.rewound(id - 1).arrivals_on(author))
-    model.pasts[id] = past
-  }
-
-  model
-}
-
-fn Model.in_effect(self, held: [Id]) -> Set<Id> {
-  ids = @changes.map(change => change.id)
-  Set.of(ids.filter(id => held.has(id) and @pasts[id].all(earlier => held.has(earlier))))
-}
-
-fn Model.knew(self, later: Change, earlier: Change) -> Bool { @pasts[later.id].has(earlier.id) }
-
-fn is_exit_of(change: Change, person: Person) -> Bool {
-  change.action == :remove(person) or (change.action == :leave and change.author == person)
-}
-
-fn is_entry_of(change: Change, person: Person) -> Bool {
-  (change.action is :invite(whom, _) and whom == person) or (change.id == 0 and person == :ann)
-}
-
-// Whether the change deserves to stand, given the others that do.
-fn Model.is_justified(self, change: Change, standing: [Change]) -> Bool {
-  if change.action is :found | :leave { return true }
-  if change.action is :invite(whom, _) {
-    exits = standing.filter(exit => is_exit_of(exit, whom))
-    if exits.any(exit => not @knew(change, exit) and not @knew(exit, change)) { return false }
-  }
-
-  exits = standing.filter(exit => is_exit_of(exit, change.author))
-  standing.any(entry => {
-    is_entry_of(entry, change.author)
-      and entry.action is :found | :invite(_, :moderator)
-      and @knew(change, entry)
-      and exits.all(exit => @knew(entry, exit) or @knew(exit, change))
-  })
+// A test that calls this runs on both kinds of story.
+fn story(seed: u64, rule: Rule) -> World {
+  played(if each(false, true) { random_feud(seed, rule) } else { random_story(seed, rule) }, rule)
 }
 
 fn standing(group: Group) -> List<Change> {
@@ -70,12 +24,26 @@ fn holding(changes: [Change]) -> Phone {
   phone
 }
 
-fn is_from_standoff(verdict: Verdict) -> Bool {
-  verdict is :stands_in_standoff | :canceled(:outranked) | :canceled(:invitation_in_dispute)
+table fate_of(verdict: Verdict) -> Fate {
+  :stands                           => :stands
+  :stands_in_standoff               => :stands_in_standoff
+  :canceled(:outranked)             => :outranked
+  :canceled(:invitation_in_dispute) => :in_dispute
+  :canceled(_)                      => :canceled
+}
+
+fn fates(group: Group) -> Map<Id, Fate> {
+  Map.of(group.rulings, ruling => (ruling.change.id, fate_of(ruling.verdict)))
+}
+
+// The group on each phone, and on one that holds every change.
+fn groups(world: World, rule: Rule) -> List<Group> {
+  world.people().map(person => Group.on(world.phone(person), rule))
+    + [Group.on(holding(world.changes()), rule)]
 }
 
 test "any order of arrival gives the same group" (seed: u64, rule: Rule) {
-  world = played(random_story(seed, rule), rule)
+  world = story(seed, rule)
   var rng = random.new(seed)
   for person in world.people() {
     var shuffled = copy world.phone(person).held
@@ -85,7 +53,7 @@ test "any order of arrival gives the same group" (seed: u64, rule: Rule) {
 }
 
 test "a change takes effect exactly when its whole past has arrived" (seed: u64, rule: Rule) {
-  world = played(random_story(seed, rule), rule)
+  world = story(seed, rule)
   model = Model.of(world)
   for person in world.people() {
     applied = Group.on(world.phone(person), rule).rulings.map(ruling => ruling.change.id)
@@ -95,25 +63,33 @@ test "a change takes effect exactly when its whole past has arrived" (seed: u64,
   for a in model.changes {
     for b in model.changes {
       expect a.knew_of(b) == model.knew(a, b)
-      expect a.crossed(b) == (a.id != b.id and not model.knew(a, b) and not model.knew(b, a))
+      expect a.crossed(b) == model.crossed(a, b)
     }
   }
 }
 
 test "outside a standoff, a change stands exactly if it's justified" (seed: u64, rule: Rule) {
-  model = Model.of(played(random_story(seed, rule), rule))
+  model = Model.of(story(seed, rule))
   group = Group.on(holding(model.changes), rule)
   for ruling in group.rulings {
-    if is_from_standoff(ruling.verdict) {
+    if fate_of(ruling.verdict) is :stands_in_standoff | :outranked | :in_dispute {
       expect ruling.change.action is :remove(_)
     } else {
-      expect ruling.stands() == model.is_justified(ruling.change, standing(group))
+      expect ruling.stands() == model.is_justified(ruling.change, standing(group), standing(group))
     }
   }
 }
 
+test "every change meets the model's fate, in a standoff too" (seed: u64, rule: Rule) {
+  world = story(seed, rule)
+  model = Model.of(world)
+  for group in groups(world, rule) {
+    expect fates(group) == model.fates(group.rulings.map(ruling => ruling.change), rule)
+  }
+}
+
 test "an arriving invitation undoes no removal that it was unaware of" (seed: u64, rule: Rule) {
-  model = Model.of(played(random_story(seed, rule), rule))
+  model = Model.of(story(seed, rule))
   for at, invitation in model.changes {
     :invite(whom, _) = invitation.action else continue
     before = Group.on(holding(model.changes[..at]), rule)
@@ -127,15 +103,12 @@ test "an arriving invitation undoes no removal that it was unaware of" (seed: u6
 }
 
 test "the members are those invited since they last went" (seed: u64, rule: Rule) {
-  model = Model.of(played(random_story(seed, rule), rule))
-  group = Group.on(holding(model.changes), rule)
-  for person in Person.all {
-    exits = standing(group).filter(exit => is_exit_of(exit, person))
-    entries = standing(group)
-      .filter(entry => is_entry_of(entry, person) and exits.all(exit => model.knew(entry, exit)))
-    expect (group.role_of(person) is not none) == not entries.is_empty()
-    expect (group.role_of(person) == :moderator)
-      == entries.any(entry => entry.action is :found | :invite(_, :moderator))
+  world = story(seed, rule)
+  model = Model.of(world)
+  for group in groups(world, rule) {
+    for person in Person.all {
+      expect group.role_of(person) == model.role_of(person, standing(group))
+    }
   }
 }
 
@@ -157,7 +130,7 @@ fn renumbered(model: Model, edit rng: random.Rng) -> (List<Change>, Map<Id, Id>)
 }
 
 test "which of two crossed changes was made first decides nothing" (seed: u64, rule: Rule) {
-  model = Model.of(played(random_story(seed, rule), rule))
+  model = Model.of(story(seed, rule))
   var rng = random.new(seed)
   (changes, new_ids) = renumbered(model, edit rng)
   group = Group.on(holding(model.changes), rule)
@@ -168,7 +141,7 @@ test "which of two crossed changes was made first decides nothing" (seed: u64, r
 }
 
 test "a message is highlighted exactly if its sender missed an exit" (seed: u64, rule: Rule) {
-  world = played(random_story(seed, rule), rule)
+  world = story(seed, rule)
   model = Model.of(world)
   for id, outcome in world.outcomes {
     :sent(message) = outcome else continue
@@ -200,4 +173,18 @@ test "the stories reach every kind of verdict, and changes that wait" {
   expect verdicts.any(verdict => verdict is :canceled(:author_removed(_)))
   expect verdicts.any(verdict => verdict is :canceled(:author_never_joined(_)))
   expect not verdicts.has(:canceled(:not_a_moderator))
+}
+
+test "the feuds often reach each end of a standoff, and the model agrees on them all" {
+  set_time_limit(120s)
+  var counts = Map<Fate, Int>()
+  for seed in 0..300 {
+    rule = if seed % 3 == 0 { Rule.both_go } else { Rule.senior_stays }
+    model = Model.of(played(random_feud(u64(seed), rule), rule))
+    found = fates(Group.on(holding(model.changes), rule))
+    expect found == model.fates(model.changes, rule)
+    for _, fate in found { counts.increment(fate) }
+  }
+
+  expect Fate.all.all(fate => counts[fate] >= 100)
 }

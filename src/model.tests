@@ -1,0 +1,160 @@
+// A plain model of the rules in README.md, which must share no logic with the code that it checks.
+// It keeps whole sets of ids where the program has vector clocks, and starts again from all the
+// changes where the program keeps track of threats.
+import ./change { Change, Id, Person, Role }
+import ./standoff { Rule }
+import ./world { World }
+
+// For each change and message, every change that had taken effect on its author's phone.
+pub data Model { pasts: Map<Id, Set<Id>>, changes: List<Change> }
+
+pub fn Model.of(world: World) -> Model {
+  var model = Model { pasts: Map.of_pairs([(0, Set<Id>())]), changes: world.changes() }
+  for id in 1..=world.last_step() {
+    author = match world.outcomes[id] {
+      :made(change) => change.author
+      :sent(message) => message.sender
+      :delivered(_) | :refused(_) => continue
+    }
+
+    past = model.in_effect(world.rewound(id - 1).arrivals_on(author))
+    model.pasts[id] = past
+  }
+
+  model
+}
+
+pub fn Model.in_effect(self, held: [Id]) -> Set<Id> {
+  ids = @changes.map(change => change.id)
+  Set.of(ids.filter(id => held.has(id) and @pasts[id].all(earlier => held.has(earlier))))
+}
+
+pub fn Model.knew(self, later: Change, earlier: Change) -> Bool { @pasts[later.id].has(earlier.id) }
+
+pub fn Model.crossed(self, a: Change, b: Change) -> Bool {
+  a.id != b.id and not @knew(a, b) and not @knew(b, a)
+}
+
+pub fn is_exit_of(change: Change, person: Person) -> Bool {
+  change.action == :remove(person) or (change.action == :leave and change.author == person)
+}
+
+fn is_entry_of(change: Change, person: Person) -> Bool {
+  (change.action is :invite(whom, _) and whom == person) or (change.id == 0 and person == :ann)
+}
+
+pub fn Model.role_of(self, person: Person, standing: [Change]) -> Role? {
+  exits = standing.filter(exit => is_exit_of(exit, person))
+  entries =
+    standing.filter(entry => is_entry_of(entry, person) and exits.all(exit => @knew(entry, exit)))
+  if entries.is_empty() { return none }
+  if entries.all(entry => entry.action is :invite(_, :member)) { :member } else { :moderator }
+}
+
+pub fn Model.appointed_author(self, entry: Change, change: Change) -> Bool {
+  is_entry_of(entry, change.author)
+    and entry.action is :found | :invite(_, :moderator)
+    and @knew(change, entry)
+}
+
+// Whether the exit took away what the entry allowed the change's author to do.
+fn Model.ousts(self, exit: Change, entry: Change, change: Change) -> Bool {
+  is_exit_of(exit, change.author) and not @knew(entry, exit) and not @knew(exit, change)
+}
+
+pub fn Model.bars(self, exit: Change, change: Change) -> Bool {
+  change.action is :invite(whom, _) and is_exit_of(exit, whom) and @crossed(exit, change)
+}
+
+// The entries that the change can rest on, despite those exits.
+fn Model.grounds(self, change: Change, entries: [Change], exits: [Change]) -> List<Change> {
+  entries.filter(entry => {
+    @appointed_author(entry, change) and not exits.any(exit => @ousts(exit, entry, change))
+  })
+}
+
+// Whether the change deserves to stand, if those entries and those exits do.
+pub fn Model.is_justified(self, change: Change, entries: [Change], exits: [Change]) -> Bool {
+  if change.action is :found | :leave { return true }
+  not exits.any(exit => @bars(exit, change)) and not @grounds(change, entries, exits).is_empty()
+}
+
+pub type Fate = stands | canceled | stands_in_standoff | outranked | in_dispute
+
+// The changes that are known to stand, those that aren't decided yet, and both together.
+type Progress { sure: List<Change>, undecided: List<Change>, possible: List<Change> }
+
+// What becomes of each of the changes, on a phone where just those have taken effect.
+pub fn Model.fates(self, changes: [Change], rule: Rule) -> Map<Id, Fate> {
+  var fates = Map<Id, Fate>()
+  while fates.size < changes.size {
+    sure = changes.filter(change => fates.get(change.id) is some(:stands | :stands_in_standoff))
+    undecided = changes.filter(change => not fates.has(change.id))
+    decided = @next_fates(Progress { sure, undecided, possible: sure + undecided }, rule)
+    if decided.is_empty() { panic("the rules decide nothing") }
+    for id, fate in decided { fates[id] = fate }
+  }
+
+  fates
+}
+
+// Decides what doesn't depend on anything undecided, or failing that, a standoff.
+fn Model.next_fates(self, now: Progress, rule: Rule) -> Map<Id, Fate> {
+  safe = now.undecided.filter(change => @is_justified(change, now.sure, now.possible))
+  if not safe.is_empty() { return all_get(safe, :stands) }
+
+  lost = now.undecided.filter(change => not @is_justified(change, now.possible, now.sure))
+  if not lost.is_empty() { return all_get(lost, :canceled) }
+
+  removals = @standoff(now)
+  by_allies = removals.filter(removal => @grounds(removal, now.sure, now.sure).is_empty())
+  if 0 < by_allies.size < removals.size { return all_get(by_allies, :in_dispute) }
+  if by_allies == removals or rule == :both_go { return all_get(removals, :stands_in_standoff) }
+
+  entries = removals.flat_map(removal => @grounds(removal, now.sure, now.sure))
+  senior = @senior(entries)
+  all_get(removals.filter(removal => is_exit_of(removal, senior)), :outranked)
+}
+
+fn all_get(changes: [Change], fate: Fate) -> Map<Id, Fate> {
+  Map.of(changes, change => (change.id, fate))
+}
+
+// Whose entry built on the fewest changes. A tie goes by name.
+fn Model.senior(self, entries: [Change]) -> Person {
+  fewest = entries.map(entry => @pasts[entry.id].size).min()
+  earliest = entries.filter(entry => @pasts[entry.id].size == fewest)
+  tied = Person.all.filter(person => earliest.any(entry => is_entry_of(entry, person)))
+  tied.sorted_by(person => person.title)[0]
+}
+
+// Removals that each hang on all of them, and on no other. It takes the latest standoff, where the
+// program takes an early one, since that mustn't matter.
+fn Model.standoff(self, now: Progress) -> List<Change> {
+  removals = now.undecided.filter(change => change.action is :remove(_))
+  hangs_on = Map.of(removals, removal => (removal.id, @removals_behind(removal, now)))
+  one = removals.last_where(removal => {
+    hangs_on[removal.id].has(removal)
+      and hangs_on[removal.id].all(other => hangs_on[other.id].has(removal))
+  }) else panic("only a standoff leaves changes undecided")
+
+  hangs_on[one.id]
+}
+
+// The undecided removals that this change's fate hangs on, however indirectly.
+fn Model.removals_behind(self, start: Change, now: Progress) -> List<Change> {
+  var reached = Set<Id>(), to_visit: List<Change> = [start]
+  while to_visit.pop() is some(change) {
+    entries = @grounds(change, now.possible, now.sure)
+    for other in now.undecided {
+      matters =
+        @bars(other, change) or entries.any(entry => other == entry or @ousts(other, entry, change))
+      if matters and not reached.has(other.id) {
+        reached.add(other.id)
+        to_visit.push(other)
+      }
+    }
+  }
+
+  now.undecided.filter(change => reached.has(change.id) and change.action is :remove(_))
+}
