@@ -5,6 +5,7 @@
   program has two rules and a key to switch: "both go", which is the default, and "senior stays".
 - **Can anything undo a removal?** An invitation made unaware of it can't. But a removal is canceled
   if its author turns out to have been removed too, and its target is then still in the group.
+  That can come to light as an invitation arrives, if the author's removal was waiting for it.
 - **Is a message highlighted if the removal is made after it was sent?** No. The removal has to come
   earlier in the script, since until then there was nothing for the sender to receive.
 - **Is it still highlighted if that removal is later canceled, or the person is invited back?** Yes,
@@ -13,7 +14,8 @@
 ## Rules that must always hold
 1. Phones that hold the same changes show the same members, whatever order those arrived in.
 2. A change waits until those it builds on have arrived, and no longer.
-3. An invitation made without knowledge of a removal never undoes that removal.
+3. An invitation made without knowledge of a removal never undoes that removal. A change's fate on a
+   phone alters only when a removal or a departure takes effect there, on arrival or after waiting.
 4. Nobody is in the group without an invitation, and nobody who left is pulled back in by an
    invitation that was made unaware of their leaving.
 5. A message is highlighted exactly when it's addressed to someone whose removal or departure hadn't
@@ -33,6 +35,8 @@
 - Crossed invitations with different roles make a moderator.
 - Seniority goes by how many changes a moderator's invitation built on, and then by name. Someone who
   comes back starts afresh.
+- A change that's canceled for several reasons is explained by one of them. Which one can switch as
+  other changes arrive.
 - A group can end up with no moderators, or no members.
 - Deleting a step also deletes the steps that pass on what it made.
 - Saving renumbers the steps and keeps the comments. It asks before it replaces a file that was

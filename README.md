@@ -78,8 +78,11 @@ and Ida. Numbers are optional, except on a step that a later one passes on.
 ## What's only tested
 Which changes stand is only tested, by examples and on random stories against a plain model. So is
 the record of what each change knew of, on which the proofs rest, and who a message is addressed to.
-Those stories also check that an arriving invitation changes no other change's fate, and that it
-doesn't matter which of two crossed changes came first. Who wins a standoff is tested by examples.
+Those stories also check who wins a standoff, and that it doesn't matter which of two crossed changes
+came first.
+
+In any order of arrival, an invitation that takes effect alters no other change's fate. But its
+arrival can release a removal or a departure that was waiting for it, and that one can.
 
 Exchanges, editing, the screen, and loading and saving are only tested too.
 

@@ -3,7 +3,7 @@ import random
 import ./change { Change, Id, Person }
 import ./group { Group }
 import ./helpers { played, random_feud, random_story }
-import ./membership { Verdict }
+import ./membership { Ruling, Verdict }
 import ./model as plain { Fate, Model, is_exit_of }
 import ./phone { Phone }
 import ./standoff { Rule }
@@ -88,6 +88,30 @@ test "every change meets the model's fate, in a standoff too" (seed: u64, rule: 
   }
 }
 
+fn has_true_reason(ruling: Ruling, group: Group, model: Model) -> Bool {
+  :canceled(reason) = ruling.verdict else return true
+  change = ruling.change
+  match reason {
+    :unaware_of_exit(id) => standing(group).any(exit => exit.id == id and model.bars(exit, change))
+    :author_removed(id) => standing(group).any(exit => {
+      exit.id == id and exit.action == :remove(change.author) and not model.knew(exit, change)
+    })
+    :author_never_joined(id) => group.ruling(id) is some(entry)
+      and not entry.stands()
+      and model.appointed_author(entry.change, change)
+    :outranked | :invitation_in_dispute => change.action is :remove(_)
+    :not_a_moderator => false  // The author's phone would have refused the step.
+  }
+}
+
+test "the reason given for canceling a change is true" (seed: u64, rule: Rule) {
+  world = story(seed, rule)
+  model = Model.of(world)
+  for group in groups(world, rule) {
+    for ruling in group.rulings { expect has_true_reason(ruling, group, model) }
+  }
+}
+
 test "an arriving invitation undoes no removal that it was unaware of" (seed: u64, rule: Rule) {
   model = Model.of(story(seed, rule))
   for at, invitation in model.changes {
@@ -100,6 +124,79 @@ test "an arriving invitation undoes no removal that it was unaware of" (seed: u6
       standing(before).any(exit => is_exit_of(exit, whom) and not model.knew(invitation, exit))
     if is_unaware { expect after.members == before.members }
   }
+}
+
+// Delivers the changes in a random order, and passes on the group before and after each arrival.
+fn for_each_arrival(model: Model, seed: u64, rule: Rule, check: fn(Group, Group)) {
+  var rng = random.new(seed), phone = Phone.new(), before = Group.on(Phone.new(), rule)
+
+  // A full shuffle would leave nearly everything waiting until the end.
+  max_delay = 1 + rng.below(2 * model.changes.size)
+  due = Map.of_pairs(
+    List.filled_by(model.changes.size, at => (model.changes[at].id, at + rng.below(max_delay)))
+  )
+  for change in model.changes.sorted_by(change => due[change.id]) {
+    phone.receive(change)
+    after = Group.on(phone, rule)
+    expect Set.of(fates(after).keys()) == model.in_effect(phone.held.map(held => held.id))
+    check(before, after)
+    before = after
+  }
+}
+
+// The change that arrived, unless it has to wait, and the waiting ones that it released.
+fn took_effect(before: Group, after: Group) -> List<Change> {
+  after.rulings.map(ruling => ruling.change).filter(change => before.ruling(change.id) is none)
+}
+
+test "in any order, only an exit that takes effect alters a fate" (seed: u64, rule: Rule) {
+  check_invitations_alter_nothing(seed, rule)
+}
+
+test "a change that's canceled for two reasons may be given either, and stays canceled" {
+  check_invitations_alter_nothing(11242275358295804131, :both_go)
+}
+
+fn check_invitations_alter_nothing(seed: u64, rule: Rule) {
+  model = Model.of(story(seed, rule))
+  for_each_arrival(model, seed, rule, (before, after) => {
+    // The arrival does what its changes do one at a time, and each invitation only adds itself.
+    var group = before, changes = before.rulings.map(ruling => ruling.change)
+    for change in took_effect(before, after) {
+      changes.push(change)
+      next = Group.on(holding(changes), rule)
+      if change.action is :invite(_, _) {
+        expect group.rulings.all(was => {
+          now = next.ruling(was.change.id) else return false
+          fate_of(now.verdict) == fate_of(was.verdict) and has_true_reason(now, next, model)
+        })
+      }
+
+      group = next
+    }
+
+    expect group == after
+  })
+}
+
+test "in any order, unaware invitations alone bring nobody back" (seed: u64, rule: Rule) {
+  model = Model.of(story(seed, rule))
+  for_each_arrival(model, seed, rule, (before, after) => {
+    arrived = took_effect(before, after)
+    has_new_exit = arrived.any(change => change.action is :remove(_) | :leave)
+    for person in Person.all {
+      if before.role_of(person) is not none or after.role_of(person) is none { continue }
+      for exit in standing(before).filter(change => is_exit_of(change, person)) {
+        if standing(after).has(exit) {
+          expect standing(after).any(
+            entry => entry.action is :invite(whom, _) and whom == person and model.knew(entry, exit)
+          )
+        } else {
+          expect has_new_exit and exit.action is :remove(_)
+        }
+      }
+    }
+  })
 }
 
 test "the members are those invited since they last went" (seed: u64, rule: Rule) {

@@ -106,3 +106,28 @@ test "a message that hasn't arrived doesn't hold up a later removal" {
   world = after([:say(:ann, "hi"), :remove(:ann, :cy), :pass(:ann, 5, :ben)])
   expect members_on(world, :ben) == "Ann Ben"
 }
+
+test "an invitation can release a waiting removal, which can cancel a removal that it crossed" {
+  var world = World.new(4)
+  is_removal_waiting = each(true, false)
+  steps: List<Step> = [
+    :invite(:ann, :ben, :moderator),
+    :invite(:ann, :dee, :member),
+    :exchange_all,
+    :remove(:ann, :dee),
+    :invite(:ben, :cy, :moderator),
+    :exchange(:ben, :cy),
+    :remove(:cy, :ann),
+  ]
+  for step in steps { world.play(step, :both_go) }
+  if is_removal_waiting { world.play(:pass(:cy, 7, :ann), :both_go) }
+  expect members_on(world, :ann) == "Ann Ben"
+
+  world.play(:pass(:ben, 5, :ann), :both_go)
+  verdict = Group.on(world.phone(:ann), :both_go).ruling(4)?.verdict
+  if is_removal_waiting {
+    expect members_on(world, :ann) == "Ben Cy Dee" and verdict == :canceled(:author_removed(7))
+  } else {
+    expect members_on(world, :ann) == "Ann Ben Cy" and verdict == :stands
+  }
+}
