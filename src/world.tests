@@ -1,3 +1,5 @@
+import ./helpers { random_feud, random_story, story_phones }
+
 // Ann and Ben are moderators and Cy is a member. Dee isn't in the group. All four know that.
 const setup: List<Step> = [
   :invite(:ann, :ben, :moderator),
@@ -129,5 +131,39 @@ test "an invitation can release a waiting removal, which can cancel a removal th
     expect members_on(world, :ann) == "Ben Cy Dee" and verdict == :canceled(:author_removed(7))
   } else {
     expect members_on(world, :ann) == "Ann Ben Cy" and verdict == :stands
+  }
+}
+
+// What a step that isn't refused offers to this phone, which may have some of it already.
+fn offered(step: Step, before: World, person: Person) -> List<Id> {
+  match step {
+    :invite(by, _, _) | :remove(by, _) | :leave(by) | :say(by, _) if by == person => [
+      before.outcomes.size,
+    ]
+    :exchange(a, b) if person == a or person == b => before.arrivals_on(a) + before.arrivals_on(b)
+    :exchange_all => before.arrivals.join([])
+    :pass(_, id, to) if to == person => [id]
+    else => []
+  }
+}
+
+test "each step delivers just what it should, and can be rewound" (seed: u64, rule: Rule) {
+  var world = World.new(story_phones)
+  for step in if each(false, true) { random_feud(seed, rule) } else { random_story(seed, rule) } {
+    before = copy world
+    world.play(step, rule)
+    expect world.rewound(before.last_step()) == before
+
+    is_refused = world.outcomes.last() is some(:refused(_))
+    for person in world.people() {
+      had = before.arrivals_on(person)
+      offer = offered(step, before, person)
+      fresh = List
+        .filled_by(world.outcomes.size, id => Id(id))
+        .filter(id => not is_refused and offer.has(id) and not had.has(id))
+      expect world.arrivals_on(person) == had + fresh
+      expect world.phone(person).held
+        == world.changes().filter(change => had.has(change.id) or fresh.has(change.id))
+    }
   }
 }
