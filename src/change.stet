@@ -60,6 +60,20 @@ pub fn Change.role(self) -> Role? {
   }
 }
 
-pub fn Change.admits(self, person: Person) -> Bool { @subject() == person and @role() is not none }
+pub fn Change.admits(self, person: Person) -> Bool {
+  claim result
+    == ((@action is :invite(whom, _) and whom == person)
+      or (@action is :found and @author == person))
 
-pub fn Change.takes_out(self, person: Person) -> Bool { @subject() == person and @role() is none }
+  @subject() == person and @role() is not none
+}
+
+pub fn Change.takes_out(self, person: Person) -> Bool {
+  claim result == (@action == :remove(person) or (@action is :leave and @author == person))
+
+  @subject() == person and @role() is none
+}
+
+pub spec fn Change.makes_moderator(self, person: Person) -> Bool {
+  @action == :invite(person, :moderator) or (@action is :found and @author == person)
+}

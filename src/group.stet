@@ -28,6 +28,11 @@ pub fn Group.on(phone: Phone, rule: Rule) -> Group {
       == membership.is_admitted(result.rulings, person)
   }
 
+  // A member is a moderator exactly if one of those invitations made them one.
+  claim every member in result.members {
+    (member.role == :moderator) == membership.is_moderator(result.rulings, member.person)
+  }
+
   // The rulings are on the changes that aren't waiting, and on no others.
   claim result.rulings.map(ruling => ruling.change) == phone.applied()
 

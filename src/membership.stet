@@ -35,10 +35,14 @@ fn still_admits(rulings: [Ruling], entry: Ruling, person: Person) -> Bool {
 // they're a moderator.
 pub fn role_of(rulings: [Ruling], person: Person) -> Role? {
   claim (result is not none) == is_admitted(rulings, person)
+  claim (result == :moderator) == is_moderator(rulings, person)
 
   var role: Role? = none
   for at, entry in rulings {
     invariant (role is not none) == any i in 0..at { still_admits(rulings, rulings[i], person) }
+    invariant (role == :moderator) == any i in 0..at {
+      still_admits(rulings, rulings[i], person) and rulings[i].change.makes_moderator(person)
+    }
 
     if role != :moderator and still_admits(rulings, entry, person) { role = entry.change.role() }
   }
@@ -48,15 +52,29 @@ pub fn role_of(rulings: [Ruling], person: Person) -> Role? {
 
 pub spec fn is_admitted(rulings: [Ruling], person: Person) -> Bool {
   any entry in rulings {
-    entry.stands() and entry.change.admits(person) and every exit in rulings {
-      if exit.stands() and exit.change.takes_out(person) { entry.change.knew_of(exit.change) }
-    }
+    entry.change.admits(person) and is_current(rulings, entry, person)
+  }
+}
+
+pub spec fn is_moderator(rulings: [Ruling], person: Person) -> Bool {
+  any entry in rulings {
+    entry.change.makes_moderator(person) and is_current(rulings, entry, person)
+  }
+}
+
+spec fn is_current(rulings: [Ruling], entry: Ruling, person: Person) -> Bool {
+  entry.stands() and every exit in rulings {
+    if exit.stands() and exit.change.takes_out(person) { entry.change.knew_of(exit.change) }
   }
 }
 
 pub fn members(rulings: [Ruling]) -> List<Member> {
   claim every person: Person {
     (any member in result { member.person == person }) == is_admitted(rulings, person)
+  }
+
+  claim every member in result {
+    (member.role == :moderator) == is_moderator(rulings, member.person)
   }
 
   Person.all.filter_map(person => role_of(rulings, person).map(role => Member { person, role }))

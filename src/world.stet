@@ -1,6 +1,7 @@
 // All the simulated phones, and what a step of the script does to them.
 import ./change { Action, Change, Id, Person, founding, max_phones }
 import ./group { Group }
+import ./membership { Ruling, is_admitted, is_moderator }
 import ./message { Message, missed_exits }
 import ./phone { Phone }
 import ./standoff { Rule }
@@ -68,6 +69,21 @@ pub fn World.refusal(self, step: Step, rule: Rule) -> Refusal? {
 }
 
 fn World.outcome_of(self, step: Step, rule: Rule) -> Outcome {
+  // A phone acts exactly when the group that it shows allows that, and does what the step says.
+  claim if step is :invite(by, _, _) | :remove(by, _) | :leave(by) | :say(by, _) {
+    succeeds == is_allowed(step, Group.on(@phone(by), rule).rulings)
+  }
+
+  claim if succeeds {
+    match step {
+      :invite(by, whom, role) => is_change(result, by, :invite(whom, role))
+      :remove(by, whom) => is_change(result, by, :remove(whom))
+      :leave(by) => is_change(result, by, :leave)
+      :say(by, text) => result is :sent(message) and message == @compose(by, text, rule)
+      :exchange(_, _) | :exchange_all | :pass(_, _, _) => result is :delivered(_)
+    }
+  }
+
   match step {
     :invite(by, whom, role) => {
       seen = @moderated_by(by, rule)
@@ -98,6 +114,19 @@ fn World.outcome_of(self, step: Step, rule: Rule) -> Outcome {
   }
 }
 
+spec fn is_allowed(step: Step, seen: [Ruling]) -> Bool {
+  match step {
+    :invite(by, whom, _) => is_moderator(seen, by) and not is_admitted(seen, whom)
+    :remove(by, whom) => is_moderator(seen, by) and is_admitted(seen, whom) and whom != by
+    :leave(by) | :say(by, _) => is_admitted(seen, by)
+    :exchange(_, _) | :exchange_all | :pass(_, _, _) => true
+  }
+}
+
+spec fn is_change(outcome: Outcome, author: Person, action: Action) -> Bool {
+  outcome is :made(change) and change.author == author and change.action == action
+}
+
 // The group on this person's phone, which has to show them as a member.
 fn World.joined_by(self, person: Person, rule: Rule) -> Group {
   seen = Group.on(@phone(person), rule)
@@ -116,6 +145,15 @@ fn World.make(self, author: Person, action: Action) -> Outcome {
 }
 
 fn World.compose(self, sender: Person, text: Str, rule: Rule) -> Message {
+  // A message goes to everyone else who's in the group on the sender's phone, and to nobody else.
+  claim if succeeds {
+    every person: Person {
+      result.recipients.has(person)
+        == (person != sender and is_admitted(Group.on(@phone(sender), rule).rulings, person))
+    }
+  }
+
+  claim if succeeds { result.sender == sender and result.text == text }
   claim if succeeds {
     result.is_highlighted() == any outcome in @outcomes {
       outcome is :made(exit)
