@@ -3,6 +3,7 @@ import ./change { Id, Person, Role }
 import ./membership { Member, Ruling }
 import ./phone { Phone }
 import ./resolution
+import ./rules
 import ./standoff { Rule }
 
 pub data Group { rulings: List<Ruling>, members: List<Member> }
@@ -31,6 +32,16 @@ pub fn Group.on(phone: Phone, rule: Rule) -> Group {
   // A member is a moderator exactly if one of those invitations made them one.
   claim every member in result.members {
     (member.role == :moderator) == membership.is_moderator(result.rulings, member.person)
+  }
+
+  // Outside a standoff, a change stands exactly if the rules say so.
+  claim every ruling in result.rulings { rules.obeys_rules(result.rulings, ruling) }
+
+  // Whatever else happens, someone who left is back only by an invitation that knew of it.
+  claim every exit in phone.applied() {
+    if exit.action is :leave and result.role_of(exit.author) is not none {
+      any held in phone.held { held.admits(exit.author) and held.knew_of(exit) }
+    }
   }
 
   // The rulings are on the changes that aren't waiting, and on no others.

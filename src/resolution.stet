@@ -3,9 +3,12 @@
 // A removal cancels what its target did unseen by the remover, and that may be another removal. So
 // changes are settled in rounds. One stays open while a removal that would cancel it is open, and
 // when a round settles nothing, the open removals are in a standoff.
+part proofs/resolution
+
 import graph { Graph }
 import ./change { Change, Person, max_phones }
 import ./membership { Reason, Ruling, Verdict }
+import ./rules { appoints, bars, is_from_standoff, is_justified, obeys_rules, ousts }
 import ./standoff { Party, Rule }
 
 // An open change has the positions of the open removals that could cancel it.
@@ -19,32 +22,58 @@ type Resolver {
   appointments: List<List<Size>>,
   exits: List<List<Size>>,
 }
+  claim @states.size == @changes.size
+  claim lists_appointments(@appointments, @changes, @changes.size)
+  claim lists_exits(@exits, @changes, @changes.size)
 
 // `changes` has to have each change after those it builds on.
 pub fn resolve(changes: [Change], rule: Rule) -> List<Ruling> {
   claim result.size == changes.size
   claim every i in 0..changes.size { result[i].change == changes[i] }
 
+  // Outside a standoff, a change stands exactly if the rules say so. Only removals are in one.
+  claim every ruling in result { obeys_rules(result, ruling) }
+
   states = settle_all(changes, rule)
-  List.filled_by(changes.size, at => {
+  rulings = List.filled_by(changes.size, at => {
     :settled(verdict) = states[at] else panic("every change has been settled")
     Ruling { change: changes[at], verdict }
   })
+
+  prove are_rulings_of(rulings, changes, states)
+  prove every at in 0..changes.size { obeys_rules(rulings, rulings[at]) } by {
+    conclusions_are_the_rules(rulings, changes, states, changes[at])
+  }
+
+  rulings
 }
 
 fn settle_all(changes: [Change], rule: Rule) -> List<State> {
+  claim is_sound(changes, result)
+
   var resolver = Resolver.new(changes)
   for at in 0..changes.size {
-    while resolver.states[at] is :open(_) { resolver.run_round(at, rule) }
+    invariant resolver.changes == changes and is_sound(changes, resolver.states)
+
+    while resolver.states[at] is :open(_) {
+      invariant resolver.changes == changes and is_sound(changes, resolver.states)
+
+      resolver.run_round(at, rule)
+    }
   }
 
   resolver.states
 }
 
 fn Resolver.new(changes: [Change]) -> Resolver {
+  claim result.changes == changes and every state in result.states { state is :open(_) }
+
   var appointments = List.filled(max_phones, List<Size>())
   var exits = List.filled(max_phones, List<Size>())
   for at, change in changes {
+    invariant lists_appointments(appointments, changes, at)
+    invariant lists_exits(exits, changes, at)
+
     if change.role() == :moderator { appointments[Int(change.subject())].push(at) }
     if change.role() is none { exits[Int(change.subject())].push(at) }
   }
@@ -55,10 +84,17 @@ fn Resolver.new(changes: [Change]) -> Resolver {
 // Judges the earliest open change, and goes on only as far as the threats to it lead. The rest of
 // a long history can wait until the conflicts before it are settled, which keeps threats few.
 fn Resolver.run_round(edit self, first: Size, rule: Rule) {
+  proved require is_sound(@changes, @states)
+  claim @changes == old @changes and is_sound(@changes, @states)
+
   var at = first, last = first, has_settled_any = false
   while at <= last {
+    invariant is_sound(@changes, @states)
+
     if @states[at] is :open(_) {
+      spec before = @states
       @states[at] = @judge(@changes[at])
+      proof stays_sound(@changes, before, @states)
       match @states[at] {
         :settled(_) => has_settled_any = true
         :open(threats) => for threat in threats { last = max(last, threat) }
@@ -72,6 +108,10 @@ fn Resolver.run_round(edit self, first: Size, rule: Rule) {
 }
 
 fn Resolver.judge(self, change: Change) -> State {
+  claim is_ordinary(result)
+  claim if is_upheld(result) { settled_only(@changes, @states).can_uphold(change) }
+  claim if is_canceled(result) { settled_only(@changes, @states).can_cancel(change) }
+
   match change.action {
     :found | :leave => :settled(:stands)
     :remove(_) => @authority(change)
@@ -89,8 +129,31 @@ fn Resolver.survives(
   cancels: fn(Change) -> Bool,
   reason: fn(Change) -> Reason,
 ) -> State {
+  claim result is :open(_) | :settled(:stands) or any at in 0..@changes.size {
+    @changes[at].takes_out(person)
+      and cancels(@changes[at])
+      and is_upheld(@states[at])
+      and result is :settled(:canceled(given))
+      and given == reason(@changes[at])
+  }
+
+  claim if not is_canceled(result) {
+    every at in 0..@changes.size {
+      if @changes[at].takes_out(person) and cancels(@changes[at]) {
+        is_canceled(@states[at])
+          or (@states[at] is :open(_) and result is :open(open) and open.has(at))
+      }
+    }
+  }
+
   var threats = Set<Size>()
-  for _, at in reverse @exits[Int(person)] {
+  for i, at in reverse @exits[Int(person)] {
+    invariant every done in @exits[Int(person)][i..] {
+      if cancels(@changes[done]) {
+        is_canceled(@states[done]) or (@states[done] is :open(_) and threats.has(done))
+      }
+    }
+
     if not cancels(@changes[at]) { continue }
     match @states[at] {
       :settled(:canceled(_)) => {}
@@ -104,8 +167,17 @@ fn Resolver.survives(
 
 // The author needs just one appointment that holds. If none does, the latest gives the reason.
 fn Resolver.authority(self, change: Change) -> State {
+  claim is_ordinary(result)
+  claim if is_upheld(result) { settled_only(@changes, @states).can_authorize(change) }
+  claim if is_canceled(result) { settled_only(@changes, @states).can_forbid(change) }
+
   var state: State? = none
-  for _, at in reverse @appointments[Int(change.author)] {
+  for i, at in reverse @appointments[Int(change.author)] {
+    invariant if state is some(so_far) { is_ordinary(so_far) and not is_upheld(so_far) }
+    invariant state is some(:open(_)) or every done in @appointments[Int(change.author)][i..] {
+      if change.knew_of(@changes[done]) { settled_only(@changes, @states).can_lapse(done, change) }
+    }
+
     if not change.knew_of(@changes[at]) { continue }
     by_this = @authority_by(at, change)
     if by_this is :settled(:stands) { return by_this }
@@ -118,6 +190,15 @@ fn Resolver.authority(self, change: Change) -> State {
 // An appointment holds for a change if it stands, and each removal of the author is known to have
 // come before the appointment or after the change.
 fn Resolver.authority_by(self, appointment_at: Size, change: Change) -> State {
+  claim is_ordinary(result)
+  claim if is_upheld(result) {
+    settled_only(@changes, @states).can_hold(appointment_at, change)
+  }
+
+  claim if is_canceled(result) {
+    settled_only(@changes, @states).can_lapse(appointment_at, change)
+  }
+
   appointment = @changes[appointment_at]
   if @states[appointment_at] is :settled(:canceled(_)) {
     return :settled(:canceled(:author_never_joined(appointment.id)))
@@ -154,14 +235,28 @@ fn either(a: State, b: State) -> State {
 }
 
 fn Resolver.end_standoff(edit self, removals: [Size], rule: Rule) {
+  proved require is_sound(@changes, @states)
+  proved require every at in removals {
+    at < @changes.size and @states[at] is :open(_) and @changes[at].action is :remove(_)
+  }
+
+  claim @changes == old @changes and is_sound(@changes, @states)
+
   verdicts = standoff.decide(removals.map(at => @party(@changes[at])), rule)
   if verdicts.is_empty() {
     panic("every moderator in a standoff is the target of a removal in it")
   }
 
   for at in removals {
+    invariant @states.size == @changes.size
+    invariant every i in 0..@states.size {
+      identical(@states[i], (old @states)[i]) or (removals.has(i) and not is_ordinary(@states[i]))
+    }
+
     if verdicts.get(@changes[at].id) is some(verdict) { @states[at] = :settled(verdict) }
   }
+
+  proof stays_sound(@changes, old @states, @states)
 }
 
 // Seniority dates from the earliest appointment that stands and that the removal can still rest on.
@@ -179,6 +274,13 @@ fn Resolver.party(self, removal: Change) -> Party {
 // Returns open removals that all threaten each other, and that no other removal threatens. Every
 // open change in the range has to have been judged since anything was last settled.
 fn Resolver.find_standoff(self, first: Size, last: Size) -> List<Size> {
+  claim every at in result {
+    at <= last
+      and at < @changes.size
+      and @states[at] is :open(_)
+      and @changes[at].action is :remove(_)
+  }
+
   removals = List
     .filled_by(last + 1 - first, i => first + i)
     .filter(at => @states[at] is :open(_) and @changes[at].action is :remove(_))

@@ -1,6 +1,7 @@
 // What happens when removals would cancel each other, as when two moderators remove each other.
 import ./change { Change, Id }
 import ./membership { Verdict }
+import ./rules
 
 pub table Rule | title: Str {
   both_go      | "both go"
@@ -21,6 +22,10 @@ pub data Party { removal: Change, joined_after: Size? }
 // Rules on one or more of the removals. Ordinary rules then settle the rest, or they form a smaller
 // standoff.
 pub fn decide(parties: [Party], rule: Rule) -> Map<Id, Verdict> {
+  claim every id: Id {
+    if result.get(id) is some(verdict) { rules.is_from_standoff(verdict) }
+  }
+
   // These count for nothing against an established moderator's removal. Otherwise someone who's
   // being removed could undo that by inviting an ally. If there are only allies, the removals win.
   allies = parties.filter(party => party.joined_after is none)
@@ -43,5 +48,9 @@ pub fn decide(parties: [Party], rule: Rule) -> Map<Id, Verdict> {
 }
 
 fn rule_on(parties: [Party], verdict: Verdict) -> Map<Id, Verdict> {
+  claim every id: Id {
+    result.get(id) == if any party in parties { party.removal.id == id } { verdict } else { none }
+  }
+
   Map.of(parties, party => (party.removal.id, verdict))
 }
