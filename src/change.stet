@@ -77,3 +77,10 @@ pub fn Change.takes_out(self, person: Person) -> Bool {
 pub spec fn Change.makes_moderator(self, person: Person) -> Bool {
   @action == :invite(person, :moderator) or (@action is :found and @author == person)
 }
+
+// Each change comes after those it builds on.
+pub spec fn is_in_causal_order(changes: [Change]) -> Bool {
+  every i in 0..changes.size {
+    every j in i..changes.size { not changes[i].knew_of(changes[j]) }
+  }
+}

@@ -37,6 +37,18 @@ pub fn Group.on(phone: Phone, rule: Rule) -> Group {
   // Outside a standoff, a change stands exactly if the rules say so.
   claim every ruling in result.rulings { rules.obeys_rules(result.rulings, ruling) }
 
+  // A standoff is declared only where those rules can't decide.
+  claim every ruling in result.rulings {
+    if rules.is_from_standoff(ruling.verdict) {
+      resolution.is_deadlocked(result.rulings, ruling.change)
+    }
+  }
+
+  // A change that nothing conflicts with stands, under either rule for standoffs.
+  claim every at, ruling in result.rulings {
+    if rules.is_unchallenged(result.rulings, at) { ruling.verdict is :stands }
+  }
+
   // Whatever else happens, someone who left is back only by an invitation that knew of it.
   claim every exit in phone.applied() {
     if exit.action is :leave and result.role_of(exit.author) is not none {

@@ -1,5 +1,5 @@
 // The changes that one phone holds, and which of them have to wait.
-import ./change { Action, Change, Id, Knowledge, Person, founding, max_phones }
+import ./change { Action, Change, Id, Knowledge, Person, founding, is_in_causal_order, max_phones }
 
 pub type Phone { pub readonly held: List<Change> }
   // Changes are kept by id, so that nothing which reads them can tell the order of their arrival.
@@ -40,8 +40,11 @@ pub fn Phone.applied(self) -> List<Change> {
     if is_ready(change, result) { result.has(change) }
   }
 
+  claim is_by_id(result) and is_in_causal_order(result)
+
   var applied = List<Change>(), ids = Set<Id>()
   for at, change in @held {
+    invariant is_by_id(applied)
     invariant every id: Id { ids.has(id) == has_id(applied, id) }
     invariant every done in applied { @held[..at].has(done) and is_ready(done, applied) }
     invariant every done in @held[..at] {

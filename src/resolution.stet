@@ -3,12 +3,14 @@
 // A removal cancels what its target did unseen by the remover, and that may be another removal. So
 // changes are settled in rounds. One stays open while a removal that would cancel it is open, and
 // when a round settles nothing, the open removals are in a standoff.
-part proofs/resolution
+part outlook, proofs/resolution
 
 import graph { Graph }
-import ./change { Change, Person, max_phones }
+import ./change { Change, Person, is_in_causal_order, max_phones }
 import ./membership { Reason, Ruling, Verdict }
-import ./rules { appoints, bars, is_from_standoff, is_justified, obeys_rules, ousts }
+import ./rules {
+  appoints, bars, is_from_standoff, is_justified, is_unchallenged, obeys_rules, ousts,
+}
 import ./standoff { Party, Rule }
 
 // An open change has the positions of the open removals that could cancel it.
@@ -26,13 +28,22 @@ type Resolver {
   claim lists_appointments(@appointments, @changes, @changes.size)
   claim lists_exits(@exits, @changes, @changes.size)
 
-// `changes` has to have each change after those it builds on.
 pub fn resolve(changes: [Change], rule: Rule) -> List<Ruling> {
+  proved require is_in_causal_order(changes)
   claim result.size == changes.size
   claim every i in 0..changes.size { result[i].change == changes[i] }
 
   // Outside a standoff, a change stands exactly if the rules say so. Only removals are in one.
   claim every ruling in result { obeys_rules(result, ruling) }
+
+  // A standoff is declared only where those rules can't decide.
+  claim every ruling in result {
+    if is_from_standoff(ruling.verdict) { is_deadlocked(result, ruling.change) }
+  }
+
+  claim every at in 0..result.size {
+    if is_unchallenged(result, at) { result[at].verdict is :stands }
+  }
 
   states = settle_all(changes, rule)
   rulings = List.filled_by(changes.size, at => {
@@ -45,18 +56,37 @@ pub fn resolve(changes: [Change], rule: Rule) -> List<Ruling> {
     conclusions_are_the_rules(rulings, changes, states, changes[at])
   }
 
+  spec settled = rulings.map(ruling => State.settled(ruling.verdict))
+  prove rulings.map(ruling => ruling.change) == changes
+  prove every at in 0..changes.size {
+    if is_from_standoff(rulings[at].verdict) { is_deadlocked(rulings, changes[at]) }
+  } by {
+    still_hangs(changes, states, settled, changes[at])
+  }
+
+  proof unchallenged_changes_stand(rulings, rulings.size)
   rulings
 }
 
+// The change's fate hangs on a set of changes, none of which the ordinary rules can decide, even
+// given the verdicts on all the others.
+pub spec fn is_deadlocked(rulings: [Ruling], change: Change) -> Bool {
+  states = rulings.map(ruling => State.settled(ruling.verdict))
+  hangs_on_deadlock(rulings.map(ruling => ruling.change), states, change)
+}
+
 fn settle_all(changes: [Change], rule: Rule) -> List<State> {
+  proved require is_in_causal_order(changes)
   claim is_sound(changes, result)
 
   var resolver = Resolver.new(changes)
   for at in 0..changes.size {
     invariant resolver.changes == changes and is_sound(changes, resolver.states)
+    invariant every done in 0..at { not is_open(resolver.states, done) }
 
     while resolver.states[at] is :open(_) {
       invariant resolver.changes == changes and is_sound(changes, resolver.states)
+      invariant every done in 0..at { not is_open(resolver.states, done) }
 
       resolver.run_round(at, rule)
     }
@@ -84,33 +114,45 @@ fn Resolver.new(changes: [Change]) -> Resolver {
 // Judges the earliest open change, and goes on only as far as the threats to it lead. The rest of
 // a long history can wait until the conflicts before it are settled, which keeps threats few.
 fn Resolver.run_round(edit self, first: Size, rule: Rule) {
-  proved require is_sound(@changes, @states)
+  proved require is_in_causal_order(@changes) and is_sound(@changes, @states)
+  proved require first < @changes.size and every done in 0..first { not is_open(@states, done) }
   claim @changes == old @changes and is_sound(@changes, @states)
+  claim keeps_verdicts(old @states, @states)
 
   var at = first, last = first, has_settled_any = false
   while at <= last {
-    invariant is_sound(@changes, @states)
+    invariant is_sound(@changes, @states) and keeps_verdicts(old @states, @states)
+    invariant at <= last + 1 and (has_settled_any or are_stuck(@changes, @states, last, at))
 
     if @states[at] is :open(_) {
       spec before = @states
+      spec last_before = last
       @states[at] = @judge(@changes[at])
       proof stays_sound(@changes, before, @states)
       match @states[at] {
         :settled(_) => has_settled_any = true
         :open(threats) => for threat in threats { last = max(last, threat) }
       }
+
+      prove if not has_settled_any { are_stuck(@changes, @states, last, at + 1) } by {
+        one_more_is_stuck(@changes, before, @states, at, last_before, last)
+      }
     }
 
     at += 1
   }
 
-  if not has_settled_any { @end_standoff(@find_standoff(first, last), rule) }
+  if not has_settled_any {
+    proof stuck_round_is_deadlock(@changes, @states, last)
+    @end_standoff(@find_standoff(first, last), rule)
+  }
 }
 
 fn Resolver.judge(self, change: Change) -> State {
   claim is_ordinary(result)
   claim if is_upheld(result) { settled_only(@changes, @states).can_uphold(change) }
   claim if is_canceled(result) { settled_only(@changes, @states).can_cancel(change) }
+  claim names_doubts(@changes, @states, change, result)
 
   match change.action {
     :found | :leave => :settled(:stands)
@@ -146,12 +188,25 @@ fn Resolver.survives(
     }
   }
 
+  claim if result is :open(open) {
+    any at in 0..@changes.size {
+      @changes[at].takes_out(person)
+        and cancels(@changes[at])
+        and open.has(at)
+        and is_open(@states, at)
+    }
+  }
+
   var threats = Set<Size>()
   for i, at in reverse @exits[Int(person)] {
     invariant every done in @exits[Int(person)][i..] {
       if cancels(@changes[done]) {
         is_canceled(@states[done]) or (@states[done] is :open(_) and threats.has(done))
       }
+    }
+
+    invariant threats.is_empty() or any done in @exits[Int(person)] {
+      cancels(@changes[done]) and threats.has(done) and is_open(@states, done)
     }
 
     if not cancels(@changes[at]) { continue }
@@ -170,12 +225,29 @@ fn Resolver.authority(self, change: Change) -> State {
   claim is_ordinary(result)
   claim if is_upheld(result) { settled_only(@changes, @states).can_authorize(change) }
   claim if is_canceled(result) { settled_only(@changes, @states).can_forbid(change) }
+  claim every free: List<Int> {
+    if frees_doubts(@changes, @states, free, change, result) {
+      outlook(@changes, @states, free).can_authorize(change)
+        and outlook(@changes, @states, free).can_forbid(change)
+    }
+  }
 
   var state: State? = none
   for i, at in reverse @appointments[Int(change.author)] {
     invariant if state is some(so_far) { is_ordinary(so_far) and not is_upheld(so_far) }
     invariant state is some(:open(_)) or every done in @appointments[Int(change.author)][i..] {
       if change.knew_of(@changes[done]) { settled_only(@changes, @states).can_lapse(done, change) }
+    }
+
+    invariant every free: List<Int> {
+      if state is some(so_far) and frees_doubts(@changes, @states, free, change, so_far) {
+        outlook(@changes, @states, free).can_authorize(change)
+          and every done in @appointments[Int(change.author)][i..] {
+            if change.knew_of(@changes[done]) {
+              outlook(@changes, @states, free).can_lapse(done, change)
+            }
+          }
+      }
     }
 
     if not change.knew_of(@changes[at]) { continue }
@@ -197,6 +269,14 @@ fn Resolver.authority_by(self, appointment_at: Size, change: Change) -> State {
 
   claim if is_canceled(result) {
     settled_only(@changes, @states).can_lapse(appointment_at, change)
+  }
+
+  claim every free: List<Int> {
+    if change.knew_of(@changes[appointment_at])
+        and frees_doubts(@changes, @states, free, change, result) {
+      outlook(@changes, @states, free).can_hold(appointment_at, change)
+        and outlook(@changes, @states, free).can_lapse(appointment_at, change)
+    }
   }
 
   appointment = @changes[appointment_at]
@@ -237,10 +317,13 @@ fn either(a: State, b: State) -> State {
 fn Resolver.end_standoff(edit self, removals: [Size], rule: Rule) {
   proved require is_sound(@changes, @states)
   proved require every at in removals {
-    at < @changes.size and @states[at] is :open(_) and @changes[at].action is :remove(_)
+    is_open(@states, at)
+      and @changes[at].action is :remove(_)
+      and hangs_on_deadlock(@changes, @states, @changes[at])
   }
 
   claim @changes == old @changes and is_sound(@changes, @states)
+  claim keeps_verdicts(old @states, @states)
 
   verdicts = standoff.decide(removals.map(at => @party(@changes[at])), rule)
   if verdicts.is_empty() {

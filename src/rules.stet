@@ -36,3 +36,19 @@ pub spec fn obeys_rules(rulings: [Ruling], ruling: Ruling) -> Bool {
   if is_from_standoff(ruling.verdict) { return ruling.change.action is :remove(_) }
   ruling.stands() == is_justified(rulings, ruling.change)
 }
+
+// No removal or departure, whether it stands or not, conflicts with this change or with a chain of
+// appointments that leads to it from the founding.
+pub spec fn is_unchallenged(rulings: [Ruling], at: Int) -> Bool {
+  decreases max(at, 0)
+
+  if not (0 <= at < rulings.size) { return false }
+  change = rulings[at].change
+  if change.action is :found | :leave { return true }
+  if any exit in rulings { bars(exit.change, change) } { return false }
+  any entry in 0..at {
+    appoints(rulings[entry].change, change)
+      and is_unchallenged(rulings, entry)
+      and every exit in rulings { not ousts(exit.change, rulings[entry].change, change) }
+  }
+}

@@ -2,72 +2,12 @@
 // before it, and none is ever taken back.
 part of resolution
 
-spec fn is_upheld(state: State) -> Bool { state is :settled(:stands | :stands_in_standoff) }
-
-spec fn is_canceled(state: State) -> Bool { state is :settled(:canceled(_)) }
-
-// The changes and their states, with the positions of some `free` ones that may go either way.
-spec data Outlook { changes: List<Change>, states: List<State>, free: List<Int> }
-
-spec fn Outlook.may_stand(self, at: Int) -> Bool {
-  @free.has(at) or (0 <= at < @states.size and is_upheld(@states[at]))
-}
-
-spec fn Outlook.may_fall(self, at: Int) -> Bool {
-  @free.has(at) or (0 <= at < @states.size and is_canceled(@states[at]))
-}
-
-spec fn Outlook.can_hold(self, entry: Int, change: Change) -> Bool {
-  0 <= entry < @changes.size and @may_stand(entry) and every exit in 0..@changes.size {
-    if ousts(@changes[exit], @changes[entry], change) { @may_fall(exit) }
-  }
-}
-
-spec fn Outlook.can_lapse(self, entry: Int, change: Change) -> Bool {
-  0 <= entry < @changes.size
-    and (@may_fall(entry) or any exit in 0..@changes.size {
-      ousts(@changes[exit], @changes[entry], change) and @may_stand(exit)
-    })
-}
-
-spec fn Outlook.can_authorize(self, change: Change) -> Bool {
-  any entry in 0..@changes.size {
-    appoints(@changes[entry], change) and @can_hold(entry, change)
-  }
-}
-
-spec fn Outlook.can_forbid(self, change: Change) -> Bool {
-  every entry in 0..@changes.size {
-    if appoints(@changes[entry], change) { @can_lapse(entry, change) }
-  }
-}
-
-// The rules uphold the change if the free ones go its way, whatever becomes of other open ones.
-spec fn Outlook.can_uphold(self, change: Change) -> Bool {
-  opaque
-  change.action is :found | :leave
-    or (@can_authorize(change) and every exit in 0..@changes.size {
-      if bars(@changes[exit], change) { @may_fall(exit) }
-    })
-}
-
-// The rules cancel it if the free ones go against it.
-spec fn Outlook.can_cancel(self, change: Change) -> Bool {
-  opaque
-  change.action is :invite(_, _) | :remove(_)
-    and (@can_forbid(change)
-      or any exit in 0..@changes.size { bars(@changes[exit], change) and @may_stand(exit) })
-}
-
-spec fn settled_only(changes: [Change], states: [State]) -> Outlook {
-  Outlook { changes, states, free: [] }
-}
-
-// A verdict that no standoff gave follows from those that are settled.
+// A verdict follows from those that are settled, or else the rules were deadlocked.
 spec fn is_earned(changes: [Change], states: [State], change: Change, state: State) -> Bool {
   match state {
     :open(_) => true
-    :settled(verdict) if is_from_standoff(verdict) => change.action is :remove(_)
+    :settled(verdict) if is_from_standoff(verdict) =>
+      change.action is :remove(_) and hangs_on_deadlock(changes, states, change)
     :settled(:canceled(_)) => settled_only(changes, states).can_cancel(change)
     :settled(_) => settled_only(changes, states).can_uphold(change)
   }
@@ -92,6 +32,34 @@ proof fn conclusions_last(before: Outlook, after: Outlook, change: Change) {
   claim if before.can_cancel(change) { after.can_cancel(change) }
 }
 
+proof fn deadlock_lasts(before: Outlook, after: Outlook, change: Change) {
+  require after.changes == before.changes and after.free == before.free
+  require keeps_verdicts(before.states, after.states)
+  require before.is_deadlock() and before.leaves_open(change)
+
+  claim after.is_deadlock() and after.leaves_open(change)
+
+  conclusions_last(before, after, change)
+  prove every at in after.free { after.leaves_open(after.changes[at]) } by {
+    conclusions_last(before, after, after.changes[at])
+  }
+}
+
+proof fn still_hangs(changes: [Change], before: [State], after: [State], change: Change) {
+  require keeps_verdicts(before, after)
+
+  claim if hangs_on_deadlock(changes, before, change) { hangs_on_deadlock(changes, after, change) }
+
+  prove every free: List<Int> {
+    if outlook(changes, before, free).is_deadlock()
+        and outlook(changes, before, free).leaves_open(change) {
+      hangs_on_deadlock(changes, after, change)
+    }
+  } by {
+    deadlock_lasts(outlook(changes, before, free), outlook(changes, after, free), change)
+  }
+}
+
 proof fn stays_sound(changes: [Change], before: [State], after: [State]) {
   require is_sound(changes, before) and keeps_verdicts(before, after)
   require every at in 0..changes.size {
@@ -102,6 +70,7 @@ proof fn stays_sound(changes: [Change], before: [State], after: [State]) {
 
   prove every at in 0..changes.size { is_earned(changes, after, changes[at], after[at]) } by {
     conclusions_last(settled_only(changes, before), settled_only(changes, after), changes[at])
+    still_hangs(changes, before, after, changes[at])
   }
 }
 
@@ -145,4 +114,165 @@ spec fn lists_exits(lists: [List<Size>], changes: [Change], count: Int) -> Bool 
 
 spec fn is_ordinary(state: State) -> Bool {
   not (state is :settled(verdict) and is_from_standoff(verdict))
+}
+
+// The state is open, and `free` has its threats and the open changes that this one built on.
+spec fn frees_doubts(
+  changes: [Change],
+  states: [State],
+  free: [Int],
+  change: Change,
+  state: State,
+) -> Bool {
+  state is :open(threats)
+    and (every threat in threats { free.has(threat) or not is_open(states, threat) })
+    and every at in 0..changes.size {
+      if change.knew_of(changes[at]) and is_open(states, at) { free.has(at) }
+    }
+}
+
+spec fn is_open(states: [State], at: Int) -> Bool {
+  0 <= at < states.size and states[at] is :open(_)
+}
+
+spec fn frees_up_to(states: [State], last: Int, free: [Int]) -> Bool {
+  every at in 0..=last {
+    if is_open(states, at) { free.has(at) }
+  }
+}
+
+// The change's fate hangs on the open changes up to `last`, whatever becomes of the later ones.
+spec fn is_stuck(changes: [Change], states: [State], last: Int, change: Change) -> Bool {
+  opaque
+  every free: List<Int> {
+    if frees_up_to(states, last, free) { outlook(changes, states, free).leaves_open(change) }
+  }
+}
+
+spec fn are_stuck(changes: [Change], states: [State], last: Int, count: Int) -> Bool {
+  count <= changes.size and every at in 0..count {
+    if is_open(states, at) { is_stuck(changes, states, last, changes[at]) }
+  }
+}
+
+proof fn still_stuck(
+  changes: [Change],
+  before: [State],
+  after: [State],
+  last: Int,
+  later: Int,
+  change: Change,
+) {
+  require keeps_verdicts(before, after) and keeps_verdicts(after, before) and last <= later
+  require is_stuck(changes, before, last, change)
+
+  claim is_stuck(changes, after, later, change)
+
+  prove every free: List<Int> {
+    if frees_up_to(after, later, free) { outlook(changes, after, free).leaves_open(change) }
+  } by {
+    prove frees_up_to(before, last, free)
+    conclusions_last(outlook(changes, before, free), outlook(changes, after, free), change)
+  }
+}
+
+// An open state names all the removals that the change's fate hangs on.
+spec fn names_doubts(changes: [Change], states: [State], change: Change, state: State) -> Bool {
+  every free: List<Int> {
+    if frees_doubts(changes, states, free, change, state) {
+      outlook(changes, states, free).leaves_open(change)
+    }
+  }
+}
+
+proof fn one_more_is_stuck(
+  changes: [Change],
+  before: [State],
+  after: [State],
+  at: Int,
+  last: Int,
+  later: Int,
+) {
+  require is_in_causal_order(changes)
+    and before.size == changes.size
+    and is_open(before, at)
+    and at <= last <= later
+  require keeps_verdicts(before, after) and keeps_verdicts(after, before)
+  require are_stuck(changes, before, last, at)
+    and names_doubts(changes, before, changes[at], after[at])
+  require after[at] is :open(threats) and every threat in threats { threat <= later }
+
+  claim are_stuck(changes, after, later, at + 1)
+
+  prove every free: List<Int> {
+    if frees_up_to(before, later, free) { outlook(changes, before, free).leaves_open(changes[at]) }
+  } by {
+    prove frees_doubts(changes, before, free, changes[at], after[at])
+  }
+
+  still_stuck(changes, before, after, later, later, changes[at])
+  prove every i in 0..at {
+    if is_open(after, i) { is_stuck(changes, after, later, changes[i]) }
+  } by {
+    still_stuck(changes, before, after, last, later, changes[i])
+  }
+}
+
+// If a round settles nothing, the open changes that it judged are a deadlock.
+proof fn stuck_round_is_deadlock(changes: List<Change>, states: List<State>, last: Size) {
+  require are_stuck(changes, states, last, last + 1) and states.size == changes.size <= 1 << 48
+
+  claim every at in 0..=last {
+    if is_open(states, at) { hangs_on_deadlock(changes, states, changes[at]) }
+  }
+
+  free = range_list(0, last + 1).filter(at => is_open(states, at))
+  prove frees_up_to(states, last, free)
+  prove outlook(changes, states, free).is_deadlock()
+}
+
+// An unchallenged change can't be part of a deadlock, since its author's appointment isn't.
+proof fn unchallenged_is_safe(rulings: [Ruling], now: Outlook, count: Int) {
+  require are_rulings_of(rulings, now.changes, now.states)
+    and now.is_deadlock()
+    and 0 <= count <= rulings.size
+  require every at in 0..count - 1 {
+    if is_unchallenged(rulings, at) { rulings[at].verdict is :stands }
+  }
+
+  claim every at in 0..count {
+    if is_unchallenged(rulings, at) { not now.can_cancel(now.changes[at]) }
+  }
+
+  if count > 0 { unchallenged_is_safe(rulings, now, count - 1) }
+}
+
+proof fn unchallenged_changes_stand(rulings: [Ruling], count: Int) {
+  require 0 <= count <= rulings.size
+  require every ruling in rulings { obeys_rules(rulings, ruling) }
+  require every ruling in rulings {
+    if is_from_standoff(ruling.verdict) { is_deadlocked(rulings, ruling.change) }
+  }
+
+  claim every at in 0..count {
+    if is_unchallenged(rulings, at) { rulings[at].verdict is :stands }
+  }
+
+  if count > 0 {
+    unchallenged_changes_stand(rulings, count - 1)
+    if is_unchallenged(rulings, count - 1) {
+      changes = rulings.map(ruling => ruling.change)
+      states = rulings.map(ruling => State.settled(ruling.verdict))
+      prove every free: List<Int> {
+        if outlook(changes, states, free).is_deadlock() {
+          not outlook(changes, states, free).can_cancel(changes[count - 1])
+        }
+      } by {
+        unchallenged_is_safe(rulings, outlook(changes, states, free), count)
+      }
+
+      prove not is_deadlocked(rulings, changes[count - 1])
+      prove is_justified(rulings, changes[count - 1])
+    }
+  }
 }

@@ -1,0 +1,84 @@
+// For claims: what the rules can say of a change while other changes are undecided.
+part of resolution
+
+spec fn is_upheld(state: State) -> Bool { state is :settled(:stands | :stands_in_standoff) }
+
+spec fn is_canceled(state: State) -> Bool { state is :settled(:canceled(_)) }
+
+// The changes and their states, with the positions of some `free` ones that may go either way.
+spec data Outlook { changes: List<Change>, states: List<State>, free: List<Int> }
+
+spec fn Outlook.may_stand(self, at: Int) -> Bool {
+  @free.has(at) or (0 <= at < @states.size and is_upheld(@states[at]))
+}
+
+spec fn Outlook.may_fall(self, at: Int) -> Bool {
+  @free.has(at) or (0 <= at < @states.size and is_canceled(@states[at]))
+}
+
+spec fn Outlook.can_hold(self, entry: Int, change: Change) -> Bool {
+  0 <= entry < @changes.size and @may_stand(entry) and every exit in 0..@changes.size {
+    if ousts(@changes[exit], @changes[entry], change) { @may_fall(exit) }
+  }
+}
+
+spec fn Outlook.can_lapse(self, entry: Int, change: Change) -> Bool {
+  0 <= entry < @changes.size
+    and (@may_fall(entry) or any exit in 0..@changes.size {
+      ousts(@changes[exit], @changes[entry], change) and @may_stand(exit)
+    })
+}
+
+spec fn Outlook.can_authorize(self, change: Change) -> Bool {
+  any entry in 0..@changes.size {
+    appoints(@changes[entry], change) and @can_hold(entry, change)
+  }
+}
+
+spec fn Outlook.can_forbid(self, change: Change) -> Bool {
+  every entry in 0..@changes.size {
+    if appoints(@changes[entry], change) { @can_lapse(entry, change) }
+  }
+}
+
+// The rules uphold the change if the free ones go its way, whatever becomes of other open ones.
+spec fn Outlook.can_uphold(self, change: Change) -> Bool {
+  opaque
+  change.action is :found | :leave
+    or (@can_authorize(change) and every exit in 0..@changes.size {
+      if bars(@changes[exit], change) { @may_fall(exit) }
+    })
+}
+
+// The rules cancel it if the free ones go against it.
+spec fn Outlook.can_cancel(self, change: Change) -> Bool {
+  opaque
+  change.action is :invite(_, _) | :remove(_)
+    and (@can_forbid(change)
+      or any exit in 0..@changes.size { bars(@changes[exit], change) and @may_stand(exit) })
+}
+
+spec fn outlook(changes: [Change], states: [State], free: [Int]) -> Outlook {
+  Outlook { changes, states, free }
+}
+
+spec fn settled_only(changes: [Change], states: [State]) -> Outlook {
+  Outlook { changes, states, free: [] }
+}
+
+spec fn Outlook.leaves_open(self, change: Change) -> Bool {
+  @can_uphold(change) and @can_cancel(change)
+}
+
+// The rules can't decide any of the free changes without deciding another of them first.
+spec fn Outlook.is_deadlock(self) -> Bool {
+  every at in @free { 0 <= at < @changes.size and @leaves_open(@changes[at]) }
+}
+
+spec fn hangs_on_deadlock(changes: [Change], states: [State], change: Change) -> Bool {
+  opaque
+  any free: List<Int> {
+    outlook(changes, states, free).is_deadlock()
+      and outlook(changes, states, free).leaves_open(change)
+  }
+}
