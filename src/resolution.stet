@@ -267,9 +267,7 @@ fn Resolver.authority_by(self, appointment_at: Size, change: Change) -> State {
     settled_only(@changes, @states).can_hold(appointment_at, change)
   }
 
-  claim if is_canceled(result) {
-    settled_only(@changes, @states).can_lapse(appointment_at, change)
-  }
+  claim is_canceled(result) == settled_only(@changes, @states).can_lapse(appointment_at, change)
 
   claim every free: List<Int> {
     if change.knew_of(@changes[appointment_at])
@@ -344,6 +342,17 @@ fn Resolver.end_standoff(edit self, removals: [Size], rule: Rule) {
 
 // Seniority dates from the earliest appointment that stands and that the removal can still rest on.
 fn Resolver.party(self, removal: Change) -> Party {
+  claim result.removal == removal
+  claim every at in 0..@changes.size {
+    if @can_rest_on(at, removal) {
+      result.joined_after is some(count) and count <= @past_size(at)
+    }
+  }
+
+  claim if result.joined_after is some(count) {
+    any at in 0..@changes.size { @can_rest_on(at, removal) and count == @past_size(at) }
+  }
+
   appointments = @appointments[Int(removal.author)].filter(at => {
     removal.knew_of(@changes[at])
       and @states[at] is :settled(:stands)
@@ -351,7 +360,37 @@ fn Resolver.party(self, removal: Change) -> Party {
   })
 
   earlier_counts = appointments.map(at => @changes.count(other => @changes[at].knew_of(other)))
+  prove every at in appointments { @can_rest_on(at, removal) }
+  prove every at in @appointments[Int(removal.author)] {
+    if @can_rest_on(at, removal) { appointments.has(at) }
+  }
+
+  prove every i in 0..appointments.size { earlier_counts[i] == @past_size(appointments[i]) }
+  prove every i in 0..appointments.size {
+    earlier_counts.min() is some(least) and least <= earlier_counts[i]
+  }
+
+  prove every at in appointments {
+    earlier_counts.min() is some(least) and least <= @past_size(at)
+  }
+
+  prove every at in 0..@changes.size {
+    if @can_rest_on(at, removal) { appointments.has(at) }
+  }
+
   Party { removal, joined_after: earlier_counts.min() }
+}
+
+// The appointment stands, and nothing that's settled so far has ended it for this change.
+spec fn Resolver.can_rest_on(self, at: Int, change: Change) -> Bool {
+  0 <= at < @changes.size
+    and appoints(@changes[at], change)
+    and @states[at] is :settled(:stands)
+    and not settled_only(@changes, @states).can_lapse(at, change)
+}
+
+spec fn Resolver.past_size(self, at: Int) -> Int {
+  if 0 <= at < @changes.size { @changes.count(other => @changes[at].knew_of(other)) } else { 0 }
 }
 
 // Returns open removals that all threaten each other, and that no other removal threatens. Every

@@ -26,6 +26,12 @@ pub fn decide(parties: [Party], rule: Rule) -> Map<Id, Verdict> {
     if result.get(id) is some(verdict) { rules.is_from_standoff(verdict) }
   }
 
+  claim if have_different_ids(parties) {
+    every party in parties {
+      result.get(party.removal.id) == due_verdict(parties, rule, party)
+    }
+  }
+
   // These count for nothing against an established moderator's removal. Otherwise someone who's
   // being removed could undo that by inviting an ally. If there are only allies, the removals win.
   allies = parties.filter(party => party.joined_after is none)
@@ -45,6 +51,33 @@ pub fn decide(parties: [Party], rule: Rule) -> Map<Id, Verdict> {
       rule_on(against, :canceled(:outranked))
     }
   }
+}
+
+spec fn have_different_ids(parties: [Party]) -> Bool {
+  every a in parties {
+    every b in parties { a == b or a.removal.id != b.removal.id }
+  }
+}
+
+// Rule 4 of README.md. It's none for a removal that's left to the ordinary rules.
+spec fn due_verdict(parties: [Party], rule: Rule, party: Party) -> Verdict? {
+  if every other in parties { other.joined_after is none } { return :stands_in_standoff }
+  if party.joined_after is none { return :canceled(:invitation_in_dispute) }
+  if any other in parties { other.joined_after is none } { return none }
+  if rule is :both_go { return :stands_in_standoff }
+
+  is_against_senior = any senior in parties {
+    party.removal.takes_out(senior.removal.author)
+      and every other in parties { not outranks(other, senior) }
+  }
+
+  if is_against_senior { :canceled(:outranked) } else { none }
+}
+
+spec fn outranks(a: Party, b: Party) -> Bool {
+  a.joined_after is some(first)
+    and b.joined_after is some(second)
+    and (first < second or (first == second and Int(a.removal.author) < Int(b.removal.author)))
 }
 
 fn rule_on(parties: [Party], verdict: Verdict) -> Map<Id, Verdict> {
