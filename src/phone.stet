@@ -1,9 +1,13 @@
 // The changes that one phone holds, and which of them have to wait.
+part proofs/phone
+
 import ./change { Action, Change, Id, Knowledge, Person, founding, is_in_causal_order, max_phones }
+import ./history { has_whole_past, is_history }
 
 pub type Phone { pub readonly held: List<Change> }
   // Changes are kept by id, so that nothing which reads them can tell the order of their arrival.
   claim is_by_id(@held)
+  claim @held.has(founding)
 
 spec fn is_by_id(changes: [Change]) -> Bool {
   every i in 0..changes.size {
@@ -60,15 +64,66 @@ pub fn Phone.applied(self) -> List<Change> {
   applied
 }
 
+// `made` is a history that has all of this phone's changes.
+pub spec fn Phone.draws_on(self, made: [Change]) -> Bool {
+  is_history(made) and every change in @held { made.has(change) }
+}
+
+// A change takes effect exactly when it has arrived, and so has every change that it knew of.
+pub proof fn waits_for_whole_past(phone: Phone, made: [Change]) {
+  require phone.draws_on(made)
+
+  claim every change: Change {
+    phone.applied().has(change) == has_whole_past(phone.held, made, change)
+  }
+
+  waits_for_past_below(phone, made, phone.applied(), Int.max_value())
+}
+
+// The clock has the latest of each author's changes.
+pub spec fn sums_up(latest: Knowledge, applied: [Change]) -> Bool {
+  (every change in applied { change.id <= latest[Int(change.author)] }) and every at, id in latest {
+    id == 0 or any change in applied { change.id == id and Int(change.author) == at }
+  }
+}
+
 fn Phone.knowledge(self) -> Knowledge {
+  claim sums_up(result, @applied())
+
   var latest: Knowledge = [0; max_phones]
-  for change in @applied() { latest[Int(change.author)] = change.id }
+  applied = @applied()
+  for at, change in applied {
+    invariant sums_up(latest, applied[..at])
+
+    latest[Int(change.author)] = change.id
+  }
+
   latest
 }
 
 // A new change, which builds on all that the phone has applied.
 pub fn Phone.draft(self, id: Id, author: Person, action: Action) -> Change {
+  claim result.id == id and result.author == author and result.action == action
+  claim sums_up(result.builds_on, @applied())
+
   Change { id, author, action, builds_on: @knowledge() }
+}
+
+// A new change knows of exactly the changes that had taken effect on its phone.
+pub proof fn draft_knows_what_was_applied(phone: Phone, made: [Change], draft: Change) {
+  require phone.draws_on(made) and every other in made { other.id < draft.id }
+  require sums_up(draft.builds_on, phone.applied())
+
+  claim every other in made {
+    draft.knew_of(other) == has_whole_past(phone.held, made, other)
+  }
+
+  claim history.names_earlier_changes(draft, made)
+
+  waits_for_whole_past(phone, made)
+  prove every other in made { draft.knew_of(other) == phone.applied().has(other) } by {
+    clock_is_exact(phone, made, phone.applied(), draft.builds_on, other)
+  }
 }
 
 pub spec fn hold_the_same(a: Phone, b: Phone) -> Bool {
