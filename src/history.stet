@@ -65,3 +65,23 @@ pub proof fn known_by_name(made: [Change], change: Change, earlier: Change) {
       and (named == earlier or named.knew_of(earlier))
   }
 }
+
+pub proof fn grows(made: [Change], change: Change) {
+  require is_history(made) and names_earlier_changes(change, made)
+  require every other in made { other.id < change.id }
+  require every other in made {
+    if other.author == change.author { change.knew_of(other) }
+  }
+
+  require every a in made {
+    every b in made {
+      if change.knew_of(a) and a.knew_of(b) { change.knew_of(b) }
+    }
+  }
+
+  claim is_history(made + [change])
+  claim every other in made { not other.knew_of(change) }
+
+  prove every other in made { not other.knew_of(change) }
+  prove knowledge_is_passed_on(made + [change])
+}

@@ -1,6 +1,9 @@
 // All the simulated phones, and what a step of the script does to them.
+part timeline, proofs/world
+
 import ./change { Action, Change, Id, Person, founding, max_phones }
 import ./group { Group }
+import ./history
 import ./membership { Ruling, is_admitted, is_moderator }
 import ./message { Message, missed_exits }
 import ./phone { Phone }
@@ -28,8 +31,30 @@ pub type World {
   // What each step did, by its number. The founding is step 0.
   pub readonly outcomes: List<Outcome>,
 }
+  // Each change knew of exactly the changes that had taken effect on its author's phone.
+  claim is_timeline(@outcomes)
+  // Each phone holds exactly the changes that were made on it or delivered to it.
+  claim every person: Person {
+    if Int(person) < @phones.size {
+      holds_what_reached_it(@phones[Int(person)], @outcomes, person)
+    }
+  }
+
+// On every phone of every world, a change waits until its whole past has arrived, and no longer.
+pub proof fn changes_wait_for_their_whole_past(world: World, person: Person) {
+  require Int(person) < world.phones.size
+
+  claim every change in changes_in(world.outcomes) {
+    world.phone(person).applied().has(change) == is_in_effect(world.outcomes, change, person)
+  }
+
+  timeline_is_coherent(world.outcomes)
+  phone.waits_for_whole_past(world.phone(person), changes_in(world.outcomes))
+}
 
 pub fn World.new(count: PhoneCount) -> World {
+  claim result.phones.size == count and result.outcomes.size == 1
+
   World {
     phones: List.filled(count, Phone.new()),
     arrivals: List.filled_by(count, _ => [founding.id]),
@@ -52,8 +77,16 @@ pub fn World.changes(self) -> List<Change> {
 
 // The world as it was after that step.
 pub fn World.rewound(self, last_step: Id) -> World {
+  claim result.phones.size == @phones.size
+  claim last_step < @outcomes.size and result.outcomes == @outcomes[..last_step + 1]
+
   var earlier = World.new(@phones.size)
-  for outcome in @outcomes[1..last_step + 1] { earlier.record(outcome) }
+  for at, outcome in @outcomes[1..last_step + 1] {
+    invariant earlier.phones.size == @phones.size and earlier.outcomes == @outcomes[..at + 1]
+
+    earlier.record(outcome)
+  }
+
   earlier
 }
 
@@ -69,6 +102,8 @@ pub fn World.refusal(self, step: Step, rule: Rule) -> Refusal? {
 }
 
 fn World.outcome_of(self, step: Step, rule: Rule) -> Outcome {
+  claim if succeeds { is_truthful(result, @outcomes) }
+
   // A phone acts exactly when the group that it shows allows that, and does what the step says.
   claim if step is :invite(by, _, _) | :remove(by, _) | :leave(by) | :say(by, _) {
     succeeds == is_allowed(step, Group.on(@phone(by), rule).rulings)
@@ -141,7 +176,12 @@ fn World.moderated_by(self, person: Person, rule: Rule) -> Group {
 }
 
 fn World.make(self, author: Person, action: Action) -> Outcome {
-  :made(@phone(author).draft(@outcomes.size, author, action))
+  claim is_change(result, author, action) and is_truthful(result, @outcomes)
+
+  draft = @phone(author).draft(@outcomes.size, author, action)
+  proof timeline_is_coherent(@outcomes)
+  proof phone.draft_knows_what_was_applied(@phone(author), changes_in(@outcomes), draft)
+  :made(draft)
 }
 
 fn World.compose(self, sender: Person, text: Str, rule: Rule) -> Message {
@@ -153,7 +193,10 @@ fn World.compose(self, sender: Person, text: Str, rule: Rule) -> Message {
     }
   }
 
-  claim if succeeds { result.sender == sender and result.text == text }
+  claim if succeeds {
+    result.id == @outcomes.size and result.sender == sender and result.text == text
+  }
+
   claim if succeeds {
     result.is_highlighted() == any outcome in @outcomes {
       outcome is :made(exit)
@@ -179,6 +222,9 @@ fn World.deliveries(self, ids: [Id], to: Person) -> List<Delivery> {
 }
 
 fn World.record(edit self, take outcome: Outcome) {
+  proved require is_truthful(outcome, @outcomes)
+  claim @outcomes == old @outcomes + [old outcome] and @phones.size == old @phones.size
+
   deliveries: List<Delivery> = match outcome {
     :made(change) => [Delivery { id: change.id, to: change.author }]
     :sent(message) => [Delivery { id: message.id, to: message.sender }]
@@ -186,9 +232,48 @@ fn World.record(edit self, take outcome: Outcome) {
     :refused(_) => []
   }
 
+  proof timeline_grows(@outcomes, outcome)
+  prove is_numbered(@outcomes)
   @outcomes.push(outcome)
-  for delivery in deliveries {
+  prove is_numbered(@outcomes)
+  prove every person: Person {
+    if Int(person) < @phones.size {
+      every change in @phones[Int(person)].held {
+        @outcomes.get(change.id) is some(:made(made)) and made == change
+      }
+    }
+  }
+
+  for at, delivery in deliveries {
+    invariant @phones.size == old @phones.size
+    invariant every person: Person {
+      if Int(person) < @phones.size {
+        has_gained(
+          @phones[Int(person)],
+          (old @phones)[Int(person)],
+          deliveries[..at],
+          @outcomes,
+          person,
+        )
+      }
+    }
+
     @arrivals[Int(delivery.to)].push(delivery.id)
     if @outcomes[delivery.id] is :made(change) { @phones[Int(delivery.to)].receive(change) }
+  }
+
+  prove every person: Person {
+    if Int(person) < @phones.size {
+      holds_what_reached_it(@phones[Int(person)], @outcomes, person)
+    }
+  } by {
+    still_holds_what_reached_it(
+      @phones[Int(person)],
+      (old @phones)[Int(person)],
+      deliveries,
+      old @outcomes,
+      old outcome,
+      person,
+    )
   }
 }
