@@ -14,7 +14,11 @@ pub spec fn ousts(exit: Change, entry: Change, change: Change) -> Bool {
 
 // The change is an invitation that crossed this exit of the person invited.
 pub spec fn bars(exit: Change, change: Change) -> Bool {
-  change.action is :invite(whom, _) and exit.takes_out(whom) and change.crossed(exit)
+  change.action is :invite(whom, _)
+    and exit.takes_out(whom)
+    and exit.id != change.id
+    and not change.knew_of(exit)
+    and not exit.knew_of(change)
 }
 
 // Whether the change deserves to stand, given the others that do.

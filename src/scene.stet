@@ -18,6 +18,11 @@ pub type Scene {
 pub type Status = absent | waiting | ruled(Verdict)
 
 pub fn Scene.new(take world: World, rule: Rule) -> Scene {
+  // Each pane has the group on its own phone.
+  claim every person in result.world.people() {
+    result.group_on(person) == Group.on(result.world.phone(person), rule)
+  }
+
   var all_knowing = Phone.new()
   for change in world.changes() { all_knowing.receive(change) }
   groups = world.people().map(person => Group.on(world.phone(person), rule))

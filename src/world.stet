@@ -90,8 +90,32 @@ pub fn World.rewound(self, last_step: Id) -> World {
   earlier
 }
 
+// Rewinding a world that was played on gives each phone exactly what it had then.
+pub proof fn rewinding_restores_each_phone(earlier: World, later: World, person: Person) {
+  require Int(person) < earlier.phones.size == later.phones.size
+  require earlier.outcomes.is_prefix_of(later.outcomes)
+
+  claim if later.rewound(earlier.last_step()) returns back {
+    back.outcomes == earlier.outcomes and back.phone(person) == earlier.phone(person)
+  }
+
+  if later.rewound(earlier.last_step()) returns back {
+    prove back.outcomes == earlier.outcomes
+    phone.arrival_order_is_forgotten(back.phone(person), earlier.phone(person))
+  }
+}
+
 // A refused step changes no phone, but it still takes up its number.
 pub fn World.play(edit self, step: Step, rule: Rule) {
+  // It records the step's outcome, and leaves the earlier ones as they were.
+  claim @phones.size == old @phones.size and @outcomes.size == old @outcomes.size + 1
+  claim @outcomes[..old @outcomes.size] == old @outcomes
+  claim if (old self).outcome_of(step, rule) returns planned {
+    @outcomes[old @outcomes.size] == planned
+  } else {
+    @outcomes[old @outcomes.size] is :refused(_)
+  }
+
   outcome = @outcome_of(step, rule) catch refusal { Outcome.refused(refusal) }
   @record(outcome)
 }
@@ -105,7 +129,8 @@ fn World.outcome_of(self, step: Step, rule: Rule) -> Outcome {
   claim if succeeds { is_truthful(result, @outcomes) }
 
   // A phone acts exactly when the group that it shows allows that, and does what the step says.
-  claim if step is :invite(by, _, _) | :remove(by, _) | :leave(by) | :say(by, _) {
+  claim if step is :invite(by, _, _) | :remove(by, _) | :leave(by) | :say(by, _)
+      and Int(by) < @phones.size {
     succeeds == is_allowed(step, Group.on(@phone(by), rule).rulings)
   }
 
