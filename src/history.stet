@@ -81,7 +81,4 @@ pub proof fn grows(made: [Change], change: Change) {
 
   claim is_history(made + [change])
   claim every other in made { not other.knew_of(change) }
-
-  prove every other in made { not other.knew_of(change) }
-  prove knowledge_is_passed_on(made + [change])
 }

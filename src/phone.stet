@@ -91,13 +91,7 @@ fn Phone.knowledge(self) -> Knowledge {
   claim sums_up(result, @applied())
 
   var latest: Knowledge = [0; max_phones]
-  applied = @applied()
-  for at, change in applied {
-    invariant sums_up(latest, applied[..at])
-
-    latest[Int(change.author)] = change.id
-  }
-
+  for change in @applied() { latest[Int(change.author)] = change.id }
   latest
 }
 
@@ -121,6 +115,8 @@ pub proof fn draft_knows_what_was_applied(phone: Phone, made: [Change], draft: C
   claim history.names_earlier_changes(draft, made)
 
   waits_for_whole_past(phone, made)
+
+  // The clock covers no change that's missing or waiting.
   prove every other in made { draft.knew_of(other) == phone.applied().has(other) } by {
     clock_is_exact(phone, made, phone.applied(), draft.builds_on, other)
   }

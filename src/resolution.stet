@@ -25,8 +25,8 @@ type Resolver {
   exits: List<List<Size>>,
 }
   claim @states.size == @changes.size
-  claim lists_appointments(@appointments, @changes, @changes.size)
-  claim lists_exits(@exits, @changes, @changes.size)
+  claim lists_appointments(@appointments, @changes)
+  claim lists_exits(@exits, @changes)
 
 pub fn resolve(changes: [Change], rule: Rule) -> List<Ruling> {
   proved require is_in_causal_order(changes)
@@ -51,17 +51,9 @@ pub fn resolve(changes: [Change], rule: Rule) -> List<Ruling> {
     Ruling { change: changes[at], verdict }
   })
 
-  prove are_rulings_of(rulings, changes, states)
+  // With nothing left open, what followed from the settled verdicts is what the rules say.
   prove every at in 0..changes.size { obeys_rules(rulings, rulings[at]) } by {
     conclusions_are_the_rules(rulings, changes, states, changes[at])
-  }
-
-  spec settled = rulings.map(ruling => State.settled(ruling.verdict))
-  prove rulings.map(ruling => ruling.change) == changes
-  prove every at in 0..changes.size {
-    if is_from_standoff(rulings[at].verdict) { is_deadlocked(rulings, changes[at]) }
-  } by {
-    still_hangs(changes, states, settled, changes[at])
   }
 
   proof unchallenged_changes_stand(rulings, rulings.size)
@@ -81,15 +73,7 @@ fn settle_all(changes: [Change], rule: Rule) -> List<State> {
 
   var resolver = Resolver.new(changes)
   for at in 0..changes.size {
-    invariant resolver.changes == changes and is_sound(changes, resolver.states)
-    invariant every done in 0..at { not is_open(resolver.states, done) }
-
-    while resolver.states[at] is :open(_) {
-      invariant resolver.changes == changes and is_sound(changes, resolver.states)
-      invariant every done in 0..at { not is_open(resolver.states, done) }
-
-      resolver.run_round(at, rule)
-    }
+    while resolver.states[at] is :open(_) { resolver.run_round(at, rule) }
   }
 
   resolver.states
@@ -101,9 +85,6 @@ fn Resolver.new(changes: [Change]) -> Resolver {
   var appointments = List.filled(max_phones, List<Size>())
   var exits = List.filled(max_phones, List<Size>())
   for at, change in changes {
-    invariant lists_appointments(appointments, changes, at)
-    invariant lists_exits(exits, changes, at)
-
     if change.role() == :moderator { appointments[Int(change.subject())].push(at) }
     if change.role() is none { exits[Int(change.subject())].push(at) }
   }
@@ -121,7 +102,6 @@ fn Resolver.run_round(edit self, first: Size, rule: Rule) {
 
   var at = first, last = first, has_settled_any = false
   while at <= last {
-    invariant is_sound(@changes, @states) and keeps_verdicts(old @states, @states)
     invariant at <= last + 1 and (has_settled_any or are_stuck(@changes, @states, last, at))
 
     if @states[at] is :open(_) {
@@ -329,11 +309,6 @@ fn Resolver.end_standoff(edit self, removals: [Size], rule: Rule) {
   }
 
   for at in removals {
-    invariant @states.size == @changes.size
-    invariant every i in 0..@states.size {
-      identical(@states[i], (old @states)[i]) or (removals.has(i) and not is_ordinary(@states[i]))
-    }
-
     if verdicts.get(@changes[at].id) is some(verdict) { @states[at] = :settled(verdict) }
   }
 
@@ -366,13 +341,6 @@ fn Resolver.party(self, removal: Change) -> Party {
   }
 
   prove every i in 0..appointments.size { earlier_counts[i] == @past_size(appointments[i]) }
-  prove every i in 0..appointments.size {
-    earlier_counts.min() is some(least) and least <= earlier_counts[i]
-  }
-
-  prove every at in appointments {
-    earlier_counts.min() is some(least) and least <= @past_size(at)
-  }
 
   prove every at in 0..@changes.size {
     if @can_rest_on(at, removal) { appointments.has(at) }

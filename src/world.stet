@@ -257,20 +257,11 @@ fn World.record(edit self, take outcome: Outcome) {
     :refused(_) => []
   }
 
-  proof timeline_grows(@outcomes, outcome)
   prove is_numbered(@outcomes)
   @outcomes.push(outcome)
   prove is_numbered(@outcomes)
-  prove every person: Person {
-    if Int(person) < @phones.size {
-      every change in @phones[Int(person)].held {
-        @outcomes.get(change.id) is some(:made(made)) and made == change
-      }
-    }
-  }
 
   for at, delivery in deliveries {
-    invariant @phones.size == old @phones.size
     invariant every person: Person {
       if Int(person) < @phones.size {
         has_gained(

@@ -32,14 +32,6 @@ proof fn past_makes_ready(phone: Phone, made: [Change], applied: [Change], chang
   require agree_below(change.id, applied, phone.held, made)
 
   claim is_ready(change, applied)
-
-  prove every named in made {
-    if named.id < change.id and change.knew_of(named) { applied.has(named) }
-  } by {
-    history.past_has_its_past(phone.held, made, change, named)
-  }
-
-  prove history.names_earlier_changes(change, made)
 }
 
 proof fn waits_for_past_below(phone: Phone, made: [Change], applied: [Change], bound: Int) {

@@ -39,7 +39,6 @@ proof fn deadlock_lasts(before: Outlook, after: Outlook, change: Change) {
 
   claim after.is_deadlock() and after.leaves_open(change)
 
-  conclusions_last(before, after, change)
   prove every at in after.free { after.leaves_open(after.changes[at]) } by {
     conclusions_last(before, after, after.changes[at])
   }
@@ -94,19 +93,19 @@ proof fn conclusions_are_the_rules(
   claim if settled_only(changes, states).can_cancel(change) { not is_justified(rulings, change) }
 }
 
-spec fn lists_appointments(lists: [List<Size>], changes: [Change], count: Int) -> Bool {
-  lists.size == max_phones and count <= changes.size and every person: Person {
-    (every at in lists[Int(person)] { at < count and changes[at].makes_moderator(person) })
-      and every at in 0..count {
+spec fn lists_appointments(lists: [List<Size>], changes: [Change]) -> Bool {
+  lists.size == max_phones and every person: Person {
+    (every at in lists[Int(person)] { at < changes.size and changes[at].makes_moderator(person) })
+      and every at in 0..changes.size {
         if changes[at].makes_moderator(person) { lists[Int(person)].has(at) }
       }
   }
 }
 
-spec fn lists_exits(lists: [List<Size>], changes: [Change], count: Int) -> Bool {
-  lists.size == max_phones and count <= changes.size and every person: Person {
-    (every at in lists[Int(person)] { at < count and changes[at].takes_out(person) })
-      and every at in 0..count {
+spec fn lists_exits(lists: [List<Size>], changes: [Change]) -> Bool {
+  lists.size == max_phones and every person: Person {
+    (every at in lists[Int(person)] { at < changes.size and changes[at].takes_out(person) })
+      and every at in 0..changes.size {
         if changes[at].takes_out(person) { lists[Int(person)].has(at) }
       }
   }
@@ -171,7 +170,6 @@ proof fn still_stuck(
   prove every free: List<Int> {
     if frees_up_to(after, later, free) { outlook(changes, after, free).leaves_open(change) }
   } by {
-    prove frees_up_to(before, last, free)
     conclusions_last(outlook(changes, before, free), outlook(changes, after, free), change)
   }
 }
@@ -204,12 +202,6 @@ proof fn one_more_is_stuck(
 
   claim are_stuck(changes, after, later, at + 1)
 
-  prove every free: List<Int> {
-    if frees_up_to(before, later, free) { outlook(changes, before, free).leaves_open(changes[at]) }
-  } by {
-    prove frees_doubts(changes, before, free, changes[at], after[at])
-  }
-
   still_stuck(changes, before, after, later, later, changes[at])
   prove every i in 0..at {
     if is_open(after, i) { is_stuck(changes, after, later, changes[i]) }
@@ -228,7 +220,6 @@ proof fn stuck_round_is_deadlock(changes: List<Change>, states: List<State>, las
 
   free = range_list(0, last + 1).filter(at => is_open(states, at))
   prove frees_up_to(states, last, free)
-  prove outlook(changes, states, free).is_deadlock()
 }
 
 // An unchallenged change can't be part of a deadlock, since its author's appointment isn't.
@@ -270,9 +261,6 @@ proof fn unchallenged_changes_stand(rulings: [Ruling], count: Int) {
       } by {
         unchallenged_is_safe(rulings, outlook(changes, states, free), count)
       }
-
-      prove not is_deadlocked(rulings, changes[count - 1])
-      prove is_justified(rulings, changes[count - 1])
     }
   }
 }

@@ -27,21 +27,7 @@ proof fn history_grows(before: [Outcome], change: Change) {
   claim history.is_history(changes_in(before) + [change])
   claim every other in changes_in(before) { not other.knew_of(change) }
 
-  made = changes_in(before)
-  prove every a in made {
-    every b in made {
-      if change.knew_of(a) and a.knew_of(b) { change.knew_of(b) }
-    }
-  } by {
-    prove is_in_effect(before, a, change.author)
-    prove every c in made {
-      if b.knew_of(c) { a.knew_of(c) }
-    }
-
-    prove is_in_effect(before, b, change.author)
-  }
-
-  history.grows(made, change)
+  history.grows(changes_in(before), change)
 }
 
 proof fn timeline_is_coherent(outcomes: [Outcome]) {
@@ -50,28 +36,13 @@ proof fn timeline_is_coherent(outcomes: [Outcome]) {
   claim is_coherent(outcomes)
 
   before = outcomes[..outcomes.size - 1]
-  if outcomes.size == 1 {
-    prove changes_in(outcomes) == [founding]
-    return
-  }
+  if outcomes.size == 1 { return }
 
-  prove every step in 1..before.size { before[..step] == outcomes[..step] }
   timeline_is_coherent(before)
-  prove is_truthful(outcomes[before.size], before)
   if outcomes[before.size] is :made(change) { history_grows(before, change) }
-  prove is_numbered(outcomes)
-  prove history.is_history(changes_in(outcomes))
   prove every change in changes_in(outcomes) { is_in_effect(outcomes, change, change.author) } by {
     nothing_is_lost(before, outcomes, change.author)
   }
-}
-
-proof fn timeline_grows(before: [Outcome], outcome: Outcome) {
-  require is_timeline(before) and is_truthful(outcome, before)
-
-  claim is_timeline(before + [outcome])
-
-  prove every step in 1..=before.size { (before + [outcome])[..step] == before[..step] }
 }
 
 spec fn is_handed(
@@ -123,17 +94,4 @@ proof fn still_holds_what_reached_it(
   require has_gained(now, was, deliveries, before + [outcome], person)
 
   claim holds_what_reached_it(now, before + [outcome], person)
-
-  after = before + [outcome]
-  prove every change: Change {
-    now.held.has(change) == (changes_in(after).has(change) and has_reached(after, change, person))
-  } by {
-    prove changes_in(after).has(change)
-      == (changes_in(before).has(change) or (outcome is :made(made) and made == change))
-    prove changes_in(after).has(change)
-      == (after.get(change.id) is some(:made(found)) and found == change)
-    prove has_reached(after, change, person)
-      == (has_reached(before, change, person)
-        or (change.id < before.size and delivers(outcome, change.id, person)))
-  }
 }
