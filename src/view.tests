@@ -3,8 +3,11 @@ import random
 import system { FakeDisk }
 import extra/tui { Frame }
 import ./examples
-import ./script { Script }
+import ./helpers { random_feud, random_story, story_phones }
+import ./model { Model }
+import ./script { Entry, Script }
 import ./script_file
+import ./standoff { Rule }
 
 with Fs, Disk, FileInfo, FileControl = FakeDisk.new()
 
@@ -222,4 +225,48 @@ test "the help scrolls to its end, and no key reaches the script while it's open
   expect screen_after(1, "?").contains("Pick a phone")
   expect screen_after(1, "?{end}").contains("are canceled.")
   expect screen_after(1, "? l?") == screen_after(1, "")
+}
+
+fn random_script(seed: u64, rule: Rule) -> Script {
+  steps = if each(false, true) { random_feud(seed, rule) } else { random_story(seed, rule) }
+  Script { phones: story_phones, rule, entries: steps.map(step => Entry { step }) }
+}
+
+fn type_keys(edit session: ui.Session, edit state: App, typed: Str) -> Text {
+  session.send_keys(typed, uses_alt: false)
+  render(edit session, edit state).text()
+}
+
+test "each pane draws the members and the marks that the plain model gives" (
+  seed: u64,
+  rule: Rule,
+) {
+  var state = App.new(random_script(seed, rule)), session = ui.Session.new((240, 160))
+  screen = type_keys(edit session, edit state, end)
+  (people, plain) = (state.ending.people(), Model.of(state.ending))
+  for at, person in people {
+    arrivals = state.ending.arrivals_on(person)
+    in_effect = plain.in_effect(arrivals)
+    fates = plain.fates(plain.changes.filter(change => in_effect.has(change.id)), rule)
+    standing =
+      plain.changes.filter(change => fates.get(change.id) is some(:stands | :stands_in_standoff))
+    names = people.filter_map(member => {
+      role = try plain.role_of(member, standing)
+      "{member.title}{if role == :moderator { "*" } else { "" }}"
+    })
+
+    rows = pane(screen, at + 1)
+    expect rows[0] == if names.is_empty() { "nobody" } else { names.join(" ") }
+    expect rows.size == 2 + arrivals.size
+    for row, id in arrivals {
+      mark = match (state.ending.outcomes[id], fates.get(id)) {
+        (:sent(message), _) => if message.missed.is_empty() { " " } else { "!" }
+        (_, none) => "…"
+        (_, some(:stands | :stands_in_standoff)) => "✓"
+        (_, some(_)) => "✗"
+      }
+
+      expect rows[2 + row].starts_with(mark)
+    }
+  }
 }
