@@ -32,6 +32,7 @@
   acting without the right to. So nobody is promoted, except by being removed and invited again.
 - A refused step isn't added. One that becomes refused, after an edit or a switch of rule, stays in
   the script, is marked ⊘ and does nothing.
+- Stepping to a step that did nothing picks the phone that took it, or Ann's if they all did.
 - Crossed invitations with different roles make a moderator.
 - Seniority goes by how many changes a moderator's invitation built on, and then by name. Someone who
   comes back starts afresh.

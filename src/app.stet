@@ -49,7 +49,11 @@ pub fn App.go_to(edit self, step: Id) {
     :delivered(deliveries) if @most_notable(deliveries) is some(delivery) => {
       (@phone, @selected) = (delivery.to, delivery.id)
     }
-    :delivered(_) | :refused(_) => @selected = @latest_arrival()
+    :delivered(_) | :refused(_) => {
+      // Keeping the picked phone would make the screen depend on which way the user came.
+      @phone = @script.entries[step - 1].step.actor() else :ann
+      @selected = @latest_arrival()
+    }
   }
 }
 
@@ -96,10 +100,16 @@ pub fn App.add_step(edit self, step: Step) {
   @remember()
   @script.insert_after(@step(), step)
   @replay_after(@step())
+  picked = @phone
   @go_to(@step() + 1)
 
   // The user's next step is likely to be on the same phone.
-  if step is :exchange(by, _) | :pass(by, _, _) { @phone = by }
+  if step is :exchange(by, _) | :pass(by, _, _) {
+    @phone = by
+  } else if @ending.outcomes[@step()] is :delivered([]) {
+    @phone = picked
+    @selected = @latest_arrival()
+  }
 }
 
 // Returns false, with a notice that says why, if the step would be refused.
@@ -203,7 +213,6 @@ fn App.remember(edit self) {
 fn App.show(edit self, take script: Script, step: Id) {
   @script = script
   @ending = Frozen.of(@script.played())
-  @phone = :ann  // The picked phone may not be in this script.
   @go_to(step)
 }
 

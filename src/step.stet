@@ -11,3 +11,12 @@ pub type Step =
   | exchange_all
   // One phone hands over a single change or message, which may arrive before those it builds on.
   | pass(by: Person, id: Id, to: Person)
+
+// The person whose phone takes the step, or none if they all do.
+pub fn Step.actor(self) -> Person? {
+  match self {
+    :invite(by, _, _) | :remove(by, _) | :leave(by) | :say(by, _) => by
+    :exchange(by, _) | :pass(by, _, _) => by
+    :exchange_all => none
+  }
+}

@@ -270,3 +270,28 @@ test "each pane draws the members and the marks that the plain model gives" (
     }
   }
 }
+
+fn check_stepping_back(script: Script) {
+  var state = App.new(script), session = ui.Session.new((80, 24))
+  var screens: List<Text> = [type_keys(edit session, edit state, "")]
+  for _ in script.entries { screens.push(type_keys(edit session, edit state, " ")) }
+  for step in reverse 0..script.entries.size {
+    expect type_keys(edit session, edit state, "b") == screens[step]
+  }
+}
+
+test "stepping back to a step that did nothing shows what it showed before" {
+  idle = each("Cy leaves", "Ann exchanges with Cy", "Ann passes #1 to Cy", "Everyone exchanges")
+  check_stepping_back(
+    script_file.read("1. Ann invites Ben\nEveryone exchanges\n{idle}\nBen leaves")
+  )
+}
+
+test "stepping back through any script shows each screen again" (seed: u64, rule: Rule) {
+  set_time_limit(120s)
+  check_stepping_back(random_script(seed, rule))
+}
+
+test "adding an exchange that brings nothing new leaves the same phone picked" {
+  expect scripted(["i2a2al"]).0.ends_with("Ben leaves")
+}
