@@ -181,6 +181,18 @@ test "a tie in seniority goes by name" {
   expect phones.members() == "Ann Ben Cy Dee Eve"
 }
 
+test "someone who was invited twice is as senior as the earlier invitation makes them" {
+  var phones = Offline { ..Offline.new(), rule: :senior_stays }
+  _ = phones.act(:ann, :invite(:gus, :member))
+  _ = phones.act(:ann, :invite(:eve, :moderator))
+  _ = phones.act(:ann, :invite(:fay, :moderator))
+  _ = phones.act(:ben, :invite(:fay, :moderator))  // This builds on the fewest changes.
+  phones.sync(Person.all)
+  _ = phones.act(:eve, :remove(:fay))
+  _ = phones.act(:fay, :remove(:eve))
+  expect phones.members() == "Ann Ben Cy Dee Fay Gus"
+}
+
 test "inviting an ally to remove the remover doesn't undo a removal" {
   var phones = Offline { ..Offline.new(), rule: each(Rule.all) }
   _ = phones.act(:dee, :remove(:ann))
