@@ -66,25 +66,45 @@ and Ida. Numbers are optional, except on a step that a later one passes on.
     Cy leaves
 
 ## What's proved
-- Two phones that hold the same changes work out the same members and cancel the same changes,
-  whatever the order of arrival.
-- A change takes effect on a phone exactly when the changes that it names as its basis have.
-- If someone's removal or departure stands, they're a member only by an invitation that knew of it.
-  Nobody but the founder is a member without an invitation that stands, and nobody is left out who
-  has one that knew of all their removals and departures.
-- A message is marked as stray exactly when a recipient's removal or departure had been made on some
-  phone, and hadn't taken effect on the sender's.
+The proofs cover every script, but only say what the answer is if there is one. That the program
+always reaches it, without a panic or an endless loop, is only tested.
+
+- **Order of arrival.** Two phones that hold the same changes work out the same members and cancel
+  the same changes.
+- **Waiting.** Each change records as known exactly the changes that had taken effect on its author's
+  phone. It takes effect on a phone exactly when it and all of those have been made or delivered
+  there. What an exchange or a pass delivers is only tested.
+- **Which changes stand.** Unless a standoff decides it, a change stands exactly when rules 1 to 3
+  say so, given the others that stand. A departure always stands. So does any change, if no removal
+  or departure conflicts with it or with a chain of invitations that made its author a moderator.
+  The reason that's shown for canceling a change is only tested.
+- **Standoffs.** A standoff decides only removals, and only those that rules 1 to 3 can't decide.
+  Given the removals in one, the winners, the seniority and the invitations in dispute are worked out
+  as rule 4 says. Picking out those removals, and recording the verdicts on them, is only tested.
+- **Members.** Someone is a member exactly if they have an invitation that stands, and that knew of
+  each of their removals and departures that stands. They're a moderator exactly if such an
+  invitation made them one. The founding counts as Ann's invitation. So an invitation made unaware of
+  a departure, or of a removal that stands, never brings that person back.
+- **Who may act.** A phone invites, removes, leaves or sends exactly when the group on it allows that.
+- **Messages.** One is addressed to exactly the other members on the sender's phone. It's marked as
+  stray exactly when a recipient's removal or departure had been made on some phone, and hadn't taken
+  effect on the sender's.
+- **Stepping back.** Rewinding the simulation gives each phone the changes that it had then. That the
+  screen is the same again is only tested.
 
 ## What's only tested
-Which changes stand is only tested, by examples and on random stories against a plain model. So is
-the record of what each change knew of, on which the proofs rest, and who a message is addressed to.
-Those stories also check who wins a standoff, and that it doesn't matter which of two crossed changes
-came first.
+Random stories, half of them full of standoffs, are compared with a plain model of all four rules.
+That covers each change's fate on each phone, and the members and marks that the panes draw. The
+stories also check that:
 
-In any order of arrival, an invitation that takes effect alters no other change's fate. But its
-arrival can release a removal or a departure that was waiting for it, and that one can.
+- In any order of arrival, an invitation that takes effect alters no other change's fate. But its
+  arrival can release a removal or a departure that was waiting for it, and that one can. Say Ann has
+  removed Dee, and holds Cy's removal of Ann, which waits for Cy's invitation. When that arrives, Ann
+  is out, her removal of Dee is canceled, and Dee is back.
+- It doesn't matter which of two crossed changes came first.
 
-Exchanges, editing, the screen, and loading and saving are only tested too.
+Editing, the rest of the screen, and loading and saving are only tested too. That each standoff
+settles at least one removal is checked as the program runs.
 
 Playing a script takes time that grows with the cube of its length. One of 1,000 steps that's full of
 standoffs takes about a second, and one of 2,700 takes 15.
