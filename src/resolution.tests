@@ -213,3 +213,18 @@ test "when each side sends an ally, both removals stand and neither ally joins" 
 
   expect phones.members() == "Cy Dee"
 }
+
+test "someone who's removed can't get back in by using an invitation that was unaware of that" {
+  var phones = Offline { ..Offline.new(), rule: each(Rule.all) }
+  _ = phones.act(:ann, :invite(:eve, :moderator))
+  _ = phones.act(:ann, :invite(:fay, :member))
+  phones.sync([:ann, :eve])
+  _ = phones.act(:eve, :remove(:fay))
+  _ = phones.act(:ann, :remove(:ben))
+  expect phones.members() == "Ann Cy Dee Eve"
+
+  _ = phones.act(:ben, :invite(:fay, :moderator))
+  phones.sync([:ben, :fay])
+  _ = phones.act(:fay, :remove(:ann))
+  expect phones.members() == "Ann Cy Dee Eve"
+}
