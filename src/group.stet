@@ -23,6 +23,14 @@ pub fn Group.on(phone: Phone, rule: Rule) -> Group {
     }
   }
 
+  // Nor can it get the removal canceled while the remover is a moderator in good standing. Only
+  // seniority can do that, and only under the rule that says so.
+  claim every exit in result.rulings {
+    if exit.change.action is :remove(_) and rules.is_justified(result.rulings, exit.change) {
+      exit.stands() or (rule is :senior_stays and exit.verdict is :canceled(:outranked))
+    }
+  }
+
   // Nobody is left out who has such an invitation.
   claim every person: Person {
     (any member in result.members { member.person == person })
