@@ -4,8 +4,14 @@
 - **Who wins when two moderators remove each other?** The spec leaves that to the messenger, so the
   program has two rules and a key to switch: "both go", which is the default, and "senior stays".
 - **Can anything undo a removal?** An invitation made unaware of it can't. But a removal is canceled
-  if its author turns out to have been removed too, and its target is then still in the group.
-  That can come to light as an invitation arrives, if the author's removal was waiting for it.
+  if its author turns out to have been removed too, never to have joined, or to be outranked, and its
+  target is then still in the group. That can come to light as an invitation arrives, if the author's
+  removal was waiting for it.
+- **Should someone who never joins be able to tip a standoff?** Today they can. Ann makes Cy a
+  moderator, removes Ben, and she and Cy remove each other. Ben, who has seen none of that, makes Dee a
+  moderator. So far Ann and Cy both go. But if Dee removes Ann too, that puts Cy's invitation in
+  dispute, so Ann's removals prevail and only she stays. The sure alternative is that a removal is never
+  canceled, but then a removed moderator who stays offline can remove everyone.
 - **Is a message highlighted if the removal is made after it was sent?** No. The removal has to come
   earlier in the script, since until then there was nothing for the sender to receive.
 - **Is it still highlighted if that removal is later canceled, or the person is invited back?** Yes,
@@ -16,6 +22,7 @@
 2. A change waits until those it builds on have arrived, and no longer.
 3. An invitation made without knowledge of a removal never undoes that removal. A change's fate on a
    phone alters only when a removal or a departure takes effect there, on arrival or after waiting.
+   Only seniority can cancel a removal by a moderator in good standing.
 4. Nobody is in the group without an invitation, and nobody who left is pulled back in by an
    invitation that was made unaware of their leaving.
 5. A message is highlighted exactly when it's addressed to someone whose removal or departure hadn't

@@ -43,9 +43,10 @@ Two changes *cross* if each was made unaware of the other. Only moderators invit
 3. Canceling an invitation cancels what was done with it, unless another invitation allows that too.
    A canceled removal cancels nothing, and a departure is never canceled.
 4. Removals that would cancel each other are in a *standoff*. Under **both go** they all stand. Under
-   **senior stays**, those aimed at the moderator who joined first are canceled. Under either, a
-   removal doesn't count if its author's own invitation hangs on the standoff, unless that's so of
-   them all, and then they all stand.
+   **senior stays**, those aimed at the moderator who joined first are canceled.
+5. Someone's invitation is *in dispute* if it hangs on the standoff. The other moderators' removals
+   are settled first, by rules 1 to 4, until that invitation is decided. If every author's invitation
+   is in dispute, all the removals stand.
 
 ## Scripts
 A script is a text file. Ann starts the group, and the others are Ben, Cy, Dee, Eve, Fay, Gus, Hal
@@ -79,12 +80,15 @@ always reaches it, without a panic or an endless loop, is only tested.
   or departure conflicts with it or with a chain of invitations that made its author a moderator.
   The reason that's shown for canceling a change is only tested.
 - **Standoffs.** A standoff decides only removals, and only those that rules 1 to 3 can't decide.
-  Given the removals in one, the winners, the seniority and the invitations in dispute are worked out
-  as rule 4 says. Picking out those removals, and recording the verdicts on them, is only tested.
+  It never cancels a removal that those rules would uphold in the end, except by seniority under
+  "senior stays". Given the removals to settle, the winners, the seniority and the invitations in
+  dispute are worked out as rules 4 and 5 say. Picking out those removals, and recording each one's
+  own verdict, is only tested.
 - **Members.** Someone is a member exactly if they have an invitation that stands, and that knew of
   each of their removals and departures that stands. They're a moderator exactly if such an
   invitation made them one. The founding counts as Ann's invitation. So an invitation made unaware of
-  a departure, or of a removal that stands, never brings that person back.
+  a departure, or of a removal that stands, never brings that person back. A removal that's made with
+  such an invitation can still take out the remover, or tip a standoff against them (see NOTES.md).
 - **Who may act.** A phone invites, removes, leaves or sends exactly when the group on it allows that.
 - **Messages.** One is addressed to exactly the other members on the sender's phone. It's marked as
   stray exactly when a recipient's removal or departure had been made on some phone, and hadn't taken
@@ -93,7 +97,7 @@ always reaches it, without a panic or an endless loop, is only tested.
   screen is the same again is only tested.
 
 ## What's only tested
-Random stories, half of them full of standoffs, are compared with a plain model of all four rules.
+Random stories, half of them full of standoffs, are compared with a plain model of all five rules.
 That covers each change's fate on each phone, and the members and marks that the panes draw. The
 stories also check that:
 

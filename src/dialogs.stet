@@ -30,6 +30,7 @@ const rules = [
   "A removal cancels the invitations and removals by its target that the remover hadn't seen. Canceling an invitation cancels what was done with it.",
   "An invitation is canceled if it crosses that person's removal or departure.",
   "Removals that would cancel each other are in a standoff. Under \"both go\" they all stand. Under \"senior stays\", those aimed at the moderator who joined first are canceled.",
+  "A removal is decided last if its author's invitation hangs on the standoff.",
 ]
 
 pub fn show_help() {

@@ -72,6 +72,8 @@ pub fn of_status(scene: Scene, person: Person, change: Change) -> Text {
     :ruled(:stands) => "It stands."
     :ruled(:stands_in_standoff) =>
       "It stands. It's in a standoff, where each side's removal counts."
+    :ruled(:prevails) =>
+      "It stands. It's in a standoff with someone whose own invitation was in dispute."
     :ruled(:canceled(reason)) => "Canceled: {of_reason(scene, change, reason)}"
   }
 }
@@ -83,7 +85,6 @@ fn of_reason(scene: Scene, change: Change, reason: Reason) -> Text {
     :author_removed(id) => "{exit_by_id(scene, id)}, without having seen this."
     :author_never_joined(id) => "#{id}, which made {author} a moderator, was canceled."
     :outranked => "in a standoff the senior moderator stays, and that's {subject}."
-    :invitation_in_dispute => "it's in a standoff that could cancel {author}'s own invitation."
     :not_a_moderator => "{author} wasn't a moderator."
   }
 }

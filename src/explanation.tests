@@ -35,7 +35,9 @@ test "a canceled change names what canceled it" {
   expect status_on_ann("{with_ally}; Dee invites Eve", 7)
     == "Canceled: #5, which made Dee a moderator, was canceled."
   expect status_on_ann("{with_ally}; Dee removes Ann", 7)
-    == "Canceled: it's in a standoff that could cancel Dee's own invitation."
+    == "Canceled: #5, which made Dee a moderator, was canceled."
+  expect status_on_ann("{with_ally}; Dee removes Ann", 4)
+    == "It stands. It's in a standoff with someone whose own invitation was in dispute."
 }
 
 test "a waiting change lists only what hasn't arrived" {

@@ -11,12 +11,15 @@ pub type Reason =
   | author_never_joined(Id)
   // A removal in a standoff was aimed at the most senior moderator there.
   | outranked
-  // A removal in a standoff came from someone whose own invitation hung on the outcome.
-  | invitation_in_dispute
   // Nothing that the change builds on made its author a moderator.
   | not_a_moderator
 
-pub type Verdict = stands | stands_in_standoff | canceled(Reason)
+pub type Verdict =
+  | stands
+  | stands_in_standoff
+  // In a standoff, only people whose own invitations were in dispute threatened this removal.
+  | prevails
+  | canceled(Reason)
 
 pub data Ruling { change: Change, verdict: Verdict }
 

@@ -79,7 +79,7 @@ pub fn Model.is_justified(self, change: Change, entries: [Change], exits: [Chang
   not exits.any(exit => @bars(exit, change)) and not @grounds(change, entries, exits).is_empty()
 }
 
-pub type Fate = stands | canceled | stands_in_standoff | outranked | in_dispute
+pub type Fate = stands | canceled | stands_in_standoff | prevails | outranked
 
 // The changes that are known to stand, those that aren't decided yet, and both together.
 type Progress { sure: List<Change>, undecided: List<Change>, possible: List<Change> }
@@ -88,7 +88,9 @@ type Progress { sure: List<Change>, undecided: List<Change>, possible: List<Chan
 pub fn Model.fates(self, changes: [Change], rule: Rule) -> Map<Id, Fate> {
   var fates = Map<Id, Fate>()
   while fates.size < changes.size {
-    sure = changes.filter(change => fates.get(change.id) is some(:stands | :stands_in_standoff))
+    sure = changes.filter(
+      change => fates.get(change.id) is some(:stands | :stands_in_standoff | :prevails)
+    )
     undecided = changes.filter(change => not fates.has(change.id))
     decided = @next_fates(Progress { sure, undecided, possible: sure + undecided }, rule)
     if decided.is_empty() { panic("the rules decide nothing") }
@@ -107,9 +109,37 @@ fn Model.next_fates(self, now: Progress, rule: Rule) -> Map<Id, Fate> {
   if not lost.is_empty() { return all_get(lost, :canceled) }
 
   removals = @standoff(now)
-  by_allies = removals.filter(removal => @grounds(removal, now.sure, now.sure).is_empty())
-  if 0 < by_allies.size < removals.size { return all_get(by_allies, :in_dispute) }
-  if by_allies == removals or rule == :both_go { return all_get(removals, :stands_in_standoff) }
+  established = removals.filter(removal => not @grounds(removal, now.sure, now.sure).is_empty())
+  if established.is_empty() { return all_get(removals, :stands_in_standoff) }
+
+  var fates = Map<Id, Fate>()
+  for removal in established {
+    ring = @with_rivals(removal, established, now)
+    if ring.all(other => @with_rivals(other, established, now).has(removal)) {
+      for id, fate in @ring_fates(ring, now, rule) { fates[id] = fate }
+    }
+  }
+
+  fates
+}
+
+// The removal, those of the others that would oust its author, those that would oust theirs, and so
+// on.
+fn Model.with_rivals(self, start: Change, others: [Change], now: Progress) -> List<Change> {
+  var found: List<Change> = [start]
+  loop {
+    rival = others.first_where(
+      other => not found.has(other) and found.any(removal => {
+        @grounds(removal, now.sure, now.sure).any(entry => @ousts(other, entry, removal))
+      })
+    ) else return found
+    found.push(rival)
+  }
+}
+
+fn Model.ring_fates(self, removals: [Change], now: Progress, rule: Rule) -> Map<Id, Fate> {
+  if removals.size == 1 { return all_get(removals, :prevails) }
+  if rule == :both_go { return all_get(removals, :stands_in_standoff) }
 
   entries = removals.flat_map(removal => @grounds(removal, now.sure, now.sure))
   senior = @senior(entries)

@@ -1,7 +1,9 @@
 // For claims: what the rules can say of a change while other changes are undecided.
 part of resolution
 
-spec fn is_upheld(state: State) -> Bool { state is :settled(:stands | :stands_in_standoff) }
+spec fn is_upheld(state: State) -> Bool {
+  state is :settled(:stands | :stands_in_standoff | :prevails)
+}
 
 spec fn is_canceled(state: State) -> Bool { state is :settled(:canceled(_)) }
 

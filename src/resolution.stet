@@ -6,7 +6,7 @@
 part outlook, proofs/resolution
 
 import graph { Graph }
-import ./change { Change, Person, is_in_causal_order, max_phones }
+import ./change { Change, Id, Person, is_in_causal_order, max_phones }
 import ./membership { Reason, Ruling, Verdict }
 import ./rules {
   appoints, bars, is_from_standoff, is_justified, is_unchallenged, obeys_rules, ousts,
@@ -35,6 +35,7 @@ pub fn resolve(changes: [Change], rule: Rule) -> List<Ruling> {
 
   // Outside a standoff, a change stands exactly if the rules say so. Only removals are in one.
   claim every ruling in result { obeys_rules(result, ruling) }
+  claim every ruling in result { rule.can_give(ruling.verdict) }
 
   // A standoff is declared only where those rules can't decide.
   claim every ruling in result {
@@ -69,7 +70,7 @@ pub spec fn is_deadlocked(rulings: [Ruling], change: Change) -> Bool {
 
 fn settle_all(changes: [Change], rule: Rule) -> List<State> {
   proved require is_in_causal_order(changes)
-  claim is_sound(changes, result)
+  claim is_sound(changes, result) and are_given_by(result, rule)
 
   var resolver = Resolver.new(changes)
   for at in 0..changes.size {
@@ -99,6 +100,7 @@ fn Resolver.run_round(edit self, first: Size, rule: Rule) {
   proved require first < @changes.size and every done in 0..first { not is_open(@states, done) }
   claim @changes == old @changes and is_sound(@changes, @states)
   claim keeps_verdicts(old @states, @states)
+  claim if are_given_by(old @states, rule) { are_given_by(@states, rule) }
 
   var at = first, last = first, has_settled_any = false
   while at <= last {
@@ -302,8 +304,9 @@ fn Resolver.end_standoff(edit self, removals: [Size], rule: Rule) {
 
   claim @changes == old @changes and is_sound(@changes, @states)
   claim keeps_verdicts(old @states, @states)
+  claim if are_given_by(old @states, rule) { are_given_by(@states, rule) }
 
-  verdicts = standoff.decide(removals.map(at => @party(@changes[at])), rule)
+  verdicts = standoff.settle(removals.map(at => @party(@changes[at])), rule)
   if verdicts.is_empty() {
     panic("every moderator in a standoff is the target of a removal in it")
   }
@@ -346,7 +349,15 @@ fn Resolver.party(self, removal: Change) -> Party {
     if @can_rest_on(at, removal) { appointments.has(at) }
   }
 
-  Party { removal, joined_after: earlier_counts.min() }
+  Party { removal, joined_after: earlier_counts.min(), rivals: @rivals(removal, appointments) }
+}
+
+// The open removals that would end one of those appointments before this removal.
+fn Resolver.rivals(self, removal: Change, appointments: [Size]) -> List<Id> {
+  appointments.flat_map(at => {
+    :open(threats) = @authority_by(at, removal) else panic("the removal is open")
+    threats.map(threat => @changes[threat].id)
+  })
 }
 
 // The appointment stands, and nothing that's settled so far has ended it for this change.

@@ -195,11 +195,12 @@ test "someone who was invited twice is as senior as the earlier invitation makes
 
 test "inviting an ally to remove the remover doesn't undo a removal" {
   var phones = Offline { ..Offline.new(), rule: each(Rule.all) }
-  _ = phones.act(:dee, :remove(:ann))
-  _ = phones.act(:ann, :invite(:eve, :moderator))
+  removal = phones.act(:dee, :remove(:ann))
+  invited = phones.act(:ann, :invite(:eve, :moderator))
   phones.sync([:ann, :eve])
   by_ally = phones.act(:eve, :remove(:dee))
-  expect phones.verdict(by_ally) == :canceled(:invitation_in_dispute)
+  expect phones.verdict(removal) == :prevails
+  expect phones.verdict(by_ally) == :canceled(:author_never_joined(invited))
   expect phones.members() == "Ben Cy Dee"
 }
 
@@ -227,4 +228,27 @@ test "someone who's removed can't get back in by using an invitation that was un
   phones.sync([:ben, :fay])
   _ = phones.act(:fay, :remove(:ann))
   expect phones.members() == "Ann Cy Dee Eve"
+}
+
+test "two established moderators' standoff is settled before an ally's removal" {
+  (rule, members) = each((Rule.both_go, "Cy Dee"), (Rule.senior_stays, "Ann Cy Dee"))
+  var phones = Offline { ..Offline.new(), rule }
+  _ = phones.act(:ann, :remove(:ben))
+  _ = phones.act(:ben, :invite(:eve, :moderator))
+  phones.sync([:ben, :eve])
+  _ = phones.act(:ben, :remove(:ann))
+  _ = phones.act(:eve, :remove(:ann))
+  expect phones.members() == members
+}
+
+test "an ally's removal counts if their invitation turns out to stand" {
+  var phones = Offline { ..Offline.new(), rule: each(Rule.all) }
+  by_ann = phones.act(:ann, :remove(:ben))
+  by_dee = phones.act(:dee, :remove(:ann))
+  _ = phones.act(:ben, :invite(:eve, :moderator))
+  phones.sync([:ben, :eve])
+  by_ally = phones.act(:eve, :remove(:dee))
+  expect phones.verdict(by_dee) == :prevails and phones.verdict(by_ally) == :stands
+  expect phones.verdict(by_ann) == :canceled(:author_removed(by_dee))
+  expect phones.members() == "Ben Cy Eve"
 }

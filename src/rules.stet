@@ -33,7 +33,7 @@ pub spec fn is_justified(rulings: [Ruling], change: Change) -> Bool {
 }
 
 pub spec fn is_from_standoff(verdict: Verdict) -> Bool {
-  verdict is :stands_in_standoff | :canceled(:outranked) | :canceled(:invitation_in_dispute)
+  verdict is :stands_in_standoff | :prevails | :canceled(:outranked)
 }
 
 pub spec fn obeys_rules(rulings: [Ruling], ruling: Ruling) -> Bool {

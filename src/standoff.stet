@@ -1,4 +1,5 @@
 // What happens when removals would cancel each other, as when two moderators remove each other.
+import graph { Graph }
 import ./change { Change, Id }
 import ./membership { Verdict }
 import ./rules
@@ -15,35 +16,75 @@ pub fn Rule.other(self) -> Rule {
   }
 }
 
-// A removal in a standoff. `joined_after` is how many changes its author's invitation built on, so
-// the lowest is the most senior. It's none if that invitation itself hangs on the standoff.
-pub data Party { removal: Change, joined_after: Size? }
+pub spec fn Rule.can_give(self, verdict: Verdict) -> Bool {
+  self is :senior_stays or verdict is not :canceled(:outranked)
+}
+
+// A removal in a standoff.
+pub data Party {
+  removal: Change,
+  // How many changes its author's invitation built on, so the lowest is the most senior. It's none
+  // if that invitation is in dispute, which is when it hangs on the standoff itself.
+  joined_after: Size?,
+  // The removals that would take away an invitation of its author's that isn't in dispute.
+  rivals: List<Id>,
+}
 
 // Rules on one or more of the removals. Ordinary rules then settle the rest, or they form a smaller
 // standoff.
-pub fn decide(parties: [Party], rule: Rule) -> Map<Id, Verdict> {
+pub fn settle(parties: [Party], rule: Rule) -> Map<Id, Verdict> {
   claim every id: Id {
-    if result.get(id) is some(verdict) { rules.is_from_standoff(verdict) }
+    if result.get(id) is some(verdict) {
+      rules.is_from_standoff(verdict) and rule.can_give(verdict)
+    }
   }
 
+  var verdicts = Map<Id, Verdict>()
+  for ring in first_to_settle(parties) {
+    for id, verdict in decide(ring, rule) { verdicts[id] = verdict }
+  }
+
+  verdicts
+}
+
+// The parts of a standoff to rule on. Removals by people whose invitations are in dispute have to
+// wait, or someone who's being removed could undo that by inviting an ally. Without them, the
+// others fall into rings and lone removals, and those that no other one threatens go first.
+fn first_to_settle(parties: [Party]) -> List<List<Party>> {
+  established = parties.filter(party => party.joined_after is not none)
+  if established.is_empty() { return [parties] }
+
+  nodes = Map.of_pairs(List.filled_by(established.size, at => (established[at].removal.id, at)))
+  threatened_by =
+    Graph.of_lists(established.map(party => party.rivals.filter_map(id => nodes.get(id))))
+  rings = threatened_by.strongly_connected_components()
+  threats_from_outside =
+    threatened_by.filter_edges((at, rival) => rings.labels[at] != rings.labels[rival.target])
+  rings.to_lists()
+    .filter(ring => ring.all(at => threats_from_outside.successors(at).is_empty()))
+    .map(ring => ring.map(at => established[at]))
+}
+
+// Rules on one such part.
+fn decide(parties: [Party], rule: Rule) -> Map<Id, Verdict> {
   claim if have_different_ids(parties) {
     every party in parties {
       result.get(party.removal.id) == due_verdict(parties, rule, party)
     }
   }
 
-  // These count for nothing against an established moderator's removal. Otherwise someone who's
-  // being removed could undo that by inviting an ally. If there are only allies, the removals win.
-  allies = parties.filter(party => party.joined_after is none)
-  if allies.size == parties.size { return rule_on(parties, :stands_in_standoff) }
-  if not allies.is_empty() { return rule_on(allies, :canceled(:invitation_in_dispute)) }
+  if parties.any(party => party.joined_after is none) {
+    return rule_on(parties, :stands_in_standoff)
+  }
+
+  if parties.size == 1 { return rule_on(parties, :prevails) }
 
   match rule {
     :both_go => rule_on(parties, :stands_in_standoff)
     :senior_stays => {
       senior = parties.min_by(
         party => (
-          party.joined_after else panic("allies were handled above"),
+          party.joined_after else panic("disputed invitations were handled above"),
           Int(party.removal.author),
         )
       ) else panic("a standoff isn't empty")
@@ -61,9 +102,8 @@ spec fn have_different_ids(parties: [Party]) -> Bool {
 
 // Rule 4 of README.md. It's none for a removal that's left to the ordinary rules.
 spec fn due_verdict(parties: [Party], rule: Rule, party: Party) -> Verdict? {
-  if every other in parties { other.joined_after is none } { return :stands_in_standoff }
-  if party.joined_after is none { return :canceled(:invitation_in_dispute) }
-  if any other in parties { other.joined_after is none } { return none }
+  if any other in parties { other.joined_after is none } { return :stands_in_standoff }
+  if parties.size == 1 { return :prevails }
   if rule is :both_go { return :stands_in_standoff }
 
   is_against_senior = any senior in parties {

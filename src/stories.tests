@@ -25,11 +25,11 @@ fn holding(changes: [Change]) -> Phone {
 }
 
 table fate_of(verdict: Verdict) -> Fate {
-  :stands                           => :stands
-  :stands_in_standoff               => :stands_in_standoff
-  :canceled(:outranked)             => :outranked
-  :canceled(:invitation_in_dispute) => :in_dispute
-  :canceled(_)                      => :canceled
+  :stands               => :stands
+  :stands_in_standoff   => :stands_in_standoff
+  :prevails             => :prevails
+  :canceled(:outranked) => :outranked
+  :canceled(_)          => :canceled
 }
 
 fn fates(group: Group) -> Map<Id, Fate> {
@@ -72,7 +72,7 @@ test "outside a standoff, a change stands exactly if it's justified" (seed: u64,
   model = Model.of(story(seed, rule))
   group = Group.on(holding(model.changes), rule)
   for ruling in group.rulings {
-    if fate_of(ruling.verdict) is :stands_in_standoff | :outranked | :in_dispute {
+    if fate_of(ruling.verdict) is :stands_in_standoff | :prevails | :outranked {
       expect ruling.change.action is :remove(_)
     } else {
       expect ruling.stands() == model.is_justified(ruling.change, standing(group), standing(group))
@@ -99,7 +99,7 @@ fn has_true_reason(ruling: Ruling, group: Group, model: Model) -> Bool {
     :author_never_joined(id) => group.ruling(id) is some(entry)
       and not entry.stands()
       and model.appointed_author(entry.change, change)
-    :outranked | :invitation_in_dispute => change.action is :remove(_)
+    :outranked => change.action is :remove(_)
     :not_a_moderator => false  // The author's phone would have refused the step.
   }
 }
@@ -265,7 +265,7 @@ test "the stories reach every kind of verdict, and changes that wait" {
   }
 
   expect has_waited and verdicts.has(:stands_in_standoff)
-  expect verdicts.has(:canceled(:outranked)) and verdicts.has(:canceled(:invitation_in_dispute))
+  expect verdicts.has(:canceled(:outranked)) and verdicts.has(:prevails)
   expect verdicts.any(verdict => verdict is :canceled(:unaware_of_exit(_)))
   expect verdicts.any(verdict => verdict is :canceled(:author_removed(_)))
   expect verdicts.any(verdict => verdict is :canceled(:author_never_joined(_)))

@@ -248,8 +248,9 @@ test "each pane draws the members and the marks that the plain model gives" (
     arrivals = state.ending.arrivals_on(person)
     in_effect = plain.in_effect(arrivals)
     fates = plain.fates(plain.changes.filter(change => in_effect.has(change.id)), rule)
-    standing =
-      plain.changes.filter(change => fates.get(change.id) is some(:stands | :stands_in_standoff))
+    standing = plain.changes.filter(
+      change => fates.get(change.id) is some(:stands | :stands_in_standoff | :prevails)
+    )
     names = people.filter_map(member => {
       role = try plain.role_of(member, standing)
       "{member.title}{if role == :moderator { "*" } else { "" }}"
@@ -262,7 +263,7 @@ test "each pane draws the members and the marks that the plain model gives" (
       mark = match (state.ending.outcomes[id], fates.get(id)) {
         (:sent(message), _) => if message.missed.is_empty() { " " } else { "!" }
         (_, none) => "…"
-        (_, some(:stands | :stands_in_standoff)) => "✓"
+        (_, some(:stands | :stands_in_standoff | :prevails)) => "✓"
         (_, some(_)) => "✗"
       }
 

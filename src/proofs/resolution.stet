@@ -18,6 +18,12 @@ spec fn is_sound(changes: [Change], states: [State]) -> Bool {
     and every at in 0..changes.size { is_earned(changes, states, changes[at], states[at]) }
 }
 
+spec fn are_given_by(states: [State], rule: Rule) -> Bool {
+  every state in states {
+    if state is :settled(verdict) { rule.can_give(verdict) }
+  }
+}
+
 spec fn keeps_verdicts(before: [State], after: [State]) -> Bool {
   after.size == before.size and every at in 0..before.size {
     if before[at] is :settled(verdict) { after[at] is :settled(kept) and kept == verdict }
