@@ -22,3 +22,13 @@ test "a power cut during a save leaves the old script or the new one" {
   after = load("story.txt").script
   expect after == state.script or (after == before and state.has_unsaved_steps())
 }
+
+test "saving asks before it replaces a script that was opened, saved and then undone" {
+  var state = load("story.txt")
+  state.open(script_file.read("# Mine\nAnn invites Ben"))
+  save(edit state, "story.txt")
+  state.undo()
+  save(edit state, "story.txt")
+  expect io.read_text("story.txt").contains("Ann invites Ben")
+  expect state.prompt == :replace_file("story.txt")
+}
