@@ -1,3 +1,4 @@
+import random
 import system { FakeDisk }
 
 with Fs, Disk, FileInfo, FileControl = FakeDisk.new()
@@ -31,4 +32,26 @@ test "saving asks before it replaces a script that was opened, saved and then un
   save(edit state, "story.txt")
   expect io.read_text("story.txt").contains("Ann invites Ben")
   expect state.prompt == :replace_file("story.txt")
+}
+
+test "saving asks exactly when the file holds another script than the open one" (seed: u64) {
+  io.save("story.txt", "# The first")
+  var rng = random.new(seed), state = load("story.txt")
+  for turn in 0..20 {
+    match rng.below(6) {
+      // Each script has a title of its own, which no edit changes.
+      0 => state.open(Script { introduction: ["Opened at turn {turn}"] })
+      1 => state.add_step(:exchange_all)
+      2 | 3 => state.undo()
+      else => {
+        before = io.read_text("story.txt")
+        holds_another = script_file.read(before).title() != state.script.title()
+        save(edit state, "story.txt")
+        expect (state.prompt.take() is some(:replace_file(_))) == holds_another
+        expect io.read_text("story.txt")
+          == if holds_another { before } else { script_file.write(state.script) }
+        if rng.below(2) == 0 { save(edit state, "story.txt", may_replace: true) }
+      }
+    }
+  }
 }
