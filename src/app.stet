@@ -12,6 +12,9 @@ pub const default_message = "Hello, everyone"
 
 type Version { script: Script, step: Id }
 
+// The right to replace the file belongs to one script, so it's put away and brought back with it.
+type Undoable = edited(Version) | closed(Version, replaceable_text: Text?)
+
 // The state is copied for each key, so the large parts are shared.
 pub type App {
   pub readonly script: Script,
@@ -24,7 +27,7 @@ pub type App {
   // A remark on the last key, such as why a step was refused.
   pub notice: Text = "",
   pub prompt: Prompt? = none,
-  undo_history: List<Frozen<Version>> = [],
+  undo_history: List<Frozen<Undoable>> = [],
   // The steps in the script's file, and that file's text if saving may replace it without asking.
   saved_entries: List<Entry> = [],
   pub readonly replaceable_text: Text? = none,
@@ -181,9 +184,9 @@ pub fn App.add_phone(edit self) {
 }
 
 pub fn App.open(edit self, take script: Script) {
-  @remember()
+  closed = Undoable.closed(@version(), @replaceable_text.take())
+  @undo_history.push(Frozen.of(closed))
   @show(script, 0)
-  @replaceable_text = none
 }
 
 pub fn App.mark_saved(edit self, text: Str) {
@@ -198,17 +201,23 @@ pub fn App.has_unsaved_steps(self) -> Bool {
 }
 
 pub fn App.undo(edit self) {
-  version = @undo_history.pop() else {
+  latest = @undo_history.pop() else {
     @notice = "There's nothing to undo."
     return
   }
 
-  @show(version.script, version.step)
+  match latest {
+    :edited(version) => @show(version.script, version.step)
+    :closed(version, replaceable_text) => {
+      @show(version.script, version.step)
+      @replaceable_text = replaceable_text
+    }
+  }
 }
 
-fn App.remember(edit self) {
-  @undo_history.push(Frozen.of(Version { script: @script, step: @step() }))
-}
+fn App.version(self) -> Version { Version { script: @script, step: @step() } }
+
+fn App.remember(edit self) { @undo_history.push(Frozen.of(Undoable.edited(@version()))) }
 
 fn App.show(edit self, take script: Script, step: Id) {
   @script = script
