@@ -88,3 +88,8 @@ test "a failed save is reported, keeps the old file, and leaves the steps unsave
   expect run_typing([" lw", "q", "y"]) == 0 and saved() == one_step
   expect Stdout.out.contains("Not saved") and Stdout.out.contains("Quit anyway?")
 }
+
+test "looking at an example and then quitting doesn't lose unsaved steps without a word" {
+  _ = run_typing(["0i2o", "1q", "\x03"])
+  expect Stdout.out.contains("aren't saved")
+}
