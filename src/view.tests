@@ -296,3 +296,27 @@ test "stepping back through any script shows each screen again" (seed: u64, rule
 test "adding an exchange that brings nothing new leaves the same phone picked" {
   expect scripted(["i2a2al"]).0.ends_with("Ben leaves")
 }
+
+test "the user's unsaved steps are left behind only after a warning" (seed: u64) {
+  keys = ["a", "a", "x", "u", "o", "o", "0", "1", "w", "y", "y", "q", escape]
+  var rng = random.new(seed), state = App.new(Script {}), session = ui.Session.new((80, 24))
+  var screen = ""
+  for _ in 0..40 {
+    (key, steps) = (keys[rng.below(keys.size)], state.script.entries)
+    was_warned = screen.contains("Your steps aren't saved.")
+    screen = type_keys(edit session, edit state, key)
+    is_edit = ["a", "x", "u"].has(key)
+    if session.has_quit() or (state.script.entries != steps and not is_edit) {
+      expect can_be_opened_again(steps) or (was_warned and key == "y")
+    }
+
+    if session.has_quit() { return }
+  }
+}
+
+fn can_be_opened_again(steps: [Entry]) -> Bool {
+  steps.is_empty()
+    or examples.all.any(example => example.entries == steps)
+    or (Fs.files.get("story.txt") is some(saved)
+      and script_file.read(saved.utf8_lossy()).entries == steps)
+}
