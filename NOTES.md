@@ -49,5 +49,5 @@
 - Deleting a step also deletes the steps that pass on what it made.
 - Saving renumbers the steps and keeps the comments. It asks before it replaces a file that was
   edited elsewhere, or that holds another script than the one that's open.
-- `q` asks if there are unsaved steps. Ctrl-C doesn't, and exits with 130.
+- `q` and `o` ask if there are unsaved steps. Ctrl-C doesn't, and exits with 130.
 - A file with a mistake is reported by line, with exit code 1, and is left alone.

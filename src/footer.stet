@@ -42,10 +42,8 @@ pub fn show(edit state: App) {
       ui.label(" Another script is in {name}. Replace it?", style: look.alarm)
       ui.styled_text(hints([("y", "replace"), ("Esc", "cancel")]), wraps: false)
     }
-    some(:quit_unsaved) => {
-      ui.label(" Your steps aren't saved. Quit anyway?", style: look.alarm)
-      ui.styled_text(hints([("y", "quit"), ("w", "save"), ("Esc", "cancel")]), wraps: false)
-    }
+    some(:unsaved(:quit)) => warn_unsaved("Quit anyway?", "quit")
+    some(:unsaved(:open)) => warn_unsaved("Open another script anyway?", "open")
     none | some(:examples | :help) => {
       if state.notice.is_empty() {
         ui.styled_text(
@@ -59,6 +57,11 @@ pub fn show(edit state: App) {
       ui.styled_text(hints(moving_keys), wraps: false)
     }
   }
+}
+
+fn warn_unsaved(question: Str, yes: Str) {
+  ui.label(" Your steps aren't saved. {question}", style: look.alarm)
+  ui.styled_text(hints([("y", yes), ("w", "save"), ("Esc", "cancel")]), wraps: false)
 }
 
 fn message_input(edit state: App) {

@@ -3,7 +3,7 @@ import extra/term_ui as ui
 import extra/tui { Key }
 import ./app { App }
 import ./examples
-import ./prompt { Question }
+import ./prompt { Question, WayOut }
 import ./script { Script }
 import ./storage
 
@@ -28,9 +28,9 @@ pub fn press(edit state: App, key: Key, file: Path) -> Bool {
       state.prompt = none
       if key == :char('y') { storage.save(edit state, file, may_replace: true) }
     }
-    :quit_unsaved => {
+    :unsaved(way_out) => {
       state.prompt = none
-      if key == :char('y') { ui.quit() }
+      if key == :char('y') { leave_script(edit state, way_out) }
       if key == :char('w') { storage.save(edit state, file) }
     }
     :message(_) | :help => return false
@@ -70,7 +70,6 @@ fn edit_script(edit state: App, key: Key) -> Bool {
     :char('x') | :delete => state.delete_step()
     :char('t') => state.switch_rule()
     :char('+') => state.add_phone()
-    :char('o') => state.prompt = :examples
     :char('u') => state.undo()
     else => return false
   }
@@ -81,15 +80,27 @@ fn edit_script(edit state: App, key: Key) -> Bool {
 fn finish(edit state: App, key: Key, file: Path) -> Bool {
   match key {
     :char('w') => storage.save(edit state, file)
-    :char('q') => quit(edit state)
+    :char('o') => warn_or_leave(edit state, :open)
+    :char('q') => warn_or_leave(edit state, :quit)
     else => return false
   }
 
   true
 }
 
-fn quit(edit state: App) {
-  if state.has_unsaved_steps() { state.prompt = :quit_unsaved } else { ui.quit() }
+fn warn_or_leave(edit state: App, way_out: WayOut) {
+  if state.has_unsaved_steps() {
+    state.prompt = :unsaved(way_out)
+  } else {
+    leave_script(edit state, way_out)
+  }
+}
+
+fn leave_script(edit state: App, way_out: WayOut) {
+  match way_out {
+    :quit => ui.quit()
+    :open => state.prompt = :examples
+  }
 }
 
 // A person is named by their phone's digit. Any other key leaves the question open.
@@ -101,7 +112,7 @@ fn answer(edit state: App, question: Question, key: Key) {
 }
 
 fn open_example(edit state: App, key: Key) {
-  if key == :char('q') { return quit(edit state) }
+  if key == :char('q') { return warn_or_leave(edit state, :quit) }
   digit = digit_of(key) else return
   if digit > examples.all.size { return }
   state.prompt = none

@@ -5,6 +5,9 @@ import ./step { Step }
 // A step that still needs a second person.
 pub type Question = invite | invite_as_moderator | remove | exchange | pass(Id)
 
+// The ways of leaving a script behind.
+pub type WayOut = quit | open
+
 pub type Prompt =
   // The choices are the people for whom the step wouldn't be refused.
   | person(Question, choices: List<Person>)
@@ -12,7 +15,7 @@ pub type Prompt =
   | examples
   | help
   | replace_file(name: Text)
-  | quit_unsaved
+  | unsaved(WayOut)
 
 pub fn Question.step(self, by: Person, other: Person) -> Step {
   match self {

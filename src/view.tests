@@ -221,6 +221,12 @@ test "o opens an example or an empty script, and u goes back" {
   expect screen_after(1, "{end}o3u") == screen_after(1, end)
 }
 
+test "with unsaved steps, o opens another script only after y" {
+  expect scripted(["i2o"]).1.contains("Your steps aren't saved. Open another script anyway?")
+  expect scripted(["i2o0"]).0 == "Ann invites Ben"
+  expect scripted(["i2oy0"]).0 == "" and scripted(["i2oy0u"]).0 == "Ann invites Ben"
+}
+
 test "the help scrolls to its end, and no key reaches the script while it's open" {
   expect screen_after(1, "?").contains("Pick a phone")
   expect screen_after(1, "?{end}").contains("are canceled.")
@@ -300,14 +306,17 @@ test "adding an exchange that brings nothing new leaves the same phone picked" {
 test "the user's unsaved steps are left behind only after a warning" (seed: u64) {
   keys = ["a", "a", "x", "u", "o", "o", "0", "1", "w", "y", "y", "q", escape]
   var rng = random.new(seed), state = App.new(Script {}), session = ui.Session.new((80, 24))
-  var screen = ""
+  var screen = "", has_agreed = false
   for _ in 0..40 {
     (key, steps) = (keys[rng.below(keys.size)], state.script.entries)
-    was_warned = screen.contains("Your steps aren't saved.")
+    if not screen.contains("Open a script (") {
+      has_agreed = screen.contains("Your steps aren't saved.") and key == "y"
+    }
+
     screen = type_keys(edit session, edit state, key)
     is_edit = ["a", "x", "u"].has(key)
     if session.has_quit() or (state.script.entries != steps and not is_edit) {
-      expect can_be_opened_again(steps) or (was_warned and key == "y")
+      expect can_be_opened_again(steps) or has_agreed
     }
 
     if session.has_quit() { return }
