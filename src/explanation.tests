@@ -40,6 +40,11 @@ test "a canceled change names what canceled it" {
     == "It stands. It's in a standoff with someone whose own invitation was in dispute."
 }
 
+test "a removal that stands by the rule for standoffs says so" {
+  expect status_on_ann("Ann removes Ben; Ben removes Ann", each(4, 5))
+    == "It stands. It's in a standoff, where each side's removal counts."
+}
+
 test "a waiting change lists only what hasn't arrived" {
   scene = scene_after(
     "4. Ann invites Dee; 5. Ann invites Eve; 6. Ann removes Cy; Ann passes #6 to Ben; Ann passes #6 to Cy; Ann passes #5 to Cy"

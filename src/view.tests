@@ -274,7 +274,21 @@ test "each pane draws the members and the marks that the plain model gives" (
       }
 
       expect rows[2 + row].starts_with(mark)
+
+      :made(change) = state.ending.outcomes[id] else continue
+      crossed =
+        plain.changes.filter(other => arrivals.has(other.id) and plain.crossed(change, other))
+      check_crossings(rows[2 + row], crossed.map(other => "{other.id}"))
     }
+  }
+}
+
+// The row lists all of those numbers, or else the first few and a plus.
+fn check_crossings(row: Str, numbers: [Text]) {
+  (_, listed) = row.cut_text(" ∥")
+  expect (listed is none) == numbers.is_empty()
+  if listed is some(list) and list != numbers.join(",") {
+    expect List.filled_by(numbers.size, count => "{numbers[..count].join(",")}+").has(list)
   }
 }
 
