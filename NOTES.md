@@ -8,14 +8,21 @@
   target is then still in the group. That can come to light as an invitation arrives, if the author's
   removal was waiting for it.
 - **Should someone who never joins be able to tip a standoff?** Today they can. Ann makes Cy a
-  moderator, removes Ben, and she and Cy remove each other. Ben, who has seen none of that, makes Dee a
-  moderator. So far Ann and Cy both go. But if Dee removes Ann too, that puts Cy's invitation in
-  dispute, so Ann's removals prevail and only she stays. The sure alternative is that a removal is never
-  canceled, but then a removed moderator who stays offline can remove everyone.
+  moderator and removes Ben, and she and Cy remove each other. Ben, who has seen none of that, makes
+  Dee a moderator. So far Ann and Cy both go. But if Dee removes Ann too, that puts Cy's invitation
+  in dispute, so Ann's removals prevail and only she stays. The sure alternative is that no removal
+  is ever canceled, but then a removed moderator who stays offline can remove everyone.
 - **Is a message highlighted if the removal is made after it was sent?** No. The removal has to come
   earlier in the script, since until then there was nothing for the sender to receive.
 - **Is it still highlighted if that removal is later canceled, or the person is invited back?** Yes,
   since the sender missed it all the same. The explanation says what became of it.
+- **Is it highlighted for a departure, or for a removal that has arrived but is waiting?** Yes. The
+  spec names only removals that the sender "hadn't yet received", which would leave both unmarked.
+- **Should a change that's canceled for several reasons show them all?** It shows one, and which one
+  can switch as other changes arrive.
+- **Should Ctrl-C ask about unsaved steps?** It quits at once, and exits with 130.
+- **How long may a script be?** There's no limit, but it's built for a few hundred steps. README.md
+  has timings.
 
 ## Rules that must always hold
 1. Phones that hold the same changes show the same members, whatever order those arrived in.
@@ -43,11 +50,9 @@
 - Crossed invitations with different roles make a moderator.
 - Seniority goes by how many changes a moderator's invitation built on, and then by name. Someone who
   comes back starts afresh.
-- A change that's canceled for several reasons is explained by one of them. Which one can switch as
-  other changes arrive.
 - A group can end up with no moderators, or no members.
 - Deleting a step also deletes the steps that pass on what it made.
 - Saving renumbers the steps and keeps the comments. It asks before it replaces a file that was
   edited elsewhere, or that holds another script than the one that's open.
-- `q` and `o` ask if there are unsaved steps. Ctrl-C doesn't, and exits with 130.
+- `q` and `o` ask if there are unsaved steps. A switched rule or an added phone doesn't count.
 - A file with a mistake is reported by line, with exit code 1, and is left alone.

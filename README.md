@@ -98,8 +98,8 @@ always reaches it, without a panic or an endless loop, is only tested.
 
 ## What's only tested
 Random stories, half of them full of standoffs, are compared with a plain model of all five rules.
-That covers each change's fate on each phone, and the members and marks that the panes draw. The
-stories also check that:
+That covers each change's fate on each phone, and the members, marks and crossings that the panes
+draw. The stories also check that:
 
 - In any order of arrival, an invitation that takes effect alters no other change's fate. But its
   arrival can release a removal or a departure that was waiting for it, and that one can. Say Ann has
@@ -110,5 +110,7 @@ stories also check that:
 Editing, the rest of the screen, and loading and saving are only tested too. That each standoff
 settles at least one removal is checked as the program runs.
 
-Playing a script takes time that grows with the cube of its length. One of 1,000 steps that's full of
-standoffs takes about a second, and one of 2,700 takes 15.
+Playing a script takes time that grows with the cube of its length, or with the fourth power if it's
+all one standoff. With many small standoffs, 1,000 steps take about a second, and 2,700 take 15. With
+one large one, 500 steps take under a second, and 1,250 take 20. An edit plays the later steps again,
+and an undo plays them all.
