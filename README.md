@@ -82,8 +82,8 @@ always reaches it, without a panic or an endless loop, is only tested.
 - **Standoffs.** A standoff decides only removals, and only those that rules 1 to 3 can't decide.
   It never cancels a removal that those rules would uphold in the end, except by seniority under
   "senior stays". Given the removals to settle, the winners, the seniority and the invitations in
-  dispute are worked out as rules 4 and 5 say. Picking out those removals, and recording each one's
-  own verdict, is only tested.
+  dispute are worked out as rules 4 and 5 say. Picking out those removals, which includes making the
+  disputed ones wait, and recording each one's own verdict, is only tested.
 - **Members.** Someone is a member exactly if they have an invitation that stands, and that knew of
   each of their removals and departures that stands. They're a moderator exactly if such an
   invitation made them one. The founding counts as Ann's invitation. So an invitation made unaware of

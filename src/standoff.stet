@@ -100,7 +100,7 @@ spec fn have_different_ids(parties: [Party]) -> Bool {
   }
 }
 
-// Rule 4 of README.md. It's none for a removal that's left to the ordinary rules.
+// Rules 4 and 5 of README.md. It's none for a removal that's left to the ordinary rules.
 spec fn due_verdict(parties: [Party], rule: Rule, party: Party) -> Verdict? {
   if any other in parties { other.joined_after is none } { return :stands_in_standoff }
   if parties.size == 1 { return :prevails }
