@@ -1,31 +1,15 @@
 # Notes
 
 ## Open questions about the spec
-- **Who wins when two moderators remove each other?** The spec leaves that to the messenger, so the
-  program has two rules and a key to switch: "both go", which is the default, and "senior stays".
-- **Can anything undo a removal?** An invitation made unaware of it can't. But a removal is canceled
-  if its author turns out to have been removed too, never to have joined, or to be outranked, and its
-  target is then still in the group. That can come to light as an invitation arrives, if the author's
-  removal was waiting for it.
-- **Should someone who never joins be able to tip a standoff?** Today they can. Ann makes Cy a
-  moderator and removes Ben, and she and Cy remove each other. Ben, who has seen none of that, makes
-  Dee a moderator. So far Ann and Cy both go. But if Dee removes Ann too, that puts Cy's invitation
-  in dispute, so Ann's removals prevail and only she stays. The sure alternative is that no removal
-  is ever canceled, but then a removed moderator who stays offline can remove everyone.
-- **Is a message highlighted if the removal is made after it was sent?** No. The removal has to come
-  earlier in the script, since until then there was nothing for the sender to receive.
-- **Is it still highlighted if that removal is later canceled, or the person is invited back?** Yes,
-  since the sender missed it all the same. The explanation says what became of it.
-- **Is it highlighted for a departure, or for a removal that has arrived but is waiting?** Yes. The
-  spec names only removals that the sender "hadn't yet received", which would leave both unmarked.
-- **Should a change that's canceled for several reasons show them all?** It shows one, and which one
-  can switch as other changes arrive.
-- **Should Ctrl-C ask about unsaved steps?** It quits at once, and exits with 130.
-- **How long may a script be?** There's no limit, but it's built for a few hundred steps. README.md
-  has timings.
+- **When does a removal stand "only because of" the rule "removals stand"?** The explanation says so
+  exactly when the comparison lists it as pushed through. So it says so of two moderators' removals of
+  each other, though "both go" would let those stand too.
+- **What do the keys that the ticket doesn't name do in the comparison?** `w`, `?` and Backspace work
+  as usual. `o`, `u` and `+` do nothing, since they'd change the script.
 
 ## Rules that must always hold
-1. Phones that hold the same changes show the same members, whatever order those arrived in.
+1. Under all three rules, phones that hold the same changes show the same members, whatever order
+   those arrived in.
 2. A change waits until those it builds on have arrived, and no longer.
 3. An invitation made without knowledge of a removal never undoes that removal. A change's fate on a
    phone alters only when a removal or a departure takes effect there, on arrival or after waiting.
@@ -35,13 +19,28 @@
 5. A message is highlighted exactly when it's addressed to someone whose removal or departure hadn't
    reached the sender, or was still waiting there.
 6. Stepping back shows exactly what was shown before, and a saved script plays the same way again.
+7. Under "removals stand", once a phone has applied someone's removal, only an invitation that knew of
+   it can put them back there.
+8. Each column of the comparison agrees exactly with what the program shows at that step when that
+   rule is chosen. Looking at the comparison never changes the script.
 
 ## Other rules that a user would notice
+- The rule is "both go" unless the script names another. `t` goes on to "senior stays", then to
+  "removals stand", and round again.
+- Under "removals stand" no removal is canceled, even if its author had been removed or never joined.
+  Invitations are still canceled by rules 1 to 3.
+- Under the other two, a removal is canceled if its author turns out to have been removed too, never to
+  have joined, or to be outranked, and its target is then still in the group. That can come to light as
+  an invitation arrives, if the author's removal was waiting for it. Someone who never joins can tip a
+  standoff between two others.
+- A change that's canceled for several reasons shows one, which can switch as other changes arrive.
 - There are 2 to 9 phones, so that one digit picks each. All know from the start that Ann founded the
   group, and learn anything else only by an exchange or a pass, even their own invitation.
 - Any two phones may exchange histories, members or not. They hand over waiting changes too.
 - A message goes to the other members on the sender's phone. Other phones carry it sealed. It never
   waits, is never canceled, and no change waits for it.
+- A message is highlighted only for a removal or departure that comes earlier in the script. It stays
+  highlighted if the removal is canceled or the person is invited back, and the explanation says so.
 - A phone refuses a step by what it knows: inviting a member, removing a non-member or oneself, or
   acting without the right to. So nobody is promoted, except by being removed and invited again.
 - A refused step isn't added. One that becomes refused, after an edit or a switch of rule, stays in
@@ -55,4 +54,13 @@
 - Saving renumbers the steps and keeps the comments. It asks before it replaces a file that was
   edited elsewhere, or that holds another script than the one that's open.
 - `q` and `o` ask if there are unsaved steps. A switched rule or an added phone doesn't count.
+- Ctrl-C quits at once, without asking about unsaved steps, and exits with 130.
 - A file with a mistake is reported by line, with exit code 1, and is left alone.
+- A script may be of any length, but the program is built for a few hundred steps.
+- The comparison plays the script under each rule, up to the step being shown. It gives each group once
+  all have caught up, its findings, and a row for each step whose marks differ.
+- In the findings, the founding counts as Ann's invitation, so she's never listed as "Never joined".
+- The comparison opens with its first row picked. While the picked step has no row, the next row is
+  picked in its place, or else the last.
+- The comparison keeps up with the keys at 300 steps, and does no work while it's closed. At 80 by 24,
+  whatever doesn't fit can be scrolled to.
