@@ -163,10 +163,10 @@ pub fn App.delete_step(edit self) {
   }
 }
 
-// Plays the same script under the other rule for standoffs.
+// Plays the same script under the next rule.
 pub fn App.switch_rule(edit self) {
   @remember()
-  @script.rule = @script.rule.other()
+  @script.rule = @script.rule.next()
   @replay_after(0)
   @refresh()
 }

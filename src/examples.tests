@@ -5,11 +5,13 @@ test "each example ends as its notes say, on every phone and with no step refuse
   (number, rule, members, highlighted) = each(
     (1, Rule.both_go, "Cy Dee", 0),
     (1, Rule.senior_stays, "Ann Cy Dee", 0),
+    (1, Rule.removals_stand, "Cy", 0),
     (2, Rule.both_go, "Ann Ben Cy", 0),
     (3, Rule.both_go, "Ben Cy", 0),
     (4, Rule.both_go, "Ann Ben Cy", 1),
     (5, Rule.both_go, "Ann", 0),
     (5, Rule.senior_stays, "Ann", 0),
+    (5, Rule.removals_stand, "", 0),
     (6, Rule.both_go, "Ann Ben", 1),
   )
   scene = Scene.new(Script { ..all[number - 1], rule }.played(), rule)

@@ -69,7 +69,7 @@ pub fn of_status(scene: Scene, person: Person, change: Change) -> Text {
   match scene.status(person, change) {
     :absent => "It hasn't reached {person.title}."
     :waiting => "It waits for {numbers(scene.awaited(person, change))}, which it builds on."
-    :ruled(:stands) => "It stands."
+    :ruled(:stands | :stands_by_rule) => "It stands."
     :ruled(:stands_in_standoff) =>
       "It stands. It's in a standoff, where each side's removal counts."
     :ruled(:prevails) =>

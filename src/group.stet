@@ -42,7 +42,13 @@ pub fn Group.on(phone: Phone, rule: Rule) -> Group {
     (member.role == :moderator) == membership.is_moderator(result.rulings, member.person)
   }
 
-  // Outside a standoff, a change stands exactly if the rules say so.
+  // Under "removals stand" every removal stands by that rule, and otherwise nothing does.
+  claim every ruling in result.rulings {
+    (ruling.verdict is :stands_by_rule)
+      == (rule is :removals_stand and ruling.change.action is :remove(_))
+  }
+
+  // Outside a standoff, any other change stands exactly if the rules say so.
   claim every ruling in result.rulings { rules.obeys_rules(result.rulings, ruling) }
 
   // A standoff is declared only where those rules can't decide.
@@ -52,15 +58,24 @@ pub fn Group.on(phone: Phone, rule: Rule) -> Group {
     }
   }
 
-  // A change that nothing conflicts with stands, under either rule for standoffs.
+  // A change that nothing conflicts with stands, under every rule.
   claim every at, ruling in result.rulings {
-    if rules.is_unchallenged(result.rulings, at) { ruling.verdict is :stands }
+    if rules.is_unchallenged(result.rulings, at) { ruling.verdict is :stands | :stands_by_rule }
   }
 
   // Whatever else happens, someone who left is back only by an invitation that knew of it.
   claim every exit in phone.applied() {
     if exit.action is :leave and result.role_of(exit.author) is not none {
       any held in phone.held { held.admits(exit.author) and held.knew_of(exit) }
+    }
+  }
+
+  // Under "removals stand", the same goes for someone whose removal the phone has applied.
+  claim every exit in phone.applied() {
+    if rule is :removals_stand
+        and exit.action is :remove(whom)
+        and result.role_of(whom) is not none {
+      any entry in phone.applied() { entry.admits(whom) and entry.knew_of(exit) }
     }
   }
 

@@ -18,7 +18,7 @@ pub fn of_status(status: Status) -> (Str, Style) {
     :absent => (" ", muted)
     :waiting => ("…", waiting)
     :ruled(:canceled(_)) => ("✗", canceled)
-    :ruled(:stands | :stands_in_standoff | :prevails) => ("✓", plain)
+    :ruled(:stands | :stands_in_standoff | :prevails | :stands_by_rule) => ("✓", plain)
   }
 }
 

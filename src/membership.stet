@@ -19,6 +19,8 @@ pub type Verdict =
   | stands_in_standoff
   // In a standoff, only people whose own invitations were in dispute threatened this removal.
   | prevails
+  // Under "removals stand", every removal has this verdict, whatever rules 1 to 3 would say.
+  | stands_by_rule
   | canceled(Reason)
 
 pub data Ruling { change: Change, verdict: Verdict }

@@ -79,18 +79,19 @@ pub fn Model.is_justified(self, change: Change, entries: [Change], exits: [Chang
   not exits.any(exit => @bars(exit, change)) and not @grounds(change, entries, exits).is_empty()
 }
 
-pub type Fate = stands | canceled | stands_in_standoff | prevails | outranked
+pub type Fate = stands | canceled | stands_in_standoff | prevails | outranked | stands_by_rule
+
+pub fn Fate.is_standing(self) -> Bool { self is not :canceled | :outranked }
 
 // The changes that are known to stand, those that aren't decided yet, and both together.
 type Progress { sure: List<Change>, undecided: List<Change>, possible: List<Change> }
 
 // What becomes of each of the changes, on a phone where just those have taken effect.
 pub fn Model.fates(self, changes: [Change], rule: Rule) -> Map<Id, Fate> {
-  var fates = Map<Id, Fate>()
+  beyond_doubt = changes.filter(change => rule == :removals_stand and change.action is :remove(_))
+  var fates = all_get(beyond_doubt, :stands_by_rule)
   while fates.size < changes.size {
-    sure = changes.filter(
-      change => fates.get(change.id) is some(:stands | :stands_in_standoff | :prevails)
-    )
+    sure = changes.filter(change => fates.get(change.id)?.is_standing() == true)
     undecided = changes.filter(change => not fates.has(change.id))
     decided = @next_fates(Progress { sure, undecided, possible: sure + undecided }, rule)
     if decided.is_empty() { panic("the rules decide nothing") }

@@ -2,7 +2,7 @@
 part of resolution
 
 spec fn is_upheld(state: State) -> Bool {
-  state is :settled(:stands | :stands_in_standoff | :prevails)
+  state is :settled(:stands | :stands_in_standoff | :prevails | :stands_by_rule)
 }
 
 spec fn is_canceled(state: State) -> Bool { state is :settled(:canceled(_)) }

@@ -2,7 +2,8 @@
 //
 // A removal cancels what its target did unseen by the remover, and that may be another removal. So
 // changes are settled in rounds. One stays open while a removal that would cancel it is open, and
-// when a round settles nothing, the open removals are in a standoff.
+// when a round settles nothing, the open removals are in a standoff. Under "removals stand" no
+// removal is ever open, so there's only the invitations to judge.
 part outlook, proofs/resolution
 
 import graph { Graph }
@@ -33,7 +34,14 @@ pub fn resolve(changes: [Change], rule: Rule) -> List<Ruling> {
   claim result.size == changes.size
   claim every i in 0..changes.size { result[i].change == changes[i] }
 
-  // Outside a standoff, a change stands exactly if the rules say so. Only removals are in one.
+  // Under "removals stand" every removal stands by that rule, and otherwise nothing does.
+  claim every ruling in result {
+    (ruling.verdict is :stands_by_rule)
+      == (rule is :removals_stand and ruling.change.action is :remove(_))
+  }
+
+  // Outside a standoff, any other change stands exactly if the rules say so. Only removals are in
+  // one.
   claim every ruling in result { obeys_rules(result, ruling) }
   claim every ruling in result { rule.can_give(ruling.verdict) }
 
@@ -43,7 +51,7 @@ pub fn resolve(changes: [Change], rule: Rule) -> List<Ruling> {
   }
 
   claim every at in 0..result.size {
-    if is_unchallenged(result, at) { result[at].verdict is :stands }
+    if is_unchallenged(result, at) { result[at].verdict is :stands | :stands_by_rule }
   }
 
   states = settle_all(changes, rule)
@@ -71,8 +79,9 @@ pub spec fn is_deadlocked(rulings: [Ruling], change: Change) -> Bool {
 fn settle_all(changes: [Change], rule: Rule) -> List<State> {
   proved require is_in_causal_order(changes)
   claim is_sound(changes, result) and are_given_by(result, rule)
+  claim if rule is :removals_stand { removals_stand_by_rule(changes, result) }
 
-  var resolver = Resolver.new(changes)
+  var resolver = Resolver.new(changes, changes.map(change => first_state(change, rule)))
   for at in 0..changes.size {
     while resolver.states[at] is :open(_) { resolver.run_round(at, rule) }
   }
@@ -80,8 +89,17 @@ fn settle_all(changes: [Change], rule: Rule) -> List<State> {
   resolver.states
 }
 
-fn Resolver.new(changes: [Change]) -> Resolver {
-  claim result.changes == changes and every state in result.states { state is :open(_) }
+fn first_state(change: Change, rule: Rule) -> State {
+  if rule is :removals_stand and change.action is :remove(_) {
+    :settled(:stands_by_rule)
+  } else {
+    :open(Set())
+  }
+}
+
+fn Resolver.new(changes: [Change], take states: List<State>) -> Resolver {
+  proved require states.size == changes.size
+  claim result.changes == changes and identical(result.states, old states)
 
   var appointments = List.filled(max_phones, List<Size>())
   var exits = List.filled(max_phones, List<Size>())
@@ -90,7 +108,7 @@ fn Resolver.new(changes: [Change]) -> Resolver {
     if change.role() is none { exits[Int(change.subject())].push(at) }
   }
 
-  Resolver { changes, states: List.filled(changes.size, State.open(Set())), appointments, exits }
+  Resolver { changes, states, appointments, exits }
 }
 
 // Judges the earliest open change, and goes on only as far as the threats to it lead. The rest of

@@ -194,7 +194,7 @@ test "someone who was invited twice is as senior as the earlier invitation makes
 }
 
 test "inviting an ally to remove the remover doesn't undo a removal" {
-  var phones = Offline { ..Offline.new(), rule: each(Rule.all) }
+  var phones = Offline { ..Offline.new(), rule: each(Rule.both_go, Rule.senior_stays) }
   removal = phones.act(:dee, :remove(:ann))
   invited = phones.act(:ann, :invite(:eve, :moderator))
   phones.sync([:ann, :eve])
@@ -216,7 +216,7 @@ test "when each side sends an ally, both removals stand and neither ally joins" 
 }
 
 test "someone who's removed can't get back in by using an invitation that was unaware of that" {
-  var phones = Offline { ..Offline.new(), rule: each(Rule.all) }
+  var phones = Offline { ..Offline.new(), rule: each(Rule.both_go, Rule.senior_stays) }
   _ = phones.act(:ann, :invite(:eve, :moderator))
   _ = phones.act(:ann, :invite(:fay, :member))
   phones.sync([:ann, :eve])
@@ -242,7 +242,7 @@ test "two established moderators' standoff is settled before an ally's removal" 
 }
 
 test "an ally's removal counts if their invitation turns out to stand" {
-  var phones = Offline { ..Offline.new(), rule: each(Rule.all) }
+  var phones = Offline { ..Offline.new(), rule: each(Rule.both_go, Rule.senior_stays) }
   by_ann = phones.act(:ann, :remove(:ben))
   by_dee = phones.act(:dee, :remove(:ann))
   _ = phones.act(:ben, :invite(:eve, :moderator))
@@ -251,4 +251,33 @@ test "an ally's removal counts if their invitation turns out to stand" {
   expect phones.verdict(by_dee) == :prevails and phones.verdict(by_ally) == :stands
   expect phones.verdict(by_ann) == :canceled(:author_removed(by_dee))
   expect phones.members() == "Ben Cy Eve"
+}
+
+test "under \"removals stand\" a removed moderator's removals count, but not their invitations" {
+  var phones = Offline { ..Offline.new(), rule: :removals_stand }
+  removal = phones.act(:ann, :remove(:ben))
+  purge = phones.act(:ben, :remove(:cy))
+  by_ben = phones.act(:ben, :invite(:eve, :member))
+  by_cy = phones.act(:cy, :invite(:fay, :member))
+  expect phones.verdict(each(removal, purge)) == :stands_by_rule
+  expect phones.verdict(by_ben) == :canceled(:author_removed(removal))
+  expect phones.verdict(by_cy) == :canceled(:author_removed(purge))
+  expect phones.members() == "Ann Dee"
+}
+
+test "someone who never joins can tip a standoff, but undoes no removal under \"removals stand\"" {
+  (rule, before, after) =
+    each((Rule.both_go, "Ben Cy Dee", "Ann Cy Dee"), (Rule.removals_stand, "Cy Dee", "Cy Dee"))
+  var phones = Offline { ..Offline.new(), rule }
+  _ = phones.act(:ann, :invite(:eve, :moderator))
+  phones.sync([:ann, :eve])
+  _ = phones.act(:ann, :remove(:ben))
+  _ = phones.act(:ann, :remove(:eve))
+  _ = phones.act(:eve, :remove(:ann))
+  expect phones.members() == before
+
+  _ = phones.act(:ben, :invite(:fay, :moderator))
+  phones.sync([:ben, :fay])
+  _ = phones.act(:fay, :remove(:ann))
+  expect phones.members() == after
 }

@@ -37,7 +37,10 @@ pub spec fn is_from_standoff(verdict: Verdict) -> Bool {
 }
 
 pub spec fn obeys_rules(rulings: [Ruling], ruling: Ruling) -> Bool {
-  if is_from_standoff(ruling.verdict) { return ruling.change.action is :remove(_) }
+  if is_from_standoff(ruling.verdict) or ruling.verdict is :stands_by_rule {
+    return ruling.change.action is :remove(_)
+  }
+
   ruling.stands() == is_justified(rulings, ruling.change)
 }
 

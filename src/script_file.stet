@@ -76,7 +76,7 @@ fn read_phone_count(digits: Str) -> PhoneCount {
 
 fn read_rule(title: Str) -> Rule {
   Rule.all.first_where(rule => rule.title == title)
-    else fail Problem { text: "the rule is either `both go` or `senior stays`" }
+    else fail Problem { text: "the rule is either `both go`, `senior stays` or `removals stand`" }
 }
 
 fn Reader.add_step(edit self, line: Str) {

@@ -4,20 +4,23 @@ import ./change { Change, Id }
 import ./membership { Verdict }
 import ./rules
 
-pub table Rule | title: Str {
-  both_go      | "both go"
-  senior_stays | "senior stays"
+pub table Rule   | title: Str {
+  both_go        | "both go"
+  senior_stays   | "senior stays"
+  removals_stand | "removals stand"
 }
 
-pub fn Rule.other(self) -> Rule {
+pub fn Rule.next(self) -> Rule {
   match self {
     :both_go => :senior_stays
-    :senior_stays => :both_go
+    :senior_stays => :removals_stand
+    :removals_stand => :both_go
   }
 }
 
 pub spec fn Rule.can_give(self, verdict: Verdict) -> Bool {
-  self is :senior_stays or verdict is not :canceled(:outranked)
+  (self is :senior_stays or verdict is not :canceled(:outranked))
+    and (self is :removals_stand or verdict is not :stands_by_rule)
 }
 
 // A removal in a standoff.
@@ -91,6 +94,7 @@ fn decide(parties: [Party], rule: Rule) -> Map<Id, Verdict> {
       against = parties.filter(party => party.removal.takes_out(senior.removal.author))
       rule_on(against, :canceled(:outranked))
     }
+    :removals_stand => panic("removals that can't be canceled are never in a standoff")
   }
 }
 

@@ -28,6 +28,7 @@ table fate_of(verdict: Verdict) -> Fate {
   :stands               => :stands
   :stands_in_standoff   => :stands_in_standoff
   :prevails             => :prevails
+  :stands_by_rule       => :stands_by_rule
   :canceled(:outranked) => :outranked
   :canceled(_)          => :canceled
 }
@@ -72,7 +73,9 @@ test "outside a standoff, a change stands exactly if it's justified" (seed: u64,
   model = Model.of(story(seed, rule))
   group = Group.on(holding(model.changes), rule)
   for ruling in group.rulings {
-    if fate_of(ruling.verdict) is :stands_in_standoff | :prevails | :outranked {
+    if rule == :removals_stand and ruling.change.action is :remove(_) {
+      expect ruling.stands()
+    } else if fate_of(ruling.verdict) is :stands_in_standoff | :prevails | :outranked {
       expect ruling.change.action is :remove(_)
     } else {
       expect ruling.stands() == model.is_justified(ruling.change, standing(group), standing(group))
@@ -199,6 +202,23 @@ test "in any order, unaware invitations alone bring nobody back" (seed: u64, rul
   })
 }
 
+test "under \"removals stand\", only an invitation that knew of a removal undoes it" (seed: u64) {
+  model = Model.of(story(seed, :removals_stand))
+  var removals = List<Change>()
+  for_each_arrival(model, seed, :removals_stand, (before, after) => {
+    removals.append(took_effect(before, after).filter(change => change.action is :remove(_)))
+    for removal in removals {
+      :remove(removed) = removal.action else panic("these are removals")
+      expect after.role_of(removed) is none
+        or standing(after).any(
+          entry => entry.action is :invite(whom, _)
+            and whom == removed
+            and model.knew(entry, removal)
+        )
+    }
+  })
+}
+
 test "the members are those invited since they last went" (seed: u64, rule: Rule) {
   world = story(seed, rule)
   model = Model.of(world)
@@ -275,8 +295,15 @@ test "the stories reach every kind of verdict, and changes that wait" {
 test "the feuds often reach each end of a standoff, and the model agrees on them all" {
   set_time_limit(120s)
   var counts = Map<Fate, Int>()
-  for seed in 0..300 {
-    rule = if seed % 3 == 0 { Rule.both_go } else { Rule.senior_stays }
+  for seed in 0..350 {
+    rule: Rule = if seed >= 300 {
+      :removals_stand
+    } else if seed % 3 == 0 {
+      :both_go
+    } else {
+      :senior_stays
+    }
+
     model = Model.of(played(random_feud(u64(seed), rule), rule))
     found = fates(Group.on(holding(model.changes), rule))
     expect found == model.fates(model.changes, rule)

@@ -8,6 +8,7 @@ import ./model { Model }
 import ./script { Entry, Script }
 import ./script_file
 import ./standoff { Rule }
+import ./storage
 
 with Fs, Disk, FileInfo, FileControl = FakeDisk.new()
 
@@ -63,7 +64,24 @@ test "a pane lists changes as they arrived, with those that crossed and those th
 test "t switches the rule" {
   screen = screen_after(1, "{end}t")
   expect screen.contains("Standoffs: senior stays") and pane(screen, 2)[0] == "Ann* Cy* Dee"
-  expect screen_after(1, "{end}tt") == screen_after(1, end)
+  expect screen_after(1, "{end}tt").contains("Standoffs: removals stand")
+  expect screen_after(1, "{end}ttt") == screen_after(1, end)
+}
+
+test "\"removals stand\" is saved with the script, and gives the same panes when that's opened" {
+  Fs.files["story.txt"] = copy script_file.write(examples.all[0]).bytes
+  var state = storage.load("story.txt"), session = ui.Session.new((80, 24))
+  screen = type_keys(edit session, edit state, "{end}ttw")
+  expect Fs.files["story.txt"].utf8_lossy().lines().has("rule removals stand")
+
+  state = storage.load("story.txt")
+  reopened = type_keys(edit session, edit state, end)
+  for number in 1..=4 {
+    expect pane(screen, number)[0] == "Cy*" and pane(screen, number).has("✓  7 Ben -Dee ∥5")
+    expect pane(reopened, number) == pane(screen, number)
+  }
+
+  expect type_keys(edit session, edit state, "t").contains("Standoffs: both go")
 }
 
 test "changes that arrive early are shown waiting" {
@@ -254,9 +272,7 @@ test "each pane draws the members and the marks that the plain model gives" (
     arrivals = state.ending.arrivals_on(person)
     in_effect = plain.in_effect(arrivals)
     fates = plain.fates(plain.changes.filter(change => in_effect.has(change.id)), rule)
-    standing = plain.changes.filter(
-      change => fates.get(change.id) is some(:stands | :stands_in_standoff | :prevails)
-    )
+    standing = plain.changes.filter(change => fates.get(change.id)?.is_standing() == true)
     names = people.filter_map(member => {
       role = try plain.role_of(member, standing)
       "{member.title}{if role == :moderator { "*" } else { "" }}"
@@ -269,8 +285,7 @@ test "each pane draws the members and the marks that the plain model gives" (
       mark = match (state.ending.outcomes[id], fates.get(id)) {
         (:sent(message), _) => if message.missed.is_empty() { " " } else { "!" }
         (_, none) => "…"
-        (_, some(:stands | :stands_in_standoff | :prevails)) => "✓"
-        (_, some(_)) => "✗"
+        (_, some(fate)) => if fate.is_standing() { "✓" } else { "✗" }
       }
 
       expect rows[2 + row].starts_with(mark)

@@ -2,12 +2,13 @@
 // before it, and none is ever taken back.
 part of resolution
 
-// A verdict follows from those that are settled, or else the rules were deadlocked.
+// A verdict follows from those that are settled, or else the rules were deadlocked or set aside.
 spec fn is_earned(changes: [Change], states: [State], change: Change, state: State) -> Bool {
   match state {
     :open(_) => true
     :settled(verdict) if is_from_standoff(verdict) =>
       change.action is :remove(_) and hangs_on_deadlock(changes, states, change)
+    :settled(:stands_by_rule) => change.action is :remove(_)
     :settled(:canceled(_)) => settled_only(changes, states).can_cancel(change)
     :settled(_) => settled_only(changes, states).can_uphold(change)
   }
@@ -21,6 +22,12 @@ spec fn is_sound(changes: [Change], states: [State]) -> Bool {
 spec fn are_given_by(states: [State], rule: Rule) -> Bool {
   every state in states {
     if state is :settled(verdict) { rule.can_give(verdict) }
+  }
+}
+
+spec fn removals_stand_by_rule(changes: [Change], states: [State]) -> Bool {
+  states.size == changes.size and every at in 0..changes.size {
+    if changes[at].action is :remove(_) { states[at] is :settled(:stands_by_rule) }
   }
 }
 
@@ -118,7 +125,8 @@ spec fn lists_exits(lists: [List<Size>], changes: [Change]) -> Bool {
 }
 
 spec fn is_ordinary(state: State) -> Bool {
-  not (state is :settled(verdict) and is_from_standoff(verdict))
+  state is :open(_) | :settled(:stands | :canceled(_))
+    and state is not :settled(:canceled(:outranked))
 }
 
 // The state is open, and `free` has its threats and the open changes that this one built on.
@@ -234,7 +242,7 @@ proof fn unchallenged_is_safe(rulings: [Ruling], now: Outlook, count: Int) {
     and now.is_deadlock()
     and 0 <= count <= rulings.size
   require every at in 0..count - 1 {
-    if is_unchallenged(rulings, at) { rulings[at].verdict is :stands }
+    if is_unchallenged(rulings, at) { rulings[at].verdict is :stands | :stands_by_rule }
   }
 
   claim every at in 0..count {
@@ -252,7 +260,7 @@ proof fn unchallenged_changes_stand(rulings: [Ruling], count: Int) {
   }
 
   claim every at in 0..count {
-    if is_unchallenged(rulings, at) { rulings[at].verdict is :stands }
+    if is_unchallenged(rulings, at) { rulings[at].verdict is :stands | :stands_by_rule }
   }
 
   if count > 0 {
