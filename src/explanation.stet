@@ -2,6 +2,7 @@
 import ./change { Change, Id, Person }
 import ./membership { Reason, Verdict }
 import ./message { Message }
+import ./resolution
 import ./scene { Scene }
 import ./world { Refusal }
 
@@ -69,6 +70,8 @@ pub fn of_status(scene: Scene, person: Person, change: Change) -> Text {
   match scene.status(person, change) {
     :absent => "It hasn't reached {person.title}."
     :waiting => "It waits for {numbers(scene.awaited(person, change))}, which it builds on."
+    :ruled(:stands_by_rule)
+      if resolution.objection(scene.group_on(person).rulings, change) is some(reason) => "It stands only because of the rule \"removals stand\". The ordinary rules would cancel it: {of_reason(scene, change, reason)}"
     :ruled(:stands | :stands_by_rule) => "It stands."
     :ruled(:stands_in_standoff) =>
       "It stands. It's in a standoff, where each side's removal counts."

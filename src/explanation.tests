@@ -45,6 +45,22 @@ test "a removal that stands by the rule for standoffs says so" {
     == "It stands. It's in a standoff, where each side's removal counts."
 }
 
+test "a removal says when it stands only because of \"removals stand\", on that phone" {
+  only =
+    "It stands only because of the rule \"removals stand\". The ordinary rules would cancel it:"
+  crossed = "Ann removes Ben; Ben removes Cy"
+  expect status_on_ann(crossed, 4, "removals stand") == "It stands."
+  expect status_on_ann(crossed, 5, "removals stand")
+    == "{only} Ann removed Ben in #4, without having seen this."
+
+  with_ally = "Ann removes Ben; Ben invites Dee as moderator; Ben exchanges with Dee"
+  expect status_on_ann("{with_ally}; Dee removes Cy", 7, "removals stand")
+    == "{only} #5, which made Dee a moderator, was canceled."
+
+  apart = scene_after(crossed, "removals stand")
+  expect of_status(apart, :ben, change(apart, 5)) == "It stands."
+}
+
 test "a waiting change lists only what hasn't arrived" {
   scene = scene_after(
     "4. Ann invites Dee; 5. Ann invites Eve; 6. Ann removes Cy; Ann passes #6 to Ben; Ann passes #6 to Cy; Ann passes #5 to Cy"

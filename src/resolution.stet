@@ -69,6 +69,18 @@ pub fn resolve(changes: [Change], rule: Rule) -> List<Ruling> {
   rulings
 }
 
+// Why rules 1 to 3 would cancel the change, given the others that stand. It's none if they
+// wouldn't.
+pub fn objection(rulings: [Ruling], change: Change) -> Reason? {
+  claim (result is none) == is_justified(rulings, change)
+
+  changes = rulings.map(ruling => ruling.change)
+  resolver = Resolver.new(changes, rulings.map(ruling => State.settled(ruling.verdict)))
+  :settled(verdict) = resolver.judge(change) else panic("nothing that it hangs on is open")
+  proof conclusions_are_the_rules(rulings, changes, resolver.states, change)
+  if verdict is :canceled(reason) { reason } else { none }
+}
+
 // The change's fate hangs on a set of changes, none of which the ordinary rules can decide, even
 // given the verdicts on all the others.
 pub spec fn is_deadlocked(rulings: [Ruling], change: Change) -> Bool {

@@ -6,6 +6,7 @@ import ./helpers { played, random_feud, random_story }
 import ./membership { Ruling, Verdict }
 import ./model as plain { Fate, Model, is_exit_of }
 import ./phone { Phone }
+import ./resolution
 import ./standoff { Rule }
 import ./world { World }
 
@@ -112,6 +113,24 @@ test "the reason given for canceling a change is true" (seed: u64, rule: Rule) {
   model = Model.of(world)
   for group in groups(world, rule) {
     for ruling in group.rulings { expect has_true_reason(ruling, group, model) }
+  }
+}
+
+test "there's a true objection to exactly the changes that aren't justified" (
+  seed: u64,
+  rule: Rule,
+) {
+  world = story(seed, rule)
+  model = Model.of(world)
+  for group in groups(world, rule) {
+    stand = standing(group)
+    for ruling in group.rulings {
+      objection = resolution.objection(group.rulings, ruling.change)
+      expect (objection is none) == model.is_justified(ruling.change, stand, stand)
+      if objection is some(reason) {
+        expect has_true_reason(Ruling { ..ruling, verdict: :canceled(reason) }, group, model)
+      }
+    }
   }
 }
 
