@@ -39,7 +39,7 @@ pub fn is_exit_of(change: Change, person: Person) -> Bool {
   change.action == :remove(person) or (change.action == :leave and change.author == person)
 }
 
-fn is_entry_of(change: Change, person: Person) -> Bool {
+pub fn is_entry_of(change: Change, person: Person) -> Bool {
   (change.action is :invite(whom, _) and whom == person) or (change.id == 0 and person == :ann)
 }
 

@@ -3,7 +3,6 @@ import ./change { Change, Id, Person }
 import ./group { Group }
 import ./membership { Verdict }
 import ./message { Message }
-import ./phone { Phone }
 import ./standoff { Rule }
 import ./world { World }
 
@@ -23,10 +22,8 @@ pub fn Scene.new(take world: World, rule: Rule) -> Scene {
     result.group_on(person) == Group.on(result.world.phone(person), rule)
   }
 
-  var all_knowing = Phone.new()
-  for change in world.changes() { all_knowing.receive(change) }
   groups = world.people().map(person => Group.on(world.phone(person), rule))
-  Scene { world, groups, caught_up: Group.on(all_knowing, rule) }
+  Scene { caught_up: world.caught_up(rule), world, groups }
 }
 
 pub fn Scene.step(self) -> Id { @world.last_step() }

@@ -75,6 +75,17 @@ pub fn World.changes(self) -> List<Change> {
   @outcomes.filter_map(outcome => if outcome is :made(change) { change } else { none })
 }
 
+pub fn World.messages(self) -> List<Message> {
+  @outcomes.filter_map(outcome => if outcome is :sent(message) { message } else { none })
+}
+
+// What every phone would show if they all exchanged histories now.
+pub fn World.caught_up(self, rule: Rule) -> Group {
+  var all_knowing = Phone.new()
+  for change in @changes() { all_knowing.receive(change) }
+  Group.on(all_knowing, rule)
+}
+
 // The world as it was after that step.
 pub fn World.rewound(self, last_step: Id) -> World {
   claim result.phones.size == @phones.size

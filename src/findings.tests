@@ -1,0 +1,80 @@
+import ./helpers { played, random_feud, random_story }
+import ./model { Model, is_entry_of }
+import ./script_file
+import ./standoff { Rule }
+import ./world { World }
+
+fn found_in(world: World, rule: Rule) -> Findings {
+  Findings.of(world.caught_up(rule), world.messages())
+}
+
+fn found_after(steps: Str) -> Findings {
+  script = script_file.read(steps.replace("; ", "\n"))
+  found_in(script.played(), script.rule)
+}
+
+test "a group has no moderator only if it has members" {
+  expect found_after("Ann invites Ben; Ann leaves").has_no_moderator
+  expect not found_after(each("Ann invites Ben", "Ann leaves")).has_no_moderator
+}
+
+test "the founder has joined, even if inviting her back is canceled" {
+  found = found_after(
+    "Ann invites Ben as moderator; Ann invites Cy as moderator; Ann leaves; Everyone exchanges; Cy removes Ben; Ben invites Ann; Ben invites Dee"
+  )
+  expect found.never_joined == [Mention { person: :dee, ids: [] }]
+}
+
+test "a canceled invitation that knew of a removal doesn't account for being still in" {
+  found = found_after(
+    "Ann invites Ben as moderator; Ann invites Cy; Everyone exchanges; Ann removes Ben; Ben removes Cy; Ben invites Cy; Ben removes Cy"
+  )
+  expect found.still_in == [Mention { person: :cy, ids: [5, 7] }]
+}
+
+// The findings as README.md words them, from the plain model's fates.
+fn expected(world: World, rule: Rule) -> Findings {
+  model = Model.of(world)
+  fates = model.fates(model.changes, rule)
+  standing = model.changes.filter(change => fates[change.id].is_standing())
+  roles = Person.all.filter_map(person => model.role_of(person, standing))
+  var found = Findings {
+    has_no_moderator: roles.has(:member) and not roles.has(:moderator),
+    still_in: [],
+    pushed_through: [],
+    never_joined: [],
+  }
+
+  for change in standing {
+    if not model.is_justified(change, standing, standing) { found.pushed_through.push(change.id) }
+  }
+
+  for person in Person.all {
+    entries = standing.filter(change => is_entry_of(change, person))
+    var removals = List<Id>(), messages = List<Id>()
+    for id, outcome in world.outcomes {
+      if outcome is :sent(message) and message.recipients.has(person) { messages.push(id) }
+      if outcome is :made(change)
+          and change.action == :remove(person)
+          and not standing.has(change) {
+        if entries.all(entry => not model.knew(entry, change)) { removals.push(id) }
+      }
+    }
+
+    if model.role_of(person, standing) is not none and removals.size > 0 {
+      found.still_in.push(Mention { person, ids: removals })
+    }
+
+    if entries.is_empty() and model.changes.any(change => is_entry_of(change, person)) {
+      found.never_joined.push(Mention { person, ids: messages })
+    }
+  }
+
+  found
+}
+
+test "the findings are those of the plain model" (seed: u64, rule: Rule) {
+  steps = if each(false, true) { random_feud(seed, rule) } else { random_story(seed, rule) }
+  world = played(steps, rule)
+  expect found_in(world, rule) == expected(world, rule)
+}
