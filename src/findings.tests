@@ -1,4 +1,4 @@
-import ./helpers { played, random_feud, random_story }
+import ./helpers { random_script }
 import ./model { Model, is_entry_of }
 import ./script_file
 import ./standoff { Rule }
@@ -74,7 +74,6 @@ fn expected(world: World, rule: Rule) -> Findings {
 }
 
 test "the findings are those of the plain model" (seed: u64, rule: Rule) {
-  steps = if each(false, true) { random_feud(seed, rule) } else { random_story(seed, rule) }
-  world = played(steps, rule)
+  world = random_script(seed, rule).played()
   expect found_in(world, rule) == expected(world, rule)
 }

@@ -2,6 +2,7 @@ import random
 import ./change { Action, Change, Id, Person }
 import ./group { Group }
 import ./phone { Phone }
+import ./script { Entry, Script }
 import ./standoff { Rule }
 import ./step { Step }
 import ./world { World }
@@ -85,6 +86,12 @@ fn feud_turn(edit rng: random.Rng, world: World, rule: Rule, is_peaceful: Bool) 
     22 => [:exchange(by, rival)]
     else => [:exchange_all]
   }
+}
+
+// A test that calls this runs on both kinds of story.
+pub fn random_script(seed: u64, rule: Rule) -> Script {
+  steps = if each(false, true) { random_feud(seed, rule) } else { random_story(seed, rule) }
+  Script { phones: story_phones, rule, entries: steps.map(step => Entry { step }) }
 }
 
 pub fn played(steps: [Step], rule: Rule) -> World {

@@ -3,7 +3,7 @@ import random
 import system { FakeDisk }
 import extra/tui { Frame }
 import ./examples
-import ./helpers { random_feud, random_story, story_phones }
+import ./helpers { random_script }
 import ./model { Model }
 import ./script { Entry, Script }
 import ./script_file
@@ -249,11 +249,6 @@ test "the help scrolls to its end, and no key reaches the script while it's open
   expect screen_after(1, "?").contains("Pick a phone")
   expect screen_after(1, "?{end}").contains("are canceled.")
   expect screen_after(1, "? l?") == screen_after(1, "")
-}
-
-fn random_script(seed: u64, rule: Rule) -> Script {
-  steps = if each(false, true) { random_feud(seed, rule) } else { random_story(seed, rule) }
-  Script { phones: story_phones, rule, entries: steps.map(step => Entry { step }) }
 }
 
 fn type_keys(edit session: ui.Session, edit state: App, typed: Str) -> Text {
