@@ -1,5 +1,6 @@
 // The state of the interface, and what the user can do to it. It knows nothing about the screen.
 import ./change { Id, Person, max_phones }
+import ./comparison { Comparison }
 import ./examples
 import ./explanation
 import ./prompt { Prompt, Question }
@@ -24,6 +25,8 @@ pub type App {
   // The phone that's picked, and the change or message that's being explained.
   pub readonly phone: Person = :ann,
   pub readonly selected: Id = 0,
+  // This is none while the comparison is closed. While it's open, the steps mustn't be edited.
+  pub readonly comparison: Comparison? = none,
   // A remark on the last key, such as why a step was refused.
   pub notice: Text = "",
   pub prompt: Prompt? = none,
@@ -46,6 +49,7 @@ pub fn App.step(self) -> Id { @scene.step() }
 // Shows the phones as they were after that step, and points at what the step did.
 pub fn App.go_to(edit self, step: Id) {
   @scene = Frozen.of(Scene.new(@ending.rewound(step), @script.rule))
+  if edit @comparison is some(compared) { compared.go_to(step) }
   match @ending.outcomes[step] {
     :made(change) => (@phone, @selected) = (change.author, step)
     :sent(message) => (@phone, @selected) = (message.sender, step)
@@ -95,6 +99,20 @@ pub fn App.move_selection(edit self, rows: Int) {
 
 fn App.latest_arrival(self) -> Id {
   @scene.world.arrivals_on(@phone).last() else panic("every phone has the founding")
+}
+
+pub fn App.open_comparison(edit self) { @comparison = Comparison.new(@script, @step()) }
+
+pub fn App.close_comparison(edit self) { @comparison = none }
+
+pub fn App.move_pick(edit self, rows: Int) {
+  if edit @comparison is some(compared) { compared.move_pick(rows) }
+}
+
+// Closes the comparison, and shows the step of its picked row if it has one.
+pub fn App.go_to_pick(edit self) {
+  compared = @comparison.take() else panic("the comparison is open")
+  if compared.picked() is some(at) { @go_to(compared.rows[at].step) }
 }
 
 // Adds a step after the one being shown, unless the phone refuses it.

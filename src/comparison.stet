@@ -27,7 +27,7 @@ pub type Comparison {
 
 pub fn Comparison.new(script: Script, step: Id) -> Comparison {
   var comparison = Comparison {
-    endings: Rule.all.map(rule => Frozen.of(Script { ..script, rule }.played())),
+    endings: Rule.all.map(rule => Frozen.of(Script { ..copy script, rule }.played())),
   }
 
   comparison.go_to(step)

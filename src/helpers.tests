@@ -7,6 +7,14 @@ import ./standoff { Rule }
 import ./step { Step }
 import ./world { World }
 
+pub const up = "\x1b[A"
+pub const down = "\x1b[B"
+pub const right = "\x1b[C"
+pub const left = "\x1b[D"
+pub const escape = "\x1b"
+pub const home = "\x1b[H"
+pub const end = "\x1b[F"
+
 // Makes a change on the phone, without asking whether its author may.
 pub fn make(edit phone: Phone, id: Id, author: Person, action: Action) -> Change {
   change = phone.draft(id, author, action)

@@ -10,10 +10,12 @@ import ./storage
 // Returns false to leave the key to a widget, such as the message's input.
 pub fn press(edit state: App, key: Key, file: Path) -> Bool {
   state.notice.clear()
-  prompt = state.prompt
-    else return move_around(edit state, key)
+  prompt = state.prompt else {
+    if state.comparison is not none { return compare(edit state, key, file) }
+    return move_around(edit state, key)
       or edit_script(edit state, key)
       or finish(edit state, key, file)
+  }
 
   if key is :escape {
     state.prompt = none
@@ -50,7 +52,24 @@ fn move_around(edit state: App, key: Key) -> Bool {
     _ if digit_of(key) is some(digit) => state.pick_phone(digit - 1)
     :up => state.move_selection(-1)
     :down => state.move_selection(1)
+    :char('c') => state.open_comparison()
     :char('?') => state.prompt = :help
+    else => return false
+  }
+
+  true
+}
+
+// The keys while the comparison is open. None of them may edit the steps, which it has played.
+fn compare(edit state: App, key: Key, file: Path) -> Bool {
+  match key {
+    :char('c') | :escape => state.close_comparison()
+    :enter => state.go_to_pick()
+    :up => state.move_pick(-1)
+    :down => state.move_pick(1)
+    :char('t') => state.switch_rule()
+    :char(' ' | 'b' | '?') | :backspace | :home | :end => return move_around(edit state, key)
+    :char('w' | 'q') => return finish(edit state, key, file)
     else => return false
   }
 

@@ -1,6 +1,7 @@
 // The layout of the screen.
 import extra/term_ui as ui
 import ./app { App }
+import ./comparison_panes
 import ./dialogs
 import ./footer
 import ./keys
@@ -12,16 +13,24 @@ import ./story_panes
 pub fn show(edit state: App, file: Path) {
   ui.intercept_keys(event => event is :key(key, :plain) and keys.press(edit state, key, file))
   header(state)
+  if state.comparison is some(compared) {
+    comparison_panes.show(state, compared)
+  } else {
+    panes(state)
+  }
+
+  footer.show(edit state)
+  if state.prompt is some(:help) { dialogs.show_help() }
+  if state.prompt is some(:examples) { dialogs.show_examples() }
+}
+
+fn panes(state: App) {
   phone_pane.show_all(state)
   eventual_members(state)
   ui.row(height: :percent(40), () => {
     story_panes.show_script(state)
     story_panes.show_explanation(state)
   })
-
-  footer.show(edit state)
-  if state.prompt is some(:help) { dialogs.show_help() }
-  if state.prompt is some(:examples) { dialogs.show_examples() }
 }
 
 fn header(state: App) {

@@ -3,7 +3,7 @@ import random
 import system { FakeDisk }
 import extra/tui { Frame }
 import ./examples
-import ./helpers { random_script }
+import ./helpers { down, end, escape, home, left, random_script, right, up }
 import ./model { Model }
 import ./script { Entry, Script }
 import ./script_file
@@ -11,14 +11,6 @@ import ./standoff { Rule }
 import ./storage
 
 with Fs, Disk, FileInfo, FileControl = FakeDisk.new()
-
-const up = "\x1b[A"
-const down = "\x1b[B"
-const right = "\x1b[C"
-const left = "\x1b[D"
-const escape = "\x1b"
-const home = "\x1b[H"
-const end = "\x1b[F"
 
 fn render(edit session: ui.Session, edit state: App) -> Frame {
   session.render((edit provider) => with ui.View = edit provider { show(edit state, "story.txt") })
@@ -220,7 +212,7 @@ test "x deletes the current step, and u brings it back" {
 
 test "no run of keys breaks the screen, or makes a script that can't be read back" (seed: u64) {
   keys = [up, down, left, right, home, end, escape]
-    + "   bb112233445imrreeplasxtu+o?wy\r".char_list().map(char => "{char}")
+    + "   bb112233445imrreeplasxtccu+o?wy\r".char_list().map(char => "{char}")
   var rng = random.new(seed)
   var state = App.new(examples.all[rng.below(6)])
   var session = ui.Session.new((80, 24))

@@ -1,0 +1,186 @@
+import system { FakeDisk }
+import ./examples
+import ./helpers { down, end, escape, home, up }
+import ./script { Script }
+import ./view
+
+with Fs, Disk, FileInfo, FileControl = FakeDisk.new()
+
+// The whole program on a screen of 80 by 24.
+type Program { state: App, session: ui.Session, screen: Text = "" }
+
+fn Program.new(script: Script, typed: Str, size: (Int, Int) = (80, 24)) -> Program {
+  var program = Program { state: App.new(script), session: ui.Session.new(size) }
+  program.press(typed)
+  program
+}
+
+fn Program.press(edit self, typed: Str) {
+  @session.send_keys(typed, uses_alt: false)
+  @screen = render(edit @session, edit @state).text()
+}
+
+fn render(edit session: ui.Session, edit state: App) -> Frame {
+  session.render((edit provider) => with ui.View = edit provider {
+    view.show(edit state, "story.txt")
+  })
+}
+
+fn Program.is_comparing(self) -> Bool { @screen.contains("Where the rules differ") }
+
+// The lines inside the panels whose top border has that text.
+fn Program.lines_below(self, title: Str) -> List<Text> {
+  lines = @screen.lines()
+  top = lines.find_where(line => line.starts_with("╭") and line.contains(title))
+    else panic("there's no {title} in\n{@screen}")
+  count = lines[top + 1..].find_where(line => line.starts_with("╰")) else panic("it has no bottom")
+  lines[top + 1..top + 1 + count].map(line => "{line}")
+}
+
+fn Program.column_lines(self, at: Int) -> List<Text> {
+  @lines_below("both go")
+    .map(line => "{line.split_text("│").list()[2 * at + 1].trim_suffix("┃").trim()}")
+}
+
+// Each column's words, without its line breaks.
+fn Program.columns(self) -> List<Text> {
+  List.filled_by(3, at => "{@column_lines(at).join(" ").trim()}")
+}
+
+// Each row's number and words, and then what's below each rule's heading.
+fn Program.rows(self) -> List<Text> {
+  lines =
+    @lines_below("Where the rules differ").map(line => line.replace("│", "").replace("▶", " "))
+  if lines[0].starts_with("The rules agree so far.") { return [] }
+
+  starts =
+    Rule.all.map(rule => lines[0].find_bytes(rule.title) else panic("each rule has a heading"))
+  lines[1..].filter(line => line.contains("#")).map(line => {
+    marks = Rule.all.map(rule => {
+      mark = between(line, starts[Int(rule)], starts[Int(rule)] + rule.title.size)
+      if mark.is_empty() { "none" } else { mark }
+    })
+
+    "{between(line, 0, starts[0])} {marks.join(" ")}"
+  })
+}
+
+fn between(line: Str, first: Int, end_column: Int) -> Text {
+  line.char_list()[first..end_column].map(char => "{char}").join("").trim()
+}
+
+fn script_of(steps: Str) -> Script { script_file.read(steps.replace("; ", "\n")) }
+
+const setup = "Ann invites Ben as moderator; Ann invites Cy; Everyone exchanges; Ann removes Ben"
+
+test "two moderators remove each other" {
+  program = Program(examples.all[0], "{end}c")
+  expect program.columns() == [
+    "Cy* Dee Still in: Dee (#7) Pushed through: #5, #6",
+    "Ann* Cy* Dee Still in: Ann (#6), Dee (#7)",
+    "Cy* Pushed through: #5, #6, #7",
+  ]
+  expect program.rows() == ["#6 Ben removes Ann ✓ ✗ ✓", "#7 Ben removes Dee ✗ ✗ ✓"]
+}
+
+test "the comparison follows the steps, and Enter goes to the picked row's" {
+  var program = Program(examples.all[0], "{end}cbbbbb")
+  expect program.columns() == ["Ann* Cy* Dee", "Ann* Cy* Dee", "Ann* Cy* Dee"]
+  expect program.screen.contains("Step 5 of 10")
+    and program.screen.contains("The rules agree so far.")
+
+  program.press(" ")
+  expect List.filled_by(3, at => program.column_lines(at)[0])
+    == ["Cy* Dee", "Ann* Cy* Dee", "Cy* Dee"]
+  expect program.rows() == ["#6 Ben removes Ann ✓ ✗ ✓"]
+
+  program.press("{end}{down}{up}{down}")
+  expect program.screen.contains("▶  #7 Ben removes Dee")
+  program.press("\r")
+  expect program.screen == Program(examples.all[0], " ".repeat(7)).screen
+  program.press("q")
+  expect program.session.has_quit()
+}
+
+test "a removed moderator brings in an ally" {
+  program = Program(examples.all[4], "{end}c")
+  expect program.columns() == [
+    "Ann* Still in: Ann (#7) Never joined: Cy, Dee",
+    "Ann* Still in: Ann (#7) Never joined: Cy, Dee",
+    "nobody Pushed through: #3, #7 Never joined: Cy, Dee",
+  ]
+  expect program.rows() == ["#7 Cy removes Ann ✗ ✗ ✓"]
+}
+
+test "steps are refused in some columns only, whichever rule the script names" {
+  steps = "{setup}; Ben removes Ann; Everyone exchanges; Ann invites Dee; Ann says \"Hi\""
+  program = Program(Script { ..script_of(steps), rule: each(Rule.all) }, "{end}c")
+  expect program.columns() == [
+    "Cy No moderator Pushed through: #4, #5",
+    "Ann* Cy Dee Still in: Ann (#5)",
+    "Cy No moderator Pushed through: #4, #5",
+  ]
+  expect program.rows()
+    == ["#5 Ben removes Ann ✓ ✗ ✓", "#7 Ann invites Dee ⊘ ✓ ⊘", "#8 Ann says \"Hi\" ⊘ none ⊘"]
+}
+
+const welcome = "{setup}; Ben invites Dee as moderator; Ben says \"Welcome\"; Ben exchanges with Dee; Dee removes Cy; Everyone exchanges"
+
+test "someone who never joined gets a message, and removes a member" {
+  program = Program(script_of(welcome), "{end}c")
+  expect program.columns() == [
+    "Ann* Cy Still in: Cy (#8) Never joined: Dee (message #6)",
+    "Ann* Cy Still in: Cy (#8) Never joined: Dee (message #6)",
+    "Ann* Pushed through: #8 Never joined: Dee (message #6)",
+  ]
+  expect program.rows() == ["#8 Dee removes Cy ✗ ✗ ✓"]
+}
+
+test "an invitation that knew of the canceled removal accounts for being in" {
+  program = Program(script_of("{welcome}; Ann removes Cy; Ann invites Cy"), "{end}c")
+  expect program.columns() == [
+    "Ann* Cy Never joined: Dee (message #6)",
+    "Ann* Cy Never joined: Dee (message #6)",
+    "Ann* Cy Pushed through: #8 Never joined: Dee (message #6)",
+  ]
+  expect program.rows() == ["#8 Dee removes Cy ✗ ✗ ✓", "#10 Ann removes Cy ✓ ✓ ⊘"]
+}
+
+test "a message can be stray under some rules only" {
+  steps = "{setup}; Ben removes Cy; Ann exchanges with Ben; Cy leaves; Ann says \"Hi\""
+  expect Program(script_of(steps), "{end}c").rows().last() == "#8 Ann says \"Hi\" ! ! none"
+}
+
+test "c and Esc close it and leave the panes as they were, and so does Enter if there's no row" {
+  (before, closing) = each(("{end}2{up}", "c"), ("{end}2{up}", escape), ("  3", "\r"))
+  expect Program(examples.all[0], "{before}c").is_comparing()
+  expect Program(examples.all[0], "{before}c{down}1{closing}").screen
+    == Program(examples.all[0], before).screen
+}
+
+test "t moves the mark to the next rule, and changes no column" {
+  var program = Program(examples.all[0], "{end}c")
+  (columns, rows) = (program.columns(), program.rows())
+  for rule in [Rule.senior_stays, :removals_stand, :both_go] {
+    program.press("t")
+    expect program.state.script.rule == rule
+    expect Rule.all.filter(marked => program.screen.contains("▶ {marked.title}")) == [rule]
+    expect program.columns() == columns and program.rows() == rows
+  }
+}
+
+test "keys that edit do nothing" {
+  var program = Program(examples.all[0], "{end}3ac")
+  (script, screen) = (program.state.script, program.screen)
+  program.press(each("i", "m", "r", "l", "s", "e", "a", "p", "x", "\x1b[3~", "u", "+", "o"))
+  expect program.state.script == script and program.screen == screen
+}
+
+test "q asks about unsaved steps, and Esc goes back to the comparison" {
+  var program = Program(Script {}, "i2cq")
+  expect program.screen.contains("Quit anyway?") and not program.session.has_quit()
+  program.press(escape)
+  expect program.screen == Program(Script {}, "i2c").screen
+  program.press("w{home}q")
+  expect program.session.has_quit() and Fs.files.has("story.txt")
+}
