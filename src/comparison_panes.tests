@@ -1,6 +1,7 @@
 import system { FakeDisk }
+import extra/tui { Frame }
 import ./examples
-import ./helpers { down, end, escape, home, up }
+import ./helpers { down, end, escape, home, left, right, up }
 import ./script { Script }
 import ./view
 
@@ -183,4 +184,92 @@ test "q asks about unsaved steps, and Esc goes back to the comparison" {
   expect program.screen == Program(Script {}, "i2c").screen
   program.press("w{home}q")
   expect program.session.has_quit() and Fs.files.has("story.txt")
+}
+
+const page_up = "\x1b[5~"
+const page_down = "\x1b[6~"
+
+// 300 steps on nine phones. Ben, who's been removed, invites the others, talks to them, and removes
+// Cy and invites her back, over and over.
+fn long_script() -> Script {
+  guests = ["Dee", "Eve", "Fay", "Gus", "Hal", "Ida"].map(name => "Ben invites {name}; ").join("")
+  rounds = "Ben removes Cy; Ben says \"Hi\"; Ben invites Cy; ".repeat(96)
+  script_of("phones 9; {setup}; {guests}{rounds}Ben removes Cy; Everyone exchanges")
+}
+
+test "a name stays on the line of its first number" {
+  expect Program(examples.all[0], "{end}c").column_lines(1)[1..3]
+    == ["Still in: Ann (#6),", "Dee (#7)"]
+}
+
+test "paging reaches every line of the longest columns, at 80 by 24" {
+  set_time_limit(120s)
+  whole = Program(long_script(), "{end}c", (80, 400))
+  var program = Program(long_script(), "{end}c")
+  top = program.screen
+  expect whole.columns()
+    .all(column => column.contains("Ida (messages #12, #15,") and column.ends_with("#297)"))
+  expect top.count("┃") >= 3
+
+  var seen = List.filled(3, List<Text>())
+  for _ in 0..30 {
+    for at in 0..3 { seen[at].append(program.column_lines(at)) }
+    program.press(page_down)
+  }
+
+  for at in 0..3 {
+    lines = whole.column_lines(at).filter(line => not line.is_empty())
+    expect lines.size > 100 and Set.of(seen[at]) == Set.of(lines)
+  }
+
+  program.press(page_up.repeat(30))
+  expect program.screen == top
+}
+
+test "every row can be picked, and those out of sight are counted" {
+  set_time_limit(120s)
+  var program = Program(long_script(), "{end}c")
+  expect program.screen.contains("↓ 91 more")
+  for step in 11..300 by 3 {
+    expect program.screen.contains("▶ {"#{step}".pad_start(4)} Ben removes Cy")
+    program.press(down)
+  }
+
+  expect program.screen.contains("↑ 91 more")
+    and program.rows().last() == "#299 Ben removes Cy ✗ ✗ ✓"
+}
+
+test "words that don't fit in their row can be read to the end, and don't push the marks aside" {
+  text = each(
+    "Is there anybody there? ".repeat(40) + "Bye",
+    "x".repeat(100),
+    "会议".repeat(30),
+    "a\tb\t".repeat(9) + "c",
+  )
+  steps = "{setup}; Ben removes Ann; Everyone exchanges; Ann says \"{text}\""
+  var program = Program(script_of(steps), "{end}c{down}"), parts = List<Text>()
+  first = program.screen
+  expect first.contains("←→ read the rest of #7")
+  loop {
+    line = program.lines_below("Where the rules differ")[2]
+    (words, marks) = line.trim_prefix("│▶ #7").cut_text("⊘")
+    expect tui.display_width(words) == 40 and marks?.contains("⊘") == true
+    parts.push(words.trim())
+    program.press(right)
+    if not words.trim().ends_with("…") { break }
+  }
+
+  expect parts.join("").replace("…", "").replace(" ", "")
+    == "Annsays\"{text.words().list().join("")}\""
+  program.press(left.repeat(parts.size - 1))
+  expect program.screen == first
+}
+
+test "it can be drawn on a screen of any size" (columns: u8, rows: u8) {
+  typed = "{end}c{down}{right}{page_down}"
+  expect Program(
+    script_of("{welcome}; Ann removes Cy"),
+    typed,
+    (Int(columns), Int(rows)),
+  ).state.comparison is not none
 }
