@@ -12,7 +12,8 @@ const key_help = [
   ("e a", "Exchange histories with one other phone, or among all."),
   ("p", "Pass on only the picked change, perhaps out of order."),
   ("x u", "Delete the current step. Undo any edit."),
-  ("t +", "Switch the rule for standoffs. Add a phone."),
+  ("t +", "Switch to the next of the three rules. Add a phone."),
+  ("c", "Compare the rules side by side. ↑↓ pick a step, Enter goes to it."),
   ("o w", "Open an example or an empty script. Save this one."),
 ]
 
@@ -26,11 +27,19 @@ const marks = [
   ("+ - *", look.plain, "Invites, removes, moderator."),
 ]
 
+const findings = [
+  ("No moderator", "The group has members, but none is a moderator."),
+  ("Still in", "A member whose removal was canceled, and who wasn't invited back."),
+  ("Pushed through", "A removal that stands, though the ordinary rules would cancel it."),
+  ("Never joined", "Someone whose invitations were all canceled, and the messages to them."),
+]
+
 const rules = [
   "A removal cancels the invitations and removals by its target that the remover hadn't seen. Canceling an invitation cancels what was done with it.",
   "An invitation is canceled if it crosses that person's removal or departure.",
   "Removals that would cancel each other are in a standoff. Under \"both go\" they all stand. Under \"senior stays\", those aimed at the moderator who joined first are canceled.",
   "A removal is decided last if its author's invitation hangs on the standoff.",
+  "Under \"removals stand\", no removal is ever canceled, even if its author had been removed or never joined. Only invitations are canceled.",
 ]
 
 pub fn show_help() {
@@ -39,6 +48,9 @@ pub fn show_help() {
       for (keys, meaning) in key_help { entry(keys, look.key, meaning) }
       ui.separator()
       for (mark, style, meaning) in marks { entry(mark, style, meaning) }
+      ui.separator()
+      ui.text("What the comparison can find under a rule:")
+      for (finding, meaning) in findings { entry(finding, look.alarm, meaning, term_width: 16) }
       ui.separator()
       for rule in rules { ui.text("• {rule}") }
     })
@@ -53,9 +65,9 @@ pub fn show_examples() {
   })
 }
 
-fn entry(term: Str, style: Style, meaning: Str) {
+fn entry(term: Str, style: Style, meaning: Str, term_width: Size = 9) {
   ui.row(() => {
-    ui.label(term, style: style, width: :fixed(9))
+    ui.label(term, style: style, width: :fixed(term_width))
     ui.text(meaning, width: :fill)
   })
 }

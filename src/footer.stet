@@ -10,6 +10,7 @@ const moving_keys = [
   ("←→", "phone"),
   ("↑↓", "pick"),
   ("t", "rule"),
+  ("c", "compare"),
   ("o", "open"),
   ("w", "save"),
   ("?", "help"),
@@ -25,6 +26,22 @@ const acting_keys = [
   ("e", "exchange"),
   ("a", "all"),
   ("p", "pass"),
+]
+
+const comparing_keys = [
+  ("↑↓", "pick a row"),
+  ("Enter", "go to its step"),
+  ("PgUp PgDn", "scroll the columns"),
+]
+
+const following_keys = [
+  ("Space", "next"),
+  ("b", "back"),
+  ("t", "rule"),
+  ("c Esc", "close"),
+  ("w", "save"),
+  ("?", "help"),
+  ("q", "quit"),
 ]
 
 pub fn show(edit state: App) {
@@ -44,19 +61,34 @@ pub fn show(edit state: App) {
     }
     some(:unsaved(:quit)) => warn_unsaved("Quit anyway?", "quit")
     some(:unsaved(:open)) => warn_unsaved("Open another script anyway?", "open")
-    none | some(:examples | :help) => {
-      if state.notice.is_empty() {
-        ui.styled_text(
-          [run(" {state.phone.title}:", look.strong)] + hints(acting_keys),
-          wraps: false,
-        )
-      } else {
-        ui.label(" {state.notice}", style: look.alarm)
-      }
-
-      ui.styled_text(hints(moving_keys), wraps: false)
+    none | some(:examples | :help) => if state.comparison is none {
+      show_keys(
+        state,
+        [run(" {state.phone.title}:", look.strong)] + hints(acting_keys),
+        moving_keys,
+      )
+    } else {
+      show_keys(state, hints(comparing_keys), following_keys)
     }
   }
+}
+
+// A notice takes the place of the first row. The second closes up its gaps if it wouldn't fit.
+fn show_keys(state: App, first_row: [Run], second_row: [(Str, Str)]) {
+  if state.notice.is_empty() {
+    ui.styled_text(first_row, wraps: false)
+  } else {
+    ui.label(" {state.notice}", style: look.alarm)
+  }
+
+  ui.with_size(height: :fixed(1), (columns, _) => {
+    var runs = hints(second_row)
+    if runs.sum(part => tui.display_width(part.text)) > columns {
+      runs = runs.map(part => run(part.text.trim_end(), part.style))
+    }
+
+    ui.styled_text(runs, wraps: false)
+  })
 }
 
 fn warn_unsaved(question: Str, yes: Str) {

@@ -237,6 +237,23 @@ test "with unsaved steps, o opens another script only after y" {
   expect scripted(["i2oy0"]).0 == "" and scripted(["i2oy0u"]).0 == "Ann invites Ben"
 }
 
+test "every key hint fits in 80 columns" {
+  expect screen_after(1, "").lines().last()
+    == " Space next b back ←→ phone ↑↓ pick t rule c compare o open w save ? help q quit"
+  expect frame_after(1, "", (100, 24)).text().contains("t rule  c compare  o open")
+  expect screen_after(1, "c").lines().last_items(2) == [
+    " ↑↓ pick a row  Enter go to its step  PgUp PgDn scroll the columns",
+    " Space next  b back  t rule  c Esc close  w save  ? help  q quit",
+  ]
+}
+
+test "the help covers the comparison and the third rule, and opens over the comparison too" {
+  expect screen_after(1, "?").contains("Compare the rules side by side")
+  expect screen_after(1, "c?{end}").contains("Pushed through")
+  expect screen_after(1, "c?{end}").contains("no removal is ever canceled")
+  expect screen_after(1, "c? t{escape}") == screen_after(1, "c")
+}
+
 test "the help scrolls to its end, and no key reaches the script while it's open" {
   expect screen_after(1, "?").contains("Pick a phone")
   expect screen_after(1, "?{end}").contains("are canceled.")
