@@ -1,5 +1,5 @@
 // The comparison: a column for each rule, above a row for each step that they treat differently.
-import bytes { Bytes, encode_to, try_decode }
+import bytes { encode_to, try_decode }
 import extra/term_ui as ui
 import extra/tui { Run, Style }
 import ./app { App }
@@ -87,11 +87,6 @@ fn numbers(ids: [Id]) -> Text { ids.map(id => "#{id}").join(", ") }
 const headings: List<Text> = Rule.all.map(rule => "  {rule.title}")
 const marks_width = headings.sum(heading => heading.size)
 
-// Which part of the picked row's words is shown, when they're too long for one line.
-type Reading { part: Size = 0 }
-
-Reading is Bytes
-
 fn show_rows(state: App, rows: [Row], picked: Size, width: Size) {
   number_width = "#{state.step()}".size
   room = max(width - marks_width - number_width - 3, 0)  // The pointer and two gaps take three.
@@ -110,23 +105,17 @@ fn show_rows(state: App, rows: [Row], picked: Size, width: Size) {
   }))
 }
 
-// ← and → turn to another part. This starts at the first again when another step is picked.
+// Which part of the picked row's words is shown. ← and → turn to another, and picking another step
+// starts at the first again.
 fn part_being_read(step: Id, count: Size) -> Size {
-  var part = 0
-  ui.with_state(
-    "part",
-    "{step}",
-    Reading {},
-    try_decode<Reading>,
-    encode_to<Reading>,
-    (edit now) => {
-      turn = if ui.is_pressed(:right) { 1 } else if ui.is_pressed(:left) { -1 } else { 0 }
-      now.part = (now.part + turn).clamp(0, count - 1)
-      part = now.part
-    },
-  )
+  var shown = 0
+  ui.with_state("part", "{step}", 0, try_decode<Int>, encode_to<Int>, (edit part) => {
+    turn = if ui.is_pressed(:right) { 1 } else if ui.is_pressed(:left) { -1 } else { 0 }
+    part = (part + turn).clamp(0, count - 1)
+    shown = part
+  })
 
-  part
+  shown
 }
 
 // The step's words in parts that each fill the room, with an ellipsis wherever they're cut.
