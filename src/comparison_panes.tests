@@ -1,7 +1,8 @@
+import random
 import system { FakeDisk }
 import extra/tui { Frame }
 import ./examples
-import ./helpers { down, end, escape, home, left, right, up }
+import ./helpers { down, end, escape, home, left, random_script, right, up }
 import ./script { Script }
 import ./view
 
@@ -272,4 +273,30 @@ test "it can be drawn on a screen of any size" (columns: u8, rows: u8) {
     typed,
     (Int(columns), Int(rows)),
   ).state.comparison is not none
+}
+
+test "after any keys, the script is as it was, and each column agrees with its rule's panes" (
+  seed: u64,
+  rule: Rule,
+) {
+  set_time_limit(120s)
+  keys = [up, down, left, right, home, end, end, page_down, "\x1b[3~", "\x7f"]
+    + "    bbbttimrlseapxu+o12y".char_list().map(char => "{char}")
+  script = random_script(seed, rule)
+  var rng = random.new(seed), program = Program(script, "c", (240, 40)), chosen = rule
+  for _ in 0..20 {
+    key = keys[rng.below(keys.size)]
+    if key == "t" { chosen = Rule.all[(Int(chosen) + 1) % 3] }
+    program.press(key)
+    expect program.state.script == Script { ..script, rule: chosen }
+  }
+
+  members = List.filled_by(3, at => program.column_lines(at)[0])
+  program.press("c")
+  for _ in 0..3 {
+    program.press("t")
+    (_, shown) = program.screen.cut_text("Once all have caught up: ")
+    (names, _) = (shown else panic("the panes are back")).lines()[0].cut('!')
+    expect names.trim() == members[Int(program.state.script.rule)]
+  }
 }

@@ -57,7 +57,9 @@ fn main() {
   io.save("group-script.txt", long_script())
   converse([
     ("Step 0 of 1080", "\x1b[F"),
-    ("! 40 stray messages", "1i2"),
+    ("! 40 stray messages", "c"),
+    ("Still in: Ann (#11,", "bbb"),
+    ("Step 1077 of 1080", "\x1b[Fc1i2"),
     ("caught up: Ann* Ben ", "w"),
     ("Saved to group-script.txt", "q"),
   ])
