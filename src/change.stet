@@ -84,3 +84,9 @@ pub spec fn is_in_causal_order(changes: [Change]) -> Bool {
     every j in i..changes.size { not changes[i].knew_of(changes[j]) }
   }
 }
+
+pub spec fn is_by_id(changes: [Change]) -> Bool {
+  every i in 0..changes.size {
+    every j in 0..i { changes[j].id < changes[i].id }
+  }
+}

@@ -1,19 +1,15 @@
 // The changes that one phone holds, and which of them have to wait.
 part proofs/phone
 
-import ./change { Action, Change, Id, Knowledge, Person, founding, is_in_causal_order, max_phones }
+import ./change {
+  Action, Change, Id, Knowledge, Person, founding, is_by_id, is_in_causal_order, max_phones,
+}
 import ./history { has_whole_past, is_history }
 
 pub type Phone { pub readonly held: List<Change> }
   // Changes are kept by id, so that nothing which reads them can tell the order of their arrival.
   claim is_by_id(@held)
   claim @held.has(founding)
-
-spec fn is_by_id(changes: [Change]) -> Bool {
-  every i in 0..changes.size {
-    every j in 0..i { changes[j].id < changes[i].id }
-  }
-}
 
 pub fn Phone.new() -> Phone { Phone { held: [founding] } }
 

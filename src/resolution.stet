@@ -7,7 +7,7 @@
 part outlook, proofs/resolution
 
 import graph { Graph }
-import ./change { Change, Id, Person, is_in_causal_order, max_phones }
+import ./change { Change, Id, Person, is_by_id, is_in_causal_order, max_phones }
 import ./membership { Reason, Ruling, Verdict }
 import ./rules {
   appoints, bars, is_from_standoff, is_justified, is_unchallenged, obeys_rules, ousts,
@@ -30,7 +30,7 @@ type Resolver {
   claim lists_exits(@exits, @changes)
 
 pub fn resolve(changes: [Change], rule: Rule) -> List<Ruling> {
-  proved require is_in_causal_order(changes)
+  proved require is_by_id(changes) and is_in_causal_order(changes)
   claim result.size == changes.size
   claim every i in 0..changes.size { result[i].change == changes[i] }
 
@@ -89,7 +89,7 @@ pub spec fn is_deadlocked(rulings: [Ruling], change: Change) -> Bool {
 }
 
 fn settle_all(changes: [Change], rule: Rule) -> List<State> {
-  proved require is_in_causal_order(changes)
+  proved require is_by_id(changes) and is_in_causal_order(changes)
   claim is_sound(changes, result) and are_given_by(result, rule)
   claim if rule is :removals_stand { removals_stand_by_rule(changes, result) }
 
@@ -126,7 +126,7 @@ fn Resolver.new(changes: [Change], take states: List<State>) -> Resolver {
 // Judges the earliest open change, and goes on only as far as the threats to it lead. The rest of
 // a long history can wait until the conflicts before it are settled, which keeps threats few.
 fn Resolver.run_round(edit self, first: Size, rule: Rule) {
-  proved require is_in_causal_order(@changes) and is_sound(@changes, @states)
+  proved require is_by_id(@changes) and is_in_causal_order(@changes) and is_sound(@changes, @states)
   proved require first < @changes.size and every done in 0..first { not is_open(@states, done) }
   claim @changes == old @changes and is_sound(@changes, @states)
   claim keeps_verdicts(old @states, @states)
@@ -325,7 +325,7 @@ fn either(a: State, b: State) -> State {
 }
 
 fn Resolver.end_standoff(edit self, removals: [Size], rule: Rule) {
-  proved require is_sound(@changes, @states)
+  proved require is_by_id(@changes) and is_sound(@changes, @states)
   proved require every at in removals {
     is_open(@states, at)
       and @changes[at].action is :remove(_)
@@ -335,6 +335,14 @@ fn Resolver.end_standoff(edit self, removals: [Size], rule: Rule) {
   claim @changes == old @changes and is_sound(@changes, @states)
   claim keeps_verdicts(old @states, @states)
   claim if are_given_by(old @states, rule) { are_given_by(@states, rule) }
+
+  // Rule 5: a removal by someone whose invitation is in dispute gets no verdict, so long as the
+  // standoff holds a removal by a moderator whose invitation isn't.
+  claim if any at in removals { not (old self).is_in_dispute(@changes[at]) } {
+    every at in removals {
+      if (old self).is_in_dispute(@changes[at]) { is_open(@states, at) }
+    }
+  }
 
   verdicts = standoff.settle(removals.map(at => @party(@changes[at])), rule)
   if verdicts.is_empty() {
@@ -396,6 +404,12 @@ spec fn Resolver.can_rest_on(self, at: Int, change: Change) -> Bool {
     and appoints(@changes[at], change)
     and @states[at] is :settled(:stands)
     and not settled_only(@changes, @states).can_lapse(at, change)
+}
+
+// No invitation that's known to stand allows the open removal, so its author's hangs on the
+// standoff.
+spec fn Resolver.is_in_dispute(self, removal: Change) -> Bool {
+  every at in 0..@changes.size { not @can_rest_on(at, removal) }
 }
 
 spec fn Resolver.past_size(self, at: Int) -> Int {

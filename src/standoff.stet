@@ -42,6 +42,11 @@ pub fn settle(parties: [Party], rule: Rule) -> Map<Id, Verdict> {
     }
   }
 
+  // Rule 5: while there's a removal by an established moderator, only those get verdicts.
+  claim every id: Id {
+    if result.has(id) and has_established(parties) { is_established(parties, id) }
+  }
+
   var verdicts = Map<Id, Verdict>()
   for ring in first_to_settle(parties) {
     for id, verdict in decide(ring, rule) { verdicts[id] = verdict }
@@ -50,10 +55,24 @@ pub fn settle(parties: [Party], rule: Rule) -> Map<Id, Verdict> {
   verdicts
 }
 
+spec fn has_established(parties: [Party]) -> Bool {
+  any party in parties { party.joined_after is not none }
+}
+
+spec fn is_established(parties: [Party], id: Id) -> Bool {
+  any party in parties { party.removal.id == id and party.joined_after is not none }
+}
+
 // The parts of a standoff to rule on. Removals by people whose invitations are in dispute have to
 // wait, or someone who's being removed could undo that by inviting an ally. Without them, the
 // others fall into rings and lone removals, and those that no other one threatens go first.
 fn first_to_settle(parties: [Party]) -> List<List<Party>> {
+  claim every ring in result {
+    every party in ring {
+      if has_established(parties) { is_established(parties, party.removal.id) }
+    }
+  }
+
   established = parties.filter(party => party.joined_after is not none)
   if established.is_empty() { return [parties] }
 
@@ -70,6 +89,12 @@ fn first_to_settle(parties: [Party]) -> List<List<Party>> {
 
 // Rules on one such part.
 fn decide(parties: [Party], rule: Rule) -> Map<Id, Verdict> {
+  claim every id: Id {
+    if result.has(id) {
+      any party in parties { party.removal.id == id }
+    }
+  }
+
   claim if have_different_ids(parties) {
     every party in parties {
       result.get(party.removal.id) == due_verdict(parties, rule, party)
