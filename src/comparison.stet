@@ -3,6 +3,7 @@ import ./change { Id }
 import ./findings { Findings }
 import ./group { Group }
 import ./membership { Member }
+import ./scene { Scene }
 import ./script { Script }
 import ./standoff { Rule }
 import ./world { Outcome, World }
@@ -35,8 +36,24 @@ pub fn Comparison.new(script: Script, step: Id) -> Comparison {
 }
 
 pub fn Comparison.go_to(edit self, step: Id) {
+  // Each column follows the step, as the panes would under its rule.
+  claim identical(@endings, old @endings)
+  claim every rule: Rule {
+    if Scene.new(@endings[Int(rule)].rewound(step), rule) returns shown {
+      @columns[Int(rule)].rule == rule and @columns[Int(rule)].members == shown.caught_up.members
+    }
+  }
+
   @columns = Rule.all.map(rule => Column.of(@endings[Int(rule)].rewound(step), rule))
   @rows = differences(@columns, step)
+}
+
+// Each column has the group that the panes foretell at that step when its rule is chosen.
+pub proof fn columns_agree_with_the_panes(script: Script, step: Id, rule: Rule) {
+  claim if Comparison.new(script, step) returns compared
+      and Scene.new(Script { ..script, rule }.played().rewound(step), rule) returns shown {
+    compared.columns[Int(rule)].members == shown.caught_up.members
+  }
 }
 
 fn Column.of(world: World, rule: Rule) -> Column {
@@ -62,6 +79,13 @@ fn mark_of(outcome: Outcome, caught_up: Group) -> Mark {
 }
 
 fn differences(columns: [Column], last_step: Id) -> List<Row> {
+  // There's a row for exactly the steps whose marks aren't all the same.
+  claim every step in 0..=last_step {
+    (any row in result { row.step == step }) == any a in columns {
+      any b in columns { a.marks[step] != b.marks[step] }
+    }
+  }
+
   List
     .filled_by(last_step + 1, step => Row {
       step,

@@ -4,6 +4,7 @@ import ./group { Group }
 import ./membership { Ruling }
 import ./message { Message }
 import ./resolution
+import ./rules
 
 // A person, with the numbers of the removals or messages that a finding is about.
 pub data Mention { person: Person, ids: List<Id> }
@@ -19,6 +20,32 @@ pub data Findings {
 }
 
 pub fn Findings.of(group: Group, messages: [Message]) -> Findings {
+  claim result.has_no_moderator
+    == (group.members.size > 0 and not any member in group.members { member.role is :moderator })
+
+  claim every person: Person {
+    every id: Id {
+      mentions(result.still_in, person, id)
+        == ((any member in group.members { member.person == person })
+          and has_escaped(group.rulings, person, id))
+    }
+  }
+
+  claim every id: Id {
+    result.pushed_through.has(id) == is_pushed_through(group.rulings, id)
+  }
+
+  claim every person: Person {
+    (any mention in result.never_joined { mention.person == person })
+      == has_never_joined(group.rulings, person)
+  }
+
+  claim every mention in result.never_joined {
+    every id: Id {
+      mention.ids.has(id) == is_sent_to(messages, mention.person, id)
+    }
+  }
+
   Findings {
     has_no_moderator: not group.members.is_empty()
       and group.members.all(member => member.role != :moderator),
@@ -29,10 +56,51 @@ pub fn Findings.of(group: Group, messages: [Message]) -> Findings {
       })
       .filter(mention => not mention.ids.is_empty()),
     pushed_through: pushed_through(group.rulings),
-    never_joined: Person.all
-      .filter(person => never_joined(group.rulings, person))
-      .map(person => Mention { person, ids: messages_to(person, messages) }),
+    never_joined: Person.all.filter_map(person => {
+      if never_joined(group.rulings, person) {
+        Mention { person, ids: messages_to(person, messages) }
+      } else {
+        none
+      }
+    }),
   }
+}
+
+spec fn mentions(list: [Mention], person: Person, id: Id) -> Bool {
+  any mention in list { mention.person == person and mention.ids.has(id) }
+}
+
+// That removal of the person is canceled, and none of their standing invitations knew of it.
+spec fn has_escaped(rulings: [Ruling], person: Person, id: Id) -> Bool {
+  any removal in rulings {
+    removal.change.id == id
+      and removal.change.action == :remove(person)
+      and removal.verdict is :canceled(_)
+      and every entry in rulings {
+        if entry.stands() and entry.change.admits(person) {
+          not entry.change.knew_of(removal.change)
+        }
+      }
+  }
+}
+
+spec fn is_pushed_through(rulings: [Ruling], id: Id) -> Bool {
+  any removal in rulings {
+    removal.change.id == id
+      and removal.change.action is :remove(_)
+      and removal.stands()
+      and not rules.is_justified(rulings, removal.change)
+  }
+}
+
+spec fn has_never_joined(rulings: [Ruling], person: Person) -> Bool {
+  (any entry in rulings { entry.change.admits(person) }) and every entry in rulings {
+    if entry.change.admits(person) { entry.verdict is :canceled(_) }
+  }
+}
+
+spec fn is_sent_to(messages: [Message], person: Person, id: Id) -> Bool {
+  any message in messages { message.id == id and message.recipients.has(person) }
 }
 
 // The founding counts as Ann's invitation.
@@ -41,6 +109,8 @@ fn invitations(rulings: [Ruling], person: Person) -> List<Ruling> {
 }
 
 fn escaped_removals(rulings: [Ruling], person: Person) -> List<Id> {
+  claim every id: Id { result.has(id) == has_escaped(rulings, person, id) }
+
   standing = invitations(rulings, person).filter(entry => entry.stands())
   rulings
     .filter(ruling => {
@@ -52,6 +122,8 @@ fn escaped_removals(rulings: [Ruling], person: Person) -> List<Id> {
 }
 
 fn pushed_through(rulings: [Ruling]) -> List<Id> {
+  claim every id: Id { result.has(id) == is_pushed_through(rulings, id) }
+
   rulings
     .filter(ruling => {
       ruling.change.action is :remove(_)
@@ -62,10 +134,14 @@ fn pushed_through(rulings: [Ruling]) -> List<Id> {
 }
 
 fn never_joined(rulings: [Ruling], person: Person) -> Bool {
+  claim result == has_never_joined(rulings, person)
+
   entries = invitations(rulings, person)
   not entries.is_empty() and not entries.any(entry => entry.stands())
 }
 
 fn messages_to(person: Person, messages: [Message]) -> List<Id> {
+  claim every id: Id { result.has(id) == is_sent_to(messages, person, id) }
+
   messages.filter(message => message.recipients.has(person)).map(message => message.id)
 }

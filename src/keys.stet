@@ -62,6 +62,9 @@ fn move_around(edit state: App, key: Key) -> Bool {
 
 // The keys while the comparison is open. None of them may edit the steps, which it has played.
 fn compare(edit state: App, key: Key, file: Path) -> Bool {
+  claim state.script == Script { ..old state.script, rule: state.script.rule }
+  claim key == :char('t') or state.script.rule == old state.script.rule
+
   match key {
     :char('c') | :escape => state.close_comparison()
     :enter => state.go_to_pick()
