@@ -114,6 +114,7 @@ pub proof fn draft_knows_what_was_applied(phone: Phone, made: [Change], draft: C
 
   // The clock covers no change that's missing or waiting.
   prove every other in made { draft.knew_of(other) == phone.applied().has(other) } by {
+    // One id for each author is enough, since an author's changes take effect in order.
     clock_is_exact(phone, made, phone.applied(), draft.builds_on, other)
   }
 }

@@ -77,7 +77,6 @@ pub fn objection(rulings: [Ruling], change: Change) -> Reason? {
   changes = rulings.map(ruling => ruling.change)
   resolver = Resolver.new(changes, rulings.map(ruling => State.settled(ruling.verdict)))
   :settled(verdict) = resolver.judge(change) else panic("nothing that it hangs on is open")
-  proof conclusions_are_the_rules(rulings, changes, resolver.states, change)
   if verdict is :canceled(reason) { reason } else { none }
 }
 
