@@ -25,14 +25,10 @@
    rule is chosen. Looking at the comparison never changes the script.
 
 ## Other rules that a user would notice
-- The rule is "both go" unless the script names another. `t` goes on to "senior stays", then to
-  "removals stand", and round again.
-- Under "removals stand" no removal is canceled, even if its author had been removed or never joined.
-  Invitations are still canceled by rules 1 to 3.
-- Under the other two, a removal is canceled if its author turns out to have been removed too, never to
-  have joined, or to be outranked, and its target is then still in the group. That can come to light as
-  an invitation arrives, if the author's removal was waiting for it. Someone who never joins can tip a
-  standoff between two others.
+- The rule is "both go" unless the script names another. After "removals stand", `t` goes round again.
+- Unless removals stand, a removal is canceled if its author turns out to have been removed too, never
+  to have joined, or to be outranked, and its target is then still in the group. That can come to light
+  as an invitation arrives, if the author's removal was waiting for it.
 - A change that's canceled for several reasons shows one, which can switch as other changes arrive.
 - There are 2 to 9 phones, so that one digit picks each. All know from the start that Ann founded the
   group, and learn anything else only by an exchange or a pass, even their own invitation.
@@ -57,10 +53,9 @@
 - Ctrl-C quits at once, without asking about unsaved steps, and exits with 130.
 - A file with a mistake is reported by line, with exit code 1, and is left alone.
 - A script may be of any length, but the program is built for a few hundred steps.
-- The comparison plays the script under each rule, up to the step being shown. It gives each group once
-  all have caught up, its findings, and a row for each step whose marks differ.
 - In the findings, the founding counts as Ann's invitation, so she's never listed as "Never joined".
 - The comparison opens with its first row picked. While the picked step has no row, the next row is
-  picked in its place, or else the last.
+  picked in its place, or else the last. With no rows, it says that the rules agree so far, and Enter
+  only closes it.
 - The comparison keeps up with the keys at 300 steps, and does no work while it's closed. At 80 by 24,
   whatever doesn't fit can be scrolled to.

@@ -30,7 +30,8 @@ It's laid out for a UTF-8 terminal of 80 by 24 or more.
 | `e` then a digit, `a` | Exchange histories with one phone, or among all |
 | `p`, then a digit | Pass on only the picked change, so that it can arrive out of order |
 | `x`, `u` | Delete the current step, undo |
-| `t`, `+` | Switch the rule for standoffs, add a phone |
+| `t`, `+` | Switch the rule ("both go", "senior stays", "removals stand"), add a phone |
+| `c` | Compare the three rules side by side |
 | `o`, `w`, `?`, `q` | Open an example or an empty script, save, help, quit |
 
 A new step goes in after the one being shown, so you can go back and ask "what if they'd met here?"
@@ -47,10 +48,58 @@ Two changes *cross* if each was made unaware of the other. Only moderators invit
 5. Someone's invitation is *in dispute* if it hangs on the standoff. The other moderators' removals
    are settled first, by rules 1 to 4, until that invitation is decided. If every author's invitation
    is in dispute, all the removals stand.
+6. Under **removals stand**, no removal is ever canceled, even if its author had been removed or never
+   joined, so there are no standoffs. Invitations are still canceled by rules 1 to 3. The explanation
+   says when a removal stands although those rules would cancel it.
+
+"Both go" and "senior stays" have a limit: someone who never joins can still tip a standoff. Say Ann
+makes Cy a moderator and removes Ben, and she and Cy remove each other. Ben, who has seen none of that,
+makes Dee a moderator. Under "both go", Ann and Cy both go so far. But if Dee removes Ann too, that puts
+Cy's invitation in dispute, so Ann's removals prevail and only she stays.
+
+"Removals stand" is free of that limit, since nothing that anyone does can undo a removal, other than
+an invitation that knew of it. The cost is that a removed moderator who stays offline can remove
+everyone, and so can an ally of theirs who never joins.
+
+## Comparing the rules
+`c` opens a column for each rule, with the chosen one marked. Each plays the script under its own rule,
+up to the step being shown, so a step may be refused in one column alone.
+
+    ╭ ▶ both go ─────────────╮╭ senior stays ───────────╮╭ removals stand ─────────╮
+    │Cy* Dee                 ││Ann* Cy* Dee             ││Cy*                      │
+    │Still in: Dee (#7)      ││Still in: Ann (#6),      ││Pushed through: #5, #6,  │
+    │Pushed through: #5, #6  ││Dee (#7)                 ││#7                       │
+    ╰────────────────────────╯╰─────────────────────────╯╰─────────────────────────╯
+    ╭ Where the rules differ ──────────────────────────────────────────────────────╮
+    │                                         both go  senior stays  removals stand│
+    │▶  #6 Ben removes Ann                       ✓           ✗              ✓      │
+    │   #7 Ben removes Dee                       ✗           ✗              ✓      │
+    ╰──────────────────────────────────────────────────────────────────────────────╯
+
+A column gives the group once all have caught up, and then whichever of these findings apply:
+
+- **No moderator**: there are members, but none is a moderator.
+- **Still in**: each member with a canceled removal that none of their standing invitations knew of,
+  with the numbers of those removals.
+- **Pushed through**: each removal that stands although rules 1 to 3 would cancel it, given the other
+  changes that stand.
+- **Never joined**: each person who was invited but has no invitation that stands, with the numbers of
+  any messages addressed to them.
+
+Below is a row for each step so far whose mark isn't the same under all three rules. A mark is ✓ or ✗
+once all have caught up, ⊘ for a refused step, ! for a stray message, or else blank.
+
+| Keys | What they do in the comparison |
+|-|-|
+| Space, `b`, Home, End, `t`, `w`, `?`, `q` | The same as usual. Keys that edit the steps do nothing |
+| ↑ ↓, Enter | Pick a row, and close the comparison at that row's step |
+| PgUp PgDn, ← → | Scroll the columns, and the picked row's words if they don't fit |
+| `c`, Esc | Close it |
 
 ## Scripts
 A script is a text file. Ann starts the group, and the others are Ben, Cy, Dee, Eve, Fay, Gus, Hal
-and Ida. Numbers are optional, except on a step that a later one passes on.
+and Ida. Numbers are optional, except on a step that a later one passes on. The rule is `both go`,
+`senior stays` or `removals stand`.
 
     # The first comment is the title
     phones 3
@@ -70,42 +119,53 @@ and Ida. Numbers are optional, except on a step that a later one passes on.
 The proofs cover every script, but only say what the answer is if there is one. That the program
 always reaches it, without a panic or an endless loop, is only tested.
 
-- **Order of arrival.** Two phones that hold the same changes work out the same members and cancel
-  the same changes.
+- **Order of arrival.** Under each of the three rules, two phones that hold the same changes work out
+  the same members and cancel the same changes.
 - **Waiting.** Each change records as known exactly the changes that had taken effect on its author's
   phone. It takes effect on a phone exactly when it and all of those have been made or delivered
   there. What an exchange or a pass delivers is only tested.
-- **Which changes stand.** Unless a standoff decides it, a change stands exactly when rules 1 to 3
-  say so, given the others that stand. A departure always stands. So does any change, if no removal
-  or departure conflicts with it or with a chain of invitations that made its author a moderator.
-  The reason that's shown for canceling a change is only tested.
+- **Which changes stand.** Unless a standoff or rule 6 decides it, a change stands exactly when rules
+  1 to 3 say so, given the others that stand. A departure always stands. So does any change, if no
+  removal or departure conflicts with it or with a chain of invitations that made its author a
+  moderator. The reason that's shown for canceling a change is only tested.
+- **Removals stand.** Rule 6 upholds every removal when it's chosen, and nothing else. Someone whose
+  removal a phone has applied is then a member there only if it has applied an invitation that knew of
+  that removal.
 - **Standoffs.** A standoff decides only removals, and only those that rules 1 to 3 can't decide.
   It never cancels a removal that those rules would uphold in the end, except by seniority under
   "senior stays". Given the removals to settle, the winners, the seniority and the invitations in
-  dispute are worked out as rules 4 and 5 say. Picking out those removals, which includes making the
-  disputed ones wait, and recording each one's own verdict, is only tested.
+  dispute are worked out as rules 4 and 5 say. A standoff gives no verdict to the removals of someone
+  whose invitation is in dispute, while it holds a removal by a moderator whose invitation isn't.
+  Finding which removals form a standoff, choosing which of the undisputed ones go first, and recording
+  each one's own verdict are only tested.
 - **Members.** Someone is a member exactly if they have an invitation that stands, and that knew of
   each of their removals and departures that stands. They're a moderator exactly if such an
   invitation made them one. The founding counts as Ann's invitation. So an invitation made unaware of
   a departure, or of a removal that stands, never brings that person back. A removal that's made with
-  such an invitation can still take out the remover, or tip a standoff against them (see NOTES.md).
+  such an invitation can still take out the remover, or tip a standoff against them (see above).
 - **Who may act.** A phone invites, removes, leaves or sends exactly when the group on it allows that.
 - **Messages.** One is addressed to exactly the other members on the sender's phone. It's marked as
   stray exactly when a recipient's removal or departure had been made on some phone, and hadn't taken
   effect on the sender's.
 - **Stepping back.** Rewinding the simulation gives each phone the changes that it had then. That the
   screen is the same again is only tested.
+- **The comparison.** Each column has the members that playing the script under its rule gives at that
+  step, once all have caught up. Given a group and the messages, the four findings name exactly what's
+  described above. Given the marks, a step has a row exactly if they differ. The comparison's keys
+  leave the script alone, except that `t` switches its rule. The marks themselves, that keys reach
+  nothing else while it's open, and what's drawn are only tested.
 
 ## What's only tested
-Random stories, half of them full of standoffs, are compared with a plain model of all five rules.
-That covers each change's fate on each phone, and the members, marks and crossings that the panes
-draw. The stories also check that:
+Random stories, half of them full of standoffs, are compared with a plain model of all six rules.
+That covers each change's fate on each phone, the members, marks and crossings that the panes draw,
+and the comparison's findings. The stories also check that:
 
 - In any order of arrival, an invitation that takes effect alters no other change's fate. But its
   arrival can release a removal or a departure that was waiting for it, and that one can. Say Ann has
   removed Dee, and holds Cy's removal of Ann, which waits for Cy's invitation. When that arrives, Ann
-  is out, her removal of Dee is canceled, and Dee is back.
+  is out. Unless removals stand, her removal of Dee is canceled, and Dee is back.
 - It doesn't matter which of two crossed changes came first.
+- Each column of the comparison, with its marks, agrees with the script played afresh under its rule.
 
 Editing, the rest of the screen, and loading and saving are only tested too. That each standoff
 settles at least one removal is checked as the program runs.
@@ -113,4 +173,5 @@ settles at least one removal is checked as the program runs.
 Playing a script takes time that grows with the cube of its length, or with the fourth power if it's
 all one standoff. With many small standoffs, 1,000 steps take about a second, and 2,700 take 15. With
 one large one, 500 steps take under a second, and 1,250 take 20. An edit plays the later steps again,
-and an undo plays them all.
+and an undo plays them all. Opening the comparison plays them all under each rule, and stepping in it
+plays nothing again. On the scripts of 300 steps that were timed, no key took more than 50 ms.
