@@ -31,6 +31,8 @@ pub fn Findings.of(group: Group, messages: [Message]) -> Findings {
     }
   }
 
+  claim every mention in result.still_in { not mention.ids.is_empty() }
+
   claim every id: Id {
     result.pushed_through.has(id) == is_pushed_through(group.rulings, id)
   }
