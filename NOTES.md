@@ -1,11 +1,13 @@
 # Notes
 
 ## Open questions about the spec
-- **When does a removal stand "only because of" the rule "removals stand"?** The explanation says so
-  exactly when the comparison lists it as pushed through. So it says so of two moderators' removals of
-  each other, though "both go" would let those stand too.
-- **What do the keys that the ticket doesn't name do in the comparison?** `w`, `?` and Backspace work
-  as usual. `o`, `u` and `+` do nothing, since they'd change the script.
+- **What if the person promoted turns out not to have been a member?** The ticket cancels a promotion
+  only for its author's sake, but rules 3, 4 and 7 below don't let one bring anybody in. So it's also
+  canceled, with what was done with it, if it crosses that person's removal or departure, or if no
+  invitation of theirs that its author knew of holds. An invitation that its author hadn't seen keeps
+  them in as a plain member. It can't save the promotion, since its arrival mustn't alter a fate.
+- **Should a wide pane spell a promotion out,** as it does "Ann removes Ben"? The ticket gives only
+  `Ann ^Cy`, so that's shown at any width.
 
 ## Rules that must always hold
 1. Under all three rules, phones that hold the same changes show the same members, whatever order
@@ -23,6 +25,8 @@
    it can put them back there.
 8. Each column of the comparison agrees exactly with what the program shows at that step when that
    rule is chosen. Looking at the comparison never changes the script.
+9. Only someone who's a moderator on their own phone can promote.
+10. A script with no promotions plays exactly as it did before there were any.
 
 ## Other rules that a user would notice
 - The rule is "both go" unless the script names another. After "removals stand", `t` goes round again.
@@ -37,14 +41,18 @@
   waits, is never canceled, and no change waits for it.
 - A message is highlighted only for a removal or departure that comes earlier in the script. It stays
   highlighted if the removal is canceled or the person is invited back, and the explanation says so.
-- A phone refuses a step by what it knows: inviting a member, removing a non-member or oneself, or
-  acting without the right to. So nobody is promoted, except by being removed and invited again.
+- A phone refuses a step by what it knows: inviting a member, even as moderator, promoting anyone but
+  a plain member, removing a non-member or oneself, or acting without the right to.
+- `m` promotes someone who's in the group on that phone, and invites anyone else as moderator.
+- A promotion makes a moderator until they next leave or are removed. If its author turns out to have
+  been removed or never to have joined, it's canceled under all three rules, with what was done with
+  it, and the person is a plain member again.
 - A refused step isn't added. One that becomes refused, after an edit or a switch of rule, stays in
   the script, is marked ⊘ and does nothing.
 - Stepping to a step that did nothing picks the phone that took it, or Ann's if they all did.
 - Crossed invitations with different roles make a moderator.
-- Seniority goes by how many changes a moderator's invitation built on, and then by name. Someone who
-  comes back starts afresh.
+- Seniority goes by how many changes a moderator's invitation or promotion built on, and then by
+  name. Someone who comes back starts afresh.
 - A group can end up with no moderators, or no members.
 - Deleting a step also deletes the steps that pass on what it made.
 - Saving renumbers the steps and keeps the comments. It asks before it replaces a file that was
@@ -54,6 +62,10 @@
 - A file with a mistake is reported by line, with exit code 1, and is left alone.
 - A script may be of any length, but the program is built for a few hundred steps.
 - In the findings, the founding counts as Ann's invitation, so she's never listed as "Never joined".
+- A promotion doesn't count as an invitation, for "Never joined" or for "Still in".
+- The explanation says that a removal stands "only because of" the rule "removals stand" exactly when
+  the comparison lists it as pushed through, even if "both go" would let it stand too.
+- In the comparison, `w`, `?` and Backspace work as usual. `o`, `u` and `+` do nothing.
 - The comparison opens with its first row picked. While the picked step has no row, the next row is
   picked in its place, or else the last. With no rows, it says that the rules agree so far, and Enter
   only closes it.
