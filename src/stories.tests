@@ -1,5 +1,7 @@
 // The rules in NOTES.md, tried on random stories against the plain model in model.tests.
+import codec
 import random
+import sha256
 import ./change { Change, Id, Person }
 import ./group { Group }
 import ./helpers { played, random_feud, random_story }
@@ -330,4 +332,21 @@ test "the feuds often reach each end of a standoff, and the model agrees on them
   }
 
   expect Fate.all.all(fate => counts[fate] >= 100)
+}
+
+// The digest was taken from the program as it was before promotions. It covers each refusal,
+// message, verdict, reason and member.
+test "stories with no promotions play exactly as they did before there were any" {
+  set_time_limit(120s)
+  var record = ""
+  for seed in 0..90 {
+    rule = Rule.all[seed % 3]
+    for steps in [random_story(u64(seed), rule), random_feud(u64(seed), rule)] {
+      world = played(steps, rule)
+      record.add("{world.outcomes} {groups(world, rule)}\n")
+    }
+  }
+
+  expect codec.hex(sha256.sha256(record))
+    == "d042628903a532cbf2923d9379205812396f3457789c922dabcdf301f2f9bea7"
 }
