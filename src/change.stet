@@ -17,7 +17,7 @@ pub const max_phones = 9
 
 pub type Role = member | moderator
 
-pub type Action = found | invite(Person, Role) | remove(Person) | leave
+pub type Action = found | invite(Person, Role) | promote(Person) | remove(Person) | leave
 
 // The number of the script's step that made something. It's a name, and never decides a conflict,
 // since real phones share no clock.
@@ -43,10 +43,10 @@ pub fn Change.crossed(self, other: Change) -> Bool {
   other.id != @id and not @knew_of(other) and not other.knew_of(self)
 }
 
-// The person whom the change brings in or takes out.
+// The person whom the change brings in, promotes or takes out.
 pub fn Change.subject(self) -> Person {
   match @action {
-    :invite(person, _) | :remove(person) => person
+    :invite(person, _) | :promote(person) | :remove(person) => person
     :found | :leave => @author
   }
 }
@@ -54,18 +54,19 @@ pub fn Change.subject(self) -> Person {
 // The role that the change gives to its subject, or none if it takes them out of the group.
 pub fn Change.role(self) -> Role? {
   match @action {
-    :found => :moderator
+    :found | :promote(_) => :moderator
     :invite(_, role) => role
     :remove(_) | :leave => none
   }
 }
 
+// A promotion brings nobody in.
 pub fn Change.admits(self, person: Person) -> Bool {
   claim result
     == ((@action is :invite(whom, _) and whom == person)
       or (@action is :found and @author == person))
 
-  @subject() == person and @role() is not none
+  @subject() == person and @action is :found | :invite(_, _)
 }
 
 pub fn Change.takes_out(self, person: Person) -> Bool {
@@ -75,7 +76,9 @@ pub fn Change.takes_out(self, person: Person) -> Bool {
 }
 
 pub spec fn Change.makes_moderator(self, person: Person) -> Bool {
-  @action == :invite(person, :moderator) or (@action is :found and @author == person)
+  @action == :invite(person, :moderator)
+    or @action == :promote(person)
+    or (@action is :found and @author == person)
 }
 
 // Each change comes after those it builds on.

@@ -23,6 +23,7 @@ pub fn headline(change: Change) -> Text {
     :found => "{author} starts the group"
     :invite(whom, :member) => "{author} invites {whom.title}"
     :invite(whom, :moderator) => "{author} invites {whom.title} as moderator"
+    :promote(whom) => "{author} promotes {whom.title}"
     :remove(whom) => "{author} removes {whom.title}"
     :leave => "{author} leaves"
   }
@@ -33,6 +34,7 @@ pub fn of_refusal(refusal: Refusal) -> Text {
     :not_in_group(on, whom) => "On {on.title}'s phone, {whom.title} isn't in the group."
     :already_in_group(on, whom) => "On {on.title}'s phone, {whom.title} is already in the group."
     :not_a_moderator(on) => "On {on.title}'s phone, {on.title} isn't a moderator."
+    :already_a_moderator(on, whom) => "On {on.title}'s phone, {whom.title} is already a moderator."
     :not_held(on, id) => "{on.title}'s phone doesn't have #{id}."
     :same_person => "That takes two different people."
   }

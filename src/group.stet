@@ -37,7 +37,8 @@ pub fn Group.on(phone: Phone, rule: Rule) -> Group {
       == membership.is_admitted(result.rulings, person)
   }
 
-  // A member is a moderator exactly if one of those invitations made them one.
+  // A member is a moderator exactly if one of those invitations made them one, or a promotion that
+  // stands and that knew of the same removals and departures.
   claim every member in result.members {
     (member.role == :moderator) == membership.is_moderator(result.rulings, member.person)
   }

@@ -7,7 +7,7 @@ pub type Reason =
   | unaware_of_exit(Id)
   // The author was removed by someone who hadn't seen the change.
   | author_removed(Id)
-  // The invitation that made the author a moderator was canceled.
+  // The invitation or promotion that made the author a moderator was canceled.
   | author_never_joined(Id)
   // A removal in a standoff was aimed at the most senior moderator there.
   | outranked
@@ -29,9 +29,10 @@ pub fn Ruling.stands(self) -> Bool { @verdict is not :canceled(_) }
 
 pub data Member { person: Person, role: Role }
 
-// An invitation counts only if it was made knowing of every removal and departure of that person.
-fn still_admits(rulings: [Ruling], entry: Ruling, person: Person) -> Bool {
-  entry.stands() and entry.change.admits(person) and rulings.all(exit => {
+// An invitation or a promotion counts only if it was made knowing of every removal and departure of
+// that person.
+fn still_counts(rulings: [Ruling], entry: Ruling, person: Person) -> Bool {
+  entry.stands() and rulings.all(exit => {
     not (exit.stands() and exit.change.takes_out(person)) or entry.change.knew_of(exit.change)
   })
 }
@@ -42,17 +43,16 @@ pub fn role_of(rulings: [Ruling], person: Person) -> Role? {
   claim (result is not none) == is_admitted(rulings, person)
   claim (result == :moderator) == is_moderator(rulings, person)
 
-  var role: Role? = none
-  for at, entry in rulings {
-    invariant (role is not none) == any i in 0..at { still_admits(rulings, rulings[i], person) }
-    invariant (role == :moderator) == any i in 0..at {
-      still_admits(rulings, rulings[i], person) and rulings[i].change.makes_moderator(person)
-    }
+  is_in = rulings.any(entry => entry.change.admits(person) and still_counts(rulings, entry, person))
+  if not is_in { return none }
 
-    if role != :moderator and still_admits(rulings, entry, person) { role = entry.change.role() }
-  }
+  is_appointed = rulings.any(entry => {
+    entry.change.subject() == person
+      and entry.change.role() == :moderator
+      and still_counts(rulings, entry, person)
+  })
 
-  role
+  if is_appointed { :moderator } else { :member }
 }
 
 pub spec fn is_admitted(rulings: [Ruling], person: Person) -> Bool {
@@ -62,7 +62,7 @@ pub spec fn is_admitted(rulings: [Ruling], person: Person) -> Bool {
 }
 
 pub spec fn is_moderator(rulings: [Ruling], person: Person) -> Bool {
-  any entry in rulings {
+  is_admitted(rulings, person) and any entry in rulings {
     entry.change.makes_moderator(person) and is_current(rulings, entry, person)
   }
 }

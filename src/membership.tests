@@ -33,6 +33,14 @@ test "an invitation that's unaware of a removal or a departure doesn't count" {
   expect role_of(standing([invited, exit, unaware]), :ben) is none
 }
 
+test "a promotion makes a moderator only of someone who's been invited" {
+  var ann = Phone.new()
+  invited = make(edit ann, 1, :ann, :invite(:ben, :member))
+  promoted = make(edit ann, 2, :ann, :promote(:ben))
+  expect role_of(standing([invited, promoted]), :ben) == :moderator
+  expect role_of(standing([promoted]), :ben) is none
+}
+
 test "canceled changes don't count" {
   var ann = Phone.new()
   invited = make(edit ann, 1, :ann, :invite(:ben, :member))

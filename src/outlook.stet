@@ -55,7 +55,7 @@ spec fn Outlook.can_uphold(self, change: Change) -> Bool {
 // The rules cancel it if the free ones go against it.
 spec fn Outlook.can_cancel(self, change: Change) -> Bool {
   opaque
-  change.action is :invite(_, _) | :remove(_)
+  change.action is :invite(_, _) | :promote(_) | :remove(_)
     and (@can_forbid(change)
       or any exit in 0..@changes.size { bars(@changes[exit], change) and @may_stand(exit) })
 }

@@ -126,6 +126,7 @@ fn summary(change: Change, has_room: Bool) -> Text {
   match change.action {
     :found => if has_room { "{author} starts group" } else { "{author} starts" }
     :invite(_, _) => "{author} {if has_room { "invites " } else { "+" }}{subject}{star}"
+    :promote(_) => "{author} ^{subject}"
     :remove(_) => "{author} {if has_room { "removes " } else { "-" }}{subject}"
     :leave => "{author} leaves"
   }

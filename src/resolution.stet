@@ -3,7 +3,7 @@
 // A removal cancels what its target did unseen by the remover, and that may be another removal. So
 // changes are settled in rounds. One stays open while a removal that would cancel it is open, and
 // when a round settles nothing, the open removals are in a standoff. Under "removals stand" no
-// removal is ever open, so there's only the invitations to judge.
+// removal is ever open, so there's only the invitations and promotions to judge.
 part outlook, proofs/resolution
 
 import graph { Graph }
@@ -167,7 +167,7 @@ fn Resolver.judge(self, change: Change) -> State {
 
   match change.action {
     :found | :leave => :settled(:stands)
-    :remove(_) => @authority(change)
+    :promote(_) | :remove(_) => @authority(change)
     :invite(person, _) => both(
       @survives(person, exit => change.crossed(exit), exit => :unaware_of_exit(exit.id)),
       @authority(change),

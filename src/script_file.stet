@@ -25,6 +25,7 @@ pub fn sentence(step: Step) -> Text {
   match step {
     :invite(by, whom, :member) => "{by.title} invites {whom.title}"
     :invite(by, whom, :moderator) => "{by.title} invites {whom.title} as moderator"
+    :promote(by, whom) => "{by.title} promotes {whom.title}"
     :remove(by, whom) => "{by.title} removes {whom.title}"
     :leave(by) => "{by.title} leaves"
     :say(by, text) => "{by.title} says \"{text}\""
@@ -105,6 +106,7 @@ fn Reader.read_step(self, line: Str) -> Step {
       :invite(@person(by), @person(whom), :member)
     ([by, "invites", whom, "as", "moderator"], none) =>
       :invite(@person(by), @person(whom), :moderator)
+    ([by, "promotes", whom], none) => :promote(@person(by), @person(whom))
     ([by, "removes", whom], none) => :remove(@person(by), @person(whom))
     ([by, "leaves"], none) => :leave(@person(by))
     ([by, "exchanges", "with", other], none) => :exchange(@person(by), @person(other))

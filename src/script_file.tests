@@ -17,6 +17,7 @@ const every_step = """
   6. Ben removes Eve
   7. Everyone exchanges
   8. Ben leaves
+  9. Ann promotes Eve
 
   """
 
@@ -32,6 +33,7 @@ test "every kind of step is read, and written back the same" {
     :remove(:ben, :eve),
     :exchange_all,
     :leave(:ben),
+    :promote(:ann, :eve),
   ]
   expect write(script) == every_step
 }

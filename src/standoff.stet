@@ -26,8 +26,8 @@ pub spec fn Rule.can_give(self, verdict: Verdict) -> Bool {
 // A removal in a standoff.
 pub data Party {
   removal: Change,
-  // How many changes its author's invitation built on, so the lowest is the most senior. It's none
-  // if that invitation is in dispute, which is when it hangs on the standoff itself.
+  // How many changes its author's invitation or promotion built on, so the lowest is the most
+  // senior. It's none if that's in dispute, which is when it hangs on the standoff itself.
   joined_after: Size?,
   // The removals that would take away an invitation of its author's that isn't in dispute.
   rivals: List<Id>,

@@ -3,6 +3,7 @@ import ./change { Id, Person, Role }
 
 pub type Step =
   | invite(by: Person, whom: Person, role: Role)
+  | promote(by: Person, whom: Person)
   | remove(by: Person, whom: Person)
   | leave(by: Person)
   | say(by: Person, text: Text)
@@ -15,7 +16,7 @@ pub type Step =
 // The person whose phone takes the step, or none if they all do.
 pub fn Step.actor(self) -> Person? {
   match self {
-    :invite(by, _, _) | :remove(by, _) | :leave(by) | :say(by, _) => by
+    :invite(by, _, _) | :promote(by, _) | :remove(by, _) | :leave(by) | :say(by, _) => by
     :exchange(by, _) | :pass(by, _, _) => by
     :exchange_all => none
   }

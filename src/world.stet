@@ -17,6 +17,7 @@ pub type Refusal =
   | not_in_group(on: Person, whom: Person)
   | already_in_group(on: Person, whom: Person)
   | not_a_moderator(Person)
+  | already_a_moderator(on: Person, whom: Person)
   | not_held(on: Person, id: Id)
   | same_person
 
@@ -140,7 +141,7 @@ fn World.outcome_of(self, step: Step, rule: Rule) -> Outcome {
   claim if succeeds { is_truthful(result, @outcomes) }
 
   // A phone acts exactly when the group that it shows allows that, and does what the step says.
-  claim if step is :invite(by, _, _) | :remove(by, _) | :leave(by) | :say(by, _)
+  claim if step is :invite(by, _, _) | :promote(by, _) | :remove(by, _) | :leave(by) | :say(by, _)
       and Int(by) < @phones.size {
     succeeds == is_allowed(step, Group.on(@phone(by), rule).rulings)
   }
@@ -148,6 +149,7 @@ fn World.outcome_of(self, step: Step, rule: Rule) -> Outcome {
   claim if succeeds {
     match step {
       :invite(by, whom, role) => is_change(result, by, :invite(whom, role))
+      :promote(by, whom) => is_change(result, by, :promote(whom))
       :remove(by, whom) => is_change(result, by, :remove(whom))
       :leave(by) => is_change(result, by, :leave)
       :say(by, text) => result is :sent(message) and message == @compose(by, text, rule)
@@ -160,6 +162,12 @@ fn World.outcome_of(self, step: Step, rule: Rule) -> Outcome {
       seen = @moderated_by(by, rule)
       if seen.role_of(whom) is not none { fail Refusal.already_in_group(by, whom) }
       @make(by, :invite(whom, role))
+    }
+    :promote(by, whom) => {
+      seen = @moderated_by(by, rule)
+      role = seen.role_of(whom) else fail Refusal.not_in_group(by, whom)
+      if role == :moderator { fail Refusal.already_a_moderator(by, whom) }
+      @make(by, :promote(whom))
     }
     :remove(by, whom) => {
       if by == whom { fail Refusal.same_person }
@@ -188,6 +196,8 @@ fn World.outcome_of(self, step: Step, rule: Rule) -> Outcome {
 spec fn is_allowed(step: Step, seen: [Ruling]) -> Bool {
   match step {
     :invite(by, whom, _) => is_moderator(seen, by) and not is_admitted(seen, whom)
+    :promote(by, whom) =>
+      is_moderator(seen, by) and is_admitted(seen, whom) and not is_moderator(seen, whom)
     :remove(by, whom) => is_moderator(seen, by) and is_admitted(seen, whom) and whom != by
     :leave(by) | :say(by, _) => is_admitted(seen, by)
     :exchange(_, _) | :exchange_all | :pass(_, _, _) => true

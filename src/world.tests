@@ -48,6 +48,11 @@ test "a phone refuses what it knows to be impossible, and nothing changes" {
     (:say(:dee, "hi"), :not_in_group(:dee, :dee)),
     (:leave(:dee), :not_in_group(:dee, :dee)),
     (:invite(:ann, :cy, :moderator), :already_in_group(:ann, :cy)),
+    (:promote(:cy, :cy), :not_a_moderator(:cy)),
+    (:promote(:dee, :cy), :not_in_group(:dee, :dee)),
+    (:promote(:ann, :dee), :not_in_group(:ann, :dee)),
+    (:promote(:ann, :ben), :already_a_moderator(:ann, :ben)),
+    (:promote(:ann, :ann), :already_a_moderator(:ann, :ann)),
     (:remove(:ann, :dee), :not_in_group(:ann, :dee)),
     (:remove(:ann, :ann), :same_person),
     (:exchange(:ann, :ann), :same_person),

@@ -1,0 +1,144 @@
+// Stories in which members are promoted, from their scripts to what the phones make of them.
+import ./change { Id, Person }
+import ./comparison { Comparison, Row }
+import ./explanation
+import ./findings { Findings, Mention }
+import ./look
+import ./phone_pane
+import ./scene { Scene }
+import ./script { Script }
+import ./script_file
+import ./standoff { Rule }
+
+const setup = "Ann invites Ben as moderator; Ann invites Cy; Ann invites Dee; Everyone exchanges"
+
+// The steps are numbered from 5.
+fn script_of(steps: Str, rule: Rule) -> Script {
+  script_file.read("phones 5; rule {rule.title}; {setup}; {steps}".replace("; ", "\n"))
+}
+
+// Unless a rule is given, the test runs under all three.
+fn scene_after(steps: Str, only: Rule? = none) -> Scene {
+  rule = only else each(Rule.all)
+  Scene.new(script_of(steps, rule).played(), rule)
+}
+
+fn Scene.members_on(self, person: Person) -> Text {
+  phone_pane.member_list(@group_on(person).members)[0].text
+}
+
+// The members that all five phones show.
+fn Scene.members(self) -> Text {
+  for person in @world.people() { expect @members_on(person) == @members_on(:ann) }
+  @members_on(:ann)
+}
+
+// The marks of the changes and refused steps after the setup, as Ann's phone has them.
+fn Scene.marks(self) -> Text {
+  @world.outcomes[5..]
+    .filter_map(outcome => match outcome {
+      :made(change) => "{look.of_status(@status(:ann, change)).0}"
+      :refused(_) => "⊘"
+      :sent(_) | :delivered(_) => none
+    })
+    .join(" ")
+}
+
+fn Scene.explained(self, id: Id, person: Person = :ann) -> Text {
+  match @world.outcomes[id] {
+    :made(change) => "{explanation.headline(change)}. {explanation.of_status(self, person, change)}"
+    :refused(refusal) => explanation.of_refusal(refusal)
+    :sent(_) | :delivered(_) => panic("step {id} is no change")
+  }
+}
+
+const no_findings = Findings {
+  has_no_moderator: false,
+  still_in: [],
+  pushed_through: [],
+  never_joined: [],
+}
+
+test "the founder hands over, and her successor can act once he's heard" {
+  scene = scene_after(
+    "Ann promotes Cy; Cy removes Dee; Ann leaves; Everyone exchanges; Cy removes Dee; Everyone exchanges"
+  )
+  expect scene.marks() == "✓ ⊘ ✓ ✓" and scene.members() == "Ben* Cy*"
+  expect scene.explained(5) == "Ann promotes Cy. It stands."
+}
+
+test "only a moderator promotes, and only a plain member, and an invitation is no promotion" {
+  scene =
+    scene_after("Cy promotes Dee; Ann promotes Ben; Ann promotes Eve; Ann invites Cy as moderator")
+  expect scene.marks() == "⊘ ⊘ ⊘ ⊘" and scene.members() == "Ann* Ben* Cy Dee"
+  expect scene.explained(5) == "On Cy's phone, Cy isn't a moderator."
+  expect scene.explained(6) == "On Ann's phone, Ben is already a moderator."
+  expect scene.explained(7) == "On Ann's phone, Eve isn't in the group."
+  expect scene.explained(8) == "On Ann's phone, Cy is already in the group."
+}
+
+test "crossed promotions both stand, and a message sent meanwhile isn't stray" {
+  scene = scene_after("Ann promotes Cy; Ben promotes Cy; Dee says \"Hi\"; Everyone exchanges")
+  expect scene.marks() == "✓ ✓" and scene.members() == "Ann* Ben* Cy* Dee"
+  [.., by_ann, by_ben] = scene.world.changes() else panic("there are two promotions")
+  expect scene.crossings(:dee, by_ann) == [6] and scene.crossings(:dee, by_ben) == [5]
+  expect scene.world.messages().size == 1 and scene.highlighted_messages().is_empty()
+}
+
+test "a removed moderator's promotion is canceled, with what was done with it" {
+  rule = each(Rule.all)
+  steps =
+    "Ann removes Ben; Ben promotes Cy; Ben exchanges with Cy; Cy removes Dee; Everyone exchanges"
+  scene = scene_after(steps, rule)
+  expect scene.explained(6)
+    == "Ben promotes Cy. Canceled: Ann removed Ben in #5, without having seen this."
+  expect scene.explained(8).ends_with(": #6, which made Cy a moderator, was canceled.")
+  expect scene.members() == if rule == :removals_stand { "Ann* Cy" } else { "Ann* Cy Dee" }
+
+  compared = Comparison.new(script_of(steps, rule), 9)
+  still_in = Findings { ..no_findings, still_in: [Mention { person: :dee, ids: [8] }] }
+  expect compared.rows == [Row { step: 8, marks: [:canceled, :canceled, :stands] }]
+  expect compared.columns.map(column => column.findings)
+    == [still_in, still_in, Findings { ..no_findings, pushed_through: [8] }]
+}
+
+test "a promotion by someone who never joined is canceled" {
+  scene = scene_after(
+    "Ann removes Ben; Ben invites Eve as moderator; Ben exchanges with Eve; Eve promotes Cy; Everyone exchanges"
+  )
+  expect scene.explained(8)
+    == "Eve promotes Cy. Canceled: #6, which made Eve a moderator, was canceled."
+  expect scene.members() == "Ann* Cy Dee"
+  expect Findings.of(scene.caught_up, []).never_joined == [Mention { person: :eve, ids: [] }]
+}
+
+test "seniority dates from the promotion" {
+  rule = each(Rule.all)
+  scene = scene_after(
+    "Ann promotes Dee; Ann promotes Cy; Everyone exchanges; Cy removes Dee; Dee removes Cy; Everyone exchanges",
+    rule,
+  )
+  expect (scene.marks(), scene.members())
+    == if rule == :senior_stays { ("✓ ✓ ✗ ✓", "Ann* Ben* Dee*") } else { ("✓ ✓ ✓ ✓", "Ann* Ben*") }
+}
+
+test "a promotion lasts only until a removal or a departure" {
+  exit = each("Ann removes Cy", "Ann exchanges with Cy; Cy leaves; Ann exchanges with Cy")
+  scene = scene_after("Ann promotes Cy; {exit}; Ann invites Cy; Everyone exchanges")
+  expect scene.marks() == "✓ ✓ ✓" and scene.members() == "Ann* Ben* Cy Dee"
+}
+
+test "a promotion waits for the changes that it builds on" {
+  early = "5. Ann invites Eve; 6. Ann promotes Cy; Ann passes #6 to Cy"
+  scene = scene_after(early)
+  expect scene.explained(6, :cy) == "Ann promotes Cy. It waits for #5, which it builds on."
+  expect scene.members_on(:cy) == "Ann* Ben* Cy Dee"
+  expect scene_after("{early}; Ann passes #5 to Cy").members_on(:cy) == "Ann* Ben* Cy* Dee Eve"
+}
+
+test "a promotion that knew of a canceled removal doesn't account for being still in" {
+  scene =
+    scene_after("Ann removes Ben; Ben removes Cy; Everyone exchanges; Ann promotes Cy", :both_go)
+  expect scene.members_on(:ann) == "Ann* Cy* Dee"
+  expect Findings.of(scene.caught_up, []).still_in == [Mention { person: :cy, ids: [6] }]
+}
