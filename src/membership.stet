@@ -3,16 +3,25 @@ import ./change { Change, Id, Person, Role }
 
 // Why a change was canceled. Each id is that of the change which is to blame.
 pub type Reason =
-  // An invitation was made unaware of this removal or departure of the person invited.
+  // An invitation or a promotion was made unaware of this removal or departure of its subject.
   | unaware_of_exit(Id)
   // The author was removed by someone who hadn't seen the change.
   | author_removed(Id)
   // The invitation or promotion that made the author a moderator was canceled.
   | author_never_joined(Id)
+  // The invitation of the person promoted was canceled.
+  | subject_never_joined(Id)
+  // The person promoted was out by this removal, which the author had seen canceled.
+  | subject_removed(Id)
   // A removal in a standoff was aimed at the most senior moderator there.
   | outranked
   // Nothing that the change builds on made its author a moderator.
   | not_a_moderator
+  // Nothing that a promotion builds on brought its subject in.
+  | not_a_member
+
+// What a change may rest on. Only a promotion needs its subject to be a member.
+pub type Need = author_is_moderator | subject_is_member
 
 pub type Verdict =
   | stands

@@ -31,15 +31,15 @@ spec fn Outlook.can_lapse(self, entry: Int, change: Change) -> Bool {
     })
 }
 
-spec fn Outlook.can_authorize(self, change: Change) -> Bool {
+spec fn Outlook.can_meet(self, need: Need, change: Change) -> Bool {
   any entry in 0..@changes.size {
-    appoints(@changes[entry], change) and @can_hold(entry, change)
+    meets(@changes[entry], need, change) and @can_hold(entry, change)
   }
 }
 
-spec fn Outlook.can_forbid(self, change: Change) -> Bool {
+spec fn Outlook.can_lack(self, need: Need, change: Change) -> Bool {
   every entry in 0..@changes.size {
-    if appoints(@changes[entry], change) { @can_lapse(entry, change) }
+    if meets(@changes[entry], need, change) { @can_lapse(entry, change) }
   }
 }
 
@@ -47,16 +47,19 @@ spec fn Outlook.can_forbid(self, change: Change) -> Bool {
 spec fn Outlook.can_uphold(self, change: Change) -> Bool {
   opaque
   change.action is :found | :leave
-    or (@can_authorize(change) and every exit in 0..@changes.size {
-      if bars(@changes[exit], change) { @may_fall(exit) }
-    })
+    or (@can_meet(:author_is_moderator, change)
+      and (change.action is not :promote(_) or @can_meet(:subject_is_member, change))
+      and every exit in 0..@changes.size {
+        if bars(@changes[exit], change) { @may_fall(exit) }
+      })
 }
 
 // The rules cancel it if the free ones go against it.
 spec fn Outlook.can_cancel(self, change: Change) -> Bool {
   opaque
   change.action is :invite(_, _) | :promote(_) | :remove(_)
-    and (@can_forbid(change)
+    and (@can_lack(:author_is_moderator, change)
+      or (change.action is :promote(_) and @can_lack(:subject_is_member, change))
       or any exit in 0..@changes.size { bars(@changes[exit], change) and @may_stand(exit) })
 }
 

@@ -142,3 +142,56 @@ test "a promotion that knew of a canceled removal doesn't account for being stil
   expect scene.members_on(:ann) == "Ann* Cy* Dee"
   expect Findings.of(scene.caught_up, []).still_in == [Mention { person: :cy, ids: [6] }]
 }
+
+test "a promotion that crosses a removal or a departure is canceled" {
+  (exit, words) = each(("Ben removes Cy", "Ben removed Cy"), ("Cy leaves", "Cy left"))
+  scene = scene_after("{exit}; Ann promotes Cy; Everyone exchanges")
+  expect scene.explained(6) == "Ann promotes Cy. Canceled: Ann didn't know that {words} in #5."
+  expect scene.members() == "Ann* Ben* Dee"
+}
+
+test "a promotion doesn't carry over to someone who was removed and invited back meanwhile" {
+  scene = scene_after("Ben removes Cy; Ben invites Cy; Ann promotes Cy; Everyone exchanges")
+  expect scene.marks() == "✓ ✓ ✗" and scene.members() == "Ann* Ben* Cy Dee"
+}
+
+test "a member can't use a promotion to undo the removal that it crossed, or to hit back" {
+  rule = each(Rule.both_go, Rule.senior_stays)
+  scene = scene_after(
+    "Ben removes Cy; Ann promotes Cy; Ann exchanges with Cy; Cy removes Ben; Everyone exchanges",
+    rule,
+  )
+  expect scene.marks() == "✓ ✗ ✗" and scene.members() == "Ann* Ben* Dee"
+}
+
+// Cy, a moderator in good standing, promotes Eve, whom Ben invited after his removal.
+const guest = "5. Ann promotes Cy; Ann removes Ben; Ann passes #5 to Cy; Ben invites Eve; Ben exchanges with Cy; Cy promotes Eve"
+
+test "promoting someone who never joined neither brings them in nor lets them act" {
+  scene = scene_after(
+    "{guest}; Cy exchanges with Eve; Eve removes Dee; Eve invites Dee; Everyone exchanges"
+  )
+  expect scene.explained(10) == "Cy promotes Eve. Canceled: #8, which invited Eve, was canceled."
+  expect scene.explained(12).ends_with(": #10, which made Eve a moderator, was canceled.")
+  expect scene.explained(13).contains("Canceled: #10") and scene.caught_up.role_of(:eve) is none
+  expect Findings.of(scene.caught_up, []).never_joined == [Mention { person: :eve, ids: [] }]
+}
+
+test "another invitation saves that promotion only if its author knew of it" {
+  unknown = scene_after("{guest}; Ann invites Eve; Everyone exchanges")
+  expect unknown.marks() == "✓ ✓ ✗ ✗ ✓" and unknown.members() == "Ann* Cy* Dee Eve"
+
+  known = guest.replace("Ben exchanges", "Cy invites Eve; Ben exchanges")
+  expect scene_after("{known}; Everyone exchanges").members() == "Ann* Cy* Dee Eve*"
+}
+
+test "a promotion is canceled if a removal that its author saw canceled stands after all" {
+  // On Cy's phone, Eve's removal of Ben cancels his of Dee. But Ann removes Eve without seeing it.
+  scene = scene_after(
+    "Ann promotes Cy; Ann invites Eve as moderator; Everyone exchanges; Ben removes Dee; Eve removes Ben; Ben exchanges with Cy; Eve exchanges with Cy; Cy promotes Dee; Ann removes Eve; Everyone exchanges",
+    each(Rule.both_go, Rule.senior_stays),
+  )
+  expect scene.explained(12)
+    == "Cy promotes Dee. Canceled: Ben removed Dee in #8, so Dee was no longer a member."
+  expect scene.members() == "Ann* Ben* Cy*"
+}

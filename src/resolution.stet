@@ -8,9 +8,9 @@ part outlook, proofs/resolution
 
 import graph { Graph }
 import ./change { Change, Id, Person, is_by_id, is_in_causal_order, max_phones }
-import ./membership { Reason, Ruling, Verdict }
+import ./membership { Need, Reason, Ruling, Verdict }
 import ./rules {
-  appoints, bars, is_from_standoff, is_justified, is_unchallenged, obeys_rules, ousts,
+  appoints, bars, is_from_standoff, is_justified, is_unchallenged, meets, obeys_rules, ousts,
 }
 import ./standoff { Party, Rule }
 
@@ -21,11 +21,13 @@ type State = settled(Verdict) | open(threats: Set<Size>)
 type Resolver {
   changes: [Change],
   states: List<State>,
-  // For each person, the changes that make them a moderator, and those that take them out.
+  // For each person, the changes that bring them in, make them a moderator, and take them out.
+  admissions: List<List<Size>>,
   appointments: List<List<Size>>,
   exits: List<List<Size>>,
 }
   claim @states.size == @changes.size
+  claim lists_admissions(@admissions, @changes)
   claim lists_appointments(@appointments, @changes)
   claim lists_exits(@exits, @changes)
 
@@ -112,14 +114,16 @@ fn Resolver.new(changes: [Change], take states: List<State>) -> Resolver {
   proved require states.size == changes.size
   claim result.changes == changes and identical(result.states, old states)
 
+  var admissions = List.filled(max_phones, List<Size>())
   var appointments = List.filled(max_phones, List<Size>())
   var exits = List.filled(max_phones, List<Size>())
   for at, change in changes {
+    if change.admits(change.subject()) { admissions[Int(change.subject())].push(at) }
     if change.role() == :moderator { appointments[Int(change.subject())].push(at) }
     if change.role() is none { exits[Int(change.subject())].push(at) }
   }
 
-  Resolver { changes, states, appointments, exits }
+  Resolver { changes, states, admissions, appointments, exits }
 }
 
 // Judges the earliest open change, and goes on only as far as the threats to it lead. The rest of
@@ -167,11 +171,16 @@ fn Resolver.judge(self, change: Change) -> State {
 
   match change.action {
     :found | :leave => :settled(:stands)
-    :promote(_) | :remove(_) => @authority(change)
-    :invite(person, _) => both(
-      @survives(person, exit => change.crossed(exit), exit => :unaware_of_exit(exit.id)),
-      @authority(change),
-    )
+    :remove(_) => @footing(:author_is_moderator, change)
+    :invite(person, _) | :promote(person) => {
+      as_invitation = both(
+        @survives(person, exit => change.crossed(exit), exit => :unaware_of_exit(exit.id)),
+        @footing(:author_is_moderator, change),
+      )
+
+      if change.action is :invite(_, _) { return as_invitation }
+      both(as_invitation, @footing(:subject_is_member, change))
+    }
   }
 }
 
@@ -231,74 +240,86 @@ fn Resolver.survives(
   if threats.is_empty() { :settled(:stands) } else { :open(threats) }
 }
 
-// The author needs just one appointment that holds. If none does, the latest gives the reason.
-fn Resolver.authority(self, change: Change) -> State {
+// A need is met by just one invitation or promotion that holds. If none does, the latest gives the
+// reason.
+fn Resolver.footing(self, need: Need, change: Change) -> State {
+  proved require need is :author_is_moderator or change.action is :promote(_)
   claim is_ordinary(result)
-  claim if is_upheld(result) { settled_only(@changes, @states).can_authorize(change) }
-  claim if is_canceled(result) { settled_only(@changes, @states).can_forbid(change) }
+  claim if is_upheld(result) { settled_only(@changes, @states).can_meet(need, change) }
+  claim if is_canceled(result) { settled_only(@changes, @states).can_lack(need, change) }
   claim every free: List<Int> {
     if frees_doubts(@changes, @states, free, change, result) {
-      outlook(@changes, @states, free).can_authorize(change)
-        and outlook(@changes, @states, free).can_forbid(change)
+      outlook(@changes, @states, free).can_meet(need, change)
+        and outlook(@changes, @states, free).can_lack(need, change)
     }
   }
 
+  entries = match need {
+    :author_is_moderator => @appointments[Int(change.author)]
+    :subject_is_member => @admissions[Int(change.subject())]
+  }
+
   var state: State? = none
-  for i, at in reverse @appointments[Int(change.author)] {
+  for i, at in reverse entries {
     invariant if state is some(so_far) { is_ordinary(so_far) and not is_upheld(so_far) }
-    invariant state is some(:open(_)) or every done in @appointments[Int(change.author)][i..] {
+    invariant state is some(:open(_)) or every done in entries[i..] {
       if change.knew_of(@changes[done]) { settled_only(@changes, @states).can_lapse(done, change) }
     }
 
     invariant every free: List<Int> {
       if state is some(so_far) and frees_doubts(@changes, @states, free, change, so_far) {
-        outlook(@changes, @states, free).can_authorize(change)
-          and every done in @appointments[Int(change.author)][i..] {
-            if change.knew_of(@changes[done]) {
-              outlook(@changes, @states, free).can_lapse(done, change)
-            }
+        outlook(@changes, @states, free).can_meet(need, change) and every done in entries[i..] {
+          if change.knew_of(@changes[done]) {
+            outlook(@changes, @states, free).can_lapse(done, change)
           }
+        }
       }
     }
 
     if not change.knew_of(@changes[at]) { continue }
-    by_this = @authority_by(at, change)
+    by_this = @footing_by(at, need, change)
     if by_this is :settled(:stands) { return by_this }
     state = if state is some(by_later) { either(by_later, by_this) } else { by_this }
   }
 
-  state else :settled(:canceled(:not_a_moderator))
+  state else :settled(
+    :canceled(if need is :author_is_moderator { :not_a_moderator } else { :not_a_member })
+  )
 }
 
-// An appointment holds for a change if it stands, and each removal of the author is known to have
-// come before the appointment or after the change.
-fn Resolver.authority_by(self, appointment_at: Size, change: Change) -> State {
+// An invitation or a promotion holds for a change if it stands, and each removal of its subject is
+// known to have come before it or after the change.
+fn Resolver.footing_by(self, entry_at: Size, need: Need, change: Change) -> State {
   claim is_ordinary(result)
-  claim if is_upheld(result) {
-    settled_only(@changes, @states).can_hold(appointment_at, change)
-  }
+  claim if is_upheld(result) { settled_only(@changes, @states).can_hold(entry_at, change) }
 
-  claim is_canceled(result) == settled_only(@changes, @states).can_lapse(appointment_at, change)
+  claim is_canceled(result) == settled_only(@changes, @states).can_lapse(entry_at, change)
 
   claim every free: List<Int> {
-    if change.knew_of(@changes[appointment_at])
+    if change.knew_of(@changes[entry_at])
         and frees_doubts(@changes, @states, free, change, result) {
-      outlook(@changes, @states, free).can_hold(appointment_at, change)
-        and outlook(@changes, @states, free).can_lapse(appointment_at, change)
+      outlook(@changes, @states, free).can_hold(entry_at, change)
+        and outlook(@changes, @states, free).can_lapse(entry_at, change)
     }
   }
 
-  appointment = @changes[appointment_at]
-  if @states[appointment_at] is :settled(:canceled(_)) {
-    return :settled(:canceled(:author_never_joined(appointment.id)))
+  entry = @changes[entry_at]
+  if @states[entry_at] is :settled(:canceled(_)) {
+    return :settled(:canceled(match need {
+      :author_is_moderator => :author_never_joined(entry.id)
+      :subject_is_member => :subject_never_joined(entry.id)
+    }))
   }
 
-  in_office = @survives(
-    change.author,
-    exit => not appointment.knew_of(exit) and not exit.knew_of(change),
-    exit => :author_removed(exit.id),
+  still_in = @survives(
+    entry.subject(),
+    exit => not entry.knew_of(exit) and not exit.knew_of(change),
+    exit => match need {
+      :author_is_moderator => :author_removed(exit.id)
+      :subject_is_member => :subject_removed(exit.id)
+    },
   )
-  both(@states[appointment_at], in_office)
+  both(@states[entry_at], still_in)
 }
 
 // The state of something that needs both to stand.
@@ -371,7 +392,7 @@ fn Resolver.party(self, removal: Change) -> Party {
   appointments = @appointments[Int(removal.author)].filter(at => {
     removal.knew_of(@changes[at])
       and @states[at] is :settled(:stands)
-      and @authority_by(at, removal) is not :settled(:canceled(_))
+      and @footing_by(at, :author_is_moderator, removal) is not :settled(:canceled(_))
   })
 
   earlier_counts = appointments.map(at => @changes.count(other => @changes[at].knew_of(other)))
@@ -392,7 +413,8 @@ fn Resolver.party(self, removal: Change) -> Party {
 // The open removals that would end one of those appointments before this removal.
 fn Resolver.rivals(self, removal: Change, appointments: [Size]) -> List<Id> {
   appointments.flat_map(at => {
-    :open(threats) = @authority_by(at, removal) else panic("the removal is open")
+    :open(threats) =
+      @footing_by(at, :author_is_moderator, removal) else panic("the removal is open")
     threats.map(threat => @changes[threat].id)
   })
 }

@@ -1,20 +1,29 @@
 // Rules 1 to 3 of README.md, as claims state them. The resolver mustn't use these definitions.
 import ./change { Change }
-import ./membership { Ruling, Verdict }
+import ./membership { Need, Ruling, Verdict }
 
 // The entry made the change's author a moderator, and they knew it.
 pub spec fn appoints(entry: Change, change: Change) -> Bool {
   entry.makes_moderator(change.author) and change.knew_of(entry)
 }
 
-// The exit ends that appointment, and was made without having seen the change.
-pub spec fn ousts(exit: Change, entry: Change, change: Change) -> Bool {
-  exit.takes_out(change.author) and not entry.knew_of(exit) and not exit.knew_of(change)
+// The entry gave the change what it needs, and its author knew it.
+pub spec fn meets(entry: Change, need: Need, change: Change) -> Bool {
+  match need {
+    :author_is_moderator => appoints(entry, change)
+    :subject_is_member =>
+      change.action is :promote(whom) and entry.admits(whom) and change.knew_of(entry)
+  }
 }
 
-// The change is an invitation that crossed this exit of the person invited.
+// The exit ends what the entry gave, and was made without having seen the change.
+pub spec fn ousts(exit: Change, entry: Change, change: Change) -> Bool {
+  exit.takes_out(entry.subject()) and not entry.knew_of(exit) and not exit.knew_of(change)
+}
+
+// The change is an invitation or a promotion that crossed this exit of the person it's for.
 pub spec fn bars(exit: Change, change: Change) -> Bool {
-  change.action is :invite(whom, _)
+  change.action is :invite(whom, _) | :promote(whom)
     and exit.takes_out(whom)
     and exit.id != change.id
     and not change.knew_of(exit)
@@ -25,8 +34,16 @@ pub spec fn bars(exit: Change, change: Change) -> Bool {
 pub spec fn is_justified(rulings: [Ruling], change: Change) -> Bool {
   if change.action is :found | :leave { return true }
   if any exit in rulings { exit.stands() and bars(exit.change, change) } { return false }
+  if change.action is :promote(_) and not is_met(rulings, :subject_is_member, change) {
+    return false
+  }
+
+  is_met(rulings, :author_is_moderator, change)
+}
+
+spec fn is_met(rulings: [Ruling], need: Need, change: Change) -> Bool {
   any entry in rulings {
-    entry.stands() and appoints(entry.change, change) and every exit in rulings {
+    entry.stands() and meets(entry.change, need, change) and every exit in rulings {
       not (exit.stands() and ousts(exit.change, entry.change, change))
     }
   }
@@ -45,7 +62,8 @@ pub spec fn obeys_rules(rulings: [Ruling], ruling: Ruling) -> Bool {
 }
 
 // No removal or departure, whether it stands or not, conflicts with this change or with a chain of
-// appointments that leads to it from the founding.
+// appointments that leads to it from the founding. For a promotion, the same goes for an invitation
+// of the person promoted.
 pub spec fn is_unchallenged(rulings: [Ruling], at: Int) -> Bool {
   decreases max(at, 0)
 
@@ -53,9 +71,11 @@ pub spec fn is_unchallenged(rulings: [Ruling], at: Int) -> Bool {
   change = rulings[at].change
   if change.action is :found | :leave { return true }
   if any exit in rulings { bars(exit.change, change) } { return false }
-  any entry in 0..at {
-    appoints(rulings[entry].change, change)
-      and is_unchallenged(rulings, entry)
-      and every exit in rulings { not ousts(exit.change, rulings[entry].change, change) }
+  every need: Need {
+    (need is :subject_is_member and change.action is not :promote(_)) or any entry in 0..at {
+      meets(rulings[entry].change, need, change)
+        and is_unchallenged(rulings, entry)
+        and every exit in rulings { not ousts(exit.change, rulings[entry].change, change) }
+    }
   }
 }

@@ -106,7 +106,8 @@ fn has_true_reason(ruling: Ruling, group: Group, model: Model) -> Bool {
       and not entry.stands()
       and model.appointed_author(entry.change, change)
     :outranked => change.action is :remove(_)
-    :not_a_moderator => false  // The author's phone would have refused the step.
+    :subject_never_joined(_) | :subject_removed(_) => false  // These stories have no promotions.
+    :not_a_moderator | :not_a_member => false  // The author's phone would have refused the step.
   }
 }
 

@@ -115,6 +115,15 @@ spec fn lists_appointments(lists: [List<Size>], changes: [Change]) -> Bool {
   }
 }
 
+spec fn lists_admissions(lists: [List<Size>], changes: [Change]) -> Bool {
+  lists.size == max_phones and every person: Person {
+    (every at in lists[Int(person)] { at < changes.size and changes[at].admits(person) })
+      and every at in 0..changes.size {
+        if changes[at].admits(person) { lists[Int(person)].has(at) }
+      }
+  }
+}
+
 spec fn lists_exits(lists: [List<Size>], changes: [Change]) -> Bool {
   lists.size == max_phones and every person: Person {
     (every at in lists[Int(person)] { at < changes.size and changes[at].takes_out(person) })
