@@ -68,7 +68,7 @@ test "an edited script shows the same as its saved text played afresh" (seed: u6
   for _ in 0..30 {
     people = state.scene.world.people()
     (by, other) = (people[rng.below(people.size)], people[rng.below(people.size)])
-    match rng.below(11) {
+    match rng.below(12) {
       0 | 1 => state.go_to(rng.below(state.script.entries.size + 1))
       2 => state.add_step(:invite(by, other, :moderator))
       3 => state.add_step(:remove(by, other))
@@ -78,6 +78,7 @@ test "an edited script shows the same as its saved text played afresh" (seed: u6
       7 => state.delete_step()
       8 => state.switch_rule()
       9 => state.add_phone()
+      10 => state.add_step(:promote(by, other))
       else => state.undo()
     }
 

@@ -72,12 +72,15 @@ pub fn random_feud(seed: u64, rule: Rule) -> List<Step> {
   steps
 }
 
+// The first of them who's a moderator on their own phone.
+fn first_moderator(people: [Person], world: World, rule: Rule) -> Person? {
+  people.first_where(person => Group.on(world.phone(person), rule).role_of(person) == :moderator)
+}
+
 fn feud_turn(edit rng: random.Rng, world: World, rule: Rule, is_peaceful: Bool) -> List<Step> {
   var people = world.people()
   rng.shuffle(edit people)
-  by = people.first_where(
-    person => Group.on(world.phone(person), rule).role_of(person) == :moderator
-  ) else return []
+  by = first_moderator(people, world, rule) else return []
 
   seen = Group.on(world.phone(by), rule)
   insiders = people.filter(person => person != by and seen.role_of(person) is not none)
@@ -96,9 +99,63 @@ fn feud_turn(edit rng: random.Rng, world: World, rule: Rule, is_peaceful: Bool) 
   }
 }
 
-// A test that calls this runs on both kinds of story.
+// A feud in which people join as plain members, and are promoted by whoever has heard of them.
+pub fn random_promotions(seed: u64, rule: Rule) -> List<Step> {
+  var rng = random.new(seed), world = World.new(story_phones)
+  var steps: List<Step> = [
+    :invite(:ann, :ben, :moderator),
+    :invite(:ann, :cy, :member),
+    :invite(:ann, :dee, :member),
+    :promote(:ann, :cy),
+    :exchange_all,
+  ]
+  for step in steps { world.play(step, rule) }
+
+  for _ in 0..8 + rng.below(30) {
+    turn = if rng.below(2) == 0 {
+      promotion_turn(edit rng, world, rule)
+    } else {
+      feud_turn(edit rng, world, rule, is_peaceful: false)
+    }
+
+    for step in turn {
+      world.play(step, rule)
+      steps.push(step)
+    }
+  }
+
+  steps
+}
+
+fn promotion_turn(edit rng: random.Rng, world: World, rule: Rule) -> List<Step> {
+  var people = world.people()
+  rng.shuffle(edit people)
+  by = first_moderator(people, world, rule) else return []
+  seen = Group.on(world.phone(by), rule)
+  other = people[rng.below(story_phones)]
+  if people.first_where(person => seen.role_of(person) == :member) is some(member)
+      and rng.below(4) > 0 {
+    return [:promote(by, member), :exchange(by, member)]
+  }
+
+  if people.first_where(person => seen.role_of(person) is none) is some(guest) {
+    return [:invite(by, guest, :member), :exchange(by, other)]
+  }
+
+  [:promote(people[0], other), :say(by, "hi")]
+}
+
+// A test that calls this runs on all three kinds of story.
+pub fn random_steps(seed: u64, rule: Rule) -> List<Step> {
+  match each(0..3) {
+    0 => random_story(seed, rule)
+    1 => random_feud(seed, rule)
+    else => random_promotions(seed, rule)
+  }
+}
+
 pub fn random_script(seed: u64, rule: Rule) -> Script {
-  steps = if each(false, true) { random_feud(seed, rule) } else { random_story(seed, rule) }
+  steps = random_steps(seed, rule)
   Script { phones: story_phones, rule, entries: steps.map(step => Entry { step }) }
 }
 

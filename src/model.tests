@@ -48,13 +48,22 @@ pub fn Model.role_of(self, person: Person, standing: [Change]) -> Role? {
   entries =
     standing.filter(entry => is_entry_of(entry, person) and exits.all(exit => @knew(entry, exit)))
   if entries.is_empty() { return none }
+  if standing.any(
+    change => change.action == :promote(person) and exits.all(exit => @knew(change, exit))
+  ) {
+    return :moderator
+  }
+
   if entries.all(entry => entry.action is :invite(_, :member)) { :member } else { :moderator }
 }
 
+fn is_appointment_of(change: Change, person: Person) -> Bool {
+  change.action == :promote(person)
+    or (is_entry_of(change, person) and change.action is not :invite(_, :member))
+}
+
 pub fn Model.appointed_author(self, entry: Change, change: Change) -> Bool {
-  is_entry_of(entry, change.author)
-    and entry.action is :found | :invite(_, :moderator)
-    and @knew(change, entry)
+  is_appointment_of(entry, change.author) and @knew(change, entry)
 }
 
 // Whether the exit took away what the entry allowed the change's author to do.
@@ -63,7 +72,9 @@ fn Model.ousts(self, exit: Change, entry: Change, change: Change) -> Bool {
 }
 
 pub fn Model.bars(self, exit: Change, change: Change) -> Bool {
-  change.action is :invite(whom, _) and is_exit_of(exit, whom) and @crossed(exit, change)
+  change.action is :invite(whom, _) | :promote(whom)
+    and is_exit_of(exit, whom)
+    and @crossed(exit, change)
 }
 
 // The entries that the change can rest on, despite those exits.
@@ -73,9 +84,28 @@ fn Model.grounds(self, change: Change, entries: [Change], exits: [Change]) -> Li
   })
 }
 
+// Whether the exit undid that invitation of the person whom the change promotes.
+fn Model.unseats(self, exit: Change, entry: Change, change: Change) -> Bool {
+  change.action is :promote(whom)
+    and is_exit_of(exit, whom)
+    and not @knew(entry, exit)
+    and not @knew(exit, change)
+}
+
+// The entries that made the person promoted a member, despite those exits.
+fn Model.seats(self, change: Change, entries: [Change], exits: [Change]) -> List<Change> {
+  :promote(whom) = change.action else return []
+  entries.filter(entry => {
+    is_entry_of(entry, whom)
+      and @knew(change, entry)
+      and not exits.any(exit => @unseats(exit, entry, change))
+  })
+}
+
 // Whether the change deserves to stand, if those entries and those exits do.
 pub fn Model.is_justified(self, change: Change, entries: [Change], exits: [Change]) -> Bool {
   if change.action is :found | :leave { return true }
+  if change.action is :promote(_) and @seats(change, entries, exits).is_empty() { return false }
   not exits.any(exit => @bars(exit, change)) and not @grounds(change, entries, exits).is_empty()
 }
 
@@ -155,7 +185,7 @@ fn all_get(changes: [Change], fate: Fate) -> Map<Id, Fate> {
 fn Model.senior(self, entries: [Change]) -> Person {
   fewest = entries.map(entry => @pasts[entry.id].size).min()
   earliest = entries.filter(entry => @pasts[entry.id].size == fewest)
-  tied = Person.all.filter(person => earliest.any(entry => is_entry_of(entry, person)))
+  tied = Person.all.filter(person => earliest.any(entry => is_appointment_of(entry, person)))
   tied.sorted_by(person => person.title)[0]
 }
 
@@ -176,10 +206,23 @@ fn Model.standoff(self, now: Progress) -> List<Change> {
 fn Model.removals_behind(self, start: Change, now: Progress) -> List<Change> {
   var reached = Set<Id>(), to_visit: List<Change> = [start]
   while to_visit.pop() is some(change) {
-    entries = @grounds(change, now.possible, now.sure)
+    // Where one entry is sure to hold, the others don't matter.
+    entries = if @grounds(change, now.sure, now.possible).is_empty() {
+      @grounds(change, now.possible, now.sure)
+    } else {
+      []
+    }
+
+    seats = if @seats(change, now.sure, now.possible).is_empty() {
+      @seats(change, now.possible, now.sure)
+    } else {
+      []
+    }
+
     for other in now.undecided {
-      matters =
-        @bars(other, change) or entries.any(entry => other == entry or @ousts(other, entry, change))
+      matters = @bars(other, change)
+        or entries.any(entry => other == entry or @ousts(other, entry, change))
+        or seats.any(entry => other == entry or @unseats(other, entry, change))
       if matters and not reached.has(other.id) {
         reached.add(other.id)
         to_visit.push(other)

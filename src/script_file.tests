@@ -1,4 +1,4 @@
-import ./helpers { random_story, story_phones }
+import ./helpers { random_steps, story_phones }
 
 const every_step = """
   # A title
@@ -72,7 +72,7 @@ expect read("Ann leaves\nphones 5") fails BadLine { number: 2, .. }
 expect read("1. Ann leaves\n1. Ben leaves") fails BadLine { number: 2, .. }
 
 test "a saved script reads back the same" (seed: u64, rule: Rule) {
-  entries = random_story(seed, rule).map(step => Entry { step })
+  entries = random_steps(seed, rule).map(step => Entry { step })
   script = Script { phones: story_phones, rule, entries }
   expect read(write(script)) == script
 }

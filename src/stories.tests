@@ -4,18 +4,16 @@ import random
 import sha256
 import ./change { Change, Id, Person }
 import ./group { Group }
-import ./helpers { played, random_feud, random_story }
+import ./helpers { played, random_feud, random_promotions, random_steps, random_story }
 import ./membership { Ruling, Verdict }
-import ./model as plain { Fate, Model, is_exit_of }
+import ./model as plain { Fate, Model, is_entry_of, is_exit_of }
 import ./phone { Phone }
 import ./resolution
 import ./standoff { Rule }
 import ./world { World }
 
-// A test that calls this runs on both kinds of story.
-fn story(seed: u64, rule: Rule) -> World {
-  played(if each(false, true) { random_feud(seed, rule) } else { random_story(seed, rule) }, rule)
-}
+// A test that calls this runs on all three kinds of story.
+fn story(seed: u64, rule: Rule) -> World { played(random_steps(seed, rule), rule) }
 
 fn standing(group: Group) -> List<Change> {
   group.rulings.filter(ruling => ruling.stands()).map(ruling => ruling.change)
@@ -106,7 +104,14 @@ fn has_true_reason(ruling: Ruling, group: Group, model: Model) -> Bool {
       and not entry.stands()
       and model.appointed_author(entry.change, change)
     :outranked => change.action is :remove(_)
-    :subject_never_joined(_) | :subject_removed(_) => false  // These stories have no promotions.
+    :subject_never_joined(id) => change.action is :promote(whom)
+      and group.ruling(id) is some(entry)
+      and not entry.stands()
+      and is_entry_of(entry.change, whom)
+      and model.knew(change, entry.change)
+    :subject_removed(id) => change.action is :promote(whom) and standing(group).any(exit => {
+      exit.id == id and exit.action == :remove(whom) and model.knew(change, exit)
+    })
     :not_a_moderator | :not_a_member => false  // The author's phone would have refused the step.
   }
 }
@@ -137,10 +142,13 @@ test "there's a true objection to exactly the changes that aren't justified" (
   }
 }
 
-test "an arriving invitation undoes no removal that it was unaware of" (seed: u64, rule: Rule) {
+test "an invitation or a promotion undoes no removal that it was unaware of" (
+  seed: u64,
+  rule: Rule,
+) {
   model = Model.of(story(seed, rule))
   for at, invitation in model.changes {
-    :invite(whom, _) = invitation.action else continue
+    :invite(whom, _) | :promote(whom) = invitation.action else continue
     before = Group.on(holding(model.changes[..at]), rule)
     after = Group.on(holding(model.changes[..at + 1]), rule)
     expect standing(after).filter(change => change != invitation) == standing(before)
@@ -185,12 +193,13 @@ test "a change that's canceled for two reasons may be given either, and stays ca
 fn check_invitations_alter_nothing(seed: u64, rule: Rule) {
   model = Model.of(story(seed, rule))
   for_each_arrival(model, seed, rule, (before, after) => {
-    // The arrival does what its changes do one at a time, and each invitation only adds itself.
+    // The arrival does what its changes do one at a time, and each invitation or promotion only
+    // adds itself.
     var group = before, changes = before.rulings.map(ruling => ruling.change)
     for change in took_effect(before, after) {
       changes.push(change)
       next = Group.on(holding(changes), rule)
-      if change.action is :invite(_, _) {
+      if change.action is :invite(_, _) | :promote(_) {
         expect group.rulings.all(was => {
           now = next.ruling(was.change.id) else return false
           fate_of(now.verdict) == fate_of(was.verdict) and has_true_reason(now, next, model)
@@ -333,6 +342,57 @@ test "the feuds often reach each end of a standoff, and the model agrees on them
   }
 
   expect Fate.all.all(fate => counts[fate] >= 100)
+}
+
+test "a phone promotes exactly when it shows a moderator and a plain member" (
+  seed: u64,
+  rule: Rule,
+) {
+  world = played(random_promotions(seed, rule), rule)
+  model = Model.of(world)
+  for by in world.people() {
+    stand = standing(Group.on(world.phone(by), rule))
+    for whom in world.people() {
+      expect (world.refusal(:promote(by, whom), rule) is none)
+        == (model.role_of(by, stand) == :moderator and model.role_of(whom, stand) == :member)
+    }
+  }
+}
+
+test "a promotion that stands makes a moderator until they next go" (seed: u64, rule: Rule) {
+  world = played(random_promotions(seed, rule), rule)
+  model = Model.of(world)
+  for group in groups(world, rule) {
+    for change in standing(group) {
+      :promote(whom) = change.action else continue
+      has_gone = standing(group).any(exit => is_exit_of(exit, whom) and model.knew(exit, change))
+      expect has_gone or group.role_of(whom) == :moderator
+    }
+  }
+}
+
+test "the promotions meet every fate, and the model agrees on them all" {
+  set_time_limit(120s)
+  var verdicts = List<Verdict>()
+
+  // About one story in 5,000 promotes someone whose canceled removal stands after all.
+  for seed in List.filled_by(600, seed => Int(seed)) + [14278, 14839, 17274] {
+    rule = Rule.all[seed % 3]
+    model = Model.of(played(random_promotions(u64(seed), rule), rule))
+    group = Group.on(holding(model.changes), rule)
+    expect fates(group) == model.fates(model.changes, rule)
+    for ruling in group.rulings {
+      expect has_true_reason(ruling, group, model)
+      if ruling.change.action is :promote(_) { verdicts.push(ruling.verdict) }
+    }
+  }
+
+  expect verdicts.has(:stands)
+  expect verdicts.any(verdict => verdict is :canceled(:unaware_of_exit(_)))
+  expect verdicts.any(verdict => verdict is :canceled(:author_removed(_)))
+  expect verdicts.any(verdict => verdict is :canceled(:author_never_joined(_)))
+  expect verdicts.any(verdict => verdict is :canceled(:subject_never_joined(_)))
+  expect verdicts.any(verdict => verdict is :canceled(:subject_removed(_)))
 }
 
 // The digest was taken from the program as it was before promotions. It covers each refusal,

@@ -1,4 +1,4 @@
-import ./helpers { random_feud, random_story, story_phones }
+import ./helpers { random_steps, story_phones }
 
 // Ann and Ben are moderators and Cy is a member. Dee isn't in the group. All four know that.
 const setup: List<Step> = [
@@ -142,9 +142,8 @@ test "an invitation can release a waiting removal, which can cancel a removal th
 // What a step that isn't refused offers to this phone, which may have some of it already.
 fn offered(step: Step, before: World, person: Person) -> List<Id> {
   match step {
-    :invite(by, _, _) | :remove(by, _) | :leave(by) | :say(by, _) if by == person => [
-      before.outcomes.size,
-    ]
+    :invite(by, _, _) | :promote(by, _) | :remove(by, _) | :leave(by) | :say(by, _)
+      if by == person => [before.outcomes.size]
     :exchange(a, b) if person == a or person == b => before.arrivals_on(a) + before.arrivals_on(b)
     :exchange_all => before.arrivals.join([])
     :pass(_, id, to) if to == person => [id]
@@ -154,7 +153,7 @@ fn offered(step: Step, before: World, person: Person) -> List<Id> {
 
 test "each step delivers just what it should, and can be rewound" (seed: u64, rule: Rule) {
   var world = World.new(story_phones)
-  for step in if each(false, true) { random_feud(seed, rule) } else { random_story(seed, rule) } {
+  for step in random_steps(seed, rule) {
     before = copy world
     world.play(step, rule)
     expect world.rewound(before.last_step()) == before
