@@ -143,14 +143,19 @@ fn App.check(edit self, step: Step) -> Bool {
 // Asks for the step's second person, unless it would be refused whoever that is.
 pub fn App.ask(edit self, question: Question) {
   others = @scene.world.people().filter(person => person != @phone)
-  choices = others.filter(other => @refusal(question.step(@phone, other)) is none)
+  choices = others.filter(other => @refusal(@step_for(question, other)) is none)
   if not choices.is_empty() {
     @prompt = :person(question, choices)
     return
   }
 
-  refusal = @refusal(question.step(@phone, others[0])) else panic("every choice is refused")
+  refusal = @refusal(@step_for(question, others[0])) else panic("every choice is refused")
   @notice = explanation.of_refusal_for_all(refusal)
+}
+
+// The step that the picked phone takes, if that person is the answer to the question.
+pub fn App.step_for(self, question: Question, other: Person) -> Step {
+  question.step(@phone, other, @scene.group_on(@phone))
 }
 
 fn App.refusal(self, step: Step) -> Refusal? { @scene.world.refusal(step, @script.rule) }

@@ -7,7 +7,8 @@ import ./look
 const key_help = [
   ("Space b", "Take the next step, or go back one. Home and End jump."),
   ("←→ 1-9", "Pick a phone. ↑↓ pick a change on it to explain."),
-  ("i m r l", "Invite, invite as moderator, remove or leave, on that phone."),
+  ("i r l", "Invite, remove or leave, on that phone."),
+  ("m", "Promote a member, or invite someone else as moderator."),
   ("s", "Send a message to everyone who's in the group on that phone."),
   ("e a", "Exchange histories with one other phone, or among all."),
   ("p", "Pass on only the picked change, perhaps out of order."),
@@ -24,7 +25,7 @@ const marks = [
   ("∥4,5", look.crossed, "It was made unaware of #4 and #5, and they of it."),
   ("!", look.alarm, "A message to someone whose removal the sender had missed."),
   ("⊘", look.canceled, "The phone refuses this step of the script."),
-  ("+ - *", look.plain, "Invites, removes, moderator."),
+  ("+ ^ - *", look.plain, "Invites, promotes, removes, moderator."),
 ]
 
 const findings = [
@@ -35,11 +36,11 @@ const findings = [
 ]
 
 const rules = [
-  "A removal cancels the invitations and removals by its target that the remover hadn't seen. Canceling an invitation cancels what was done with it.",
-  "An invitation is canceled if it crosses that person's removal or departure.",
-  "Removals that would cancel each other are in a standoff. Under \"both go\" they all stand. Under \"senior stays\", those aimed at the moderator who joined first are canceled.",
-  "A removal is decided last if its author's invitation hangs on the standoff.",
-  "Under \"removals stand\", no removal is ever canceled, even if its author had been removed or never joined. Only invitations are canceled.",
+  "A removal cancels the invitations, promotions and removals by its target that the remover hadn't seen. Canceling an invitation or a promotion cancels what was done with it.",
+  "An invitation or a promotion is canceled if it crosses that person's removal or departure. So is a promotion of someone who never joined.",
+  "Removals that would cancel each other are in a standoff. Under \"both go\" they all stand. Under \"senior stays\", those aimed at whoever became a moderator first are canceled.",
+  "A removal is decided last if its author's role hangs on the standoff.",
+  "Under \"removals stand\", no removal is ever canceled, even if its author had been removed or never joined. Only invitations and promotions are canceled.",
 ]
 
 pub fn show_help() {

@@ -44,6 +44,7 @@ pub fn of_refusal(refusal: Refusal) -> Text {
 pub fn of_refusal_for_all(refusal: Refusal) -> Text {
   match refusal {
     :already_in_group(on, _) => "On {on.title}'s phone, everyone is already in the group."
+    :already_a_moderator(on, _) => "On {on.title}'s phone, everyone is already a moderator."
     :not_in_group(on, whom) if whom != on => "On {on.title}'s phone, nobody else is in the group."
     else => of_refusal(refusal)
   }

@@ -82,7 +82,7 @@ fn compare(edit state: App, key: Key, file: Path) -> Bool {
 fn edit_script(edit state: App, key: Key) -> Bool {
   match key {
     :char('i') => state.ask(:invite)
-    :char('m') => state.ask(:invite_as_moderator)
+    :char('m') => state.ask(:make_moderator)
     :char('r') => state.ask(:remove)
     :char('e') => state.ask(:exchange)
     :char('p') => state.ask(:pass(state.selected))
@@ -130,7 +130,7 @@ fn answer(edit state: App, question: Question, key: Key) {
   digit = digit_of(key) else return
   other = state.scene.world.people().get(digit - 1) else return
   state.prompt = none
-  state.add_step(question.step(state.phone, other))
+  state.add_step(state.step_for(question, other))
 }
 
 fn open_example(edit state: App, key: Key) {

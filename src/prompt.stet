@@ -1,9 +1,10 @@
 // The questions that the interface can be waiting for an answer to.
 import ./change { Id, Person }
+import ./group { Group }
 import ./step { Step }
 
 // A step that still needs a second person.
-pub type Question = invite | invite_as_moderator | remove | exchange | pass(Id)
+pub type Question = invite | make_moderator | remove | exchange | pass(Id)
 
 // The ways of leaving a script behind.
 pub type WayOut = quit | open
@@ -17,10 +18,12 @@ pub type Prompt =
   | replace_file(name: Text)
   | unsaved(WayOut)
 
-pub fn Question.step(self, by: Person, other: Person) -> Step {
+// `seen` is the group on the phone that takes the step.
+pub fn Question.step(self, by: Person, other: Person, seen: Group) -> Step {
   match self {
     :invite => :invite(by, other, :member)
-    :invite_as_moderator => :invite(by, other, :moderator)
+    :make_moderator if seen.role_of(other) is none => :invite(by, other, :moderator)
+    :make_moderator => :promote(by, other)
     :remove => :remove(by, other)
     :exchange => :exchange(by, other)
     :pass(id) => :pass(by, id, other)
@@ -30,7 +33,7 @@ pub fn Question.step(self, by: Person, other: Person) -> Step {
 pub fn Question.wording(self, by: Person) -> Text {
   match self {
     :invite => "{by.title} invites whom?"
-    :invite_as_moderator => "{by.title} invites whom as moderator?"
+    :make_moderator => "{by.title} promotes whom, or invites whom as moderator?"
     :remove => "{by.title} removes whom?"
     :exchange => "{by.title} exchanges histories with whom?"
     :pass(id) => "{by.title} passes only #{id} to whom?"

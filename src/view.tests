@@ -182,6 +182,32 @@ test "every kind of step can be scripted with single keys" {
   ]
 }
 
+test "m promotes a member, which is shown and saved, and still invites anyone else" {
+  setup = "Ann invites Ben as moderator\nAnn invites Cy\nAnn invites Dee\nEveryone exchanges"
+  Fs.files["story.txt"] = copy "phones 5\nrule {each(Rule.all).title}\n{setup}".bytes
+  var state = storage.load("story.txt"), session = ui.Session.new((each(100, 160), 30))
+  expect type_keys(edit session, edit state, "{end}1m")
+    .contains("Ann promotes whom, or invites whom as moderator?\n 3 Cy  4 Dee  5 Eve  Esc cancel")
+
+  screen = type_keys(edit session, edit state, "3")
+  expect screen.contains("▶ 5 Ann promotes Cy")
+    and explained(screen).trim() == "Ann promotes Cy. It stands."
+  expect pane(screen, 1)[0] == "Ann* Ben* Cy* Dee" and pane(screen, 1).last() == "✓ 5 Ann ^Cy"
+  for number in 2..=5 { expect pane(screen, number)[0] == "Ann* Ben* Cy Dee" }
+
+  _ = type_keys(edit session, edit state, "w")
+  expect Fs.files["story.txt"].utf8_lossy().lines().has("5. Ann promotes Cy")
+  state = storage.load("story.txt")
+  expect type_keys(edit session, edit state, end) == screen
+  expect type_keys(edit session, edit state, "1m5").contains("▶ 6 Ann invites Eve as moderator")
+}
+
+test "m goes by what the picked phone knows at the step being shown" {
+  expect scripted(["m2a1i3", "2m3"]).0.ends_with("Ann invites Cy; Ben invites Cy as moderator")
+  expect scripted(["m2i3a1r3", "2m3"]).0.ends_with("Ann removes Cy; Ben promotes Cy")
+  expect scripted(["i2r2b", "m2"]).0 == "Ann invites Ben; Ann promotes Ben; Ann removes Ben"
+}
+
 test "a question offers only the people who make sense, and Esc cancels it" {
   expect scripted(["i2i"]).1.contains("Ann invites whom?\n 3 Cy  4 Dee  Esc cancel")
   expect scripted(["i", "9x", escape, "3"]).0 == ""
@@ -191,7 +217,11 @@ test "a question offers only the people who make sense, and Esc cancels it" {
 test "a step that can't be taken gives a notice, until the next key" {
   (typed, notice) = each(
     ("r", "On Ann's phone, nobody else is in the group."),
-    ("i2i3i4m", "On Ann's phone, everyone is already in the group."),
+    ("i2i3i4i", "On Ann's phone, everyone is already in the group."),
+    ("m2m3i4m4m", "On Ann's phone, everyone is already a moderator."),
+    ("m2m2", "On Ann's phone, Ben is already a moderator."),
+    ("m1", "On Ann's phone, Ann is already a moderator."),
+    ("i2i3a2m", "On Ben's phone, Ben isn't a moderator."),
     ("i2i2", "On Ann's phone, Ben is already in the group."),
     ("i2a2i", "On Ben's phone, Ben isn't a moderator."),
     ("2s", "On Ben's phone, Ben isn't in the group."),
@@ -212,7 +242,7 @@ test "x deletes the current step, and u brings it back" {
 
 test "no run of keys breaks the screen, or makes a script that can't be read back" (seed: u64) {
   keys = [up, down, left, right, home, end, escape]
-    + "   bb112233445imrreeplasxtccu+o?wy\r".char_list().map(char => "{char}")
+    + "   bb112233445immrreeplasxtccu+o?wy\r".char_list().map(char => "{char}")
   var rng = random.new(seed)
   var state = App.new(examples.all[rng.below(6)])
   var session = ui.Session.new((80, 24))
@@ -252,6 +282,11 @@ test "the help covers the comparison and the third rule, and opens over the comp
   expect screen_after(1, "c?{end}").contains("Pushed through")
   expect screen_after(1, "c?{end}").contains("no removal is ever canceled")
   expect screen_after(1, "c? t{escape}") == screen_after(1, "c")
+}
+
+test "the help covers promotions" {
+  expect screen_after(1, "?").contains("Promote a member")
+  expect screen_after(1, "?").contains("+ ^ - *  Invites, promotes, removes")
 }
 
 test "the help scrolls to its end, and no key reaches the script while it's open" {
