@@ -51,6 +51,17 @@ fn long_script() -> Text {
   "phones 9\nrule senior stays\n{round.repeat(40)}"
 }
 
+// 1,050 steps, in which Ann promotes all eight of the others, and wins 30 standoffs against them.
+fn long_script_of_promotions() -> Text {
+  others = ["Ben", "Cy", "Dee", "Eve", "Fay", "Gus", "Hal", "Ida"]
+  var round = ""
+  for name in others { round.add("Ann invites {name}\nAnn promotes {name}\n") }
+  round.add("Everyone exchanges\n")
+  for name in others { round.add("Ann removes {name}\n{name} removes Ann\n") }
+  round.add("Ben says \"hi\"\nEveryone exchanges\n")
+  "phones 9\nrule senior stays\n{round.repeat(30)}"
+}
+
 fn main() {
   converse([("Open a script", "1"), ("Step 0 of 10", " "), ("1 Ann +Ben*", "q")])
 
@@ -66,4 +77,12 @@ fn main() {
   if not io.read_text("group-script.txt").ends_with("\n1081. Ann invites Ben\n") {
     panic("the new step wasn't saved")
   }
+
+  io.save("group-script.txt", long_script_of_promotions())
+  converse([
+    ("Step 0 of 1050", "\x1b[Fc"),
+    ("Still in: Ann (#19,", "c1i2m2"),
+    ("1052 Ann ^Ben", "w"),
+    ("Saved to group-script.txt", "q"),
+  ])
 }
