@@ -42,7 +42,7 @@ pub data Member { person: Person, role: Role }
 // that person.
 fn still_counts(rulings: [Ruling], entry: Ruling, person: Person) -> Bool {
   entry.stands() and rulings.all(exit => {
-    not (exit.stands() and exit.change.takes_out(person)) or entry.change.knew_of(exit.change)
+    entry.change.knew_of(exit.change) or not (exit.stands() and exit.change.takes_out(person))
   })
 }
 
