@@ -1,5 +1,5 @@
 // The group as one phone sees it.
-import ./change { Id, Person, Role }
+import ./change { Change, Id, Person, Role }
 import ./membership { Member, Ruling }
 import ./phone { Phone }
 import ./resolution
@@ -43,6 +43,20 @@ pub fn Group.on(phone: Phone, rule: Rule) -> Group {
     (member.role == :moderator) == membership.is_moderator(result.rulings, member.person)
   }
 
+  // A promotion that stands makes a moderator, until a removal or a departure that knew of it.
+  claim every promotion in result.rulings {
+    if promotion.stands() and promotion.change.action is :promote(whom) {
+      result.role_of(whom) == :moderator or has_gone_since(result.rulings, whom, promotion.change)
+    }
+  }
+
+  // A promotion gives no say to someone who never joined.
+  claim every promotion in result.rulings {
+    if promotion.stands() and promotion.change.action is :promote(whom) {
+      any entry in result.rulings { entry.stands() and entry.change.admits(whom) }
+    }
+  }
+
   // Under "removals stand" every removal stands by that rule, and otherwise nothing does.
   claim every ruling in result.rulings {
     (ruling.verdict is :stands_by_rule)
@@ -84,7 +98,31 @@ pub fn Group.on(phone: Phone, rule: Rule) -> Group {
   claim result.rulings.map(ruling => ruling.change) == phone.applied()
 
   rulings = resolution.resolve(phone.applied(), rule)
+  prove every promotion in rulings {
+    if promotion.stands() and promotion.change.action is :promote(whom) {
+      membership.is_moderator(rulings, whom) or has_gone_since(rulings, whom, promotion.change)
+    }
+  } by {
+    promotion_lasts(rulings, promotion)
+  }
+
   Group { members: membership.members(rulings), rulings }
+}
+
+spec fn has_gone_since(rulings: [Ruling], person: Person, change: Change) -> Bool {
+  any exit in rulings {
+    exit.stands() and exit.change.takes_out(person) and exit.change.knew_of(change)
+  }
+}
+
+// Any earlier exit was known both to the promotion and to the invitation that it rests on.
+proof fn promotion_lasts(rulings: [Ruling], promotion: Ruling) {
+  require rulings.has(promotion) and rules.obeys_rules(rulings, promotion)
+  require every other in rulings { other == promotion or other.change.id != promotion.change.id }
+
+  claim if promotion.stands() and promotion.change.action is :promote(whom) {
+    membership.is_moderator(rulings, whom) or has_gone_since(rulings, whom, promotion.change)
+  }
 }
 
 // Returns none for someone who isn't in the group.
