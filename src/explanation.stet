@@ -78,6 +78,8 @@ pub fn of_status(scene: Scene, person: Person, change: Change) -> Text {
     :ruled(:stands | :stands_by_rule) => "It stands."
     :ruled(:stands_in_standoff) =>
       "It stands. It's in a standoff, where each side's removal counts."
+    :ruled(:prevails)
+      if scene.group_on(person).rulings.any(ruling => ruling.change.action is :promote(_)) => "It stands. It's in a standoff with someone whose own invitation or promotion was in dispute."
     :ruled(:prevails) =>
       "It stands. It's in a standoff with someone whose own invitation was in dispute."
     :ruled(:canceled(reason)) => "Canceled: {of_reason(scene, change, reason)}"

@@ -164,6 +164,15 @@ test "a member can't use a promotion to undo the removal that it crossed, or to 
   expect scene.marks() == "✓ ✗ ✗" and scene.members() == "Ann* Ben* Dee"
 }
 
+test "a removed moderator can't undo that by promoting an ally" {
+  scene = scene_after(
+    "Ann removes Ben; Ben promotes Cy; Ben exchanges with Cy; Cy removes Ann; Everyone exchanges",
+    each(Rule.both_go, Rule.senior_stays),
+  )
+  expect scene.marks() == "✓ ✗ ✗" and scene.members() == "Ann* Cy Dee"
+  expect scene.explained(5).ends_with("someone whose own invitation or promotion was in dispute.")
+}
+
 // Cy, a moderator in good standing, promotes Eve, whom Ben invited after his removal.
 const guest = "5. Ann promotes Cy; Ann removes Ben; Ann passes #5 to Cy; Ben invites Eve; Ben exchanges with Cy; Cy promotes Eve"
 
