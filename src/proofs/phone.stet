@@ -67,7 +67,7 @@ proof fn clock_is_exact(
 
   claim (other.id <= latest[Int(other.author)]) == applied.has(other)
 
-  prove applied.has(founding)
+  // Whatever an applied change knew of has been applied too.
   prove every named in applied {
     if named.knew_of(other) { applied.has(other) }
   } by {
