@@ -31,8 +31,9 @@
 ## Other rules that a user would notice
 - The rule is "both go" unless the script names another. After "removals stand", `t` goes round again.
 - Unless removals stand, a removal is canceled if its author turns out to have been removed too, never
-  to have joined, or to be outranked, and its target is then still in the group. That can come to light
-  as an invitation arrives, if the author's removal was waiting for it.
+  to have joined, or to be outranked, and its target is then still in the group. So is one made
+  with a canceled promotion. That can come to light as an invitation arrives, if the author's
+  removal was waiting for it.
 - A change that's canceled for several reasons shows one, which can switch as other changes arrive.
 - There are 2 to 9 phones, so that one digit picks each. All know from the start that Ann founded the
   group, and learn anything else only by an exchange or a pass, even their own invitation.

@@ -1,11 +1,11 @@
 # Who's Still in the Group
 
-A full-screen terminal program that steps through invitations, removals and departures in a group
-chat with no server. You script what each simulated phone does offline, and when the phones exchange
-histories. Each phone's pane shows its members and what it has seen, in the order of arrival.
+A full-screen terminal program that steps through invitations, promotions, removals and departures in
+a group chat with no server. You script what each simulated phone does offline, and when the phones
+exchange histories. Each phone's pane shows its members and what it has seen, in the order of arrival.
 
     ╭ 3 Cy ────────────╮    *     moderator
-    │Cy* Dee           │    + -   invites, removes
+    │Cy* Dee           │    + ^ - invites, promotes, removes
     │has every change  │    ✓ ✗   stands, or was canceled by the rules
     │✓  3 Ann +Dee     │    ∥5    made unaware of #5, and #5 of it
     │✓  6 Ben -Ann ∥5  │    …     waiting for changes that it builds on
@@ -25,7 +25,8 @@ It's laid out for a UTF-8 terminal of 80 by 24 or more.
 |-|-|
 | Space, `b`, Home, End | Step forward, step back, or jump to either end of the script |
 | ← → or `1`-`9`, ↑ ↓ | Pick a phone, and a change on it to explain. PgUp and PgDn scroll the explanation |
-| `i` `m` `r`, then a digit | That phone invites, invites as moderator, or removes someone |
+| `i` `r`, then a digit | That phone invites or removes someone |
+| `m`, then a digit | That phone promotes a plain member, or invites someone who isn't in the group as moderator |
 | `l`, `s` | That phone leaves, or sends a message |
 | `e` then a digit, `a` | Exchange histories with one phone, or among all |
 | `p`, then a digit | Pass on only the picked change, so that it can arrive out of order |
@@ -37,20 +38,25 @@ It's laid out for a UTF-8 terminal of 80 by 24 or more.
 A new step goes in after the one being shown, so you can go back and ask "what if they'd met here?"
 
 ## The resolution rules
-Two changes *cross* if each was made unaware of the other. Only moderators invite and remove.
+Two changes *cross* if each was made unaware of the other. Only moderators invite, promote and remove.
+A promotion makes a plain member a moderator, until they next leave or are removed.
 
-1. A removal cancels the invitations and removals by its target that the remover hadn't seen.
-2. An invitation is canceled if it crosses that person's removal or departure.
-3. Canceling an invitation cancels what was done with it, unless another invitation allows that too.
-   A canceled removal cancels nothing, and a departure is never canceled.
+1. A removal cancels the invitations, promotions and removals by its target that the remover hadn't
+   seen.
+2. An invitation or a promotion is canceled if it crosses that person's removal or departure.
+3. Canceling an invitation or a promotion cancels what was done with it, unless another allows that
+   too. A promotion also rests on an invitation of the person promoted: one that its author knew of,
+   that stands, and that no removal or departure had ended. A canceled removal cancels nothing, and a
+   departure is never canceled.
 4. Removals that would cancel each other are in a *standoff*. Under **both go** they all stand. Under
-   **senior stays**, those aimed at the moderator who joined first are canceled.
-5. Someone's invitation is *in dispute* if it hangs on the standoff. The other moderators' removals
-   are settled first, by rules 1 to 4, until that invitation is decided. If every author's invitation
-   is in dispute, all the removals stand.
+   **senior stays**, those aimed at whoever became a moderator first are canceled. For someone who
+   was promoted, that dates from the promotion.
+5. The invitation or promotion that made someone a moderator is *in dispute* if it hangs on the
+   standoff. The other moderators' removals are settled first, by rules 1 to 4, until it's decided. If
+   every author's is in dispute, all the removals stand.
 6. Under **removals stand**, no removal is ever canceled, even if its author had been removed or never
-   joined, so there are no standoffs. Invitations are still canceled by rules 1 to 3. The explanation
-   says when a removal stands although those rules would cancel it.
+   joined, so there are no standoffs. Invitations and promotions are still canceled by rules 1 to 3.
+   The explanation says when a removal stands although those rules would cancel it.
 
 "Both go" and "senior stays" have a limit: someone who never joins can still tip a standoff. Say Ann
 makes Cy a moderator and removes Ben, and she and Cy remove each other. Ben, who has seen none of that,
@@ -84,7 +90,7 @@ A column gives the group once all have caught up, and then whichever of these fi
 - **Pushed through**: each removal that stands although rules 1 to 3 would cancel it, given the other
   changes that stand.
 - **Never joined**: each person who was invited but has no invitation that stands, with the numbers of
-  any messages addressed to them.
+  any messages addressed to them. A promotion doesn't count as an invitation, here or for "Still in".
 
 Below is a row for each step so far whose mark isn't the same under all three rules. A mark is ✓ or ✗
 once all have caught up, ⊘ for a refused step, ! for a stray message, or else blank.
@@ -110,6 +116,7 @@ and Ida. Numbers are optional, except on a step that a later one passes on. The 
     3. Ann passes #2 to Cy
        # A comment below a step is shown with it.
     Everyone exchanges
+    Ann promotes Cy
     Ben removes Cy
     Ann says "Hello"
     Ann exchanges with Ben
@@ -126,24 +133,30 @@ always reaches it, without a panic or an endless loop, is only tested.
   there. What an exchange or a pass delivers is only tested.
 - **Which changes stand.** Unless a standoff or rule 6 decides it, a change stands exactly when rules
   1 to 3 say so, given the others that stand. A departure always stands. So does any change, if no
-  removal or departure conflicts with it or with a chain of invitations that made its author a
-  moderator. The reason that's shown for canceling a change is only tested.
+  removal or departure conflicts with it or with a chain of invitations and promotions that made its
+  author a moderator, or for a promotion, with one that brought in the person promoted. The reason
+  that's shown for canceling a change is only tested.
 - **Removals stand.** Rule 6 upholds every removal when it's chosen, and nothing else. Someone whose
   removal a phone has applied is then a member there only if it has applied an invitation that knew of
   that removal.
 - **Standoffs.** A standoff decides only removals, and only those that rules 1 to 3 can't decide.
   It never cancels a removal that those rules would uphold in the end, except by seniority under
-  "senior stays". Given the removals to settle, the winners, the seniority and the invitations in
-  dispute are worked out as rules 4 and 5 say. A standoff gives no verdict to the removals of someone
-  whose invitation is in dispute, while it holds a removal by a moderator whose invitation isn't.
+  "senior stays". Given the removals to settle, the winners, the seniority and the invitations and
+  promotions in dispute are worked out as rules 4 and 5 say. A standoff gives no verdict to the
+  removals of someone whose role is in dispute, while it holds a removal by a moderator whose isn't.
   Finding which removals form a standoff, choosing which of the undisputed ones go first, and recording
   each one's own verdict are only tested.
 - **Members.** Someone is a member exactly if they have an invitation that stands, and that knew of
-  each of their removals and departures that stands. They're a moderator exactly if such an
-  invitation made them one. The founding counts as Ann's invitation. So an invitation made unaware of
-  a departure, or of a removal that stands, never brings that person back. A removal that's made with
-  such an invitation can still take out the remover, or tip a standoff against them (see above).
-- **Who may act.** A phone invites, removes, leaves or sends exactly when the group on it allows that.
+  each of their removals and departures that stands. A member is a moderator exactly if such an
+  invitation, or such a promotion, made them one. The founding counts as Ann's invitation. So an
+  invitation made unaware of a departure, or of a removal that stands, never brings that person back,
+  and no promotion does. A removal that's made with such an invitation can still take out the remover,
+  or tip a standoff against them (see above).
+- **Promotions.** One that stands makes that person a moderator on the phone, unless a removal or a
+  departure of theirs stands there that knew of it. None stands for someone who never joined.
+- **Who may act.** A phone invites, promotes, removes, leaves or sends exactly when the group on it
+  allows that. It promotes exactly when it shows its owner as a moderator and the other person as a
+  plain member. Which step `m` takes, and the reason given for a refusal, are only tested.
 - **Messages.** One is addressed to exactly the other members on the sender's phone. It's marked as
   stray exactly when a recipient's removal or departure had been made on some phone, and hadn't taken
   effect on the sender's.
@@ -156,14 +169,15 @@ always reaches it, without a panic or an endless loop, is only tested.
   nothing else while it's open, and what's drawn are only tested.
 
 ## What's only tested
-Random stories, half of them full of standoffs, are compared with a plain model of all six rules.
-That covers each change's fate on each phone, the members, marks and crossings that the panes draw,
-and the comparison's findings. The stories also check that:
+Random stories, some full of standoffs and some of promotions, are compared with a plain model of all
+six rules. That covers each change's fate on each phone, the members, marks and crossings that the
+panes draw, and the comparison's findings. The stories also check that:
 
-- In any order of arrival, an invitation that takes effect alters no other change's fate. But its
-  arrival can release a removal or a departure that was waiting for it, and that one can. Say Ann has
-  removed Dee, and holds Cy's removal of Ann, which waits for Cy's invitation. When that arrives, Ann
-  is out. Unless removals stand, her removal of Dee is canceled, and Dee is back.
+- In any order of arrival, an invitation or a promotion that takes effect alters no other change's
+  fate. But its arrival can release a removal or a departure that was waiting for it, and that one
+  can. Say Ann has removed Dee, and holds Cy's removal of Ann, which waits for Cy's invitation. When
+  that arrives, Ann is out. Unless removals stand, her removal of Dee is canceled, and Dee is back.
+- 180 stories with no promotions play exactly as they did before there were any.
 - It doesn't matter which of two crossed changes came first.
 - Each column of the comparison, with its marks, agrees with the script played afresh under its rule.
 
@@ -174,4 +188,5 @@ Playing a script takes time that grows with the cube of its length, or with the 
 all one standoff. With many small standoffs, 1,000 steps take about a second, and 2,700 take 15. With
 one large one, 500 steps take under a second, and 1,250 take 20. An edit plays the later steps again,
 and an undo plays them all. Opening the comparison plays them all under each rule, and stepping in it
-plays nothing again. On the scripts of 300 steps that were timed, no key took more than 50 ms.
+plays nothing again. On the scripts of 300 steps that were timed, opening the comparison took
+up to 100 ms, and no other key more than 50.
