@@ -42,7 +42,7 @@ Two changes *cross* if each was made unaware of the other. Only moderators invit
 A promotion makes a plain member a moderator, until they next leave or are removed.
 
 1. A removal cancels the invitations, promotions and removals by its target that the remover hadn't
-   seen.
+   seen. It doesn't cancel what they do once they're back, by an invitation that knew of it.
 2. An invitation or a promotion is canceled if it crosses that person's removal or departure.
 3. Canceling an invitation or a promotion cancels what was done with it, unless another allows that
    too. A promotion also rests on an invitation of the person promoted: one that its author knew of,
@@ -50,7 +50,8 @@ A promotion makes a plain member a moderator, until they next leave or are remov
    departure is never canceled.
 4. Removals that would cancel each other are in a *standoff*. Under **both go** they all stand. Under
    **senior stays**, those aimed at whoever became a moderator first are canceled. For someone who
-   was promoted, that dates from the promotion.
+   was promoted, that dates from the promotion. Phones share no clock, so "first" means that the
+   invitation or promotion built on the fewest changes. A tie goes by name.
 5. The invitation or promotion that made someone a moderator is *in dispute* if it hangs on the
    standoff. The other moderators' removals are settled first, by rules 1 to 4, until it's decided. If
    every author's is in dispute, all the removals stand.
@@ -123,8 +124,15 @@ and Ida. Numbers are optional, except on a step that a later one passes on. The 
     Cy leaves
 
 ## What's proved
-The proofs cover every script, but only say what the answer is if there is one. That the program
-always reaches it, without a panic or an endless loop, is only tested.
+The proofs are about what the phones work out, after any steps and under any rule. These are only
+tested:
+
+- that a script's steps are played in order, under the rule that it names;
+- that "once all have caught up" takes in every change, on the main screen and in the comparison;
+- what's drawn, including the reason that's given for canceling a change or refusing a step;
+- that the program always reaches an answer, without a panic or an endless loop.
+
+Apart from those, the following is proved.
 
 - **Order of arrival.** Under each of the three rules, two phones that hold the same changes work out
   the same members and cancel the same changes.
@@ -133,19 +141,16 @@ always reaches it, without a panic or an endless loop, is only tested.
   there. What an exchange or a pass delivers is only tested.
 - **Which changes stand.** Unless a standoff or rule 6 decides it, a change stands exactly when rules
   1 to 3 say so, given the others that stand. A departure always stands. So does any change, if no
-  removal or departure conflicts with it or with a chain of invitations and promotions that made its
-  author a moderator, or for a promotion, with one that brought in the person promoted. The reason
-  that's shown for canceling a change is only tested.
+  removal or departure conflicts with it or with the invitations and promotions that it rests on.
 - **Removals stand.** Rule 6 upholds every removal when it's chosen, and nothing else. Someone whose
   removal a phone has applied is then a member there only if it has applied an invitation that knew of
   that removal.
-- **Standoffs.** A standoff decides only removals, and only those that rules 1 to 3 can't decide.
-  It never cancels a removal that those rules would uphold in the end, except by seniority under
-  "senior stays". Given the removals to settle, the winners, the seniority and the invitations and
-  promotions in dispute are worked out as rules 4 and 5 say. A standoff gives no verdict to the
-  removals of someone whose role is in dispute, while it holds a removal by a moderator whose isn't.
-  Finding which removals form a standoff, choosing which of the undisputed ones go first, and recording
-  each one's own verdict are only tested.
+- **Standoffs.** A standoff decides only removals, and only those that rules 1 to 3 can't decide. It
+  never cancels a removal that those rules would uphold in the end, except by seniority under "senior
+  stays". Removals by someone whose role is in dispute wait for those by the other moderators.
+  **Who wins a standoff is only partly proved.** Seniority, whose role is in dispute, and the verdicts
+  on a given set of removals are each worked out as rules 4 and 5 say. Finding those sets, settling
+  them in the right order under the chosen rule, and recording the verdicts are only tested.
 - **Members.** Someone is a member exactly if they have an invitation that stands, and that knew of
   each of their removals and departures that stands. A member is a moderator exactly if such an
   invitation, or such a promotion, made them one. The founding counts as Ann's invitation. So an
@@ -156,17 +161,17 @@ always reaches it, without a panic or an endless loop, is only tested.
   departure of theirs stands there that knew of it. None stands for someone who never joined.
 - **Who may act.** A phone invites, promotes, removes, leaves or sends exactly when the group on it
   allows that. It promotes exactly when it shows its owner as a moderator and the other person as a
-  plain member. Which step `m` takes, and the reason given for a refusal, are only tested.
+  plain member. Whether `m` invites or promotes is only tested.
 - **Messages.** One is addressed to exactly the other members on the sender's phone. It's marked as
   stray exactly when a recipient's removal or departure had been made on some phone, and hadn't taken
   effect on the sender's.
 - **Stepping back.** Rewinding the simulation gives each phone the changes that it had then. That the
   screen is the same again is only tested.
-- **The comparison.** Each column has the members that playing the script under its rule gives at that
-  step, once all have caught up. Given a group and the messages, the four findings name exactly what's
-  described above. Given the marks, a step has a row exactly if they differ. The comparison's keys
-  leave the script alone, except that `t` switches its rule. The marks themselves, that keys reach
-  nothing else while it's open, and what's drawn are only tested.
+- **The comparison.** Each column has the same members as the line "Once all have caught up" has at
+  that step, when that rule is chosen. Given a group and the messages, the four findings name exactly
+  what's described above. A step has a row exactly if its marks differ, but the marks themselves are
+  only tested. The comparison's keys leave the script alone, except that `t` switches its rule. That
+  the editing keys are off while it's open is only tested.
 
 ## What's only tested
 Random stories, some full of standoffs and some of promotions, are compared with a plain model of all
