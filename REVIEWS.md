@@ -71,3 +71,47 @@ NOTES.md gives both of these, so they aren't counted as bugs.
   `Dee removes Cy` and `Everyone exchanges`. Cy stays. Put `Ben invites Eve` before them, and Dee stays
   instead, though Cy was promoted at an earlier step. Phones share no clock, so seniority counts the
   changes that a promotion built on. The help says only "whoever became a moderator first".
+
+## 2027-01-08, a second look at the same code
+**I found no new bug.** The code hasn't changed, so the three above are still open.
+
+I drove the built program in a terminal, and checked its screen against a throwaway model in Python.
+That follows model.tests in settling standoffs, so it's no second opinion on those rules.
+
+- **Editing in mid-script.** After each of 6,000 random inserts, passes, deletions, undos, moves,
+  switches of rule and added phones, the saved file and every pane's members and marks were right.
+- **The comparison.** On 300 stories, at three steps each, every column, finding and row was right.
+  I also scrolled long columns at 80 by 24, and opened the help over them.
+- **The terminal.** Typing ahead into a message, Tab while writing one, Ctrl-Z and `fg`, other
+  terminals' codes for Home and End, no terminal, and escape codes in a script did no harm.
+- **Files.** I tried a folder, a missing folder, a pipe, a dangling link, a hard link, and text that
+  isn't UTF-8. A file whose lines end in a bare carriage return is read as one line.
+- **Speed.** In the slowest script I found, two camps keep removing and inviting each other back
+  before they meet. At 300 steps, `t` took 0.25 s, opening the comparison 0.4 s, and a step in it
+  0.05 s. At 500 steps, those took 1.6, 2.7 and 0.16 s. That's slower than README.md's figures.
+- **Harm that the rules allow.** I searched 28,000 stories in the model, and played the cases below
+  in the program.
+
+### For the owner to decide
+These follow README.md and NOTES.md, so they aren't counted as bugs.
+
+- **Two people who never join can empty the group, under all three rules.** Play
+  `Ann invites Ben as moderator`, `Everyone exchanges`, `Ann invites Cy as moderator`,
+  `Ben invites Dee as moderator`, `Ann exchanges with Cy`, `Ben exchanges with Dee`, `Cy removes Ben`,
+  `Dee removes Ann` and `Everyone exchanges`. Every column shows "nobody" and "Never joined: Cy, Dee".
+  That's the last sentence of rule 5, which the help leaves out. README.md names such a cost only for
+  "removals stand", and says of the other two that such a person can "tip a standoff".
+- **Under "senior stays", having a disputed invitation can beat seniority.** Play
+  `Ann invites Ben as moderator`, `Everyone exchanges`, `Ann invites Cy as moderator`, `Ben invites Cy`,
+  `Ann exchanges with Cy`, `Ben removes Cy`, `Cy removes Ann`, `Ann removes Ben` and
+  `Everyone exchanges`. Only Cy is left. Put `Ann exchanges with Ben` in place of `Ben invites Cy`, so
+  that Cy's invitation isn't in dispute, and the same three removals leave `Ann* Cy*`.
+- **A message can reach someone who was removed earlier, with no highlight.** Ann, Ben and Cy are
+  moderators and Dee is a member, on every phone. Under "both go", play `Ben removes Dee`,
+  `Ann removes Ben`, `Cy removes Ann`, `Ann exchanges with Ben`, `Ann says "secret"` and
+  `Everyone exchanges`. Dee's removal stands, and her pane, titled "Dee (not in)", shows the text.
+  Ann had that removal, but as canceled, so the message isn't stray, and the comparison doesn't
+  mention it either.
+- **`x` deletes comments without saying so, even the heading of the next step.** Write
+  `# Part two` on the line above step 5, go to step 4, and press `x` and `w`. The comment is gone from
+  the file, since it belongs to the step above it. `u` brings it back until the program is closed.
