@@ -1,13 +1,7 @@
 # Notes
 
 ## Open questions about the spec
-- **What if the person promoted turns out not to have been a member?** The ticket cancels a promotion
-  only for its author's sake, but rules 3, 4 and 7 below don't let one bring anybody in. So it's also
-  canceled, with what was done with it, if it crosses that person's removal or departure, or if no
-  invitation of theirs that its author knew of holds. An invitation that its author hadn't seen keeps
-  them in as a plain member. It can't save the promotion, since its arrival mustn't alter a fate.
-- **Should a wide pane spell a promotion out,** as it does "Ann removes Ben"? The ticket gives only
-  `Ann ^Cy`, so that's shown at any width.
+None.
 
 ## Rules that must always hold
 1. Under all three rules, phones that hold the same changes show the same members, whatever order
@@ -48,6 +42,10 @@
 - A promotion makes a moderator until they next leave or are removed. If its author turns out to have
   been removed or never to have joined, it's canceled under all three rules, with what was done with
   it, and the person is a plain member again.
+- A promotion brings nobody in. It's canceled, with what was done with it, if it crosses that person's
+  removal or departure, or if no invitation of theirs that its author knew of holds. An invitation
+  that its author hadn't seen keeps them in as a plain member, but can't save the promotion.
+- A pane shows a promotion as `Ann ^Cy`, at any width.
 - A refused step isn't added. One that becomes refused, after an edit or a switch of rule, stays in
   the script, is marked ⊘ and does nothing.
 - Stepping to a step that did nothing picks the phone that took it, or Ann's if they all did.
