@@ -1,4 +1,6 @@
+import ./phone_pane
 import ./script_file
+import ./standoff { Rule }
 
 const setup = """
   phones 5
@@ -8,9 +10,17 @@ const setup = """
 
   """
 
-fn scene_after(steps: Str, rule: Str = "both go") -> Scene {
-  script = script_file.read("rule {rule}\n{setup}{steps.replace("; ", "\n")}")
+fn scene_of(lines: Str) -> Scene {
+  script = script_file.read(lines.replace("; ", "\n"))
   Scene.new(script.played(), script.rule)
+}
+
+fn scene_after(steps: Str, rule: Str = "both go") -> Scene {
+  scene_of("rule {rule}; {setup}{steps}")
+}
+
+fn members_on(scene: Scene, person: Person) -> Text {
+  phone_pane.member_list(scene.group_on(person).members)[0].text
 }
 
 fn change(scene: Scene, id: Id) -> Change {
@@ -38,6 +48,23 @@ test "a canceled change names what canceled it" {
     == "Canceled: #5, which made Dee a moderator, was canceled."
   expect status_on_ann("{with_ally}; Dee removes Ann", 4)
     == "It stands. It's in a standoff with someone whose own invitation was in dispute."
+}
+
+test "a canceled invitation isn't blamed if another made the author a moderator" {
+  scene = scene_of(
+    "phones 5; rule {each(Rule.all).title}; Ann invites Ben as moderator; Ann invites Dee; Everyone exchanges; Ann removes Ben; Ann invites Cy as moderator; Ben invites Cy as moderator; Everyone exchanges; Ann removes Cy; Cy invites Eve; Everyone exchanges"
+  )
+  for person in scene.world.people() {
+    expect members_on(scene, person) == "Ann* Dee"
+    expect of_status(scene, person, change(scene, 9))
+      == "Canceled: Ann removed Cy in #8, without having seen this."
+  }
+}
+
+test "a removal isn't blamed for what its target did after being invited back" {
+  back = "Ann invites Dee as moderator; Ann removes Dee; Everyone exchanges; Ann removes Ben; Ben invites Dee as moderator"
+  expect status_on_ann("{back}; Ben exchanges with Dee; Dee invites Eve", 10, each(Rule.all).title)
+    == "Canceled: #8, which made Dee a moderator, was canceled."
 }
 
 test "a removal that stands by the rule for standoffs says so" {

@@ -102,6 +102,23 @@ test "a removed moderator's promotion is canceled, with what was done with it" {
     == [still_in, still_in, Findings { ..no_findings, pushed_through: [8] }]
 }
 
+test "a canceled promotion isn't blamed if another made the author a moderator" {
+  (rule, phone) = (each(Rule.all), Person.all[each(0..5)])
+  scene = scene_after(
+    "Ann removes Ben; Ann promotes Cy; Ben promotes Cy; Everyone exchanges; Ann removes Cy; Cy removes Dee; Everyone exchanges",
+    rule,
+  )
+  reason = "Ann removed Cy in #9, without having seen this."
+  if rule == :removals_stand {
+    expect scene.members() == "Ann*"
+    expect scene.explained(10, phone)
+      == "Cy removes Dee. It stands only because of the rule \"removals stand\". The ordinary rules would cancel it: {reason}"
+  } else {
+    expect scene.members() == "Ann* Dee"
+    expect scene.explained(10, phone) == "Cy removes Dee. Canceled: {reason}"
+  }
+}
+
 test "a promotion by someone who never joined is canceled" {
   scene = scene_after(
     "Ann removes Ben; Ben invites Eve as moderator; Ben exchanges with Eve; Eve promotes Cy; Everyone exchanges"
