@@ -109,6 +109,20 @@ pub fn Model.is_justified(self, change: Change, entries: [Change], exits: [Chang
   not exits.any(exit => @bars(exit, change)) and not @grounds(change, entries, exits).is_empty()
 }
 
+// Whether the culprit is enough to cancel the change. An exit has to do that alone, even if every
+// invitation and promotion stood. A canceled entry has to leave the change without what that entry
+// gave it, even if nobody had been taken out since.
+pub fn Model.is_enough(self, culprit: Change, change: Change, standing: [Change]) -> Bool {
+  if culprit.action is :remove(_) | :leave { return not @is_justified(change, @changes, [culprit]) }
+
+  earlier = standing.filter(exit => @knew(culprit, exit))
+  if @appointed_author(culprit, change) {
+    @grounds(change, standing, earlier).is_empty()
+  } else {
+    @seats(change, standing, earlier).is_empty()
+  }
+}
+
 pub type Fate = stands | canceled | stands_in_standoff | prevails | outranked | stands_by_rule
 
 pub fn Fate.is_standing(self) -> Bool { self is not :canceled | :outranked }

@@ -5,7 +5,7 @@ import sha256
 import ./change { Change, Id, Person }
 import ./group { Group }
 import ./helpers { played, random_feud, random_promotions, random_steps, random_story }
-import ./membership { Ruling, Verdict }
+import ./membership { Reason, Ruling, Verdict }
 import ./model as plain { Fate, Model, is_entry_of, is_exit_of }
 import ./phone { Phone }
 import ./resolution
@@ -92,9 +92,24 @@ test "every change meets the model's fate, in a standoff too" (seed: u64, rule: 
   }
 }
 
+fn culprit(reason: Reason) -> Id? {
+  match reason {
+    :unaware_of_exit(id) | :author_removed(id) | :subject_removed(id) => id
+    :author_never_joined(id) | :subject_never_joined(id) => id
+    :outranked | :not_a_moderator | :not_a_member => none
+  }
+}
+
+// What the reason says is so, and it's enough to cancel the change.
 fn has_true_reason(ruling: Ruling, group: Group, model: Model) -> Bool {
   :canceled(reason) = ruling.verdict else return true
   change = ruling.change
+  if culprit(reason) is some(id)
+      and group.ruling(id) is some(blamed)
+      and not model.is_enough(blamed.change, change, standing(group)) {
+    return false
+  }
+
   match reason {
     :unaware_of_exit(id) => standing(group).any(exit => exit.id == id and model.bars(exit, change))
     :author_removed(id) => standing(group).any(exit => {
