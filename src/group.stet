@@ -66,6 +66,13 @@ pub fn Group.on(phone: Phone, rule: Rule) -> Group {
   // Outside a standoff, any other change stands exactly if the rules say so.
   claim every ruling in result.rulings { rules.obeys_rules(result.rulings, ruling) }
 
+  // Unless it lost by seniority, a canceled change has a reason that's enough to cancel it.
+  claim every ruling in result.rulings {
+    if ruling.verdict is :canceled(reason) and rules.is_founded_once(result.rulings) {
+      reason is :outranked or rules.is_enough(result.rulings, reason, ruling.change)
+    }
+  }
+
   // A standoff is declared only where those rules can't decide.
   claim every ruling in result.rulings {
     if rules.is_from_standoff(ruling.verdict) {

@@ -1,6 +1,6 @@
 // Rules 1 to 3 of README.md, as claims state them. The resolver mustn't use these definitions.
-import ./change { Change }
-import ./membership { Need, Ruling, Verdict }
+import ./change { Change, Id, founding }
+import ./membership { Need, Reason, Ruling, Verdict }
 
 // The entry made the change's author a moderator, and they knew it.
 pub spec fn appoints(entry: Change, change: Change) -> Bool {
@@ -46,6 +46,61 @@ spec fn is_met(rulings: [Ruling], need: Need, change: Change) -> Bool {
     entry.stands() and meets(entry.change, need, change) and every exit in rulings {
       not (exit.stands() and ousts(exit.change, entry.change, change))
     }
+  }
+}
+
+// Whether the reason is true, and enough to cancel the change.
+pub spec fn is_enough(rulings: [Ruling], reason: Reason, change: Change) -> Bool {
+  match reason {
+    :unaware_of_exit(id) => any exit in rulings {
+      exit.change.id == id and exit.stands() and bars(exit.change, change)
+    }
+    :author_removed(id) => ends_every_entry(rulings, id, :author_is_moderator, change)
+    :subject_removed(id) => ends_every_entry(rulings, id, :subject_is_member, change)
+    :author_never_joined(id) => leaves_no_entry(rulings, id, :author_is_moderator, change)
+    :subject_never_joined(id) => leaves_no_entry(rulings, id, :subject_is_member, change)
+    :not_a_moderator => not has_entry(rulings, :author_is_moderator, change)
+    :not_a_member =>
+      change.action is :promote(_) and not has_entry(rulings, :subject_is_member, change)
+    :outranked => false  // That takes rule 4.
+  }
+}
+
+spec fn has_entry(rulings: [Ruling], need: Need, change: Change) -> Bool {
+  any entry in rulings { meets(entry.change, need, change) }
+}
+
+// That exit stands, and would leave the need unmet even if no entry had been canceled.
+spec fn ends_every_entry(rulings: [Ruling], id: Id, need: Need, change: Change) -> Bool {
+  has_entry(rulings, need, change) and any exit in rulings {
+    exit.change.id == id and exit.stands() and every entry in rulings {
+      if meets(entry.change, need, change) { ousts(exit.change, entry.change, change) }
+    }
+  }
+}
+
+// That entry is canceled, and any that stands had been ended before it was made.
+spec fn leaves_no_entry(rulings: [Ruling], id: Id, need: Need, change: Change) -> Bool {
+  any lost in rulings {
+    lost.change.id == id
+      and not lost.stands()
+      and meets(lost.change, need, change)
+      and every entry in rulings {
+        if entry.stands() and meets(entry.change, need, change) {
+          any exit in rulings {
+            exit.stands()
+              and ousts(exit.change, entry.change, change)
+              and lost.change.knew_of(exit.change)
+          }
+        }
+      }
+  }
+}
+
+// No step of a script can start the group again.
+pub spec fn is_founded_once(rulings: [Ruling]) -> Bool {
+  every ruling in rulings {
+    ruling.change.action is not :found or ruling.change == founding
   }
 }
 
