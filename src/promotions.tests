@@ -221,3 +221,13 @@ test "a promotion is canceled if a removal that its author saw canceled stands a
     == "Cy promotes Dee. Canceled: Ben removed Dee in #8, so Dee was no longer a member."
   expect scene.members() == "Ann* Ben* Cy*"
 }
+
+test "that removal gets the blame, and not a canceled second invitation of the person promoted" {
+  scene = scene_after(
+    "Ann promotes Cy; Ann promotes Dee; Everyone exchanges; Ben invites Eve; Dee invites Eve; Ben removes Eve; Dee removes Ben; Ben exchanges with Cy; Dee exchanges with Cy; Cy promotes Eve; Ann removes Dee; Everyone exchanges",
+    each(Rule.both_go, Rule.senior_stays),
+  )
+  expect scene.marks() == "✓ ✓ ✓ ✗ ✓ ✗ ✗ ✓"
+  expect scene.explained(14)
+    == "Cy promotes Eve. Canceled: Ben removed Eve in #10, so Eve was no longer a member."
+}

@@ -240,8 +240,7 @@ fn Resolver.survives(
   if threats.is_empty() { :settled(:stands) } else { :open(threats) }
 }
 
-// A need is met by just one invitation or promotion that holds. If none does, the latest gives the
-// reason.
+// A need is met by just one invitation or promotion that holds.
 fn Resolver.footing(self, need: Need, change: Change) -> State {
   proved require need is :author_is_moderator or change.action is :promote(_)
   claim is_ordinary(result)
@@ -282,9 +281,27 @@ fn Resolver.footing(self, need: Need, change: Change) -> State {
     state = if state is some(by_later) { either(by_later, by_this) } else { by_this }
   }
 
-  state else :settled(
+  if state is some(:open(threats)) { return :open(threats) }
+
+  lost = @entry_to_blame(entries, change) else return :settled(
     :canceled(if need is :author_is_moderator { :not_a_moderator } else { :not_a_member })
   )
+  @footing_by(lost, need, change)
+}
+
+// When none of the entries holds for the change, this is the one whose loss explains that. A
+// canceled one made no difference, unless all that aren't canceled had been ended before it was
+// made.
+fn Resolver.entry_to_blame(self, entries: [Size], change: Change) -> Size? {
+  known = entries.filter(at => change.knew_of(@changes[at]))
+  ended = known.last_where(at => @states[at] is not :settled(:canceled(_))) else return known.last()
+  endings = @exits[Int(@changes[ended].subject())].filter(exit => {
+    @states[exit] is not :open(_) | :settled(:canceled(_))
+      and not @changes[ended].knew_of(@changes[exit])
+      and not @changes[exit].knew_of(change)
+  })
+
+  known.last_where(at => endings.any(exit => @changes[at].knew_of(@changes[exit]))) else ended
 }
 
 // An invitation or a promotion holds for a change if it stands, and each removal of its subject is
