@@ -4,13 +4,14 @@
 // changes are settled in rounds. One stays open while a removal that would cancel it is open, and
 // when a round settles nothing, the open removals are in a standoff. Under "removals stand" no
 // removal is ever open, so there's only the invitations and promotions to judge.
-part outlook, proofs/resolution
+part outlook, proofs/reasons, proofs/resolution
 
 import graph { Graph }
 import ./change { Change, Id, Person, is_by_id, is_in_causal_order, max_phones }
 import ./membership { Need, Reason, Ruling, Verdict }
 import ./rules {
-  appoints, bars, is_from_standoff, is_justified, is_unchallenged, meets, obeys_rules, ousts,
+  appoints, bars, is_enough, is_founded_once, is_from_standoff, is_justified, is_unchallenged,
+  meets, obeys_rules, ousts,
 }
 import ./standoff { Party, Rule }
 
@@ -47,6 +48,13 @@ pub fn resolve(changes: [Change], rule: Rule) -> List<Ruling> {
   claim every ruling in result { obeys_rules(result, ruling) }
   claim every ruling in result { rule.can_give(ruling.verdict) }
 
+  // Unless it lost by seniority, a canceled change has a reason that's enough to cancel it.
+  claim every ruling in result {
+    if ruling.verdict is :canceled(reason) and is_founded_once(result) {
+      reason is :outranked or is_enough(result, reason, ruling.change)
+    }
+  }
+
   // A standoff is declared only where those rules can't decide.
   claim every ruling in result {
     if is_from_standoff(ruling.verdict) { is_deadlocked(result, ruling.change) }
@@ -75,10 +83,12 @@ pub fn resolve(changes: [Change], rule: Rule) -> List<Ruling> {
 // wouldn't.
 pub fn objection(rulings: [Ruling], change: Change) -> Reason? {
   claim (result is none) == is_justified(rulings, change)
+  claim if result is some(reason) and are_resolved(rulings) { is_enough(rulings, reason, change) }
 
   changes = rulings.map(ruling => ruling.change)
   resolver = Resolver.new(changes, rulings.map(ruling => State.settled(ruling.verdict)))
   :settled(verdict) = resolver.judge(change) else panic("nothing that it hangs on is open")
+  proof all_is_judged(rulings, changes, resolver.states, change)
   if verdict is :canceled(reason) { reason } else { none }
 }
 
@@ -92,6 +102,7 @@ pub spec fn is_deadlocked(rulings: [Ruling], change: Change) -> Bool {
 fn settle_all(changes: [Change], rule: Rule) -> List<State> {
   proved require is_by_id(changes) and is_in_causal_order(changes)
   claim is_sound(changes, result) and are_given_by(result, rule)
+  claim are_explained(changes, result)
   claim if rule is :removals_stand { removals_stand_by_rule(changes, result) }
 
   var resolver = Resolver.new(changes, changes.map(change => first_state(change, rule)))
@@ -131,19 +142,25 @@ fn Resolver.new(changes: [Change], take states: List<State>) -> Resolver {
 fn Resolver.run_round(edit self, first: Size, rule: Rule) {
   proved require is_by_id(@changes) and is_in_causal_order(@changes) and is_sound(@changes, @states)
   proved require first < @changes.size and every done in 0..first { not is_open(@states, done) }
+  proved require are_explained(@changes, @states)
   claim @changes == old @changes and is_sound(@changes, @states)
+  claim are_explained(@changes, @states)
   claim keeps_verdicts(old @states, @states)
   claim if are_given_by(old @states, rule) { are_given_by(@states, rule) }
 
   var at = first, last = first, has_settled_any = false
   while at <= last {
     invariant at <= last + 1 and (has_settled_any or are_stuck(@changes, @states, last, at))
+    invariant are_explained(@changes, @states) and heed_exits(@changes, @states, at)
 
     if @states[at] is :open(_) {
       spec before = @states
       spec last_before = last
       @states[at] = @judge(@changes[at])
       proof stays_sound(@changes, before, @states)
+      proof past_is_judged(@changes, before, at)
+      proof stay_explained(@changes, before, @states)
+      proof one_more_heeds(@changes, before, @states, at)
       match @states[at] {
         :settled(_) => has_settled_any = true
         :open(threats) => for threat in threats { last = max(last, threat) }
@@ -168,6 +185,10 @@ fn Resolver.judge(self, change: Change) -> State {
   claim if is_upheld(result) { settled_only(@changes, @states).can_uphold(change) }
   claim if is_canceled(result) { settled_only(@changes, @states).can_cancel(change) }
   claim names_doubts(@changes, @states, change, result)
+  claim is_canceled(result) or is_unbarred(@changes, @states, @changes.size, change)
+  claim if has_judged_past(@changes, @states, change) {
+    is_explained(@changes, @states, change, result)
+  }
 
   match change.action {
     :found | :leave => :settled(:stands)
@@ -253,6 +274,10 @@ fn Resolver.footing(self, need: Need, change: Change) -> State {
     }
   }
 
+  claim if has_judged_past(@changes, @states, change) {
+    is_explained(@changes, @states, change, result)
+  }
+
   entries = match need {
     :author_is_moderator => @appointments[Int(change.author)]
     :subject_is_member => @admissions[Int(change.subject())]
@@ -286,22 +311,49 @@ fn Resolver.footing(self, need: Need, change: Change) -> State {
   lost = @entry_to_blame(entries, change) else return :settled(
     :canceled(if need is :author_is_moderator { :not_a_moderator } else { :not_a_member })
   )
-  @footing_by(lost, need, change)
+  lapsed = @footing_by(lost, need, change)
+  proof blame_is_enough(@changes, @states, entries, lost, need, change, lapsed)
+  lapsed
 }
 
 // When none of the entries holds for the change, this is the one whose loss explains that. A
 // canceled one made no difference, unless all that aren't canceled had been ended before it was
 // made.
 fn Resolver.entry_to_blame(self, entries: [Size], change: Change) -> Size? {
+  proved require every at in entries { at < @changes.size }
+  claim (result is none) == every at in entries { not change.knew_of(@changes[at]) }
+  claim if result is some(lost) { entries.has(lost) and change.knew_of(@changes[lost]) }
+  claim if result is some(lost) { is_to_blame(@changes, @states, entries, lost, change) }
+
   known = entries.filter(at => change.knew_of(@changes[at]))
-  ended = known.last_where(at => @states[at] is not :settled(:canceled(_))) else return known.last()
-  endings = @exits[Int(@changes[ended].subject())].filter(exit => {
+  ended =
+    known.filter(at => @states[at] is not :settled(:canceled(_))).max() else return known.last()
+  prove every at in entries { known.has(at) == change.knew_of(@changes[at]) }
+  prove every at in entries {
+    if at > ended and change.knew_of(@changes[at]) { is_canceled(@states[at]) }
+  }
+
+  @successor(known, ended, change) else ended
+}
+
+// The latest of the entries that knew of a removal or a departure which ends the earlier one.
+fn Resolver.successor(self, entries: [Size], earlier: Size, change: Change) -> Size? {
+  claim match result {
+    some(later) => entries.has(later) and succeeds_entry(@changes, @states, later, earlier, change)
+    none => every at in entries { not succeeds_entry(@changes, @states, at, earlier, change) }
+  }
+
+  endings = @exits[Int(@changes[earlier].subject())].filter(exit => {
     @states[exit] is not :open(_) | :settled(:canceled(_))
-      and not @changes[ended].knew_of(@changes[exit])
+      and not @changes[earlier].knew_of(@changes[exit])
       and not @changes[exit].knew_of(change)
   })
 
-  known.last_where(at => endings.any(exit => @changes[at].knew_of(@changes[exit]))) else ended
+  prove every exit in 0..@changes.size {
+    endings.has(exit) == ends(@changes, @states, exit, earlier, change)
+  }
+
+  entries.last_where(at => endings.any(exit => @changes[at].knew_of(@changes[exit])))
 }
 
 // An invitation or a promotion holds for a change if it stands, and each removal of its subject is
@@ -318,6 +370,10 @@ fn Resolver.footing_by(self, entry_at: Size, need: Need, change: Change) -> Stat
       outlook(@changes, @states, free).can_hold(entry_at, change)
         and outlook(@changes, @states, free).can_lapse(entry_at, change)
     }
+  }
+
+  claim if result is :settled(:canceled(reason)) {
+    ends_entry(@changes, @states, entry_at, need, change, reason)
   }
 
   entry = @changes[entry_at]
@@ -372,6 +428,7 @@ fn Resolver.end_standoff(edit self, removals: [Size], rule: Rule) {
   claim @changes == old @changes and is_sound(@changes, @states)
   claim keeps_verdicts(old @states, @states)
   claim if are_given_by(old @states, rule) { are_given_by(@states, rule) }
+  claim if are_explained(@changes, old @states) { are_explained(@changes, @states) }
 
   // Rule 5: a removal by someone whose invitation is in dispute gets no verdict, so long as the
   // standoff holds a removal by a moderator whose invitation isn't.
@@ -391,6 +448,7 @@ fn Resolver.end_standoff(edit self, removals: [Size], rule: Rule) {
   }
 
   proof stays_sound(@changes, old @states, @states)
+  proof stay_explained(@changes, old @states, @states)
 }
 
 // Seniority dates from the earliest appointment that stands and that the removal can still rest on.

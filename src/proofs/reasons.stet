@@ -1,0 +1,216 @@
+// Why the reason for canceling a change is enough to cancel it. A reason is chosen while other
+// changes are still open, so it has to be enough whatever becomes of them.
+part of resolution
+
+spec fn could_end_as(changes: [Change], states: [State], rulings: [Ruling]) -> Bool {
+  is_founded_once(rulings)
+    and rulings.size == changes.size == states.size
+    and every at in 0..rulings.size {
+      rulings[at].change == changes[at]
+        and if states[at] is :settled(verdict) { rulings[at].verdict == verdict }
+    }
+}
+
+spec fn is_explained(changes: [Change], states: [State], change: Change, state: State) -> Bool {
+  :settled(:canceled(reason)) = state else return true
+  reason is :outranked or stays_enough(changes, states, reason, change)
+}
+
+spec fn stays_enough(changes: [Change], states: [State], reason: Reason, change: Change) -> Bool {
+  opaque
+  every rulings: List<Ruling> {
+    if could_end_as(changes, states, rulings) { is_enough(rulings, reason, change) }
+  }
+}
+
+spec fn are_explained(changes: [Change], states: [State]) -> Bool {
+  states.size == changes.size
+    and every at in 0..changes.size { is_explained(changes, states, changes[at], states[at]) }
+}
+
+proof fn reason_lasts(
+  changes: [Change],
+  before: [State],
+  after: [State],
+  change: Change,
+  state: State,
+) {
+  require keeps_verdicts(before, after)
+
+  claim if is_explained(changes, before, change, state) {
+    is_explained(changes, after, change, state)
+  }
+}
+
+proof fn stay_explained(changes: [Change], before: [State], after: [State]) {
+  require before.size == changes.size and keeps_verdicts(before, after)
+  require every at in 0..changes.size {
+    if before[at] is :open(_) { is_explained(changes, before, changes[at], after[at]) }
+  }
+
+  claim if are_explained(changes, before) { are_explained(changes, after) }
+
+  if are_explained(changes, before) {
+    prove every at in 0..changes.size { is_explained(changes, after, changes[at], after[at]) } by {
+      reason_lasts(changes, before, after, changes[at], after[at])
+    }
+  }
+}
+
+// No exit before `count` that's known to stand bars the change.
+spec fn is_unbarred(changes: [Change], states: [State], count: Int, change: Change) -> Bool {
+  opaque
+  count <= changes.size == states.size and every exit in 0..count {
+    not (is_upheld(states[exit]) and bars(changes[exit], change))
+  }
+}
+
+// A round goes in order, so it leaves no change open that an earlier exit has barred.
+spec fn heed_exits(changes: [Change], states: [State], count: Int) -> Bool {
+  count <= changes.size and every at in 0..count {
+    if is_open(states, at) { is_unbarred(changes, states, at, changes[at]) }
+  }
+}
+
+proof fn one_more_heeds(changes: [Change], before: [State], after: [State], at: Int) {
+  require 0 <= at < changes.size and changes.size == before.size == after.size
+  require heed_exits(changes, before, at)
+  require every i in 0..at { identical(after[i], before[i]) }
+  require is_canceled(after[at]) or is_unbarred(changes, before, changes.size, changes[at])
+
+  claim heed_exits(changes, after, at + 1)
+}
+
+// Of the changes that this one knew of, any that an earlier exit has barred is already canceled.
+spec fn has_judged_past(changes: [Change], states: [State], change: Change) -> Bool {
+  opaque
+  is_by_id(changes)
+    and is_in_causal_order(changes)
+    and states.size == changes.size
+    and every at in 0..changes.size {
+      if change.knew_of(changes[at]) {
+        is_canceled(states[at]) or is_unbarred(changes, states, at, changes[at])
+      }
+    }
+}
+
+proof fn past_is_judged(changes: [Change], states: [State], at: Int) {
+  require is_by_id(changes) and is_in_causal_order(changes) and is_sound(changes, states)
+  require 0 <= at < changes.size and heed_exits(changes, states, at)
+
+  claim has_judged_past(changes, states, changes[at])
+}
+
+// The rulings are such as `resolve` gives for a script's changes.
+spec fn are_resolved(rulings: [Ruling]) -> Bool {
+  changes = rulings.map(ruling => ruling.change)
+  is_by_id(changes)
+    and is_in_causal_order(changes)
+    and is_founded_once(rulings)
+    and every ruling in rulings { obeys_rules(rulings, ruling) }
+}
+
+proof fn all_is_judged(rulings: [Ruling], changes: [Change], states: [State], change: Change) {
+  require are_rulings_of(rulings, changes, states)
+
+  claim if are_resolved(rulings) {
+    has_judged_past(changes, states, change) and could_end_as(changes, states, rulings)
+  }
+}
+
+// That exit is known to stand, and ends that entry for the change.
+spec fn ends(changes: [Change], states: [State], exit: Int, entry: Int, change: Change) -> Bool {
+  0 <= entry < changes.size
+    and 0 <= exit < changes.size == states.size
+    and is_upheld(states[exit])
+    and ousts(changes[exit], changes[entry], change)
+}
+
+// The reason names the entry if it's canceled, and otherwise an exit that ends it.
+spec fn ends_entry(
+  changes: [Change],
+  states: [State],
+  entry: Int,
+  need: Need,
+  change: Change,
+  reason: Reason,
+) -> Bool {
+  opaque
+  0 <= entry < changes.size == states.size and match (need, reason) {
+    (:author_is_moderator, :author_never_joined(id))
+      | (:subject_is_member, :subject_never_joined(id)) =>
+        is_canceled(states[entry]) and changes[entry].id == id
+    (:author_is_moderator, :author_removed(id))
+      | (:subject_is_member, :subject_removed(id)) => not is_canceled(states[entry])
+        and any exit in 0..changes.size {
+          changes[exit].id == id and ends(changes, states, exit, entry, change)
+        }
+    else => false
+  }
+}
+
+// The later entry knew of an exit that ends the earlier one.
+spec fn succeeds_entry(
+  changes: [Change],
+  states: [State],
+  later: Int,
+  earlier: Int,
+  change: Change,
+) -> Bool {
+  opaque
+  0 <= later < changes.size and any exit in 0..changes.size {
+    ends(changes, states, exit, earlier, change) and changes[later].knew_of(changes[exit])
+  }
+}
+
+spec fn is_to_blame(
+  changes: [Change],
+  states: [State],
+  entries: [Size],
+  lost: Size,
+  change: Change,
+) -> Bool {
+  opaque
+  if any at in entries { not (at < changes.size == states.size) } { return false }
+  if every at in entries { is_canceled(states[at]) or not change.knew_of(changes[at]) } {
+    return true
+  }
+
+  any ended in entries {
+    change.knew_of(changes[ended])
+      and not is_canceled(states[ended])
+      and (every at in entries {
+        if at > ended and change.knew_of(changes[at]) { is_canceled(states[at]) }
+      })
+      and (succeeds_entry(changes, states, lost, ended, change)
+        or (lost == ended and every at in entries {
+          not (change.knew_of(changes[at]) and succeeds_entry(changes, states, at, ended, change))
+        }))
+  }
+}
+
+proof fn blame_is_enough(
+  changes: [Change],
+  states: [State],
+  entries: [Size],
+  lost: Size,
+  need: Need,
+  change: Change,
+  state: State,
+) {
+  require states.size == changes.size and entries.has(lost)
+  require every at in entries {
+    at < changes.size and change.knew_of(changes[at]) == meets(changes[at], need, change)
+  }
+
+  require every at in 0..changes.size {
+    if meets(changes[at], need, change) { entries.has(at) }
+  }
+
+  require change.knew_of(changes[lost]) and is_to_blame(changes, states, entries, lost, change)
+  require if state is :settled(:canceled(reason)) {
+    ends_entry(changes, states, lost, need, change, reason)
+  }
+
+  claim if has_judged_past(changes, states, change) { is_explained(changes, states, change, state) }
+}
