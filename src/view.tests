@@ -240,6 +240,37 @@ test "x deletes the current step, and u brings it back" {
   expect scripted(["i2i3bxu"]).0 == "Ann invites Ben; Ann invites Cy"
 }
 
+const opening =
+  "phones 5; Ann invites Ben as moderator; Ann invites Cy; Ann invites Dee; Everyone exchanges"
+
+fn loaded(lines: Str) -> App {
+  Fs.files["story.txt"] = lines.replace("; ", "\n").into_bytes()
+  storage.load("story.txt")
+}
+
+// The first of the two rows at the bottom, which has any notice or question.
+fn remark(screen: Str) -> Text { screen.lines().last_items(2)[0].trim() }
+
+test "x says that a comment went with its step, and u brings it back" {
+  var state = loaded("{opening}; # Part two; Ann removes Ben"), session = ui.Session.new((80, 24))
+  expect remark(type_keys(edit session, edit state, "    x")) == "Also deleted 1 comment line."
+
+  _ = type_keys(edit session, edit state, "uw")
+  expect Fs.files["story.txt"].ends_with(
+    "4. Everyone exchanges\n   # Part two\n5. Ann removes Ben\n"
+  )
+  expect remark(type_keys(edit session, edit state, "bx")).starts_with("Ann: i invite")
+}
+
+test "x reports the passes, the comments and the refused steps on one row" {
+  var state = loaded(
+    "{opening}; 5. Ann removes Ben; # One; # Two; Ann passes #5 to Cy; # Three; Ann invites Ben"
+  )
+  var session = ui.Session.new((80, 24))
+  expect remark(type_keys(edit session, edit state, "     x"))
+    == "Also deleted 1 step that passed it on and 3 comment lines. 1 step now refused."
+}
+
 test "no run of keys breaks the screen, or makes a script that can't be read back" (seed: u64) {
   keys = [up, down, left, right, home, end, escape]
     + "   bb112233445immrreeplasxtccu+o?wy\r".char_list().map(char => "{char}")
