@@ -271,6 +271,56 @@ test "x reports the passes, the comments and the refused steps on one row" {
     == "Also deleted 1 step that passed it on and 3 comment lines. 1 step now refused."
 }
 
+// The number that the notice gives before one of those phrases, or 0 if it has none of them.
+fn reported(notice: Str, phrases: [Str]) -> Int? {
+  phrase = phrases.first_where(words => notice.contains(words)) else return 0
+  (try notice.cut_text(phrase).0.words().last()).to_int()
+}
+
+fn comment_lines(script: Script) -> Size {
+  script_file.write(script).lines().count(line => line.trim().starts_with("#"))
+}
+
+fn refused_steps(script: Script) -> Size {
+  script.played().outcomes.count(outcome => outcome is :refused(_))
+}
+
+// The bottom of the screen accounts for all that the key did, beyond the one step it was meant for.
+fn check_report(edit state: App, key: Str) {
+  var session = ui.Session.new((80, 24))
+  before = state.script
+  notice = remark(type_keys(edit session, edit state, key))
+  refused = refused_steps(state.script)
+  expect not notice.contains("…")
+  expect reported(notice, ["comment line"]) == comment_lines(before) - comment_lines(state.script)
+  expect reported(notice, ["step that passed", "steps that passed", "pass and", "passes"])
+    == max(before.entries.size - 1 - state.script.entries.size, 0)
+  expect reported(notice, ["refused step", "step now refused", "steps now refused"])
+    == if refused > refused_steps(before) { refused } else { 0 }
+}
+
+test "no edit loses a comment or another step without saying so" (seed: u64, rule: Rule) {
+  var rng = random.new(seed), script = random_script(seed, rule)
+  for edit entry in script.entries {
+    entry.note = List.filled_by(rng.below(3), at => "z".repeat(at))
+  }
+
+  var state = App.new(script)
+  for key in ["x", "a", "x", "t", "x", "+", "x"] {
+    state.go_to(rng.below(state.script.entries.size + 1))
+    check_report(edit state, key)
+  }
+}
+
+test "what x reports fits, however much there is of each kind" {
+  passes = "Ann passes #5 to Cy; ".repeat(each(0, 1, 120))
+  comments = "# Why?; ".repeat(each(0, 1, 1200))
+  invitations = "Ann invites Ben; ".repeat(each(0, 1, 120))
+  var state = loaded("{opening}; 5. Ann removes Ben; {passes}{comments}{invitations}")
+  state.go_to(5)
+  check_report(edit state, "x")
+}
+
 test "no run of keys breaks the screen, or makes a script that can't be read back" (seed: u64) {
   keys = [up, down, left, right, home, end, escape]
     + "   bb112233445immrreeplasxtccu+o?wy\r".char_list().map(char => "{char}")
