@@ -53,7 +53,8 @@ None.
 - Seniority goes by how many changes a moderator's invitation or promotion built on, and then by
   name. Someone who comes back starts afresh.
 - A group can end up with no moderators, or no members.
-- Deleting a step also deletes the steps that pass on what it made.
+- If an edit leaves more steps refused than before, the notice counts all that are now refused. What
+  `x` reports is worded more briefly where it wouldn't fit.
 - Saving renumbers the steps and keeps the comments. It asks before it replaces a file that was
   edited elsewhere, or that holds another script than the one that's open.
 - `q` and `o` ask if there are unsaved steps. A switched rule or an added phone doesn't count.

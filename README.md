@@ -123,6 +123,11 @@ and Ida. Numbers are optional, except on a step that a later one passes on. The 
     Ann exchanges with Ben
     Cy leaves
 
+A comment belongs to the step above it, even if it was meant as a heading for the next one. So `x`
+deletes it with that step. It also deletes the steps that pass on what that step made, with their
+comments. The bottom of the screen says how many of those steps and comment lines went, and `u` brings
+them back. The comment above the first step belongs to the whole script.
+
 ## What's proved
 The proofs are about what the phones work out, after any steps and under any rule. These are only
 tested:

@@ -3,9 +3,10 @@ import ./change { Id, Person, max_phones }
 import ./comparison { Comparison }
 import ./examples
 import ./explanation
+import ./notice { Notice }
 import ./prompt { Prompt, Question }
 import ./scene { Scene }
-import ./script { Entry, Script }
+import ./script { Deleted, Entry, Script }
 import ./step { Step }
 import ./world { Delivery, Refusal, World }
 
@@ -28,7 +29,7 @@ pub type App {
   // This is none while the comparison is closed. While it's open, the steps mustn't be edited.
   pub readonly comparison: Comparison? = none,
   // A remark on the last key, such as why a step was refused.
-  pub notice: Text = "",
+  pub notice: Notice? = none,
   pub prompt: Prompt? = none,
   undo_history: List<Frozen<Undoable>> = [],
   // The steps in the script's file, and that file's text if saving may replace it without asking.
@@ -136,7 +137,7 @@ pub fn App.add_step(edit self, step: Step) {
 // Returns false, with a notice that says why, if the step would be refused.
 fn App.check(edit self, step: Step) -> Bool {
   refusal = @refusal(step) else return true
-  @notice = explanation.of_refusal(refusal)
+  @notice = :remark(explanation.of_refusal(refusal))
   false
 }
 
@@ -150,7 +151,7 @@ pub fn App.ask(edit self, question: Question) {
   }
 
   refusal = @refusal(@step_for(question, others[0])) else panic("every choice is refused")
-  @notice = explanation.of_refusal_for_all(refusal)
+  @notice = :remark(explanation.of_refusal_for_all(refusal))
 }
 
 // The step that the picked phone takes, if that person is the answer to the question.
@@ -173,17 +174,14 @@ pub fn App.send_message(edit self) {
 
 pub fn App.delete_step(edit self) {
   if @step() == 0 {
-    @notice = "The start of the group can't be deleted."
+    @notice = :remark("The start of the group can't be deleted.")
     return
   }
 
   @remember()
-  passes = @script.delete(@step())
-  @replay_after(@step() - 1)
+  deleted = @script.delete(@step())
+  @replay_after(@step() - 1, deleted)
   @go_to(@step() - 1)
-  if passes > 0 {
-    @notice = "Also deleted {passes.with_noun("step", "steps")} that passed it on. {@notice}"
-  }
 }
 
 // Plays the same script under the next rule.
@@ -196,7 +194,7 @@ pub fn App.switch_rule(edit self) {
 
 pub fn App.add_phone(edit self) {
   if @script.phones == max_phones {
-    @notice = "Each of the {max_phones} digit keys already has a phone."
+    @notice = :remark("Each of the {max_phones} digit keys already has a phone.")
     return
   }
 
@@ -225,7 +223,7 @@ pub fn App.has_unsaved_steps(self) -> Bool {
 
 pub fn App.undo(edit self) {
   latest = @undo_history.pop() else {
-    @notice = "There's nothing to undo."
+    @notice = :remark("There's nothing to undo.")
     return
   }
 
@@ -248,13 +246,16 @@ fn App.show(edit self, take script: Script, step: Id) {
   @go_to(step)
 }
 
-// Plays the steps after this one again, and warns if more of them are refused than before.
-fn App.replay_after(edit self, step: Id) {
+// Plays the steps after this one again. It reports what else the edit deleted, and warns if more
+// steps are refused than before.
+fn App.replay_after(edit self, step: Id, deleted: Deleted = Deleted {}) {
   var replayed = @ending.rewound(step)
   @script.play_on(edit replayed)
   refused = refused_count(replayed)
   if refused > refused_count(@ending) {
-    @notice = "The script now has {refused.with_noun("refused step", "refused steps")}, marked ⊘."
+    @notice = :side_effects(deleted, refused)
+  } else if not deleted.is_empty() {
+    @notice = :side_effects(deleted, 0)
   }
 
   @ending = Frozen.of(replayed)

@@ -16,20 +16,20 @@ test "a step that's added in the middle changes what follows, and undo puts it b
   var state = at_step(1, 5)
   state.add_step(:exchange(:ann, :ben))
   expect state.step() == 6 and state.phone == :ann
-  expect state.notice == "The script now has 2 refused steps, marked ⊘."
+  expect state.notice?.wording(79) == "The script now has 2 refused steps, marked ⊘."
   state.go_to(11)
   expect members(state) == "Ann Cy Dee"
 
   state.undo()
   expect state.script == examples.all[0] and state.step() == 5
   state.undo()
-  expect state.notice == "There's nothing to undo."
+  expect state.notice?.wording(79) == "There's nothing to undo."
 }
 
 test "a refused step isn't added" {
   var state = at_step(1, 4)
   state.add_step(:remove(:dee, :ann))
-  expect state.notice == "On Dee's phone, Dee isn't a moderator."
+  expect state.notice?.wording(79) == "On Dee's phone, Dee isn't a moderator."
   expect state.script == examples.all[0] and state.undo_history.is_empty()
 }
 
@@ -37,7 +37,7 @@ test "deleting a step says what else went" {
   var state = at_step(3, 4)
   state.delete_step()
   expect state.step() == 3 and state.script.entries.size == 6
-  expect state.notice.trim() == "Also deleted 1 step that passed it on."
+  expect state.notice?.wording(79) == "Also deleted 1 step that passed it on and 1 comment line."
 }
 
 test "the founding can't be deleted" {
@@ -50,7 +50,7 @@ test "phones can be added until the digits run out, and undone while one is pick
   var state = at_step(1, 5)
   for _ in 0..6 { state.add_phone() }
   state.pick_phone(8)
-  expect state.script.phones == 9 and state.phone == :ida and not state.notice.is_empty()
+  expect state.script.phones == 9 and state.phone == :ida and state.notice is not none
   state.undo()
   expect state.script.phones == 8 and Int(state.phone) < 8
 }

@@ -75,10 +75,10 @@ pub fn show(edit state: App) {
 
 // A notice takes the place of the first row. The second closes up its gaps if it wouldn't fit.
 fn show_keys(state: App, first_row: [Run], second_row: [(Str, Str)]) {
-  if state.notice.is_empty() {
-    ui.styled_text(first_row, wraps: false)
+  if state.notice is some(notice) {
+    alert(columns => notice.wording(columns))
   } else {
-    ui.label(" {state.notice}", style: look.alarm)
+    ui.styled_text(first_row, wraps: false)
   }
 
   ui.with_size(height: :fixed(1), (columns, _) => {
@@ -89,6 +89,14 @@ fn show_keys(state: App, first_row: [Run], second_row: [(Str, Str)]) {
 
     ui.styled_text(runs, wraps: false)
   })
+}
+
+// One row, whose wording is told how many columns it has.
+fn alert(wording: fn(Int) -> Text) {
+  ui.with_size(
+    height: :fixed(1),
+    (columns, _) => ui.label(" {wording(columns - 1)}", style: look.alarm),
+  )
 }
 
 fn warn_unsaved(question: Str, yes: Str) {

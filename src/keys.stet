@@ -9,7 +9,7 @@ import ./storage
 
 // Returns false to leave the key to a widget, such as the message's input.
 pub fn press(edit state: App, key: Key, file: Path) -> Bool {
-  state.notice.clear()
+  state.notice = none
   prompt = state.prompt else {
     if state.comparison is not none { return compare(edit state, key, file) }
     return move_around(edit state, key)

@@ -22,6 +22,12 @@ pub fn of_status(status: Status) -> (Str, Style) {
   }
 }
 
+// The wordings go from the fullest to the shortest, which is used if none fits.
+pub fn first_that_fits(wordings: [Text], columns: Int) -> Text {
+  wordings.first_where(wording => tui.display_width(wording) <= columns)
+    else wordings[wordings.size - 1]
+}
+
 // Draws as many of a list's rows as fit, around the one at `focus`, and counts the hidden ones.
 pub fn draw_rows(edit frame: Frame, count: Size, focus: Size, row_at: fn(Size) -> List<Run>) {
   shown = min(count, frame.rows)

@@ -43,20 +43,30 @@ pub fn Script.insert_after(edit self, number: Id, take step: Step) {
   @entries.insert(number, Entry { step })
 }
 
-// Also deletes the steps that pass on what this one made. Returns how many of those there were.
-pub fn Script.delete(edit self, number: Id) -> Size {
+// What went along with a step.
+pub data Deleted { passes: Size = 0, comment_lines: Size = 0 }
+
+pub fn Deleted.is_empty(self) -> Bool { @passes == 0 and @comment_lines == 0 }
+
+// Also deletes the steps that pass on what this one made. Each step takes its comment with it.
+pub fn Script.delete(edit self, number: Id) -> Deleted {
   require 1 <= number <= @entries.size
 
-  var kept = List<Entry>(), new_numbers: List<Id?> = [0]
+  var kept = List<Entry>(), new_numbers: List<Id?> = [0], comment_lines = 0
   for at, entry in @entries {
     step = if at + 1 == number { none } else { renumbered(entry.step, new_numbers) }
-    if step is some(same_step) { kept.push(Entry { step: same_step, note: entry.note }) }
+    if step is some(same_step) {
+      kept.push(Entry { step: same_step, note: entry.note })
+    } else {
+      comment_lines += entry.note.size
+    }
+
     new_numbers.push(if step is none { none } else { kept.size })
   }
 
   passes = @entries.size - kept.size - 1
   @entries = kept
-  passes
+  Deleted { passes, comment_lines }
 }
 
 // Returns none if the step passes on something that's been deleted.

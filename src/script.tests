@@ -19,7 +19,7 @@ test "deleting a change deletes its passes, and renumbers the others" {
     :pass(:ben, 1, :cy),
     :pass(:ben, 0, :cy),
   ])
-  expect script.delete(1) == 2
+  expect script.delete(1) == Deleted { passes: 2 }
   expect script == script_of([invite_cy, :pass(:ann, 1, :cy), :pass(:ben, 0, :cy)])
 }
 

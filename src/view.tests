@@ -274,7 +274,7 @@ test "x reports the passes, the comments and the refused steps on one row" {
 // The number that the notice gives before one of those phrases, or 0 if it has none of them.
 fn reported(notice: Str, phrases: [Str]) -> Int? {
   phrase = phrases.first_where(words => notice.contains(words)) else return 0
-  (try notice.cut_text(phrase).0.words().last()).to_int()
+  (try notice.cut_text(phrase).0.words().last()).replace(",", "").to_int()
 }
 
 fn comment_lines(script: Script) -> Size {
