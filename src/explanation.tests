@@ -72,6 +72,21 @@ test "a removal that stands by the rule for standoffs says so" {
     == "It stands. It's in a standoff, where each side's removal counts."
 }
 
+test "a removal that's outranked doesn't say that the senior moderator stays" {
+  scene = scene_of(
+    "phones 3; rule senior stays; Ann invites Ben as moderator; Everyone exchanges; Ben removes Ann; Ann invites Cy as moderator; Ann exchanges with Cy; Ann removes Ben; Cy removes Ann; Everyone exchanges"
+  )
+  for person in scene.world.people() {
+    expect members_on(scene, person) == "Ben* Cy*"
+    expect scene.group_on(person).rulings
+        .filter(ruling => not ruling.stands())
+        .map(ruling => ruling.change.id)
+      == [3, 6]
+    expect of_status(scene, person, change(scene, 3))
+      == "Canceled: it lost a standoff, where Ann was the senior moderator."
+  }
+}
+
 test "a removal says when it stands only because of \"removals stand\", on that phone" {
   only =
     "It stands only because of the rule \"removals stand\". The ordinary rules would cancel it:"
