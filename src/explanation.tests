@@ -1,3 +1,5 @@
+import ./helpers { random_script }
+import ./model { Model }
 import ./phone_pane
 import ./script_file
 import ./standoff { Rule }
@@ -84,6 +86,24 @@ test "a removal that's outranked doesn't say that the senior moderator stays" {
       == [3, 6]
     expect of_status(scene, person, change(scene, 3))
       == "Canceled: it lost a standoff, where Ann was the senior moderator."
+  }
+}
+
+test "an explanation names the senior moderator if that decided it, and promises nobody a place" (
+  seed: u64,
+) {
+  scene = Scene.new(random_script(seed, :senior_stays).played(), :senior_stays)
+  plain = Model.of(scene.world)
+  for person in scene.world.people() {
+    changes = scene.world.phone(person).applied()
+    fates = plain.fates(changes, :senior_stays)
+    outsiders = Person.all.filter(other => scene.group_on(person).role_of(other) is none)
+    for made in changes {
+      words = of_status(scene, person, made)
+      expect not (words.contains("stays") and outsiders.any(other => words.contains(other.title)))
+      expect words.contains("lost a standoff, where {made.subject().title} was the senior")
+        == (fates[made.id] == :outranked)
+    }
   }
 }
 
