@@ -94,7 +94,7 @@ fn of_reason(scene: Scene, change: Change, reason: Reason) -> Text {
     :author_never_joined(id) => "#{id}, which made {author} a moderator, was canceled."
     :subject_never_joined(id) => "#{id}, which invited {subject}, was canceled."
     :subject_removed(id) => "{exit_by_id(scene, id)}, so {subject} was no longer a member."
-    :outranked => "in a standoff the senior moderator stays, and that's {subject}."
+    :outranked => "it lost a standoff, where {subject} was the senior moderator."
     :not_a_moderator => "{author} wasn't a moderator."
     :not_a_member => "{subject} wasn't a member."
   }

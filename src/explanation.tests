@@ -41,7 +41,7 @@ test "a canceled change names what canceled it" {
   expect status_on_ann("Ann invites Dee; Ann exchanges with Dee; Dee leaves; Ben invites Dee", 7)
     == "Canceled: Ben didn't know that Dee left in #6."
   expect status_on_ann("Ann removes Ben; Ben removes Ann", 5, "senior stays")
-    == "Canceled: in a standoff the senior moderator stays, and that's Ann."
+    == "Canceled: it lost a standoff, where Ann was the senior moderator."
 
   with_ally = "Ann removes Ben; Ben invites Dee as moderator; Ben exchanges with Dee"
   expect status_on_ann("{with_ally}; Dee invites Eve", 7)
