@@ -12,8 +12,8 @@ import ./storage
 
 with Fs, Disk, FileInfo, FileControl = FakeDisk.new()
 
-fn render(edit session: ui.Session, edit state: App) -> Frame {
-  session.render((edit provider) => with ui.View = edit provider { show(edit state, "story.txt") })
+fn render(edit session: ui.Session, edit state: App, file: Path = "story.txt") -> Frame {
+  session.render((edit provider) => with ui.View = edit provider { show(edit state, file) })
 }
 
 fn frame_after(example: Int, typed: Str, size: (Int, Int) = (80, 24)) -> Frame {
@@ -319,6 +319,27 @@ test "what x reports fits, however much there is of each kind" {
   var state = loaded("{opening}; 5. Ann removes Ben; {passes}{comments}{invitations}")
   state.go_to(5)
   check_report(edit state, "x")
+}
+
+const long_path = "{"a".repeat(80)}/x.txt"
+
+// Starts on that file, and types the keys.
+fn remark_after(file: Path, typed: Str) -> Text {
+  var state = storage.load(file), session = ui.Session.new((80, 24))
+  session.send_keys(typed, uses_alt: false)
+  remark(render(edit session, edit state, file).text())
+}
+
+test "a long path doesn't hide why a save failed, and a short one is shown whole" {
+  expect remark_after(system.any_path(long_path), "1w")
+    == "Not saved: \"…{"a".repeat(35)}/x.txt\": no such file or folder"
+  expect remark_after("no/x.txt", "1w") == "Not saved: \"no/x.txt\": no such file or folder"
+}
+
+test "a long path doesn't hide the question whether to replace the file" {
+  Fs.files[long_path] = copy "Ann invites Ben".bytes
+  expect remark_after(system.any_path(long_path), "o1w")
+    == "Another script is in …{"a".repeat(38)}/x.txt. Replace it?"
 }
 
 test "no run of keys breaks the screen, or makes a script that can't be read back" (seed: u64) {
