@@ -1,6 +1,6 @@
 // A Session runs the view with no terminal.
 import random
-import system { FakeDisk }
+import system { FakeDisk, FsError }
 import extra/tui { Frame }
 import ./examples
 import ./helpers { down, end, escape, home, left, random_script, right, up }
@@ -340,6 +340,33 @@ test "a long path doesn't hide the question whether to replace the file" {
   Fs.files[long_path] = copy "Ann invites Ben".bytes
   expect remark_after(system.any_path(long_path), "o1w")
     == "Another script is in …{"a".repeat(38)}/x.txt. Replace it?"
+}
+
+// A test that calls this runs on paths with letters that are plain, wide or have to be escaped.
+fn path_with(folders: Size) -> Text {
+  "{"{each("a", "日本", "\"", "\t\n")}/".repeat(folders)}x.txt"
+}
+
+test "whatever stops a save, the reason and the end of the path are shown" {
+  (path, reason) = (path_with(each(1, 18, 19, 500)), each(FsError.all))
+  var state = App.new(Script {}), session = ui.Session.new((80, 24))
+  Fs.read.answer_next(:failed(reason))
+  session.send_keys("w", uses_alt: false)
+  notice = remark(render(edit session, edit state, system.any_path(path)).text())
+  expect notice.starts_with("Not saved: \"") and notice.ends_with("x.txt\": {reason}")
+}
+
+test "whatever the path, the question and the news of a save are shown to their ends" {
+  path = path_with(each(0..40))
+  Fs.files[path] = copy "Ann invites Ben".bytes
+  for (typed, before, after) in [
+    ("o1w", "Another script is in ", ". Replace it?"),
+    ("o1wy", "Saved to ", "."),
+  ] {
+    shown = remark_after(system.any_path(path), typed)
+    expect shown.starts_with(before) and shown.ends_with("x.txt{after}")
+    if tui.display_width(" {before}{path}{after}") <= 80 { expect not shown.contains("…") }
+  }
 }
 
 test "no run of keys breaks the screen, or makes a script that can't be read back" (seed: u64) {
