@@ -57,6 +57,7 @@ None.
   `x` reports is worded more briefly where it wouldn't fit.
 - Saving renumbers the steps and keeps the comments. It asks before it replaces a file that was
   edited elsewhere, or that holds another script than the one that's open.
+- Where a notice or a question about saving wouldn't fit, the start of its path is replaced by `…`.
 - `q` and `o` ask if there are unsaved steps. A switched rule or an added phone doesn't count.
 - Ctrl-C quits at once, without asking about unsaved steps, and exits with 130.
 - A file with a mistake is reported by line, with exit code 1, and is left alone.

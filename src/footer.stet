@@ -56,7 +56,9 @@ pub fn show(edit state: App) {
       ui.styled_text(hints([("Enter", "send"), ("Esc", "cancel")]), wraps: false)
     }
     some(:replace_file(name)) => {
-      ui.label(" Another script is in {name}. Replace it?", style: look.alarm)
+      alert(
+        columns => look.fit_path(name, columns, path => "Another script is in {path}. Replace it?")
+      )
       ui.styled_text(hints([("y", "replace"), ("Esc", "cancel")]), wraps: false)
     }
     some(:unsaved(:quit)) => warn_unsaved("Quit anyway?", "quit")
@@ -91,12 +93,13 @@ fn show_keys(state: App, first_row: [Run], second_row: [(Str, Str)]) {
   })
 }
 
-// One row, whose wording is told how many columns it has.
+// One row, whose wording is told how many columns it has. The margin is drawn apart from it, so
+// that a tab in a path is as wide as it was measured to be.
 fn alert(wording: fn(Int) -> Text) {
-  ui.with_size(
-    height: :fixed(1),
-    (columns, _) => ui.label(" {wording(columns - 1)}", style: look.alarm),
-  )
+  ui.row(height: :fixed(1), () => {
+    ui.label(" ", width: :fixed(1))
+    ui.with_size((columns, _) => ui.label(wording(columns), style: look.alarm))
+  })
 }
 
 fn warn_unsaved(question: Str, yes: Str) {

@@ -22,10 +22,21 @@ pub fn of_status(status: Status) -> (Str, Style) {
   }
 }
 
+fn fits(text: Str, columns: Int) -> Bool { tui.display_width(text) <= columns }
+
 // The wordings go from the fullest to the shortest, which is used if none fits.
 pub fn first_that_fits(wordings: [Text], columns: Int) -> Text {
-  wordings.first_where(wording => tui.display_width(wording) <= columns)
-    else wordings[wordings.size - 1]
+  wordings.first_where(wording => fits(wording, columns)) else wordings[wordings.size - 1]
+}
+
+// The sentence, with as much of the path's end in it as fits. It's measured whole, since it may
+// escape some of the path's characters.
+pub fn fit_path(path: Str, columns: Int, sentence: fn(Str) -> Text) -> Text {
+  if fits(sentence(path), columns) { return sentence(path) }
+
+  var kept = 0
+  while kept < path.size and fits(sentence("…{path.last_bytes(kept + 1)}"), columns) { kept += 1 }
+  sentence("…{path.last_bytes(kept)}")
 }
 
 // Draws as many of a list's rows as fit, around the one at `focus`, and counts the hidden ones.

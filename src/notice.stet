@@ -1,4 +1,5 @@
 // What the bottom of the screen says about the last key, worded to fit the room that there is.
+import io
 import ./look
 import ./script { Deleted }
 
@@ -7,11 +8,16 @@ pub type Notice =
   // What an edit did besides. `refused` counts all the refused steps, or is 0 if there are no more
   // than before.
   | side_effects(Deleted, refused: Size)
+  | saved(name: Text)
+  | not_saved(io.Error)
 
 pub fn Notice.wording(self, columns: Int) -> Text {
   match self {
     :remark(text) => text
     :side_effects(deleted, refused) => of_side_effects(deleted, refused, columns)
+    :saved(name) => look.fit_path(name, columns, path => "Saved to {path}.")
+    :not_saved(error) =>
+      look.fit_path(error.path, columns, path => "Not saved: {io.Error { ..error, path }}")
   }
 }
 

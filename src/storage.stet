@@ -29,9 +29,9 @@ pub fn save(edit state: App, file: Path, may_replace: Bool = false) {
     text = script_file.write(state.script)
     io.save(file, text)
     state.mark_saved(text)
-    state.notice = :remark("Saved to {file.display()}.")
+    state.notice = :saved(file.display())
   } catch e {
-    state.notice = :remark("Not saved: {e}")
+    state.notice = :not_saved(e)
   }
 }
 

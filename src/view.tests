@@ -365,8 +365,14 @@ test "whatever the path, the question and the news of a save are shown to their 
   ] {
     shown = remark_after(system.any_path(path), typed)
     expect shown.starts_with(before) and shown.ends_with("x.txt{after}")
-    if tui.display_width(" {before}{path}{after}") <= 80 { expect not shown.contains("…") }
+    if tui.display_width("{before}{path}{after}") < 80 { expect not shown.contains("…") }
   }
+}
+
+test "a tab in the path doesn't push the question off the screen" {
+  path = "{"a".repeat(26)}\tbbbbbb/x.txt"
+  Fs.files[path] = copy "Ann invites Ben".bytes
+  expect remark_after(system.any_path(path), "o1w").ends_with("Replace it?")
 }
 
 test "no run of keys breaks the screen, or makes a script that can't be read back" (seed: u64) {
