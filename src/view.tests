@@ -9,6 +9,7 @@ import ./script { Entry, Script }
 import ./script_file
 import ./standoff { Rule }
 import ./storage
+import ./change
 
 with Fs, Disk, FileInfo, FileControl = FakeDisk.new()
 
@@ -373,6 +374,35 @@ test "a tab in the path doesn't push the question off the screen" {
   path = "{"a".repeat(26)}\tbbbbbb/x.txt"
   Fs.files[path] = copy "Ann invites Ben".bytes
   expect remark_after(system.any_path(path), "o1w").ends_with("Replace it?")
+}
+
+fn caught_up_line(screen: Str) -> Text {
+  screen.lines().first_where(line => line.starts_with(" Once all")) else panic("it isn't shown")
+}
+
+// Ann invites the others, of whom the first few are moderators, and everyone exchanges. Ben is then
+// removed, gets Cy's stray messages, and is invited back.
+fn crowd(members: Size, moderators: Size, strays: Size) -> App {
+  invitations = change.Person.all[1..members].map(whom => {
+    "Ann invites {whom.title}{if Int(whom) < moderators { " as moderator" } else { "" }}"
+  })
+
+  messages = "Cy says \"hi\"; ".repeat(strays)
+  loaded(
+    "phones 9; {invitations.join("; ")}; Everyone exchanges; Ann removes Ben; {messages}{invitations[0]}"
+  )
+}
+
+test "a stray message doesn't push a member off the caught-up line" {
+  var state = crowd(9, 9, 1), session = ui.Session.new((80, 24))
+  state.go_to(9)
+  for line in [
+    " Once all have caught up: Ann* Cy* Dee* Eve* Fay* Gus* Hal* Ida*",
+    " Once all have caught up: Ann* Cy* Dee* Eve* Fay* Gus* Hal* Ida*      ! 1 stray",
+    " Once all have caught up: Ann* Ben* Cy* Dee* Eve* Fay* Gus* Hal* Ida*       ! 1",
+  ] {
+    expect caught_up_line(type_keys(edit session, edit state, " ")) == line
+  }
 }
 
 test "no run of keys breaks the screen, or makes a script that can't be read back" (seed: u64) {
