@@ -9,7 +9,7 @@ import ./script { Entry, Script }
 import ./script_file
 import ./standoff { Rule }
 import ./storage
-import ./change
+import ./change { Person }
 
 with Fs, Disk, FileInfo, FileControl = FakeDisk.new()
 
@@ -383,7 +383,7 @@ fn caught_up_line(screen: Str) -> Text {
 // Ann invites the others, of whom the first few are moderators, and everyone exchanges. Ben is then
 // removed, gets Cy's stray messages, and is invited back.
 fn crowd(members: Size, moderators: Size, strays: Size) -> App {
-  invitations = change.Person.all[1..members].map(whom => {
+  invitations = Person.all[1..members].map(whom => {
     "Ann invites {whom.title}{if Int(whom) < moderators { " as moderator" } else { "" }}"
   })
 
@@ -402,6 +402,34 @@ test "a stray message doesn't push a member off the caught-up line" {
     " Once all have caught up: Ann* Ben* Cy* Dee* Eve* Fay* Gus* Hal* Ida*       ! 1",
   ] {
     expect caught_up_line(type_keys(edit session, edit state, " ")) == line
+  }
+}
+
+test "a caught-up group of any size is shown whole, and words are dropped only to make it fit" {
+  (members, strays) = (each(3..=9), each(0, 1, 10))
+  moderators = each(1..=members)
+  var state = crowd(members, moderators, strays), session = ui.Session.new((80, 24))
+  names = Person.all[..members].map(
+    person => "{person.title}{if Int(person) < moderators { "*" } else { "" }}"
+  )
+  group = " Once all have caught up: {names.join(" ")}"
+  line = caught_up_line(type_keys(edit session, edit state, end))
+  expect line.starts_with(group)
+
+  count = line.trim_prefix(group).trim()
+  in_full = "! {strays.with_noun("stray message", "stray messages")}"
+  if strays == 0 {
+    expect count == ""
+  } else if "{group}  {in_full} ".size <= 80 {
+    expect count == in_full
+  } else {
+    expect count == "! {strays} stray" or count == "! {strays}"
+  }
+
+  // The comparison has the same group in each of its three columns.
+  compared = type_keys(edit session, edit state, "c").replace("│", " ")
+  for name in names {
+    expect compared.words().filter(word => word == name).size == 3
   }
 }
 
