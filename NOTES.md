@@ -62,6 +62,7 @@ None.
 - Ctrl-C quits at once, without asking about unsaved steps, and exits with 130.
 - A file with a mistake is reported by line, with exit code 1, and is left alone.
 - A script may be of any length, but the program is built for a few hundred steps.
+- Where "Once all have caught up" wouldn't fit, "! 1 stray message" becomes "! 1 stray", or "! 1".
 - In the findings, the founding counts as Ann's invitation, so she's never listed as "Never joined".
 - A promotion doesn't count as an invitation, for "Never joined" or for "Still in".
 - The explanation says that a removal stands "only because of" the rule "removals stand" exactly when

@@ -1,5 +1,6 @@
 // The layout of the screen.
 import extra/term_ui as ui
+import extra/tui
 import ./app { App }
 import ./comparison_panes
 import ./dialogs
@@ -44,21 +45,23 @@ fn header(state: App) {
   })
 }
 
+// The words about stray messages get only the room that the members leave.
 fn eventual_members(state: App) {
-  ui.row(gap: 2, () => {
-    members = phone_pane.member_list(state.scene.caught_up.members)
-    ui.styled_text(
-      [run(" Once all have caught up: ", look.muted)] + members,
-      wraps: false,
-      width: :fill,
-    )
-    count = state.scene.highlighted_messages().size
+  members = [run(" Once all have caught up: ", look.muted)]
+    + phone_pane.member_list(state.scene.caught_up.members)
+  count = state.scene.highlighted_messages().size
+  gap = 2
+  ui.with_size(height: :fixed(1), (columns, _) => ui.row(gap: gap, () => {
+    ui.styled_text(members, wraps: false, width: :fill)
     if count > 0 {
-      ui.label(
-        "! {count.with_noun("stray message", "stray messages")} ",
-        style: look.alarm,
-        width: :fit,
-      )
+      room = columns - tui.row_width(members) - gap
+      ui.label(stray_count(count, room), style: look.alarm, width: :fit)
     }
-  })
+  }))
+}
+
+fn stray_count(count: Size, columns: Int) -> Text {
+  in_full = "! {count.with_noun("stray message", "stray messages")} "
+  bare = "! {count.with_commas()} "
+  look.first_that_fits([in_full, "{bare}stray ", bare], columns)
 }
