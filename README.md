@@ -68,6 +68,27 @@ Cy's invitation in dispute, so Ann's removals prevail and only she stays.
 an invitation that knew of it. The cost is that a removed moderator who stays offline can remove
 everyone, and so can an ally of theirs who never joins.
 
+### Other limits
+The first two examples begin with `Ann invites Ben as moderator` and `Everyone exchanges`, and all four
+end with `Everyone exchanges`.
+
+- **Under all three rules, people who never join can empty the group.** Play
+  `Ann invites Cy as moderator`, `Ben invites Dee as moderator`, `Ann exchanges with Cy`,
+  `Ben exchanges with Dee`, `Cy removes Ben` and `Dee removes Ann`. Every author's role is in dispute,
+  so both removals stand. They cancel both invitations, and nobody is left.
+- **Under "senior stays", a moderator whose invitation is in dispute can take out a more senior one.**
+  Play `Ann invites Cy as moderator`, `Ben invites Cy`, `Ann exchanges with Cy`, `Ben removes Cy`,
+  `Cy removes Ann` and `Ann removes Ben`. Cy's invitation is in dispute, so Ann's removal of Ben is
+  settled first. That ends the standoff, so Cy's removal of Ann stands, and only Cy is left.
+- **An unrelated change can decide who's senior.** Say every phone has Ann and Ben as moderators, and Cy
+  and Dee as members. Under "senior stays", play `Ben promotes Cy`, `Ann promotes Dee`,
+  `Everyone exchanges`, `Cy removes Dee` and `Dee removes Cy`. The promotions tie, so Cy stays. Put
+  `Ben invites Eve` before them, and Cy's builds on one more change, so Dee stays instead.
+- **A message isn't highlighted for a removal that its sender held as canceled,** even if that removal
+  stands in the end. Say every phone has Ann, Ben and Cy as moderators, and Dee as a member. Under
+  "both go", play `Ben removes Dee`, `Ann removes Ben`, `Cy removes Ann`, `Ann exchanges with Ben` and
+  `Ann says "secret"`. Dee ends up out, but can read the message, which has no `!`.
+
 ## Comparing the rules
 `c` opens a column for each rule, with the chosen one marked. Each plays the script under its own rule,
 up to the step being shown, so a step may be refused in one column alone.

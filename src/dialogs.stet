@@ -38,8 +38,8 @@ const findings = [
 const rules = [
   "A removal cancels the invitations, promotions and removals by its target that the remover hadn't seen. Canceling an invitation or a promotion cancels what was done with it.",
   "An invitation or a promotion is canceled if it crosses that person's removal or departure. So is a promotion of someone who never joined.",
-  "Removals that would cancel each other are in a standoff. Under \"both go\" they all stand. Under \"senior stays\", those aimed at whoever became a moderator first are canceled.",
-  "A removal is decided last if its author's role hangs on the standoff.",
+  "Removals that would cancel each other are in a standoff. Under \"both go\" they all stand. Under \"senior stays\", those aimed at whoever became a moderator first are canceled. \"First\" means that their invitation or promotion built on the fewest changes. A tie goes by name.",
+  "A removal is decided last if its author's role hangs on the standoff. When every author's role is in dispute, all the removals stand.",
   "Under \"removals stand\", no removal is ever canceled, even if its author had been removed or never joined. Only invitations and promotions are canceled.",
 ]
 

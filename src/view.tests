@@ -482,6 +482,12 @@ test "the help covers promotions" {
   expect screen_after(1, "?").contains("+ ^ - *  Invites, promotes, removes")
 }
 
+test "the help says how seniority is measured, and what happens if every role is in dispute" {
+  screen = screen_after(1, "?{end}")
+  expect screen.contains("built on the fewest changes. A tie goes by name.")
+  expect screen.contains("When every author's role is in dispute, all the removals stand.")
+}
+
 test "the help scrolls to its end, and no key reaches the script while it's open" {
   expect screen_after(1, "?").contains("Pick a phone")
   expect screen_after(1, "?{end}").contains("are canceled.")
