@@ -21,6 +21,8 @@ None.
    rule is chosen. Looking at the comparison never changes the script.
 9. Only someone who's a moderator on their own phone can promote.
 10. A script with no promotions plays exactly as it did before there were any.
+11. The reason shown for a canceled change is, by the rules, enough to cancel it on that phone.
+12. At 80 by 24, no member of the caught-up group, and no reason for a failed save, is cut off.
 
 ## Other rules that a user would notice
 - The rule is "both go" unless the script names another. After "removals stand", `t` goes round again.
@@ -29,6 +31,9 @@ None.
   with a canceled promotion. That can come to light as an invitation arrives, if the author's
   removal was waiting for it.
 - A change that's canceled for several reasons shows one, which can switch as other changes arrive.
+  If every invitation or promotion that could have served was canceled, it names only one of them.
+- A removal that loses by seniority says who was senior, but not that they stay, since another removal
+  may still take them out.
 - There are 2 to 9 phones, so that one digit picks each. All know from the start that Ann founded the
   group, and learn anything else only by an exchange or a pass, even their own invitation.
 - Any two phones may exchange histories, members or not. They hand over waiting changes too.

@@ -155,7 +155,7 @@ tested:
 
 - that a script's steps are played in order, under the rule that it names;
 - that "once all have caught up" takes in every change, on the main screen and in the comparison;
-- what's drawn, including the reason that's given for canceling a change or refusing a step;
+- what's drawn, including how the reason for canceling a change is worded, and why a step is refused;
 - that the program always reaches an answer, without a panic or an endless loop.
 
 Apart from those, the following is proved.
@@ -168,6 +168,12 @@ Apart from those, the following is proved.
 - **Which changes stand.** Unless a standoff or rule 6 decides it, a change stands exactly when rules
   1 to 3 say so, given the others that stand. A departure always stands. So does any change, if no
   removal or departure conflicts with it or with the invitations and promotions that it rests on.
+- **Reasons.** Unless a change lost by seniority, the reason that a phone gives for canceling it is true
+  there, and enough by rules 1 to 3. A removal or a departure is blamed only if it stands and would
+  cancel the change by itself. A canceled invitation or promotion is blamed only if each other one that
+  could have served was canceled too, or ended by a removal or a departure that it knew of. The same
+  goes for what "removals stand" says of the ordinary rules. The proof assumes that the group is
+  started only once, as it is in any script.
 - **Removals stand.** Rule 6 upholds every removal when it's chosen, and nothing else. Someone whose
   removal a phone has applied is then a member there only if it has applied an invitation that knew of
   that removal.
@@ -208,12 +214,14 @@ panes draw, and the comparison's findings. The stories also check that:
   fate. But its arrival can release a removal or a departure that was waiting for it, and that one
   can. Say Ann has removed Dee, and holds Cy's removal of Ann, which waits for Cy's invitation. When
   that arrives, Ann is out. Unless removals stand, her removal of Dee is canceled, and Dee is back.
-- 180 stories with no promotions play exactly as they did before there were any.
+- 180 stories with no promotions give the same refusals, messages, fates and members as they did
+  before there were any.
 - It doesn't matter which of two crossed changes came first.
 - Each column of the comparison, with its marks, agrees with the script played afresh under its rule.
 
-Editing, the rest of the screen, and loading and saving are only tested too. That each standoff
-settles at least one removal is checked as the program runs.
+Editing, the rest of the screen, and loading and saving are only tested too. That includes what `x`
+reports, and that no member of the caught-up group and no reason for a failed save is cut off at
+80 by 24. That each standoff settles at least one removal is checked as the program runs.
 
 Playing a script takes time that grows with the cube of its length, or with the fourth power if it's
 all one standoff. With many small standoffs, 1,000 steps take about a second, and 2,700 take 15. With
