@@ -151,6 +151,8 @@ fn Resolver.run_round(edit self, first: Size, rule: Rule) {
   var at = first, last = first, has_settled_any = false
   while at <= last {
     invariant at <= last + 1 and (has_settled_any or are_stuck(@changes, @states, last, at))
+
+    // Blaming the right entry relies on the earlier changes having been judged first.
     invariant are_explained(@changes, @states) and heed_exits(@changes, @states, at)
 
     if @states[at] is :open(_) {
@@ -328,7 +330,6 @@ fn Resolver.entry_to_blame(self, entries: [Size], change: Change) -> Size? {
   known = entries.filter(at => change.knew_of(@changes[at]))
   ended =
     known.filter(at => @states[at] is not :settled(:canceled(_))).max() else return known.last()
-  prove every at in entries { known.has(at) == change.knew_of(@changes[at]) }
   prove every at in entries {
     if at > ended and change.knew_of(@changes[at]) { is_canceled(@states[at]) }
   }

@@ -28,20 +28,6 @@ spec fn are_explained(changes: [Change], states: [State]) -> Bool {
     and every at in 0..changes.size { is_explained(changes, states, changes[at], states[at]) }
 }
 
-proof fn reason_lasts(
-  changes: [Change],
-  before: [State],
-  after: [State],
-  change: Change,
-  state: State,
-) {
-  require keeps_verdicts(before, after)
-
-  claim if is_explained(changes, before, change, state) {
-    is_explained(changes, after, change, state)
-  }
-}
-
 proof fn stay_explained(changes: [Change], before: [State], after: [State]) {
   require before.size == changes.size and keeps_verdicts(before, after)
   require every at in 0..changes.size {
@@ -49,12 +35,6 @@ proof fn stay_explained(changes: [Change], before: [State], after: [State]) {
   }
 
   claim if are_explained(changes, before) { are_explained(changes, after) }
-
-  if are_explained(changes, before) {
-    prove every at in 0..changes.size { is_explained(changes, after, changes[at], after[at]) } by {
-      reason_lasts(changes, before, after, changes[at], after[at])
-    }
-  }
 }
 
 // No exit before `count` that's known to stand bars the change.
@@ -163,6 +143,8 @@ spec fn succeeds_entry(
   }
 }
 
+// Either all the known entries are canceled, or there's a last one that isn't. `lost` then succeeds
+// that one, or is that one if none does.
 spec fn is_to_blame(
   changes: [Change],
   states: [State],
@@ -189,6 +171,8 @@ spec fn is_to_blame(
   }
 }
 
+// An exit that ends the last entry that isn't canceled comes after it, and so ends all the earlier
+// ones too.
 proof fn blame_is_enough(
   changes: [Change],
   states: [State],
