@@ -3,12 +3,14 @@ import codec
 import random
 import sha256
 import ./change { Change, Id, Person }
+import ./explanation
 import ./group { Group }
 import ./helpers { played, random_feud, random_promotions, random_steps, random_story }
 import ./membership { Reason, Ruling, Verdict }
 import ./model as plain { Fate, Model, is_entry_of, is_exit_of }
 import ./phone { Phone }
 import ./resolution
+import ./scene { Scene }
 import ./standoff { Rule }
 import ./world { World }
 
@@ -386,12 +388,13 @@ test "a promotion that stands makes a moderator until they next go" (seed: u64, 
   }
 }
 
+// About one story in 5,000 promotes someone whose canceled removal stands after all. These do.
+const rare_seeds: List<Int> = [14278, 14839, 17274]
+
 test "the promotions meet every fate, and the model agrees on them all" {
   set_time_limit(120s)
   var verdicts = List<Verdict>()
-
-  // About one story in 5,000 promotes someone whose canceled removal stands after all.
-  for seed in List.filled_by(600, seed => Int(seed)) + [14278, 14839, 17274] {
+  for seed in List.filled_by(600, seed => Int(seed)) + rare_seeds {
     rule = Rule.all[seed % 3]
     model = Model.of(played(random_promotions(u64(seed), rule), rule))
     group = Group.on(holding(model.changes), rule)
@@ -426,4 +429,40 @@ test "stories with no promotions play exactly as they did before there were any"
 
   expect codec.hex(sha256.sha256(record))
     == "e832555789addfac24fda19f1cc5b317a6f9fd42a47d7a9f86310c09aafe5a61"
+}
+
+// What each phone says has become of each change that it holds.
+fn explanations(world: World, rule: Rule) -> Text {
+  shown = Scene.new(world, rule)
+  var text = ""
+  for person in world.people() {
+    for change in world.phone(person).held {
+      text.add("{person.title} #{change.id}: {explanation.of_status(shown, person, change)}\n")
+    }
+  }
+
+  text
+}
+
+// A change may have several true reasons, and the claims and the model accept any of them. This
+// records which one is shown. It goes by the words, so that renaming a case doesn't disturb it.
+test "the recorded stories give the same reasons as ever" {
+  set_time_limit(120s)
+  var record = ""
+  for seed in List.filled_by(90, seed => Int(seed)) + rare_seeds {
+    rule = Rule.all[seed % 3]
+    for steps in [
+      random_story(u64(seed), rule),
+      random_feud(u64(seed), rule),
+      random_promotions(u64(seed), rule),
+    ] {
+      var world = played(steps, rule)
+      record.add(explanations(world, rule))
+      world.play(:exchange_all, rule)
+      record.add(explanations(world, rule))
+    }
+  }
+
+  expect codec.hex(sha256.sha256(record))
+    == "80453839c216780b544de4e67209025c449cbde55cc73683c7f806679fcee5d8"
 }
