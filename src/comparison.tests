@@ -1,5 +1,5 @@
 import ./examples
-import ./helpers { random_script }
+import ./helpers/random_stories { random_script }
 import ./scene { Scene }
 
 // The mark that the panes give the step, once everyone has exchanged.

@@ -2,7 +2,8 @@ import random
 import system { FakeDisk }
 import extra/tui { Frame }
 import ./examples
-import ./helpers { down, end, escape, home, left, random_script, right, up }
+import ./helpers/program { down, end, escape, home, left, right, up }
+import ./helpers/random_stories { random_script }
 import ./script { Script }
 import ./view
 

@@ -1,4 +1,4 @@
-import ./helpers { random_script }
+import ./helpers/random_stories { random_script }
 import ./model { Model }
 import ./phone_pane
 import ./script_file

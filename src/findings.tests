@@ -1,4 +1,4 @@
-import ./helpers { random_script }
+import ./helpers/random_stories { random_script }
 import ./model { Model, is_entry_of }
 import ./script_file
 import ./standoff { Rule }

@@ -1,5 +1,5 @@
 import ./change { founding }
-import ./helpers { make }
+import ./helpers/groups { make }
 import ./phone { Phone }
 
 fn standing(changes: [Change]) -> List<Ruling> {

@@ -1,4 +1,4 @@
-import ./helpers { make }
+import ./helpers/groups { make }
 
 fn applied_ids(phone: Phone) -> List<Id> { phone.applied().map(change => change.id) }
 

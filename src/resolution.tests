@@ -1,6 +1,6 @@
 import ./change { Action, Id }
 import ./group { Group }
-import ./helpers { make }
+import ./helpers/groups { make }
 import ./phone { Phone }
 
 // Phones that are offline until `sync` is called.

@@ -1,4 +1,4 @@
-import ./helpers { played, random_story }
+import ./helpers/random_stories { played, random_story }
 import ./model { Model }
 
 test "each pane's facts agree with the plain model" (seed: u64, rule: Rule) {

@@ -1,4 +1,4 @@
-import ./helpers { random_steps, story_phones }
+import ./helpers/random_stories { random_steps, story_phones }
 
 const every_step = """
   # A title

@@ -5,7 +5,9 @@ import sha256
 import ./change { Change, Id, Person }
 import ./explanation
 import ./group { Group }
-import ./helpers { played, random_feud, random_promotions, random_steps, random_story }
+import ./helpers/random_stories {
+  played, random_feud, random_promotions, random_steps, random_story,
+}
 import ./membership { Reason, Ruling, Verdict }
 import ./model as plain { Fate, Model, is_entry_of, is_exit_of }
 import ./phone { Phone }

@@ -3,7 +3,8 @@ import random
 import system { FakeDisk, FsError }
 import extra/tui { Frame }
 import ./examples
-import ./helpers { down, end, escape, home, left, random_script, right, up }
+import ./helpers/program { down, end, escape, home, left, right, up }
+import ./helpers/random_stories { random_script }
 import ./model { Model }
 import ./script { Entry, Script }
 import ./script_file

@@ -1,4 +1,4 @@
-import ./helpers { random_steps, story_phones }
+import ./helpers/random_stories { random_steps, story_phones }
 
 // Ann and Ben are moderators and Cy is a member. Dee isn't in the group. All four know that.
 const setup: List<Step> = [

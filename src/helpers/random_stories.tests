@@ -1,26 +1,12 @@
+// Random scripts, of three kinds. stories.tests has digests of how some of them play, so a seed has
+// to go on giving the same script.
 import random
-import ./change { Action, Change, Id, Person }
-import ./group { Group }
-import ./phone { Phone }
-import ./script { Entry, Script }
-import ./standoff { Rule }
-import ./step { Step }
-import ./world { World }
-
-pub const up = "\x1b[A"
-pub const down = "\x1b[B"
-pub const right = "\x1b[C"
-pub const left = "\x1b[D"
-pub const escape = "\x1b"
-pub const home = "\x1b[H"
-pub const end = "\x1b[F"
-
-// Makes a change on the phone, without asking whether its author may.
-pub fn make(edit phone: Phone, id: Id, author: Person, action: Action) -> Change {
-  change = phone.draft(id, author, action)
-  phone.receive(change)
-  change
-}
+import ../change { Person }
+import ../group { Group }
+import ../script { Entry, Script }
+import ../standoff { Rule }
+import ../step { Step }
+import ../world { World }
 
 pub const story_phones = 6
 
