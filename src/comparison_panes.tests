@@ -4,6 +4,7 @@ import extra/tui { Frame }
 import ./examples
 import ./helpers/program { down, end, escape, home, left, right, up }
 import ./helpers/random_stories { random_script }
+import ./helpers/scripts { group_of_three, script_of }
 import ./script { Script }
 import ./view
 
@@ -72,9 +73,7 @@ fn between(line: Str, first: Int, end_column: Int) -> Text {
   line.char_list()[first..end_column].map(char => "{char}").join("").trim()
 }
 
-fn script_of(steps: Str) -> Script { script_file.read(steps.replace("; ", "\n")) }
-
-const setup = "Ann invites Ben as moderator; Ann invites Cy; Everyone exchanges; Ann removes Ben"
+const ben_removed = "{group_of_three}; Ann removes Ben"
 
 test "two moderators remove each other" {
   program = Program(examples.all[0], "{end}c")
@@ -116,7 +115,7 @@ test "a removed moderator brings in an ally" {
 }
 
 test "steps are refused in some columns only, whichever rule the script names" {
-  steps = "{setup}; Ben removes Ann; Everyone exchanges; Ann invites Dee; Ann says \"Hi\""
+  steps = "{ben_removed}; Ben removes Ann; Everyone exchanges; Ann invites Dee; Ann says \"Hi\""
   program = Program(Script { ..script_of(steps), rule: each(Rule.all) }, "{end}c")
   expect program.columns() == [
     "Cy No moderator Pushed through: #4, #5",
@@ -127,7 +126,7 @@ test "steps are refused in some columns only, whichever rule the script names" {
     == ["#5 Ben removes Ann ✓ ✗ ✓", "#7 Ann invites Dee ⊘ ✓ ⊘", "#8 Ann says \"Hi\" ⊘ none ⊘"]
 }
 
-const welcome = "{setup}; Ben invites Dee as moderator; Ben says \"Welcome\"; Ben exchanges with Dee; Dee removes Cy; Everyone exchanges"
+const welcome = "{ben_removed}; Ben invites Dee as moderator; Ben says \"Welcome\"; Ben exchanges with Dee; Dee removes Cy; Everyone exchanges"
 
 test "someone who never joined gets a message, and removes a member" {
   program = Program(script_of(welcome), "{end}c")
@@ -150,7 +149,7 @@ test "an invitation that knew of the canceled removal accounts for being in" {
 }
 
 test "a message can be stray under some rules only" {
-  steps = "{setup}; Ben removes Cy; Ann exchanges with Ben; Cy leaves; Ann says \"Hi\""
+  steps = "{ben_removed}; Ben removes Cy; Ann exchanges with Ben; Cy leaves; Ann says \"Hi\""
   expect Program(script_of(steps), "{end}c").rows().last() == "#8 Ann says \"Hi\" ! ! none"
 }
 
@@ -196,7 +195,7 @@ const page_down = "\x1b[6~"
 fn long_script() -> Script {
   guests = ["Dee", "Eve", "Fay", "Gus", "Hal", "Ida"].map(name => "Ben invites {name}; ").join("")
   rounds = "Ben removes Cy; Ben says \"Hi\"; Ben invites Cy; ".repeat(96)
-  script_of("phones 9; {setup}; {guests}{rounds}Ben removes Cy; Everyone exchanges")
+  script_of("{ben_removed}; {guests}{rounds}Ben removes Cy; Everyone exchanges", phones: 9)
 }
 
 test "a name stays on the line of its first number" {
@@ -248,7 +247,7 @@ test "words that don't fit in their row can be read to the end, and don't push t
     "会议".repeat(30),
     "a\tb\t".repeat(9) + "c",
   )
-  steps = "{setup}; Ben removes Ann; Everyone exchanges; Ann says \"{text}\""
+  steps = "{ben_removed}; Ben removes Ann; Everyone exchanges; Ann says \"{text}\""
   var program = Program(script_of(steps), "{end}c{down}"), parts = List<Text>()
   first = program.screen
   expect first.contains("←→ read the rest of #7")

@@ -1,25 +1,8 @@
 import ./helpers/random_stories { random_script }
+import ./helpers/scripts { group_of_three, group_of_two, scene_of }
 import ./model { Model }
 import ./phone_pane
-import ./script_file
 import ./standoff { Rule }
-
-const setup = """
-  phones 5
-  1. Ann invites Ben as moderator
-  2. Ann invites Cy
-  3. Everyone exchanges
-
-  """
-
-fn scene_of(lines: Str) -> Scene {
-  script = script_file.read(lines.replace("; ", "\n"))
-  Scene.new(script.played(), script.rule)
-}
-
-fn scene_after(steps: Str, rule: Str = "both go") -> Scene {
-  scene_of("rule {rule}; {setup}{steps}")
-}
 
 fn members_on(scene: Scene, person: Person) -> Text {
   phone_pane.member_list(scene.group_on(person).members)[0].text
@@ -30,8 +13,9 @@ fn change(scene: Scene, id: Id) -> Change {
   made
 }
 
-fn status_on_ann(steps: Str, id: Id, rule: Str = "both go") -> Text {
-  scene = scene_after("{steps}; Everyone exchanges", rule)
+// What Ann's phone says of that change once all have caught up. The steps are numbered from 4.
+fn status_on_ann(steps: Str, id: Id, rule: Rule = :both_go) -> Text {
+  scene = scene_of("{group_of_three}; {steps}; Everyone exchanges", rule)
   of_status(scene, :ann, change(scene, id))
 }
 
@@ -40,7 +24,7 @@ test "a canceled change names what canceled it" {
     == "Canceled: Ann removed Ben in #4, without having seen this."
   expect status_on_ann("Ann invites Dee; Ann exchanges with Dee; Dee leaves; Ben invites Dee", 7)
     == "Canceled: Ben didn't know that Dee left in #6."
-  expect status_on_ann("Ann removes Ben; Ben removes Ann", 5, "senior stays")
+  expect status_on_ann("Ann removes Ben; Ben removes Ann", 5, :senior_stays)
     == "Canceled: it lost a standoff, where Ann was the senior moderator."
 
   with_ally = "Ann removes Ben; Ben invites Dee as moderator; Ben exchanges with Dee"
@@ -54,7 +38,8 @@ test "a canceled change names what canceled it" {
 
 test "a canceled invitation isn't blamed if another made the author a moderator" {
   scene = scene_of(
-    "phones 5; rule {each(Rule.all).title}; Ann invites Ben as moderator; Ann invites Dee; Everyone exchanges; Ann removes Ben; Ann invites Cy as moderator; Ben invites Cy as moderator; Everyone exchanges; Ann removes Cy; Cy invites Eve; Everyone exchanges"
+    "Ann invites Ben as moderator; Ann invites Dee; Everyone exchanges; Ann removes Ben; Ann invites Cy as moderator; Ben invites Cy as moderator; Everyone exchanges; Ann removes Cy; Cy invites Eve; Everyone exchanges",
+    each(Rule.all),
   )
   for person in scene.world.people() {
     expect members_on(scene, person) == "Ann* Dee"
@@ -65,7 +50,7 @@ test "a canceled invitation isn't blamed if another made the author a moderator"
 
 test "a removal isn't blamed for what its target did after being invited back" {
   back = "Ann invites Dee as moderator; Ann removes Dee; Everyone exchanges; Ann removes Ben; Ben invites Dee as moderator"
-  expect status_on_ann("{back}; Ben exchanges with Dee; Dee invites Eve", 10, each(Rule.all).title)
+  expect status_on_ann("{back}; Ben exchanges with Dee; Dee invites Eve", 10, each(Rule.all))
     == "Canceled: #8, which made Dee a moderator, was canceled."
 }
 
@@ -76,7 +61,9 @@ test "a removal that stands by the rule for standoffs says so" {
 
 test "a removal that's outranked doesn't say that the senior moderator stays" {
   scene = scene_of(
-    "phones 3; rule senior stays; Ann invites Ben as moderator; Everyone exchanges; Ben removes Ann; Ann invites Cy as moderator; Ann exchanges with Cy; Ann removes Ben; Cy removes Ann; Everyone exchanges"
+    "{group_of_two}; Ben removes Ann; Ann invites Cy as moderator; Ann exchanges with Cy; Ann removes Ben; Cy removes Ann; Everyone exchanges",
+    :senior_stays,
+    phones: 3,
   )
   for person in scene.world.people() {
     expect members_on(scene, person) == "Ben* Cy*"
@@ -111,21 +98,21 @@ test "a removal says when it stands only because of \"removals stand\", on that 
   only =
     "It stands only because of the rule \"removals stand\". The ordinary rules would cancel it:"
   crossed = "Ann removes Ben; Ben removes Cy"
-  expect status_on_ann(crossed, 4, "removals stand") == "It stands."
-  expect status_on_ann(crossed, 5, "removals stand")
+  expect status_on_ann(crossed, 4, :removals_stand) == "It stands."
+  expect status_on_ann(crossed, 5, :removals_stand)
     == "{only} Ann removed Ben in #4, without having seen this."
 
   with_ally = "Ann removes Ben; Ben invites Dee as moderator; Ben exchanges with Dee"
-  expect status_on_ann("{with_ally}; Dee removes Cy", 7, "removals stand")
+  expect status_on_ann("{with_ally}; Dee removes Cy", 7, :removals_stand)
     == "{only} #5, which made Dee a moderator, was canceled."
 
-  apart = scene_after(crossed, "removals stand")
+  apart = scene_of("{group_of_three}; {crossed}", :removals_stand)
   expect of_status(apart, :ben, change(apart, 5)) == "It stands."
 }
 
 test "a waiting change lists only what hasn't arrived" {
-  scene = scene_after(
-    "4. Ann invites Dee; 5. Ann invites Eve; 6. Ann removes Cy; Ann passes #6 to Ben; Ann passes #6 to Cy; Ann passes #5 to Cy"
+  scene = scene_of(
+    "{group_of_three}; 4. Ann invites Dee; 5. Ann invites Eve; 6. Ann removes Cy; Ann passes #6 to Ben; Ann passes #6 to Cy; Ann passes #5 to Cy"
   )
   expect of_status(scene, :ben, change(scene, 6)) == "It waits for #4 and #5, which it builds on."
   expect of_status(scene, :cy, change(scene, 6)) == "It waits for #4, which it builds on."
@@ -134,7 +121,9 @@ test "a waiting change lists only what hasn't arrived" {
 }
 
 test "crossings that a phone has seen are told apart from those it hasn't" {
-  scene = scene_after("Ann invites Dee; Ben invites Eve; Cy leaves; Ann exchanges with Ben")
+  scene = scene_of(
+    "{group_of_three}; Ann invites Dee; Ben invites Eve; Cy leaves; Ann exchanges with Ben"
+  )
   expect of_crossings(scene, :ann, change(scene, 2)) is none
   expect of_crossings(scene, :cy, change(scene, 6)) == "It crossed #4 and #5, which Cy hasn't seen."
   expect of_crossings(scene, :ann, change(scene, 4))
@@ -143,19 +132,20 @@ test "crossings that a phone has seen are told apart from those it hasn't" {
 }
 
 test "a long delivery is summed up" {
-  scene = scene_after("{"Ann says \"hi\"; ".repeat(5)}Ann exchanges with Ben")
+  scene = scene_of("{group_of_three}; {"Ann says \"hi\"; ".repeat(5)}Ann exchanges with Ben")
   expect of_step(scene) == "Ben gets #4 and 4 more."
 }
 
 test "a step that does nothing says why" {
-  expect of_step(scene_after("Everyone exchanges")) == "Nothing new changes hands."
-  expect of_step(scene_after("Cy removes Ann"))
+  expect of_step(scene_of("{group_of_three}; Everyone exchanges")) == "Nothing new changes hands."
+  expect of_step(scene_of("{group_of_three}; Cy removes Ann"))
     == "This step is refused. On Cy's phone, Cy isn't a moderator."
 }
 
 test "only the sender and the recipients can read a message" {
-  scene =
-    scene_after("Ann removes Cy; Ben says \"psst\"; Ben exchanges with Cy; Cy exchanges with Dee")
+  scene = scene_of(
+    "{group_of_three}; Ann removes Cy; Ben says \"psst\"; Ben exchanges with Cy; Cy exchanges with Dee"
+  )
   [message] = scene.highlighted_messages() else panic("one message is highlighted")
   expect of_message(scene, :cy, message) == "To Ann and Cy: \"psst\""
   expect of_message(scene, :dee, message) == "To Ann and Cy. Dee carries it, but can't read it."
@@ -168,7 +158,7 @@ test "a highlighted message says if the removal didn't last" {
     ("Ben removes Cy; Ann removes Ben", " That removal ends up canceled."),
     ("Ben removes Cy; Ben invites Cy", " Cy has been invited back."),
   )
-  scene = scene_after("{steps}; Ann says \"psst\"")
+  scene = scene_of("{group_of_three}; {steps}; Ann says \"psst\"")
   [message] = scene.highlighted_messages() else panic("one message is highlighted")
   expect of_missed_exit(scene, message, message.missed[0])
     == "Ann sent it unaware that Ben removed Cy in #4.{fate}"

@@ -1,6 +1,6 @@
 import ./helpers/random_stories { random_script }
+import ./helpers/scripts { group_of_three, script_of }
 import ./model { Model, is_entry_of }
-import ./script_file
 import ./standoff { Rule }
 import ./world { World }
 
@@ -8,10 +8,7 @@ fn found_in(world: World, rule: Rule) -> Findings {
   Findings.of(world.caught_up(rule), world.messages())
 }
 
-fn found_after(steps: Str) -> Findings {
-  script = script_file.read(steps.replace("; ", "\n"))
-  found_in(script.played(), script.rule)
-}
+fn found_after(steps: Str) -> Findings { found_in(script_of(steps).played(), :both_go) }
 
 test "a group has no moderator only if it has members" {
   expect found_after("Ann invites Ben; Ann leaves").has_no_moderator
@@ -26,9 +23,8 @@ test "the founder has joined, even if inviting her back is canceled" {
 }
 
 test "a canceled invitation that knew of a removal doesn't account for being still in" {
-  found = found_after(
-    "Ann invites Ben as moderator; Ann invites Cy; Everyone exchanges; Ann removes Ben; Ben removes Cy; Ben invites Cy; Ben removes Cy"
-  )
+  found =
+    found_after("{group_of_three}; Ann removes Ben; Ben removes Cy; Ben invites Cy; Ben removes Cy")
   expect found.still_in == [Mention { person: :cy, ids: [5, 7] }]
 }
 

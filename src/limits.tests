@@ -1,14 +1,11 @@
 // The examples under "Other limits" in README.md.
+import ./helpers/scripts { group_of_two, scene_of }
 import ./phone_pane
 import ./scene { Scene }
-import ./script_file
 import ./standoff { Rule }
 
-const two_moderators = "Ann invites Ben as moderator; Everyone exchanges"
-
 fn ending(steps: Str, rule: Rule) -> Scene {
-  lines = "phones 5; rule {rule.title}; {two_moderators}; {steps}; Everyone exchanges"
-  Scene.new(script_file.read(lines.replace("; ", "\n")).played(), rule)
+  scene_of("{group_of_two}; {steps}; Everyone exchanges", rule)
 }
 
 fn members(scene: Scene) -> Text { phone_pane.member_list(scene.caught_up.members)[0].text }
@@ -24,16 +21,17 @@ test "a moderator whose invitation is in dispute can take out a more senior one"
 }
 
 test "an unrelated change can decide who's senior" {
-  setup = "Ann invites Cy; Ann invites Dee; Everyone exchanges"
+  newcomers = "Ann invites Cy; Ann invites Dee; Everyone exchanges"
   feud = "Ben promotes Cy; Ann promotes Dee; Everyone exchanges; Cy removes Dee; Dee removes Cy"
-  expect members(ending("{setup}; {feud}", :senior_stays)) == "Ann* Ben* Cy*"
-  expect members(ending("{setup}; Ben invites Eve; {feud}", :senior_stays)) == "Ann* Ben* Dee* Eve"
+  expect members(ending("{newcomers}; {feud}", :senior_stays)) == "Ann* Ben* Cy*"
+  expect members(ending("{newcomers}; Ben invites Eve; {feud}", :senior_stays))
+    == "Ann* Ben* Dee* Eve"
 }
 
 test "a message isn't highlighted for a removal that its sender held as canceled" {
-  setup = "Ann invites Cy as moderator; Ann invites Dee; Everyone exchanges"
+  newcomers = "Ann invites Cy as moderator; Ann invites Dee; Everyone exchanges"
   feud = "Ben removes Dee; Ann removes Ben; Cy removes Ann; Ann exchanges with Ben"
-  scene = ending("{setup}; {feud}; Ann says \"secret\"", :both_go)
+  scene = ending("{newcomers}; {feud}; Ann says \"secret\"", :both_go)
   [message] = scene.world.messages() else panic("there's one message")
   expect members(scene) == "Ben* Cy*"
   expect message.is_readable_by(:dee) and not message.is_highlighted()

@@ -3,24 +3,15 @@ import ./change { Id, Person }
 import ./comparison { Comparison, Row }
 import ./explanation
 import ./findings { Findings, Mention }
+import ./helpers/scripts { group_of_four, scene_of, script_of }
 import ./look
 import ./phone_pane
 import ./scene { Scene }
-import ./script { Script }
-import ./script_file
 import ./standoff { Rule }
 
-const setup = "Ann invites Ben as moderator; Ann invites Cy; Ann invites Dee; Everyone exchanges"
-
-// The steps are numbered from 5.
-fn script_of(steps: Str, rule: Rule) -> Script {
-  script_file.read("phones 5; rule {rule.title}; {setup}; {steps}".replace("; ", "\n"))
-}
-
-// Unless a rule is given, the test runs under all three.
-fn scene_after(steps: Str, only: Rule? = none) -> Scene {
-  rule = only else each(Rule.all)
-  Scene.new(script_of(steps, rule).played(), rule)
+// The steps are numbered from 5. Unless a rule is given, the test runs under all three.
+fn after_group_of_four(steps: Str, only: Rule? = none) -> Scene {
+  scene_of("{group_of_four}; {steps}", only else each(Rule.all))
 }
 
 fn Scene.members_on(self, person: Person) -> Text {
@@ -33,7 +24,7 @@ fn Scene.members(self) -> Text {
   @members_on(:ann)
 }
 
-// The marks of the changes and refused steps after the setup, as Ann's phone has them.
+// The marks of the changes and refused steps after the opening, as Ann's phone has them.
 fn Scene.marks(self) -> Text {
   @world.outcomes[5..]
     .filter_map(outcome => match outcome {
@@ -60,7 +51,7 @@ const no_findings = Findings {
 }
 
 test "the founder hands over, and her successor can act once he's heard" {
-  scene = scene_after(
+  scene = after_group_of_four(
     "Ann promotes Cy; Cy removes Dee; Ann leaves; Everyone exchanges; Cy removes Dee; Everyone exchanges"
   )
   expect scene.marks() == "✓ ⊘ ✓ ✓" and scene.members() == "Ben* Cy*"
@@ -68,8 +59,9 @@ test "the founder hands over, and her successor can act once he's heard" {
 }
 
 test "only a moderator promotes, and only a plain member, and an invitation is no promotion" {
-  scene =
-    scene_after("Cy promotes Dee; Ann promotes Ben; Ann promotes Eve; Ann invites Cy as moderator")
+  scene = after_group_of_four(
+    "Cy promotes Dee; Ann promotes Ben; Ann promotes Eve; Ann invites Cy as moderator"
+  )
   expect scene.marks() == "⊘ ⊘ ⊘ ⊘" and scene.members() == "Ann* Ben* Cy Dee"
   expect scene.explained(5) == "On Cy's phone, Cy isn't a moderator."
   expect scene.explained(6) == "On Ann's phone, Ben is already a moderator."
@@ -78,7 +70,8 @@ test "only a moderator promotes, and only a plain member, and an invitation is n
 }
 
 test "crossed promotions both stand, and a message sent meanwhile isn't stray" {
-  scene = scene_after("Ann promotes Cy; Ben promotes Cy; Dee says \"Hi\"; Everyone exchanges")
+  scene =
+    after_group_of_four("Ann promotes Cy; Ben promotes Cy; Dee says \"Hi\"; Everyone exchanges")
   expect scene.marks() == "✓ ✓" and scene.members() == "Ann* Ben* Cy* Dee"
   [.., by_ann, by_ben] = scene.world.changes() else panic("there are two promotions")
   expect scene.crossings(:dee, by_ann) == [6] and scene.crossings(:dee, by_ben) == [5]
@@ -89,13 +82,13 @@ test "a removed moderator's promotion is canceled, with what was done with it" {
   rule = each(Rule.all)
   steps =
     "Ann removes Ben; Ben promotes Cy; Ben exchanges with Cy; Cy removes Dee; Everyone exchanges"
-  scene = scene_after(steps, rule)
+  scene = after_group_of_four(steps, rule)
   expect scene.explained(6)
     == "Ben promotes Cy. Canceled: Ann removed Ben in #5, without having seen this."
   expect scene.explained(8).ends_with(": #6, which made Cy a moderator, was canceled.")
   expect scene.members() == if rule == :removals_stand { "Ann* Cy" } else { "Ann* Cy Dee" }
 
-  compared = Comparison.new(script_of(steps, rule), 9)
+  compared = Comparison.new(script_of("{group_of_four}; {steps}", rule), 9)
   still_in = Findings { ..no_findings, still_in: [Mention { person: :dee, ids: [8] }] }
   expect compared.rows == [Row { step: 8, marks: [:canceled, :canceled, :stands] }]
   expect compared.columns.map(column => column.findings)
@@ -104,7 +97,7 @@ test "a removed moderator's promotion is canceled, with what was done with it" {
 
 test "a canceled promotion isn't blamed if another made the author a moderator" {
   (rule, phone) = (each(Rule.all), Person.all[each(0..5)])
-  scene = scene_after(
+  scene = after_group_of_four(
     "Ann removes Ben; Ann promotes Cy; Ben promotes Cy; Everyone exchanges; Ann removes Cy; Cy removes Dee; Everyone exchanges",
     rule,
   )
@@ -120,7 +113,7 @@ test "a canceled promotion isn't blamed if another made the author a moderator" 
 }
 
 test "a promotion by someone who never joined is canceled" {
-  scene = scene_after(
+  scene = after_group_of_four(
     "Ann removes Ben; Ben invites Eve as moderator; Ben exchanges with Eve; Eve promotes Cy; Everyone exchanges"
   )
   expect scene.explained(8)
@@ -131,7 +124,7 @@ test "a promotion by someone who never joined is canceled" {
 
 test "seniority dates from the promotion" {
   rule = each(Rule.all)
-  scene = scene_after(
+  scene = after_group_of_four(
     "Ann promotes Dee; Ann promotes Cy; Everyone exchanges; Cy removes Dee; Dee removes Cy; Everyone exchanges",
     rule,
   )
@@ -141,40 +134,43 @@ test "seniority dates from the promotion" {
 
 test "a promotion lasts only until a removal or a departure" {
   exit = each("Ann removes Cy", "Ann exchanges with Cy; Cy leaves; Ann exchanges with Cy")
-  scene = scene_after("Ann promotes Cy; {exit}; Ann invites Cy; Everyone exchanges")
+  scene = after_group_of_four("Ann promotes Cy; {exit}; Ann invites Cy; Everyone exchanges")
   expect scene.marks() == "✓ ✓ ✓" and scene.members() == "Ann* Ben* Cy Dee"
 }
 
 test "a promotion waits for the changes that it builds on" {
   early = "5. Ann invites Eve; 6. Ann promotes Cy; Ann passes #6 to Cy"
-  scene = scene_after(early)
+  scene = after_group_of_four(early)
   expect scene.explained(6, :cy) == "Ann promotes Cy. It waits for #5, which it builds on."
   expect scene.members_on(:cy) == "Ann* Ben* Cy Dee"
-  expect scene_after("{early}; Ann passes #5 to Cy").members_on(:cy) == "Ann* Ben* Cy* Dee Eve"
+  expect after_group_of_four("{early}; Ann passes #5 to Cy").members_on(:cy)
+    == "Ann* Ben* Cy* Dee Eve"
 }
 
 test "a promotion that knew of a canceled removal doesn't account for being still in" {
-  scene =
-    scene_after("Ann removes Ben; Ben removes Cy; Everyone exchanges; Ann promotes Cy", :both_go)
+  scene = after_group_of_four(
+    "Ann removes Ben; Ben removes Cy; Everyone exchanges; Ann promotes Cy",
+    :both_go,
+  )
   expect scene.members_on(:ann) == "Ann* Cy* Dee"
   expect Findings.of(scene.caught_up, []).still_in == [Mention { person: :cy, ids: [6] }]
 }
 
 test "a promotion that crosses a removal or a departure is canceled" {
   (exit, words) = each(("Ben removes Cy", "Ben removed Cy"), ("Cy leaves", "Cy left"))
-  scene = scene_after("{exit}; Ann promotes Cy; Everyone exchanges")
+  scene = after_group_of_four("{exit}; Ann promotes Cy; Everyone exchanges")
   expect scene.explained(6) == "Ann promotes Cy. Canceled: Ann didn't know that {words} in #5."
   expect scene.members() == "Ann* Ben* Dee"
 }
 
 test "a promotion doesn't carry over to someone who was removed and invited back meanwhile" {
-  scene = scene_after("Ben removes Cy; Ben invites Cy; Ann promotes Cy; Everyone exchanges")
+  scene = after_group_of_four("Ben removes Cy; Ben invites Cy; Ann promotes Cy; Everyone exchanges")
   expect scene.marks() == "✓ ✓ ✗" and scene.members() == "Ann* Ben* Cy Dee"
 }
 
 test "a member can't use a promotion to undo the removal that it crossed, or to hit back" {
   rule = each(Rule.both_go, Rule.senior_stays)
-  scene = scene_after(
+  scene = after_group_of_four(
     "Ben removes Cy; Ann promotes Cy; Ann exchanges with Cy; Cy removes Ben; Everyone exchanges",
     rule,
   )
@@ -182,7 +178,7 @@ test "a member can't use a promotion to undo the removal that it crossed, or to 
 }
 
 test "a removed moderator can't undo that by promoting an ally" {
-  scene = scene_after(
+  scene = after_group_of_four(
     "Ann removes Ben; Ben promotes Cy; Ben exchanges with Cy; Cy removes Ann; Everyone exchanges",
     each(Rule.both_go, Rule.senior_stays),
   )
@@ -194,7 +190,7 @@ test "a removed moderator can't undo that by promoting an ally" {
 const guest = "5. Ann promotes Cy; Ann removes Ben; Ann passes #5 to Cy; Ben invites Eve; Ben exchanges with Cy; Cy promotes Eve"
 
 test "promoting someone who never joined neither brings them in nor lets them act" {
-  scene = scene_after(
+  scene = after_group_of_four(
     "{guest}; Cy exchanges with Eve; Eve removes Dee; Eve invites Dee; Everyone exchanges"
   )
   expect scene.explained(10) == "Cy promotes Eve. Canceled: #8, which invited Eve, was canceled."
@@ -204,16 +200,16 @@ test "promoting someone who never joined neither brings them in nor lets them ac
 }
 
 test "another invitation saves that promotion only if its author knew of it" {
-  unknown = scene_after("{guest}; Ann invites Eve; Everyone exchanges")
+  unknown = after_group_of_four("{guest}; Ann invites Eve; Everyone exchanges")
   expect unknown.marks() == "✓ ✓ ✗ ✗ ✓" and unknown.members() == "Ann* Cy* Dee Eve"
 
   known = guest.replace("Ben exchanges", "Cy invites Eve; Ben exchanges")
-  expect scene_after("{known}; Everyone exchanges").members() == "Ann* Cy* Dee Eve*"
+  expect after_group_of_four("{known}; Everyone exchanges").members() == "Ann* Cy* Dee Eve*"
 }
 
 test "a promotion is canceled if a removal that its author saw canceled stands after all" {
   // On Cy's phone, Eve's removal of Ben cancels his of Dee. But Ann removes Eve without seeing it.
-  scene = scene_after(
+  scene = after_group_of_four(
     "Ann promotes Cy; Ann invites Eve as moderator; Everyone exchanges; Ben removes Dee; Eve removes Ben; Ben exchanges with Cy; Eve exchanges with Cy; Cy promotes Dee; Ann removes Eve; Everyone exchanges",
     each(Rule.both_go, Rule.senior_stays),
   )
@@ -223,7 +219,7 @@ test "a promotion is canceled if a removal that its author saw canceled stands a
 }
 
 test "that removal gets the blame, and not a canceled second invitation of the person promoted" {
-  scene = scene_after(
+  scene = after_group_of_four(
     "Ann promotes Cy; Ann promotes Dee; Everyone exchanges; Ben invites Eve; Dee invites Eve; Ben removes Eve; Dee removes Ben; Ben exchanges with Cy; Dee exchanges with Cy; Cy promotes Eve; Ann removes Dee; Everyone exchanges",
     each(Rule.both_go, Rule.senior_stays),
   )

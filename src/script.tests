@@ -1,17 +1,17 @@
-fn script_of(steps: [Step]) -> Script { Script { entries: steps.map(step => Entry { step }) } }
+fn with_steps(steps: [Step]) -> Script { Script { entries: steps.map(step => Entry { step }) } }
 
 const invite_ben = Step.invite(:ann, :ben, :moderator)
 const invite_cy = Step.invite(:ann, :cy, :member)
 
 test "after an insertion, each pass still hands over the same change" {
-  var script = script_of([invite_ben, invite_cy, :pass(:ann, 1, :ben), :pass(:ann, 2, :cy)])
+  var script = with_steps([invite_ben, invite_cy, :pass(:ann, 1, :ben), :pass(:ann, 2, :cy)])
   script.insert_after(1, :exchange_all)
   expect script
-    == script_of([invite_ben, :exchange_all, invite_cy, :pass(:ann, 1, :ben), :pass(:ann, 3, :cy)])
+    == with_steps([invite_ben, :exchange_all, invite_cy, :pass(:ann, 1, :ben), :pass(:ann, 3, :cy)])
 }
 
 test "deleting a change deletes its passes, and renumbers the others" {
-  var script = script_of([
+  var script = with_steps([
     invite_ben,
     :pass(:ann, 1, :ben),
     invite_cy,
@@ -20,11 +20,11 @@ test "deleting a change deletes its passes, and renumbers the others" {
     :pass(:ben, 0, :cy),
   ])
   expect script.delete(1) == Deleted { passes: 2 }
-  expect script == script_of([invite_cy, :pass(:ann, 1, :cy), :pass(:ben, 0, :cy)])
+  expect script == with_steps([invite_cy, :pass(:ann, 1, :cy), :pass(:ben, 0, :cy)])
 }
 
 test "a step that one rule allows may be refused under the other" {
-  var script = script_of([
+  var script = with_steps([
     invite_ben,
     :exchange_all,
     :remove(:ann, :ben),

@@ -5,6 +5,7 @@ import extra/tui { Frame }
 import ./examples
 import ./helpers/program { down, end, escape, home, left, right, up }
 import ./helpers/random_stories { random_script }
+import ./helpers/scripts { group_of_four, script_of }
 import ./model { Model }
 import ./script { Entry, Script }
 import ./script_file
@@ -185,9 +186,8 @@ test "every kind of step can be scripted with single keys" {
 }
 
 test "m promotes a member, which is shown and saved, and still invites anyone else" {
-  setup = "Ann invites Ben as moderator\nAnn invites Cy\nAnn invites Dee\nEveryone exchanges"
-  Fs.files["story.txt"] = copy "phones 5\nrule {each(Rule.all).title}\n{setup}".bytes
-  var state = storage.load("story.txt"), session = ui.Session.new((each(100, 160), 30))
+  var state = loaded(script_of(group_of_four, each(Rule.all)))
+  var session = ui.Session.new((each(100, 160), 30))
   expect type_keys(edit session, edit state, "{end}1m")
     .contains("Ann promotes whom, or invites whom as moderator?\n 3 Cy  4 Dee  5 Eve  Esc cancel")
 
@@ -242,11 +242,8 @@ test "x deletes the current step, and u brings it back" {
   expect scripted(["i2i3bxu"]).0 == "Ann invites Ben; Ann invites Cy"
 }
 
-const opening =
-  "phones 5; Ann invites Ben as moderator; Ann invites Cy; Ann invites Dee; Everyone exchanges"
-
-fn loaded(lines: Str) -> App {
-  Fs.files["story.txt"] = lines.replace("; ", "\n").into_bytes()
+fn loaded(script: Script) -> App {
+  Fs.files["story.txt"] = script_file.write(script).into_bytes()
   storage.load("story.txt")
 }
 
@@ -254,7 +251,8 @@ fn loaded(lines: Str) -> App {
 fn remark(screen: Str) -> Text { screen.lines().last_items(2)[0].trim() }
 
 test "x says that a comment went with its step, and u brings it back" {
-  var state = loaded("{opening}; # Part two; Ann removes Ben"), session = ui.Session.new((80, 24))
+  var state = loaded(script_of("{group_of_four}; # Part two; Ann removes Ben"))
+  var session = ui.Session.new((80, 24))
   expect remark(type_keys(edit session, edit state, "    x")) == "Also deleted 1 comment line."
 
   _ = type_keys(edit session, edit state, "uw")
@@ -266,7 +264,9 @@ test "x says that a comment went with its step, and u brings it back" {
 
 test "x reports the passes, the comments and the refused steps on one row" {
   var state = loaded(
-    "{opening}; 5. Ann removes Ben; # One; # Two; Ann passes #5 to Cy; # Three; Ann invites Ben"
+    script_of(
+      "{group_of_four}; 5. Ann removes Ben; # One; # Two; Ann passes #5 to Cy; # Three; Ann invites Ben"
+    )
   )
   var session = ui.Session.new((80, 24))
   expect remark(type_keys(edit session, edit state, "     x"))
@@ -318,7 +318,8 @@ test "what x reports fits, however much there is of each kind" {
   passes = "Ann passes #5 to Cy; ".repeat(each(0, 1, 120))
   comments = "# Why?; ".repeat(each(0, 1, 1200))
   invitations = "Ann invites Ben; ".repeat(each(0, 1, 120))
-  var state = loaded("{opening}; 5. Ann removes Ben; {passes}{comments}{invitations}")
+  var state =
+    loaded(script_of("{group_of_four}; 5. Ann removes Ben; {passes}{comments}{invitations}"))
   state.go_to(5)
   check_report(edit state, "x")
 }
@@ -390,7 +391,10 @@ fn crowd(members: Size, moderators: Size, strays: Size) -> App {
 
   messages = "Cy says \"hi\"; ".repeat(strays)
   loaded(
-    "phones 9; {invitations.join("; ")}; Everyone exchanges; Ann removes Ben; {messages}{invitations[0]}"
+    script_of(
+      "{invitations.join("; ")}; Everyone exchanges; Ann removes Ben; {messages}{invitations[0]}",
+      phones: 9,
+    )
   )
 }
 
@@ -558,7 +562,7 @@ fn check_stepping_back(script: Script) {
 test "stepping back to a step that did nothing shows what it showed before" {
   idle = each("Cy leaves", "Ann exchanges with Cy", "Ann passes #1 to Cy", "Everyone exchanges")
   check_stepping_back(
-    script_file.read("1. Ann invites Ben\nEveryone exchanges\n{idle}\nBen leaves")
+    script_of("1. Ann invites Ben; Everyone exchanges; {idle}; Ben leaves", phones: 4)
   )
 }
 

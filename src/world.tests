@@ -1,15 +1,10 @@
 import ./helpers/random_stories { random_steps, story_phones }
+import ./helpers/scripts { group_of_three, script_of }
 
-// Ann and Ben are moderators and Cy is a member. Dee isn't in the group. All four know that.
-const setup: List<Step> = [
-  :invite(:ann, :ben, :moderator),
-  :invite(:ann, :cy, :member),
-  :exchange_all,
-]
-
+// The steps are numbered from 4. Dee has a phone, but isn't in the group.
 fn after(steps: [Step]) -> World {
-  var world = World.new(4)
-  for step in setup + steps { world.play(step, :both_go) }
+  var world = script_of(group_of_three, phones: 4).played()
+  for step in steps { world.play(step, :both_go) }
   world
 }
 
@@ -77,7 +72,7 @@ test "a removed moderator carries on until the removal arrives" {
 test "rewinding gives the world as it was" {
   steps: List<Step> = [:remove(:ann, :ben), :leave(:dee), :pass(:ann, 4, :cy), :exchange_all]
   done = each(0..=4)
-  expect after(steps).rewound(setup.size + done) == after(steps[..done])
+  expect after(steps).rewound(3 + done) == after(steps[..done])
 }
 
 // The ids of the exits that the last step's message missed.
