@@ -1,5 +1,6 @@
 import random
 import ./examples
+import ./helpers/groups { roster }
 import ./script_file
 
 fn at_step(example: Int, step: Id) -> App {
@@ -8,17 +9,13 @@ fn at_step(example: Int, step: Id) -> App {
   state
 }
 
-fn members(state: App) -> Text {
-  state.scene.caught_up.members.map(member => member.person.title).join(" ")
-}
-
 test "a step that's added in the middle changes what follows, and undo puts it back" {
   var state = at_step(1, 5)
   state.add_step(:exchange(:ann, :ben))
   expect state.step() == 6 and state.phone == :ann
   expect state.notice?.wording(79) == "The script now has 2 refused steps, marked ⊘."
   state.go_to(11)
-  expect members(state) == "Ann Cy Dee"
+  expect roster(state.scene.caught_up.members) == "Ann* Cy* Dee"
 
   state.undo()
   expect state.script == examples.all[0] and state.step() == 5

@@ -1,12 +1,8 @@
+import ./helpers/groups { agreed_roster }
 import ./helpers/random_stories { random_script }
 import ./helpers/scripts { group_of_three, group_of_two, scene_of }
 import ./model { Model }
-import ./phone_pane
 import ./standoff { Rule }
-
-fn members_on(scene: Scene, person: Person) -> Text {
-  phone_pane.member_list(scene.group_on(person).members)[0].text
-}
 
 fn change(scene: Scene, id: Id) -> Change {
   :made(made) = scene.world.outcomes[id] else panic("step {id} made no change")
@@ -41,8 +37,8 @@ test "a canceled invitation isn't blamed if another made the author a moderator"
     "Ann invites Ben as moderator; Ann invites Dee; Everyone exchanges; Ann removes Ben; Ann invites Cy as moderator; Ben invites Cy as moderator; Everyone exchanges; Ann removes Cy; Cy invites Eve; Everyone exchanges",
     each(Rule.all),
   )
+  expect agreed_roster(scene) == "Ann* Dee"
   for person in scene.world.people() {
-    expect members_on(scene, person) == "Ann* Dee"
     expect of_status(scene, person, change(scene, 9))
       == "Canceled: Ann removed Cy in #8, without having seen this."
   }
@@ -65,8 +61,8 @@ test "a removal that's outranked doesn't say that the senior moderator stays" {
     :senior_stays,
     phones: 3,
   )
+  expect agreed_roster(scene) == "Ben* Cy*"
   for person in scene.world.people() {
-    expect members_on(scene, person) == "Ben* Cy*"
     expect scene.group_on(person).rulings
         .filter(ruling => not ruling.stands())
         .map(ruling => ruling.change.id)

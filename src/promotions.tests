@@ -3,25 +3,15 @@ import ./change { Id, Person }
 import ./comparison { Comparison, Row }
 import ./explanation
 import ./findings { Findings, Mention }
+import ./helpers/groups { agreed_roster, roster }
 import ./helpers/scripts { group_of_four, scene_of, script_of }
 import ./look
-import ./phone_pane
 import ./scene { Scene }
 import ./standoff { Rule }
 
 // The steps are numbered from 5. Unless a rule is given, the test runs under all three.
 fn after_group_of_four(steps: Str, only: Rule? = none) -> Scene {
   scene_of("{group_of_four}; {steps}", only else each(Rule.all))
-}
-
-fn Scene.members_on(self, person: Person) -> Text {
-  phone_pane.member_list(@group_on(person).members)[0].text
-}
-
-// The members that all five phones show.
-fn Scene.members(self) -> Text {
-  for person in @world.people() { expect @members_on(person) == @members_on(:ann) }
-  @members_on(:ann)
 }
 
 // The marks of the changes and refused steps after the opening, as Ann's phone has them.
@@ -54,7 +44,7 @@ test "the founder hands over, and her successor can act once he's heard" {
   scene = after_group_of_four(
     "Ann promotes Cy; Cy removes Dee; Ann leaves; Everyone exchanges; Cy removes Dee; Everyone exchanges"
   )
-  expect scene.marks() == "✓ ⊘ ✓ ✓" and scene.members() == "Ben* Cy*"
+  expect scene.marks() == "✓ ⊘ ✓ ✓" and agreed_roster(scene) == "Ben* Cy*"
   expect scene.explained(5) == "Ann promotes Cy. It stands."
 }
 
@@ -62,7 +52,7 @@ test "only a moderator promotes, and only a plain member, and an invitation is n
   scene = after_group_of_four(
     "Cy promotes Dee; Ann promotes Ben; Ann promotes Eve; Ann invites Cy as moderator"
   )
-  expect scene.marks() == "⊘ ⊘ ⊘ ⊘" and scene.members() == "Ann* Ben* Cy Dee"
+  expect scene.marks() == "⊘ ⊘ ⊘ ⊘" and agreed_roster(scene) == "Ann* Ben* Cy Dee"
   expect scene.explained(5) == "On Cy's phone, Cy isn't a moderator."
   expect scene.explained(6) == "On Ann's phone, Ben is already a moderator."
   expect scene.explained(7) == "On Ann's phone, Eve isn't in the group."
@@ -72,7 +62,7 @@ test "only a moderator promotes, and only a plain member, and an invitation is n
 test "crossed promotions both stand, and a message sent meanwhile isn't stray" {
   scene =
     after_group_of_four("Ann promotes Cy; Ben promotes Cy; Dee says \"Hi\"; Everyone exchanges")
-  expect scene.marks() == "✓ ✓" and scene.members() == "Ann* Ben* Cy* Dee"
+  expect scene.marks() == "✓ ✓" and agreed_roster(scene) == "Ann* Ben* Cy* Dee"
   [.., by_ann, by_ben] = scene.world.changes() else panic("there are two promotions")
   expect scene.crossings(:dee, by_ann) == [6] and scene.crossings(:dee, by_ben) == [5]
   expect scene.world.messages().size == 1 and scene.highlighted_messages().is_empty()
@@ -86,7 +76,7 @@ test "a removed moderator's promotion is canceled, with what was done with it" {
   expect scene.explained(6)
     == "Ben promotes Cy. Canceled: Ann removed Ben in #5, without having seen this."
   expect scene.explained(8).ends_with(": #6, which made Cy a moderator, was canceled.")
-  expect scene.members() == if rule == :removals_stand { "Ann* Cy" } else { "Ann* Cy Dee" }
+  expect agreed_roster(scene) == if rule == :removals_stand { "Ann* Cy" } else { "Ann* Cy Dee" }
 
   compared = Comparison.new(script_of("{group_of_four}; {steps}", rule), 9)
   still_in = Findings { ..no_findings, still_in: [Mention { person: :dee, ids: [8] }] }
@@ -103,11 +93,11 @@ test "a canceled promotion isn't blamed if another made the author a moderator" 
   )
   reason = "Ann removed Cy in #9, without having seen this."
   if rule == :removals_stand {
-    expect scene.members() == "Ann*"
+    expect agreed_roster(scene) == "Ann*"
     expect scene.explained(10, phone)
       == "Cy removes Dee. It stands only because of the rule \"removals stand\". The ordinary rules would cancel it: {reason}"
   } else {
-    expect scene.members() == "Ann* Dee"
+    expect agreed_roster(scene) == "Ann* Dee"
     expect scene.explained(10, phone) == "Cy removes Dee. Canceled: {reason}"
   }
 }
@@ -118,7 +108,7 @@ test "a promotion by someone who never joined is canceled" {
   )
   expect scene.explained(8)
     == "Eve promotes Cy. Canceled: #6, which made Eve a moderator, was canceled."
-  expect scene.members() == "Ann* Cy Dee"
+  expect agreed_roster(scene) == "Ann* Cy Dee"
   expect Findings.of(scene.caught_up, []).never_joined == [Mention { person: :eve, ids: [] }]
 }
 
@@ -128,22 +118,22 @@ test "seniority dates from the promotion" {
     "Ann promotes Dee; Ann promotes Cy; Everyone exchanges; Cy removes Dee; Dee removes Cy; Everyone exchanges",
     rule,
   )
-  expect (scene.marks(), scene.members())
+  expect (scene.marks(), agreed_roster(scene))
     == if rule == :senior_stays { ("✓ ✓ ✗ ✓", "Ann* Ben* Dee*") } else { ("✓ ✓ ✓ ✓", "Ann* Ben*") }
 }
 
 test "a promotion lasts only until a removal or a departure" {
   exit = each("Ann removes Cy", "Ann exchanges with Cy; Cy leaves; Ann exchanges with Cy")
   scene = after_group_of_four("Ann promotes Cy; {exit}; Ann invites Cy; Everyone exchanges")
-  expect scene.marks() == "✓ ✓ ✓" and scene.members() == "Ann* Ben* Cy Dee"
+  expect scene.marks() == "✓ ✓ ✓" and agreed_roster(scene) == "Ann* Ben* Cy Dee"
 }
 
 test "a promotion waits for the changes that it builds on" {
   early = "5. Ann invites Eve; 6. Ann promotes Cy; Ann passes #6 to Cy"
   scene = after_group_of_four(early)
   expect scene.explained(6, :cy) == "Ann promotes Cy. It waits for #5, which it builds on."
-  expect scene.members_on(:cy) == "Ann* Ben* Cy Dee"
-  expect after_group_of_four("{early}; Ann passes #5 to Cy").members_on(:cy)
+  expect roster(scene.group_on(:cy).members) == "Ann* Ben* Cy Dee"
+  expect roster(after_group_of_four("{early}; Ann passes #5 to Cy").group_on(:cy).members)
     == "Ann* Ben* Cy* Dee Eve"
 }
 
@@ -152,7 +142,7 @@ test "a promotion that knew of a canceled removal doesn't account for being stil
     "Ann removes Ben; Ben removes Cy; Everyone exchanges; Ann promotes Cy",
     :both_go,
   )
-  expect scene.members_on(:ann) == "Ann* Cy* Dee"
+  expect roster(scene.group_on(:ann).members) == "Ann* Cy* Dee"
   expect Findings.of(scene.caught_up, []).still_in == [Mention { person: :cy, ids: [6] }]
 }
 
@@ -160,12 +150,12 @@ test "a promotion that crosses a removal or a departure is canceled" {
   (exit, words) = each(("Ben removes Cy", "Ben removed Cy"), ("Cy leaves", "Cy left"))
   scene = after_group_of_four("{exit}; Ann promotes Cy; Everyone exchanges")
   expect scene.explained(6) == "Ann promotes Cy. Canceled: Ann didn't know that {words} in #5."
-  expect scene.members() == "Ann* Ben* Dee"
+  expect agreed_roster(scene) == "Ann* Ben* Dee"
 }
 
 test "a promotion doesn't carry over to someone who was removed and invited back meanwhile" {
   scene = after_group_of_four("Ben removes Cy; Ben invites Cy; Ann promotes Cy; Everyone exchanges")
-  expect scene.marks() == "✓ ✓ ✗" and scene.members() == "Ann* Ben* Cy Dee"
+  expect scene.marks() == "✓ ✓ ✗" and agreed_roster(scene) == "Ann* Ben* Cy Dee"
 }
 
 test "a member can't use a promotion to undo the removal that it crossed, or to hit back" {
@@ -174,7 +164,7 @@ test "a member can't use a promotion to undo the removal that it crossed, or to 
     "Ben removes Cy; Ann promotes Cy; Ann exchanges with Cy; Cy removes Ben; Everyone exchanges",
     rule,
   )
-  expect scene.marks() == "✓ ✗ ✗" and scene.members() == "Ann* Ben* Dee"
+  expect scene.marks() == "✓ ✗ ✗" and agreed_roster(scene) == "Ann* Ben* Dee"
 }
 
 test "a removed moderator can't undo that by promoting an ally" {
@@ -182,7 +172,7 @@ test "a removed moderator can't undo that by promoting an ally" {
     "Ann removes Ben; Ben promotes Cy; Ben exchanges with Cy; Cy removes Ann; Everyone exchanges",
     each(Rule.both_go, Rule.senior_stays),
   )
-  expect scene.marks() == "✓ ✗ ✗" and scene.members() == "Ann* Cy Dee"
+  expect scene.marks() == "✓ ✗ ✗" and agreed_roster(scene) == "Ann* Cy Dee"
   expect scene.explained(5).ends_with("someone whose own invitation or promotion was in dispute.")
 }
 
@@ -201,10 +191,10 @@ test "promoting someone who never joined neither brings them in nor lets them ac
 
 test "another invitation saves that promotion only if its author knew of it" {
   unknown = after_group_of_four("{guest}; Ann invites Eve; Everyone exchanges")
-  expect unknown.marks() == "✓ ✓ ✗ ✗ ✓" and unknown.members() == "Ann* Cy* Dee Eve"
+  expect unknown.marks() == "✓ ✓ ✗ ✗ ✓" and agreed_roster(unknown) == "Ann* Cy* Dee Eve"
 
   known = guest.replace("Ben exchanges", "Cy invites Eve; Ben exchanges")
-  expect after_group_of_four("{known}; Everyone exchanges").members() == "Ann* Cy* Dee Eve*"
+  expect agreed_roster(after_group_of_four("{known}; Everyone exchanges")) == "Ann* Cy* Dee Eve*"
 }
 
 test "a promotion is canceled if a removal that its author saw canceled stands after all" {
@@ -215,7 +205,7 @@ test "a promotion is canceled if a removal that its author saw canceled stands a
   )
   expect scene.explained(12)
     == "Cy promotes Dee. Canceled: Ben removed Dee in #8, so Dee was no longer a member."
-  expect scene.members() == "Ann* Ben* Cy*"
+  expect agreed_roster(scene) == "Ann* Ben* Cy*"
 }
 
 test "that removal gets the blame, and not a canceled second invitation of the person promoted" {

@@ -1,6 +1,6 @@
 import ./change { Action, Id }
 import ./group { Group }
-import ./helpers/groups { make }
+import ./helpers/groups { make, roster }
 import ./phone { Phone }
 
 // Phones that are offline until `sync` is called.
@@ -34,10 +34,6 @@ fn Offline.group(self) -> Group {
 
 fn Offline.verdict(self, id: Id) -> Verdict? { @group().ruling(id)?.verdict }
 
-fn Offline.members(self) -> Text {
-  @group().members.map(member => member.person.title).join(" ")
-}
-
 test "a removal cancels what its target did unseen, but not what the remover had seen" {
   var phones = Offline.new()
   seen = phones.act(:ben, :invite(:eve, :member))
@@ -47,7 +43,7 @@ test "a removal cancels what its target did unseen, but not what the remover had
   purge = phones.act(:ben, :remove(:cy))
   expect phones.verdict(seen) == :stands and phones.verdict(removal) == :stands
   expect phones.verdict(each(unseen, purge)) == :canceled(:author_removed(removal))
-  expect phones.members() == "Ann Cy Dee Eve"
+  expect roster(phones.group().members) == "Ann* Cy* Dee* Eve"
 }
 
 test "an invitation that crosses a removal or a departure is canceled" {
@@ -57,11 +53,11 @@ test "an invitation that crosses a removal or a departure is canceled" {
   exit = if each(true, false) { phones.act(:ann, :remove(:eve)) } else { phones.act(:eve, :leave) }
   unaware = phones.act(:ben, :invite(:eve, :member))
   expect phones.verdict(unaware) == :canceled(:unaware_of_exit(exit))
-  expect phones.members() == "Ann Ben Cy Dee"
+  expect roster(phones.group().members) == "Ann* Ben* Cy* Dee*"
 
   phones.sync([:ann, :ben, :eve])
   expect phones.verdict(phones.act(:ben, :invite(:eve, :member))) == :stands
-  expect phones.members() == "Ann Ben Cy Dee Eve"
+  expect roster(phones.group().members) == "Ann* Ben* Cy* Dee* Eve"
 }
 
 test "knowing of one removal isn't enough if there's another" {
@@ -83,7 +79,7 @@ test "canceling an invitation cancels what was done with it, unless there's anot
   _ = phones.act(:cy, :invite(:eve, :moderator))
   phones.sync([:cy, :eve])
   expect phones.verdict(phones.act(:eve, :invite(:gus, :member))) == :stands
-  expect phones.members() == "Ann Cy Dee Eve Gus"
+  expect roster(phones.group().members) == "Ann* Cy* Dee* Eve* Gus"
 }
 
 test "a canceled removal cancels nothing" {
@@ -91,7 +87,7 @@ test "a canceled removal cancels nothing" {
   _ = phones.act(:cy, :remove(:dee))
   _ = phones.act(:ben, :remove(:cy))
   _ = phones.act(:ann, :remove(:ben))
-  expect phones.members() == "Ann Cy"
+  expect roster(phones.group().members) == "Ann* Cy*"
 }
 
 test "a moderator who's invited back doesn't revive what was canceled" {
@@ -101,7 +97,7 @@ test "a moderator who's invited back doesn't revive what was canceled" {
   phones.sync([:ann, :ben])
   _ = phones.act(:ann, :invite(:ben, :moderator))
   expect phones.verdict(unseen) == :canceled(:author_removed(removal))
-  expect phones.members() == "Ann Ben Cy Dee"
+  expect roster(phones.group().members) == "Ann* Ben* Cy* Dee*"
 }
 
 test "only a moderator can invite or remove" {
@@ -119,7 +115,7 @@ test "two moderators who remove each other both go, and take nobody else along" 
   by_ben = phones.act(:ben, :remove(:ann))
   expect phones.verdict(each(by_ann, by_ben)) == :stands_in_standoff
   expect phones.verdict(bystander) == :canceled(:author_removed(by_ann))
-  expect phones.members() == "Cy Dee"
+  expect roster(phones.group().members) == "Cy* Dee*"
 }
 
 test "a third moderator's removal decides a standoff" {
@@ -127,7 +123,7 @@ test "a third moderator's removal decides a standoff" {
   _ = phones.act(:ann, :remove(:ben))
   _ = phones.act(:ben, :remove(:ann))
   _ = phones.act(:cy, :remove(:ann))
-  expect phones.members() == "Ben Cy Dee"
+  expect roster(phones.group().members) == "Ben* Cy* Dee*"
 }
 
 test "a standoff that hangs on another is settled after it" {
@@ -137,7 +133,7 @@ test "a standoff that hangs on another is settled after it" {
   _ = phones.act(:ann, :remove(:ben))
   _ = phones.act(:ben, :remove(:ann))
   _ = phones.act(:ben, :remove(:cy))
-  expect phones.members() == ""
+  expect roster(phones.group().members) == "nobody"
 }
 
 test "under the other rule the senior moderator stays, whoever acted first" {
@@ -145,7 +141,7 @@ test "under the other rule the senior moderator stays, whoever acted first" {
   (first, second) = each((Person.ben, Person.cy), (Person.cy, Person.ben))
   ids = [phones.act(first, :remove(second)), phones.act(second, :remove(first))]
   expect phones.verdict(ids[if first == :cy { 0 } else { 1 }]) == :canceled(:outranked)
-  expect phones.members() == "Ann Ben Dee"
+  expect roster(phones.group().members) == "Ann* Ben* Dee*"
 }
 
 test "the most senior moderator survives a ring of removals, whichever way it runs" {
@@ -154,9 +150,9 @@ test "the most senior moderator survives a ring of removals, whichever way it ru
   _ = phones.act(:ann, :remove(next))
   _ = phones.act(next, :remove(last))
   _ = phones.act(last, :remove(:ann))
-  expect phones.members() == "Ann {last.title} Dee"
+  expect roster(phones.group().members) == "Ann* {last.title}* Dee*"
   phones.rule = :both_go
-  expect phones.members() == "Dee"
+  expect roster(phones.group().members) == "Dee*"
 }
 
 test "leaving and coming back loses seniority" {
@@ -167,7 +163,7 @@ test "leaving and coming back loses seniority" {
   phones.sync(Person.all)
   _ = phones.act(:ann, :remove(:dee))
   _ = phones.act(:dee, :remove(:ann))
-  expect phones.members() == "Ben Cy Dee"
+  expect roster(phones.group().members) == "Ben* Cy* Dee*"
 }
 
 test "a tie in seniority goes by name" {
@@ -178,7 +174,7 @@ test "a tie in seniority goes by name" {
   phones.sync(Person.all)
   _ = phones.act(:fay, :remove(:eve))
   _ = phones.act(:eve, :remove(:fay))
-  expect phones.members() == "Ann Ben Cy Dee Eve"
+  expect roster(phones.group().members) == "Ann* Ben* Cy* Dee* Eve*"
 }
 
 test "someone who was invited twice is as senior as the earlier invitation makes them" {
@@ -190,7 +186,7 @@ test "someone who was invited twice is as senior as the earlier invitation makes
   phones.sync(Person.all)
   _ = phones.act(:eve, :remove(:fay))
   _ = phones.act(:fay, :remove(:eve))
-  expect phones.members() == "Ann Ben Cy Dee Fay Gus"
+  expect roster(phones.group().members) == "Ann* Ben* Cy* Dee* Fay* Gus"
 }
 
 test "inviting an ally to remove the remover doesn't undo a removal" {
@@ -201,7 +197,7 @@ test "inviting an ally to remove the remover doesn't undo a removal" {
   by_ally = phones.act(:eve, :remove(:dee))
   expect phones.verdict(removal) == :prevails
   expect phones.verdict(by_ally) == :canceled(:author_never_joined(invited))
-  expect phones.members() == "Ben Cy Dee"
+  expect roster(phones.group().members) == "Ben* Cy* Dee*"
 }
 
 test "when each side sends an ally, both removals stand and neither ally joins" {
@@ -212,7 +208,7 @@ test "when each side sends an ally, both removals stand and neither ally joins" 
     _ = phones.act(ally, :remove(target))
   }
 
-  expect phones.members() == "Cy Dee"
+  expect roster(phones.group().members) == "Cy* Dee*"
 }
 
 test "someone who's removed can't get back in by using an invitation that was unaware of that" {
@@ -222,23 +218,23 @@ test "someone who's removed can't get back in by using an invitation that was un
   phones.sync([:ann, :eve])
   _ = phones.act(:eve, :remove(:fay))
   _ = phones.act(:ann, :remove(:ben))
-  expect phones.members() == "Ann Cy Dee Eve"
+  expect roster(phones.group().members) == "Ann* Cy* Dee* Eve*"
 
   _ = phones.act(:ben, :invite(:fay, :moderator))
   phones.sync([:ben, :fay])
   _ = phones.act(:fay, :remove(:ann))
-  expect phones.members() == "Ann Cy Dee Eve"
+  expect roster(phones.group().members) == "Ann* Cy* Dee* Eve*"
 }
 
 test "two established moderators' standoff is settled before an ally's removal" {
-  (rule, members) = each((Rule.both_go, "Cy Dee"), (Rule.senior_stays, "Ann Cy Dee"))
+  (rule, members) = each((Rule.both_go, "Cy* Dee*"), (Rule.senior_stays, "Ann* Cy* Dee*"))
   var phones = Offline { ..Offline.new(), rule }
   _ = phones.act(:ann, :remove(:ben))
   _ = phones.act(:ben, :invite(:eve, :moderator))
   phones.sync([:ben, :eve])
   _ = phones.act(:ben, :remove(:ann))
   _ = phones.act(:eve, :remove(:ann))
-  expect phones.members() == members
+  expect roster(phones.group().members) == members
 }
 
 test "an ally's removal counts if their invitation turns out to stand" {
@@ -250,7 +246,7 @@ test "an ally's removal counts if their invitation turns out to stand" {
   by_ally = phones.act(:eve, :remove(:dee))
   expect phones.verdict(by_dee) == :prevails and phones.verdict(by_ally) == :stands
   expect phones.verdict(by_ann) == :canceled(:author_removed(by_dee))
-  expect phones.members() == "Ben Cy Eve"
+  expect roster(phones.group().members) == "Ben* Cy* Eve*"
 }
 
 test "under \"removals stand\" a removed moderator's removals count, but not their invitations" {
@@ -262,22 +258,24 @@ test "under \"removals stand\" a removed moderator's removals count, but not the
   expect phones.verdict(each(removal, purge)) == :stands_by_rule
   expect phones.verdict(by_ben) == :canceled(:author_removed(removal))
   expect phones.verdict(by_cy) == :canceled(:author_removed(purge))
-  expect phones.members() == "Ann Dee"
+  expect roster(phones.group().members) == "Ann* Dee*"
 }
 
 test "someone who never joins can tip a standoff, but undoes no removal under \"removals stand\"" {
-  (rule, before, after) =
-    each((Rule.both_go, "Ben Cy Dee", "Ann Cy Dee"), (Rule.removals_stand, "Cy Dee", "Cy Dee"))
+  (rule, before, after) = each(
+    (Rule.both_go, "Ben* Cy* Dee*", "Ann* Cy* Dee*"),
+    (Rule.removals_stand, "Cy* Dee*", "Cy* Dee*"),
+  )
   var phones = Offline { ..Offline.new(), rule }
   _ = phones.act(:ann, :invite(:eve, :moderator))
   phones.sync([:ann, :eve])
   _ = phones.act(:ann, :remove(:ben))
   _ = phones.act(:ann, :remove(:eve))
   _ = phones.act(:eve, :remove(:ann))
-  expect phones.members() == before
+  expect roster(phones.group().members) == before
 
   _ = phones.act(:ben, :invite(:fay, :moderator))
   phones.sync([:ben, :fay])
   _ = phones.act(:fay, :remove(:ann))
-  expect phones.members() == after
+  expect roster(phones.group().members) == after
 }

@@ -3,9 +3,11 @@ import random
 import system { FakeDisk, FsError }
 import extra/tui { Frame }
 import ./examples
+import ./helpers/groups { roster }
 import ./helpers/program { down, end, escape, home, left, right, up }
 import ./helpers/random_stories { random_script }
 import ./helpers/scripts { group_of_four, script_of }
+import ./membership { Member }
 import ./model { Model }
 import ./script { Entry, Script }
 import ./script_file
@@ -414,10 +416,12 @@ test "a caught-up group of any size is shown whole, and words are dropped only t
   (members, strays) = (each(3..=9), each(0, 1, 10))
   moderators = each(1..=members)
   var state = crowd(members, moderators, strays), session = ui.Session.new((80, 24))
-  names = Person.all[..members].map(
-    person => "{person.title}{if Int(person) < moderators { "*" } else { "" }}"
-  )
-  group = " Once all have caught up: {names.join(" ")}"
+  names = roster(Person.all[..members].map(person => Member {
+    person,
+    role: if Int(person) < moderators { :moderator } else { :member },
+  }))
+
+  group = " Once all have caught up: {names}"
   line = caught_up_line(type_keys(edit session, edit state, end))
   expect line.starts_with(group)
 
@@ -433,7 +437,7 @@ test "a caught-up group of any size is shown whole, and words are dropped only t
 
   // The comparison has the same group in each of its three columns.
   compared = type_keys(edit session, edit state, "c").replace("│", " ")
-  for name in names {
+  for name in names.words() {
     expect compared.words().filter(word => word == name).size == 3
   }
 }
@@ -516,13 +520,12 @@ test "each pane draws the members and the marks that the plain model gives" (
     in_effect = plain.in_effect(arrivals)
     fates = plain.fates(plain.changes.filter(change => in_effect.has(change.id)), rule)
     standing = plain.changes.filter(change => fates.get(change.id)?.is_standing() == true)
-    names = people.filter_map(member => {
-      role = try plain.role_of(member, standing)
-      "{member.title}{if role == :moderator { "*" } else { "" }}"
+    members = people.filter_map(other => {
+      Member { person: other, role: try plain.role_of(other, standing) }
     })
 
     rows = pane(screen, at + 1)
-    expect rows[0] == if names.is_empty() { "nobody" } else { names.join(" ") }
+    expect rows[0] == roster(members)
     expect rows.size == 2 + arrivals.size
     for row, id in arrivals {
       mark = match (state.ending.outcomes[id], fates.get(id)) {

@@ -1,3 +1,4 @@
+import ./helpers/groups { roster }
 import ./helpers/random_stories { random_steps, story_phones }
 import ./helpers/scripts { group_of_three, script_of }
 
@@ -8,27 +9,27 @@ fn after(steps: [Step]) -> World {
   world
 }
 
-fn members_on(world: World, person: Person) -> Text {
-  Group.on(world.phone(person), :both_go).members.map(member => member.person.title).join(" ")
-}
+fn group_on(world: World, person: Person) -> Group { Group.on(world.phone(person), :both_go) }
 
 test "a change stays on its phone until an exchange, which goes both ways" {
   var world = after([:remove(:ann, :cy), :invite(:ben, :dee, :member)])
-  expect members_on(world, :ann) == "Ann Ben" and members_on(world, :ben) == "Ann Ben Cy Dee"
+  expect roster(group_on(world, :ann).members) == "Ann* Ben*"
+    and roster(group_on(world, :ben).members) == "Ann* Ben* Cy Dee"
 
   world.play(:exchange(:ann, :ben), :both_go)
-  expect members_on(world, each(Person.ann, Person.ben)) == "Ann Ben Dee"
-  expect members_on(world, :cy) == "Ann Ben Cy"
+  expect roster(group_on(world, each(Person.ann, Person.ben)).members) == "Ann* Ben* Dee"
+  expect roster(group_on(world, :cy).members) == "Ann* Ben* Cy"
   expect world.arrivals_on(:ann) == [0, 1, 2, 4, 5] and world.arrivals_on(:ben) == [0, 1, 2, 5, 4]
 }
 
 test "a change that's passed early waits, and is handed on while it waits" {
   var world = after([:invite(:ann, :dee, :member), :remove(:ann, :cy), :pass(:ann, 5, :ben)])
   world.play(:exchange(:ben, :cy), :both_go)
-  expect world.arrivals_on(:cy) == [0, 1, 2, 5] and members_on(world, :cy) == "Ann Ben Cy"
+  expect world.arrivals_on(:cy) == [0, 1, 2, 5]
+    and roster(group_on(world, :cy).members) == "Ann* Ben* Cy"
 
   world.play(:pass(:ann, 4, :cy), :both_go)
-  expect members_on(world, :cy) == "Ann Ben Dee"
+  expect roster(group_on(world, :cy).members) == "Ann* Ben* Dee"
 }
 
 test "passing something twice delivers it once" {
@@ -106,7 +107,7 @@ test "a message isn't highlighted for a later removal, or for someone knowingly 
 
 test "a message that hasn't arrived doesn't hold up a later removal" {
   world = after([:say(:ann, "hi"), :remove(:ann, :cy), :pass(:ann, 5, :ben)])
-  expect members_on(world, :ben) == "Ann Ben"
+  expect roster(group_on(world, :ben).members) == "Ann* Ben*"
 }
 
 test "an invitation can release a waiting removal, which can cancel a removal that it crossed" {
@@ -123,14 +124,15 @@ test "an invitation can release a waiting removal, which can cancel a removal th
   ]
   for step in steps { world.play(step, :both_go) }
   if is_removal_waiting { world.play(:pass(:cy, 7, :ann), :both_go) }
-  expect members_on(world, :ann) == "Ann Ben"
+  expect roster(group_on(world, :ann).members) == "Ann* Ben*"
 
   world.play(:pass(:ben, 5, :ann), :both_go)
-  verdict = Group.on(world.phone(:ann), :both_go).ruling(4)?.verdict
+  verdict = group_on(world, :ann).ruling(4)?.verdict
   if is_removal_waiting {
-    expect members_on(world, :ann) == "Ben Cy Dee" and verdict == :canceled(:author_removed(7))
+    expect roster(group_on(world, :ann).members) == "Ben* Cy* Dee"
+      and verdict == :canceled(:author_removed(7))
   } else {
-    expect members_on(world, :ann) == "Ann Ben Cy" and verdict == :stands
+    expect roster(group_on(world, :ann).members) == "Ann* Ben* Cy*" and verdict == :stands
   }
 }
 
