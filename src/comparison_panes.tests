@@ -1,34 +1,13 @@
 import random
 import system { FakeDisk }
-import extra/tui { Frame }
-import ./examples
-import ./helpers/program { down, end, escape, home, left, right, up }
+import ./helpers/program {
+  Program, backspace, delete, down, end, enter, escape, home, left, page_down, page_up, right, up,
+}
 import ./helpers/random_stories { random_script }
 import ./helpers/scripts { group_of_three, script_of }
 import ./script { Script }
-import ./view
 
 with Fs, Disk, FileInfo, FileControl = FakeDisk.new()
-
-// The whole program on a screen of 80 by 24.
-type Program { state: App, session: ui.Session, screen: Text = "" }
-
-fn Program.new(script: Script, typed: Str, size: (Int, Int) = (80, 24)) -> Program {
-  var program = Program { state: App.new(script), session: ui.Session.new(size) }
-  program.press(typed)
-  program
-}
-
-fn Program.press(edit self, typed: Str) {
-  @session.send_keys(typed, uses_alt: false)
-  @screen = render(edit @session, edit @state).text()
-}
-
-fn render(edit session: ui.Session, edit state: App) -> Frame {
-  session.render((edit provider) => with ui.View = edit provider {
-    view.show(edit state, "story.txt")
-  })
-}
 
 fn Program.is_comparing(self) -> Bool { @screen.contains("Where the rules differ") }
 
@@ -76,7 +55,7 @@ fn between(line: Str, first: Int, end_column: Int) -> Text {
 const ben_removed = "{group_of_three}; Ann removes Ben"
 
 test "two moderators remove each other" {
-  program = Program(examples.all[0], "{end}c")
+  program = Program.example(1, "{end}c")
   expect program.columns() == [
     "Cy* Dee Still in: Dee (#7) Pushed through: #5, #6",
     "Ann* Cy* Dee Still in: Ann (#6), Dee (#7)",
@@ -86,7 +65,7 @@ test "two moderators remove each other" {
 }
 
 test "the comparison follows the steps, and Enter goes to the picked row's" {
-  var program = Program(examples.all[0], "{end}cbbbbb")
+  var program = Program.example(1, "{end}cbbbbb")
   expect program.columns() == ["Ann* Cy* Dee", "Ann* Cy* Dee", "Ann* Cy* Dee"]
   expect program.screen.contains("Step 5 of 10")
     and program.screen.contains("The rules agree so far.")
@@ -98,14 +77,14 @@ test "the comparison follows the steps, and Enter goes to the picked row's" {
 
   program.press("{end}{down}{up}{down}")
   expect program.screen.contains("▶  #7 Ben removes Dee")
-  program.press("\r")
-  expect program.screen == Program(examples.all[0], " ".repeat(7)).screen
+  program.press(enter)
+  expect program.screen == Program.example(1, " ".repeat(7)).screen
   program.press("q")
   expect program.session.has_quit()
 }
 
 test "a removed moderator brings in an ally" {
-  program = Program(examples.all[4], "{end}c")
+  program = Program.example(5, "{end}c")
   expect program.columns() == [
     "Ann* Still in: Ann (#7) Never joined: Cy, Dee",
     "Ann* Still in: Ann (#7) Never joined: Cy, Dee",
@@ -154,14 +133,13 @@ test "a message can be stray under some rules only" {
 }
 
 test "c and Esc close it and leave the panes as they were, and so does Enter if there's no row" {
-  (before, closing) = each(("{end}2{up}", "c"), ("{end}2{up}", escape), ("  3", "\r"))
-  expect Program(examples.all[0], "{before}c").is_comparing()
-  expect Program(examples.all[0], "{before}c{down}1{closing}").screen
-    == Program(examples.all[0], before).screen
+  (before, closing) = each(("{end}2{up}", "c"), ("{end}2{up}", escape), ("  3", enter))
+  expect Program.example(1, "{before}c").is_comparing()
+  expect Program.example(1, "{before}c{down}1{closing}").screen == Program.example(1, before).screen
 }
 
 test "t moves the mark to the next rule, and changes no column" {
-  var program = Program(examples.all[0], "{end}c")
+  var program = Program.example(1, "{end}c")
   (columns, rows) = (program.columns(), program.rows())
   for rule in [Rule.senior_stays, :removals_stand, :both_go] {
     program.press("t")
@@ -172,9 +150,9 @@ test "t moves the mark to the next rule, and changes no column" {
 }
 
 test "keys that edit do nothing" {
-  var program = Program(examples.all[0], "{end}3ac")
+  var program = Program.example(1, "{end}3ac")
   (script, screen) = (program.state.script, program.screen)
-  program.press(each("i", "m", "r", "l", "s", "e", "a", "p", "x", "\x1b[3~", "u", "+", "o"))
+  program.press(each("i", "m", "r", "l", "s", "e", "a", "p", "x", delete, "u", "+", "o"))
   expect program.state.script == script and program.screen == screen
 }
 
@@ -187,9 +165,6 @@ test "q asks about unsaved steps, and Esc goes back to the comparison" {
   expect program.session.has_quit() and Fs.files.has("story.txt")
 }
 
-const page_up = "\x1b[5~"
-const page_down = "\x1b[6~"
-
 // 300 steps on nine phones. Ben, who's been removed, invites the others, talks to them, and removes
 // Cy and invites her back, over and over.
 fn long_script() -> Script {
@@ -199,8 +174,7 @@ fn long_script() -> Script {
 }
 
 test "a name stays on the line of its first number" {
-  expect Program(examples.all[0], "{end}c").column_lines(1)[1..3]
-    == ["Still in: Ann (#6),", "Dee (#7)"]
+  expect Program.example(1, "{end}c").column_lines(1)[1..3] == ["Still in: Ann (#6),", "Dee (#7)"]
 }
 
 test "paging reaches every line of the longest columns, at 80 by 24" {
@@ -280,7 +254,7 @@ test "after any keys, the script is as it was, and each column agrees with its r
   rule: Rule,
 ) {
   set_time_limit(120s)
-  keys = [up, down, left, right, home, end, end, page_down, "\x1b[3~", "\x7f"]
+  keys = [up, down, left, right, home, end, end, page_down, delete, backspace]
     + "    bbbttimrlseapxu+o12y".char_list().map(char => "{char}")
   script = random_script(seed, rule)
   var rng = random.new(seed), program = Program(script, "c", (240, 40)), chosen = rule

@@ -1,10 +1,9 @@
 // A Session runs the view with no terminal.
 import random
 import system { FakeDisk, FsError }
-import extra/tui { Frame }
 import ./examples
 import ./helpers/groups { roster }
-import ./helpers/program { down, end, escape, home, left, right, up }
+import ./helpers/program { Program, down, end, enter, escape, home, left, right, up }
 import ./helpers/random_stories { random_script }
 import ./helpers/scripts { group_of_four, script_of }
 import ./membership { Member }
@@ -12,169 +11,132 @@ import ./model { Model }
 import ./script { Entry, Script }
 import ./script_file
 import ./standoff { Rule }
-import ./storage
 import ./change { Person }
 
 with Fs, Disk, FileInfo, FileControl = FakeDisk.new()
 
-fn render(edit session: ui.Session, edit state: App, file: Path = "story.txt") -> Frame {
-  session.render((edit provider) => with ui.View = edit provider { show(edit state, file) })
-}
-
-fn frame_after(example: Int, typed: Str, size: (Int, Int) = (80, 24)) -> Frame {
-  var state = App.new(examples.all[example - 1]), session = ui.Session.new(size)
-  session.send_keys(typed, uses_alt: false)
-  render(edit session, edit state)
-}
-
-fn screen_after(example: Int, typed: Str) -> Text { frame_after(example, typed).text() }
-
-// The rows of one phone's pane, counted from 1, without its borders or its blank rows.
-fn pane(screen: Str, number: Int) -> List<Text> {
-  var rows = List<Text>()
-  for line in screen.lines()[2..] {
-    if not line.starts_with("│") { break }
-    row = line.split_text("│").list()[2 * number - 1].trim_end()
-    if not row.is_empty() { rows.push(row) }
-  }
-
-  rows
-}
-
 test "before they exchange histories, each moderator's phone shows its owner as the winner" {
-  screen = screen_after(1, "      ")
-  expect pane(screen, 1)[..2] == ["Ann* Cy* Dee", "1 unseen"]
-  expect pane(screen, 2)[..2] == ["Ben* Cy* Dee", "1 unseen"]
-  expect screen.contains("Once all have caught up: Cy* Dee")
+  program = Program.example(1, "      ")
+  expect program.pane(1)[..2] == ["Ann* Cy* Dee", "1 unseen"]
+  expect program.pane(2)[..2] == ["Ben* Cy* Dee", "1 unseen"]
+  expect program.screen.contains("Once all have caught up: Cy* Dee")
 }
 
 test "a pane lists changes as they arrived, with those that crossed and those that were canceled" {
-  screen = screen_after(1, end)
-  expect pane(screen, 3).last_items(3)
+  program = Program.example(1, end)
+  expect program.pane(3).last_items(3)
     == ["✓  6 Ben -Ann ∥5", "✗  7 Ben -Dee ∥5", "✓  5 Ann -Ben ∥6,7"]
-  expect pane(screen, 4).last_items(3)
+  expect program.pane(4).last_items(3)
     == ["✓  5 Ann -Ben ∥6,7", "✓  6 Ben -Ann ∥5", "✗  7 Ben -Dee ∥5"]
-  expect pane(screen, each(1..=4))[..2] == ["Cy* Dee", "has every change"]
-  expect screen.contains("1 Ann (not in)") and not screen.contains("3 Cy (not in)")
+  expect program.pane(each(1..=4))[..2] == ["Cy* Dee", "has every change"]
+  expect program.screen.contains("1 Ann (not in)") and not program.screen.contains("3 Cy (not in)")
 }
 
 test "t switches the rule" {
-  screen = screen_after(1, "{end}t")
-  expect screen.contains("Standoffs: senior stays") and pane(screen, 2)[0] == "Ann* Cy* Dee"
-  expect screen_after(1, "{end}tt").contains("Standoffs: removals stand")
-  expect screen_after(1, "{end}ttt") == screen_after(1, end)
+  program = Program.example(1, "{end}t")
+  expect program.screen.contains("Standoffs: senior stays") and program.pane(2)[0] == "Ann* Cy* Dee"
+  expect Program.example(1, "{end}tt").screen.contains("Standoffs: removals stand")
+  expect Program.example(1, "{end}ttt").screen == Program.example(1, end).screen
 }
 
 test "\"removals stand\" is saved with the script, and gives the same panes when that's opened" {
-  Fs.files["story.txt"] = copy script_file.write(examples.all[0]).bytes
-  var state = storage.load("story.txt"), session = ui.Session.new((80, 24))
-  screen = type_keys(edit session, edit state, "{end}ttw")
+  program = Program.saved(examples.all[0], "{end}ttw")
   expect Fs.files["story.txt"].utf8_lossy().lines().has("rule removals stand")
 
-  state = storage.load("story.txt")
-  reopened = type_keys(edit session, edit state, end)
+  var reopened = Program.load("story.txt", end)
   for number in 1..=4 {
-    expect pane(screen, number)[0] == "Cy*" and pane(screen, number).has("✓  7 Ben -Dee ∥5")
-    expect pane(reopened, number) == pane(screen, number)
+    expect program.pane(number)[0] == "Cy*" and program.pane(number).has("✓  7 Ben -Dee ∥5")
+    expect reopened.pane(number) == program.pane(number)
   }
 
-  expect type_keys(edit session, edit state, "t").contains("Standoffs: both go")
+  reopened.press("t")
+  expect reopened.screen.contains("Standoffs: both go")
 }
 
 test "changes that arrive early are shown waiting" {
-  expect pane(screen_after(3, "      "), 3) == [
+  expect Program.example(3, "      ").pane(3) == [
     "Ann*",
     "1 unseen 2 waiting",
     "✓ 0 Ann starts group",
     "… 4 Ben removes Ann",
     "… 3 Ben invites Cy",
   ]
-  expect pane(screen_after(3, "       "), 3)[..2] == ["Ben* Cy", "has every change"]
+  expect Program.example(3, "       ").pane(3)[..2] == ["Ben* Cy", "has every change"]
 }
 
 test "a stray message is marked and colored, and the other is sealed on the removed phone" {
-  frame = frame_after(4, "{end}{up}")  // This moves the selection, which has its own style.
-  expect pane(frame.text(), 4).last_items(3)
+  program = Program.example(4, "{end}{up}")  // This moves the selection, which has its own style.
+  expect program.pane(4).last_items(3)
     == ["!  8 Cy \"Let's me…", "✓  5 Ann -Dee", "   7 Ben (sealed)"]
-  expect frame.text().contains("! 1 stray message")
-  expect frame.runs()
+  expect program.screen.contains("! 1 stray message")
+  expect program.frame.runs()
     .any(row => row.any(part => part.text.starts_with("!  8") and part.style == look.alarm))
 }
 
 test "stepping back shows exactly what was shown before" {
   (example, steps) = (each(1..=6), " ".repeat(each(0..8)))
-  expect screen_after(example, "{steps} b") == screen_after(example, steps)
+  expect Program.example(example, "{steps} b").screen == Program.example(example, steps).screen
 }
 
 test "stepping stops at both ends" {
-  expect screen_after(1, "b") == screen_after(1, "")
-    and screen_after(1, "{end}{home}") == screen_after(1, "")
-  expect screen_after(1, "{end} ") == screen_after(1, end)
+  expect Program.example(1, "b").screen == Program.example(1).screen
+    and Program.example(1, "{end}{home}").screen == Program.example(1).screen
+  expect Program.example(1, "{end} ").screen == Program.example(1, end).screen
 }
 
 test "the arrows and digits pick a phone, and a change on it" {
-  expect ui.highlighted_text(frame_after(1, "{end}1{up}{up}{down}")).contains("6 Ben -Ann")
-  expect screen_after(1, "3{left}").contains("▶ 2 Ben")
-  expect screen_after(1, "4{right}90").contains("▶ 4 Dee")
+  expect ui.highlighted_text(Program.example(1, "{end}1{up}{up}{down}").frame)
+    .contains("6 Ben -Ann")
+  expect Program.example(1, "3{left}").screen.contains("▶ 2 Ben")
+  expect Program.example(1, "4{right}90").screen.contains("▶ 4 Dee")
 }
 
 test "a narrow screen shows the page of phones that has the picked one" {
-  screen = frame_after(1, "4", (60, 24)).text()
-  expect screen.contains("phones 2-4 of 4") and not screen.contains("╭ 1 Ann")
+  program = Program.example(1, "4", (60, 24))
+  expect program.screen.contains("phones 2-4 of 4") and not program.screen.contains("╭ 1 Ann")
 }
 
 test "a screen of any size can be drawn" (columns: u8, rows: u8) {
-  expect frame_after(4, end, (Int(columns), Int(rows))).rows == rows
-}
-
-// The explanation pane's words, without its line breaks or its scrollbar.
-fn explained(screen: Str) -> Text {
-  lines = screen.lines()
-  top = lines.find_where(line => line.contains("'s phone ─")) else panic("there's no explanation")
-  rows = lines[top + 1..].filter(line => line.starts_with("│"))
-  rows.map(line => line.split_text("│").list()[3].trim_suffix("┃").trim()).join(" ")
+  expect Program.example(4, end, (Int(columns), Int(rows))).frame.rows == rows
 }
 
 test "the script points at the current step, and the introduction is shown first" {
-  expect explained(screen_after(1, "")).contains("Ann and Ben fall out while they're both offline.")
-  screen = screen_after(1, "     ")
-  expect screen.contains("Step 5 of 10") and screen.contains("▶  5 Ann removes Ben")
+  expect Program.example(1)
+    .explanation()
+    .contains("Ann and Ben fall out while they're both offline.")
+  program = Program.example(1, "     ")
+  expect program.screen.contains("Step 5 of 10") and program.screen.contains("▶  5 Ann removes Ben")
 }
 
 test "an exchange selects a change that was canceled, and says why" {
-  screen = screen_after(1, end)
-  expect screen.contains("#7 on Dee's phone")
-  expect explained(screen).starts_with(
+  program = Program.example(1, end)
+  expect program.screen.contains("#7 on Dee's phone")
+  expect program.explanation().starts_with(
     "Ben removes Dee. Canceled: Ann removed Ben in #5, without having seen this. Made unaware of #5,"
   )
 }
 
 test "the selection can be compared across phones" {
-  expect explained(screen_after(3, "     ")).contains("It waits for #1 and #3, which it builds on.")
-  expect explained(screen_after(3, "     2")).contains("Ben removes Ann. It stands.")
-  expect explained(screen_after(3, "     1")).contains("It hasn't reached Ann.")
+  expect Program.example(3, "     ")
+    .explanation()
+    .contains("It waits for #1 and #3, which it builds on.")
+  expect Program.example(3, "     2").explanation().contains("Ben removes Ann. It stands.")
+  expect Program.example(3, "     1").explanation().contains("It hasn't reached Ann.")
 }
 
 test "a stray message says which removal its sender missed" {
-  screen = screen_after(4, "        ")
-  expect screen.contains("▶! 8 Cy says")
-  expect explained(screen).contains("Cy sent it unaware that Ann removed Dee in #5.")
-}
-
-// Types into an empty script, and returns its steps as they'd be saved, and the screen.
-fn scripted(groups: [Str]) -> (Text, Text) {
-  var state = App.new(Script {}), session = ui.Session.new((80, 24)), screen = ""
-  for typed in groups {
-    session.send_keys(typed, uses_alt: false)
-    screen = render(edit session, edit state).text()
-  }
-
-  (state.script.entries.map(entry => script_file.sentence(entry.step)).join("; "), screen)
+  program = Program.example(4, "        ")
+  expect program.screen.contains("▶! 8 Cy says")
+  expect program.explanation().contains("Cy sent it unaware that Ann removed Dee in #5.")
 }
 
 test "every kind of step can be scripted with single keys" {
-  (steps, _) = scripted(["m2i3a", "2r3p1e3", "1sq is for quit\r", "s\r", "l"])
-  expect steps.split_text("; ").list() == [
+  var program = Program(Script {})
+  for typed in ["m2i3a", "2r3p1e3", "1sq is for quit{enter}", "s{enter}", "l"] {
+    program.press(typed)
+  }
+
+  expect program.steps().split_text("; ").list() == [
     "Ann invites Ben as moderator",
     "Ann invites Cy",
     "Everyone exchanges",
@@ -188,34 +150,40 @@ test "every kind of step can be scripted with single keys" {
 }
 
 test "m promotes a member, which is shown and saved, and still invites anyone else" {
-  var state = loaded(script_of(group_of_four, each(Rule.all)))
-  var session = ui.Session.new((each(100, 160), 30))
-  expect type_keys(edit session, edit state, "{end}1m")
-    .contains("Ann promotes whom, or invites whom as moderator?\n 3 Cy  4 Dee  5 Eve  Esc cancel")
+  size = (each(100, 160), 30)
+  var program = Program.saved(script_of(group_of_four, each(Rule.all)), "{end}1m", size)
+  expect program.screen.contains(
+    "Ann promotes whom, or invites whom as moderator?\n 3 Cy  4 Dee  5 Eve  Esc cancel"
+  )
 
-  screen = type_keys(edit session, edit state, "3")
-  expect screen.contains("▶ 5 Ann promotes Cy")
-    and explained(screen).trim() == "Ann promotes Cy. It stands."
-  expect pane(screen, 1)[0] == "Ann* Ben* Cy* Dee" and pane(screen, 1).last() == "✓ 5 Ann ^Cy"
-  for number in 2..=5 { expect pane(screen, number)[0] == "Ann* Ben* Cy Dee" }
+  program.press("3")
+  expect program.screen.contains("▶ 5 Ann promotes Cy")
+    and program.explanation().trim() == "Ann promotes Cy. It stands."
+  expect program.pane(1)[0] == "Ann* Ben* Cy* Dee" and program.pane(1).last() == "✓ 5 Ann ^Cy"
+  for number in 2..=5 { expect program.pane(number)[0] == "Ann* Ben* Cy Dee" }
 
-  _ = type_keys(edit session, edit state, "w")
+  before_saving = program.screen
+  program.press("w")
   expect Fs.files["story.txt"].utf8_lossy().lines().has("5. Ann promotes Cy")
-  state = storage.load("story.txt")
-  expect type_keys(edit session, edit state, end) == screen
-  expect type_keys(edit session, edit state, "1m5").contains("▶ 6 Ann invites Eve as moderator")
+  var reopened = Program.load("story.txt", end, size)
+  expect reopened.screen == before_saving
+  reopened.press("1m5")
+  expect reopened.screen.contains("▶ 6 Ann invites Eve as moderator")
 }
 
 test "m goes by what the picked phone knows at the step being shown" {
-  expect scripted(["m2a1i3", "2m3"]).0.ends_with("Ann invites Cy; Ben invites Cy as moderator")
-  expect scripted(["m2i3a1r3", "2m3"]).0.ends_with("Ann removes Cy; Ben promotes Cy")
-  expect scripted(["i2r2b", "m2"]).0 == "Ann invites Ben; Ann promotes Ben; Ann removes Ben"
+  expect Program(Script {}, "m2a1i32m3")
+    .steps()
+    .ends_with("Ann invites Cy; Ben invites Cy as moderator")
+  expect Program(Script {}, "m2i3a1r32m3").steps().ends_with("Ann removes Cy; Ben promotes Cy")
+  expect Program(Script {}, "i2r2bm2").steps()
+    == "Ann invites Ben; Ann promotes Ben; Ann removes Ben"
 }
 
 test "a question offers only the people who make sense, and Esc cancels it" {
-  expect scripted(["i2i"]).1.contains("Ann invites whom?\n 3 Cy  4 Dee  Esc cancel")
-  expect scripted(["i", "9x", escape, "3"]).0 == ""
-  expect scripted(["sdraft", escape, "l"]).0 == "Ann leaves"
+  expect Program(Script {}, "i2i").screen.contains("Ann invites whom?\n 3 Cy  4 Dee  Esc cancel")
+  expect Program(Script {}, "i9x{escape}3").steps() == ""
+  expect Program(Script {}, "sdraft{escape}l").steps() == "Ann leaves"
 }
 
 test "a step that can't be taken gives a notice, until the next key" {
@@ -232,46 +200,37 @@ test "a step that can't be taken gives a notice, until the next key" {
     ("i22p", "Ben's phone doesn't have #1."),
     ("e1", "That takes two different people."),
   )
-  expect scripted([typed]).1.contains(notice) and not scripted([typed, "1"]).1.contains(notice)
+  var program = Program(Script {}, typed)
+  expect program.notice() == notice
+  program.press("1")
+  expect not program.screen.contains(notice)
 }
 
 test "a pasted message stays on one line" {
-  expect scripted(["s", "\x1b[200~one\r\ntwo\x1b[201~", "\r"]).0 == "Ann says \"one two\""
+  expect Program(Script {}, "s\x1b[200~one\r\ntwo\x1b[201~{enter}").steps()
+    == "Ann says \"one two\""
 }
 
 test "x deletes the current step, and u brings it back" {
-  expect scripted(["i2i3bx"]).0 == "Ann invites Cy"
-  expect scripted(["i2i3bxu"]).0 == "Ann invites Ben; Ann invites Cy"
+  expect Program(Script {}, "i2i3bx").steps() == "Ann invites Cy"
+  expect Program(Script {}, "i2i3bxu").steps() == "Ann invites Ben; Ann invites Cy"
 }
-
-fn loaded(script: Script) -> App {
-  Fs.files["story.txt"] = script_file.write(script).into_bytes()
-  storage.load("story.txt")
-}
-
-// The first of the two rows at the bottom, which has any notice or question.
-fn remark(screen: Str) -> Text { screen.lines().last_items(2)[0].trim() }
 
 test "x says that a comment went with its step, and u brings it back" {
-  var state = loaded(script_of("{group_of_four}; # Part two; Ann removes Ben"))
-  var session = ui.Session.new((80, 24))
-  expect remark(type_keys(edit session, edit state, "    x")) == "Also deleted 1 comment line."
+  var program = Program.saved(script_of("{group_of_four}; # Part two; Ann removes Ben"), "    x")
+  expect program.notice() == "Also deleted 1 comment line."
 
-  _ = type_keys(edit session, edit state, "uw")
+  program.press("uw")
   expect Fs.files["story.txt"].ends_with(
     "4. Everyone exchanges\n   # Part two\n5. Ann removes Ben\n"
   )
-  expect remark(type_keys(edit session, edit state, "bx")).starts_with("Ann: i invite")
+  program.press("bx")
+  expect program.notice().starts_with("Ann: i invite")
 }
 
 test "x reports the passes, the comments and the refused steps on one row" {
-  var state = loaded(
-    script_of(
-      "{group_of_four}; 5. Ann removes Ben; # One; # Two; Ann passes #5 to Cy; # Three; Ann invites Ben"
-    )
-  )
-  var session = ui.Session.new((80, 24))
-  expect remark(type_keys(edit session, edit state, "     x"))
+  steps = "5. Ann removes Ben; # One; # Two; Ann passes #5 to Cy; # Three; Ann invites Ben"
+  expect Program.saved(script_of("{group_of_four}; {steps}"), "     x").notice()
     == "Also deleted 1 step that passed it on and 3 comment lines. 1 step now refused."
 }
 
@@ -290,15 +249,15 @@ fn refused_steps(script: Script) -> Size {
 }
 
 // The bottom of the screen accounts for all that the key did, beyond the one step it was meant for.
-fn check_report(edit state: App, key: Str) {
-  var session = ui.Session.new((80, 24))
-  before = state.script
-  notice = remark(type_keys(edit session, edit state, key))
-  refused = refused_steps(state.script)
+fn check_report(edit program: Program, key: Str) {
+  before = program.state.script
+  program.press(key)
+  (after, notice) = (program.state.script, program.notice())
+  refused = refused_steps(after)
   expect not notice.contains("…")
-  expect reported(notice, ["comment line"]) == comment_lines(before) - comment_lines(state.script)
+  expect reported(notice, ["comment line"]) == comment_lines(before) - comment_lines(after)
   expect reported(notice, ["step that passed", "steps that passed", "pass and", "passes"])
-    == max(before.entries.size - 1 - state.script.entries.size, 0)
+    == max(before.entries.size - 1 - after.entries.size, 0)
   expect reported(notice, ["refused step", "step now refused", "steps now refused"])
     == if refused > refused_steps(before) { refused } else { 0 }
 }
@@ -309,10 +268,10 @@ test "no edit loses a comment or another step without saying so" (seed: u64, rul
     entry.note = List.filled_by(rng.below(3), at => "z".repeat(at))
   }
 
-  var state = App.new(script)
+  var program = Program(script)
   for key in ["x", "a", "x", "t", "x", "+", "x"] {
-    state.go_to(rng.below(state.script.entries.size + 1))
-    check_report(edit state, key)
+    program.state.go_to(rng.below(program.state.script.entries.size + 1))
+    check_report(edit program, key)
   }
 }
 
@@ -320,30 +279,24 @@ test "what x reports fits, however much there is of each kind" {
   passes = "Ann passes #5 to Cy; ".repeat(each(0, 1, 120))
   comments = "# Why?; ".repeat(each(0, 1, 1200))
   invitations = "Ann invites Ben; ".repeat(each(0, 1, 120))
-  var state =
-    loaded(script_of("{group_of_four}; 5. Ann removes Ben; {passes}{comments}{invitations}"))
-  state.go_to(5)
-  check_report(edit state, "x")
+  var program =
+    Program.saved(script_of("{group_of_four}; 5. Ann removes Ben; {passes}{comments}{invitations}"))
+  program.state.go_to(5)
+  check_report(edit program, "x")
 }
 
 const long_path = "{"a".repeat(80)}/x.txt"
 
-// Starts on that file, and types the keys.
-fn remark_after(file: Path, typed: Str) -> Text {
-  var state = storage.load(file), session = ui.Session.new((80, 24))
-  session.send_keys(typed, uses_alt: false)
-  remark(render(edit session, edit state, file).text())
-}
-
 test "a long path doesn't hide why a save failed, and a short one is shown whole" {
-  expect remark_after(system.any_path(long_path), "1w")
+  expect Program.load(system.any_path(long_path), "1w").notice()
     == "Not saved: \"…{"a".repeat(35)}/x.txt\": no such file or folder"
-  expect remark_after("no/x.txt", "1w") == "Not saved: \"no/x.txt\": no such file or folder"
+  expect Program.load("no/x.txt", "1w").notice()
+    == "Not saved: \"no/x.txt\": no such file or folder"
 }
 
 test "a long path doesn't hide the question whether to replace the file" {
   Fs.files[long_path] = copy "Ann invites Ben".bytes
-  expect remark_after(system.any_path(long_path), "o1w")
+  expect Program.load(system.any_path(long_path), "o1w").notice()
     == "Another script is in …{"a".repeat(38)}/x.txt. Replace it?"
 }
 
@@ -354,10 +307,10 @@ fn path_with(folders: Size) -> Text {
 
 test "whatever stops a save, the reason and the end of the path are shown" {
   (path, reason) = (path_with(each(1, 18, 19, 500)), each(FsError.all))
-  var state = App.new(Script {}), session = ui.Session.new((80, 24))
+  var program = Program.load(system.any_path(path), "0")
   Fs.read.answer_next(:failed(reason))
-  session.send_keys("w", uses_alt: false)
-  notice = remark(render(edit session, edit state, system.any_path(path)).text())
+  program.press("w")
+  notice = program.notice()
   expect notice.starts_with("Not saved: \"") and notice.ends_with("x.txt\": {reason}")
 }
 
@@ -368,7 +321,7 @@ test "whatever the path, the question and the news of a save are shown to their 
     ("o1w", "Another script is in ", ". Replace it?"),
     ("o1wy", "Saved to ", "."),
   ] {
-    shown = remark_after(system.any_path(path), typed)
+    shown = Program.load(system.any_path(path), typed).notice()
     expect shown.starts_with(before) and shown.ends_with("x.txt{after}")
     if tui.display_width("{before}{path}{after}") < 80 { expect not shown.contains("…") }
   }
@@ -377,52 +330,51 @@ test "whatever the path, the question and the news of a save are shown to their 
 test "a tab in the path doesn't push the question off the screen" {
   path = "{"a".repeat(26)}\tbbbbbb/x.txt"
   Fs.files[path] = copy "Ann invites Ben".bytes
-  expect remark_after(system.any_path(path), "o1w").ends_with("Replace it?")
+  expect Program.load(system.any_path(path), "o1w").notice().ends_with("Replace it?")
 }
 
-fn caught_up_line(screen: Str) -> Text {
-  screen.lines().first_where(line => line.starts_with(" Once all")) else panic("it isn't shown")
+fn Program.caught_up_line(self) -> Text {
+  @screen.lines().first_where(line => line.starts_with(" Once all")) else panic("it isn't shown")
 }
 
 // Ann invites the others, of whom the first few are moderators, and everyone exchanges. Ben is then
 // removed, gets Cy's stray messages, and is invited back.
-fn crowd(members: Size, moderators: Size, strays: Size) -> App {
+fn crowd(members: Size, moderators: Size, strays: Size) -> Script {
   invitations = Person.all[1..members].map(whom => {
     "Ann invites {whom.title}{if Int(whom) < moderators { " as moderator" } else { "" }}"
   })
 
   messages = "Cy says \"hi\"; ".repeat(strays)
-  loaded(
-    script_of(
-      "{invitations.join("; ")}; Everyone exchanges; Ann removes Ben; {messages}{invitations[0]}",
-      phones: 9,
-    )
+  script_of(
+    "{invitations.join("; ")}; Everyone exchanges; Ann removes Ben; {messages}{invitations[0]}",
+    phones: 9,
   )
 }
 
 test "a stray message doesn't push a member off the caught-up line" {
-  var state = crowd(9, 9, 1), session = ui.Session.new((80, 24))
-  state.go_to(9)
+  var program = Program(crowd(9, 9, 1))
+  program.state.go_to(9)
   for line in [
     " Once all have caught up: Ann* Cy* Dee* Eve* Fay* Gus* Hal* Ida*",
     " Once all have caught up: Ann* Cy* Dee* Eve* Fay* Gus* Hal* Ida*      ! 1 stray",
     " Once all have caught up: Ann* Ben* Cy* Dee* Eve* Fay* Gus* Hal* Ida*       ! 1",
   ] {
-    expect caught_up_line(type_keys(edit session, edit state, " ")) == line
+    program.press(" ")
+    expect program.caught_up_line() == line
   }
 }
 
 test "a caught-up group of any size is shown whole, and words are dropped only to make it fit" {
   (members, strays) = (each(3..=9), each(0, 1, 10))
   moderators = each(1..=members)
-  var state = crowd(members, moderators, strays), session = ui.Session.new((80, 24))
+  var program = Program(crowd(members, moderators, strays), end)
   names = roster(Person.all[..members].map(person => Member {
     person,
     role: if Int(person) < moderators { :moderator } else { :member },
   }))
 
   group = " Once all have caught up: {names}"
-  line = caught_up_line(type_keys(edit session, edit state, end))
+  line = program.caught_up_line()
   expect line.starts_with(group)
 
   count = line.trim_prefix(group).trim()
@@ -436,7 +388,8 @@ test "a caught-up group of any size is shown whole, and words are dropped only t
   }
 
   // The comparison has the same group in each of its three columns.
-  compared = type_keys(edit session, edit state, "c").replace("│", " ")
+  program.press("c")
+  compared = program.screen.replace("│", " ")
   for name in names.words() {
     expect compared.words().filter(word => word == name).size == 3
   }
@@ -446,77 +399,69 @@ test "no run of keys breaks the screen, or makes a script that can't be read bac
   keys = [up, down, left, right, home, end, escape]
     + "   bb112233445immrreeplasxtccu+o?wy\r".char_list().map(char => "{char}")
   var rng = random.new(seed)
-  var state = App.new(examples.all[rng.below(6)])
-  var session = ui.Session.new((80, 24))
-  for _ in 0..60 {
-    session.send_keys(keys[rng.below(keys.size)], uses_alt: false)
-    _ = render(edit session, edit state)
-  }
-
-  expect script_file.read(script_file.write(state.script)) == state.script
+  var program = Program.example(1 + rng.below(6))
+  for _ in 0..60 { program.press(keys[rng.below(keys.size)]) }
+  expect script_file.read(script_file.write(program.state.script)) == program.state.script
 }
 
 test "o opens an example or an empty script, and u goes back" {
-  expect screen_after(1, "o").contains("3        Changes arrive out of order")
-  expect screen_after(1, "{end}o93") == screen_after(3, "")
-  expect screen_after(1, "o0").contains("Step 0 of 0")
-  expect screen_after(1, "{end}o3u") == screen_after(1, end)
+  expect Program.example(1, "o").screen.contains("3        Changes arrive out of order")
+  expect Program.example(1, "{end}o93").screen == Program.example(3).screen
+  expect Program.example(1, "o0").screen.contains("Step 0 of 0")
+  expect Program.example(1, "{end}o3u").screen == Program.example(1, end).screen
 }
 
 test "with unsaved steps, o opens another script only after y" {
-  expect scripted(["i2o"]).1.contains("Your steps aren't saved. Open another script anyway?")
-  expect scripted(["i2o0"]).0 == "Ann invites Ben"
-  expect scripted(["i2oy0"]).0 == "" and scripted(["i2oy0u"]).0 == "Ann invites Ben"
+  expect Program(Script {}, "i2o").screen
+    .contains("Your steps aren't saved. Open another script anyway?")
+  expect Program(Script {}, "i2o0").steps() == "Ann invites Ben"
+  expect Program(Script {}, "i2oy0").steps() == ""
+    and Program(Script {}, "i2oy0u").steps() == "Ann invites Ben"
 }
 
 test "every key hint fits in 80 columns" {
-  expect screen_after(1, "").lines().last()
+  expect Program.example(1).screen.lines().last()
     == " Space next b back ←→ phone ↑↓ pick t rule c compare o open w save ? help q quit"
-  expect frame_after(1, "", (100, 24)).text().contains("t rule  c compare  o open")
-  expect screen_after(1, "c").lines().last_items(2) == [
+  expect Program.example(1, size: (100, 24)).screen.contains("t rule  c compare  o open")
+  expect Program.example(1, "c").screen.lines().last_items(2) == [
     " ↑↓ pick a row  Enter go to its step  PgUp PgDn scroll the columns",
     " Space next  b back  t rule  c Esc close  w save  ? help  q quit",
   ]
 }
 
 test "the help covers the comparison and the third rule, and opens over the comparison too" {
-  expect screen_after(1, "?").contains("Compare the rules side by side")
-  expect screen_after(1, "c?{end}").contains("Pushed through")
-  expect screen_after(1, "c?{end}").contains("no removal is ever canceled")
-  expect screen_after(1, "c? t{escape}") == screen_after(1, "c")
+  expect Program.example(1, "?").screen.contains("Compare the rules side by side")
+  expect Program.example(1, "c?{end}").screen.contains("Pushed through")
+  expect Program.example(1, "c?{end}").screen.contains("no removal is ever canceled")
+  expect Program.example(1, "c? t{escape}").screen == Program.example(1, "c").screen
 }
 
 test "the help covers promotions" {
-  expect screen_after(1, "?").contains("Promote a member")
-  expect screen_after(1, "?").contains("+ ^ - *  Invites, promotes, removes")
+  expect Program.example(1, "?").screen.contains("Promote a member")
+  expect Program.example(1, "?").screen.contains("+ ^ - *  Invites, promotes, removes")
 }
 
 test "the help says how seniority is measured, and what happens if every role is in dispute" {
-  screen = screen_after(1, "?{end}")
-  expect screen.contains("built on the fewest changes. A tie goes by name.")
-  expect screen.contains("When every author's role is in dispute, all the removals stand.")
+  program = Program.example(1, "?{end}")
+  expect program.screen.contains("built on the fewest changes. A tie goes by name.")
+  expect program.screen.contains("When every author's role is in dispute, all the removals stand.")
 }
 
 test "the help scrolls to its end, and no key reaches the script while it's open" {
-  expect screen_after(1, "?").contains("Pick a phone")
-  expect screen_after(1, "?{end}").contains("are canceled.")
-  expect screen_after(1, "? l?") == screen_after(1, "")
-}
-
-fn type_keys(edit session: ui.Session, edit state: App, typed: Str) -> Text {
-  session.send_keys(typed, uses_alt: false)
-  render(edit session, edit state).text()
+  expect Program.example(1, "?").screen.contains("Pick a phone")
+  expect Program.example(1, "?{end}").screen.contains("are canceled.")
+  expect Program.example(1, "? l?").screen == Program.example(1).screen
 }
 
 test "each pane draws the members and the marks that the plain model gives" (
   seed: u64,
   rule: Rule,
 ) {
-  var state = App.new(random_script(seed, rule)), session = ui.Session.new((240, 160))
-  screen = type_keys(edit session, edit state, end)
-  (people, plain) = (state.ending.people(), Model.of(state.ending))
+  program = Program(random_script(seed, rule), end, (240, 160))
+  ending = program.state.ending
+  (people, plain) = (ending.people(), Model.of(ending))
   for at, person in people {
-    arrivals = state.ending.arrivals_on(person)
+    arrivals = ending.arrivals_on(person)
     in_effect = plain.in_effect(arrivals)
     fates = plain.fates(plain.changes.filter(change => in_effect.has(change.id)), rule)
     standing = plain.changes.filter(change => fates.get(change.id)?.is_standing() == true)
@@ -524,11 +469,11 @@ test "each pane draws the members and the marks that the plain model gives" (
       Member { person: other, role: try plain.role_of(other, standing) }
     })
 
-    rows = pane(screen, at + 1)
+    rows = program.pane(at + 1)
     expect rows[0] == roster(members)
     expect rows.size == 2 + arrivals.size
     for row, id in arrivals {
-      mark = match (state.ending.outcomes[id], fates.get(id)) {
+      mark = match (ending.outcomes[id], fates.get(id)) {
         (:sent(message), _) => if message.missed.is_empty() { " " } else { "!" }
         (_, none) => "…"
         (_, some(fate)) => if fate.is_standing() { "✓" } else { "✗" }
@@ -536,7 +481,7 @@ test "each pane draws the members and the marks that the plain model gives" (
 
       expect rows[2 + row].starts_with(mark)
 
-      :made(change) = state.ending.outcomes[id] else continue
+      :made(change) = ending.outcomes[id] else continue
       crossed =
         plain.changes.filter(other => arrivals.has(other.id) and plain.crossed(change, other))
       check_crossings(rows[2 + row], crossed.map(other => "{other.id}"))
@@ -554,11 +499,15 @@ fn check_crossings(row: Str, numbers: [Text]) {
 }
 
 fn check_stepping_back(script: Script) {
-  var state = App.new(script), session = ui.Session.new((80, 24))
-  var screens: List<Text> = [type_keys(edit session, edit state, "")]
-  for _ in script.entries { screens.push(type_keys(edit session, edit state, " ")) }
-  for step in reverse 0..script.entries.size {
-    expect type_keys(edit session, edit state, "b") == screens[step]
+  var program = Program(script), screens = List<Text>()
+  for _ in script.entries {
+    screens.push(program.screen)
+    program.press(" ")
+  }
+
+  for earlier in reverse screens {
+    program.press("b")
+    expect program.screen == earlier
   }
 }
 
@@ -575,26 +524,25 @@ test "stepping back through any script shows each screen again" (seed: u64, rule
 }
 
 test "adding an exchange that brings nothing new leaves the same phone picked" {
-  expect scripted(["i2a2al"]).0.ends_with("Ben leaves")
+  expect Program(Script {}, "i2a2al").steps().ends_with("Ben leaves")
 }
 
 test "the user's unsaved steps are left behind only after a warning" (seed: u64) {
   keys = ["a", "a", "x", "u", "o", "o", "0", "1", "w", "y", "y", "q", escape]
-  var rng = random.new(seed), state = App.new(Script {}), session = ui.Session.new((80, 24))
-  var screen = "", has_agreed = false
+  var rng = random.new(seed), program = Program(Script {}), has_agreed = false
   for _ in 0..40 {
-    (key, steps) = (keys[rng.below(keys.size)], state.script.entries)
-    if not screen.contains("Open a script (") {
-      has_agreed = screen.contains("Your steps aren't saved.") and key == "y"
+    (key, steps) = (keys[rng.below(keys.size)], program.state.script.entries)
+    if not program.screen.contains("Open a script (") {
+      has_agreed = program.screen.contains("Your steps aren't saved.") and key == "y"
     }
 
-    screen = type_keys(edit session, edit state, key)
+    program.press(key)
     is_edit = ["a", "x", "u"].has(key)
-    if session.has_quit() or (state.script.entries != steps and not is_edit) {
+    if program.session.has_quit() or (program.state.script.entries != steps and not is_edit) {
       expect can_be_opened_again(steps) or has_agreed
     }
 
-    if session.has_quit() { return }
+    if program.session.has_quit() { return }
   }
 }
 
