@@ -40,32 +40,22 @@ fn converse(turns: [(Str, Str)]) {
   if not exec.wait_for_end(child) is :exited(0) { panic("it didn't end cleanly") }
 }
 
-// 1,080 steps, in which Ann wins 40 standoffs against all eight of the others.
-fn long_script() -> Text {
+// In each round, Ann makes all eight of the others moderators by the steps that `recruit` gives,
+// and then wins a standoff against them.
+fn long_script(rounds: Size, recruit: fn(Str) -> Text) -> Text {
   others = ["Ben", "Cy", "Dee", "Eve", "Fay", "Gus", "Hal", "Ida"]
   var round = ""
-  for name in others { round.add("Ann invites {name} as moderator\n") }
+  for name in others { round.add("{recruit(name)}\n") }
   round.add("Everyone exchanges\n")
   for name in others { round.add("Ann removes {name}\n{name} removes Ann\n") }
   round.add("Ben says \"hi\"\nEveryone exchanges\n")
-  "phones 9\nrule senior stays\n{round.repeat(40)}"
-}
-
-// 1,050 steps, in which Ann promotes all eight of the others, and wins 30 standoffs against them.
-fn long_script_of_promotions() -> Text {
-  others = ["Ben", "Cy", "Dee", "Eve", "Fay", "Gus", "Hal", "Ida"]
-  var round = ""
-  for name in others { round.add("Ann invites {name}\nAnn promotes {name}\n") }
-  round.add("Everyone exchanges\n")
-  for name in others { round.add("Ann removes {name}\n{name} removes Ann\n") }
-  round.add("Ben says \"hi\"\nEveryone exchanges\n")
-  "phones 9\nrule senior stays\n{round.repeat(30)}"
+  "phones 9\nrule senior stays\n{round.repeat(rounds)}"
 }
 
 fn main() {
   converse([("Open a script", "1"), ("Step 0 of 10", " "), ("1 Ann +Ben*", "q")])
 
-  io.save("group-script.txt", long_script())
+  io.save("group-script.txt", long_script(40, name => "Ann invites {name} as moderator"))
   converse([
     ("Step 0 of 1080", "\x1b[F"),
     ("! 40 stray messages", "c"),
@@ -78,7 +68,7 @@ fn main() {
     panic("the new step wasn't saved")
   }
 
-  io.save("group-script.txt", long_script_of_promotions())
+  io.save("group-script.txt", long_script(30, name => "Ann invites {name}\nAnn promotes {name}"))
   converse([
     ("Step 0 of 1050", "\x1b[Fc"),
     ("Still in: Ann (#19,", "c1i2m2"),
