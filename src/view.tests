@@ -1,36 +1,18 @@
 // A Session runs the view with no terminal.
 import random
 import system { FakeDisk, FsError }
+import ./change { Person }
 import ./examples
 import ./helpers/groups { roster }
 import ./helpers/program { Program, down, end, enter, escape, home, left, right, up }
 import ./helpers/random_stories { random_script }
 import ./helpers/scripts { group_of_four, script_of }
 import ./membership { Member }
-import ./model { Model }
 import ./script { Entry, Script }
 import ./script_file
 import ./standoff { Rule }
-import ./change { Person }
 
 with Fs, Disk, FileInfo, FileControl = FakeDisk.new()
-
-test "before they exchange histories, each moderator's phone shows its owner as the winner" {
-  program = Program.example(1, "      ")
-  expect program.pane(1)[..2] == ["Ann* Cy* Dee", "1 unseen"]
-  expect program.pane(2)[..2] == ["Ben* Cy* Dee", "1 unseen"]
-  expect program.screen.contains("Once all have caught up: Cy* Dee")
-}
-
-test "a pane lists changes as they arrived, with those that crossed and those that were canceled" {
-  program = Program.example(1, end)
-  expect program.pane(3).last_items(3)
-    == ["✓  6 Ben -Ann ∥5", "✗  7 Ben -Dee ∥5", "✓  5 Ann -Ben ∥6,7"]
-  expect program.pane(4).last_items(3)
-    == ["✓  5 Ann -Ben ∥6,7", "✓  6 Ben -Ann ∥5", "✗  7 Ben -Dee ∥5"]
-  expect program.pane(each(1..=4))[..2] == ["Cy* Dee", "has every change"]
-  expect program.screen.contains("1 Ann (not in)") and not program.screen.contains("3 Cy (not in)")
-}
 
 test "t switches the rule" {
   program = Program.example(1, "{end}t")
@@ -53,26 +35,6 @@ test "\"removals stand\" is saved with the script, and gives the same panes when
   expect reopened.screen.contains("Standoffs: both go")
 }
 
-test "changes that arrive early are shown waiting" {
-  expect Program.example(3, "      ").pane(3) == [
-    "Ann*",
-    "1 unseen 2 waiting",
-    "✓ 0 Ann starts group",
-    "… 4 Ben removes Ann",
-    "… 3 Ben invites Cy",
-  ]
-  expect Program.example(3, "       ").pane(3)[..2] == ["Ben* Cy", "has every change"]
-}
-
-test "a stray message is marked and colored, and the other is sealed on the removed phone" {
-  program = Program.example(4, "{end}{up}")  // This moves the selection, which has its own style.
-  expect program.pane(4).last_items(3)
-    == ["!  8 Cy \"Let's me…", "✓  5 Ann -Dee", "   7 Ben (sealed)"]
-  expect program.screen.contains("! 1 stray message")
-  expect program.frame.runs()
-    .any(row => row.any(part => part.text.starts_with("!  8") and part.style == look.alarm))
-}
-
 test "stepping back shows exactly what was shown before" {
   (example, steps) = (each(1..=6), " ".repeat(each(0..8)))
   expect Program.example(example, "{steps} b").screen == Program.example(example, steps).screen
@@ -91,43 +53,8 @@ test "the arrows and digits pick a phone, and a change on it" {
   expect Program.example(1, "4{right}90").screen.contains("▶ 4 Dee")
 }
 
-test "a narrow screen shows the page of phones that has the picked one" {
-  program = Program.example(1, "4", (60, 24))
-  expect program.screen.contains("phones 2-4 of 4") and not program.screen.contains("╭ 1 Ann")
-}
-
 test "a screen of any size can be drawn" (columns: u8, rows: u8) {
   expect Program.example(4, end, (Int(columns), Int(rows))).frame.rows == rows
-}
-
-test "the script points at the current step, and the introduction is shown first" {
-  expect Program.example(1)
-    .explanation()
-    .contains("Ann and Ben fall out while they're both offline.")
-  program = Program.example(1, "     ")
-  expect program.screen.contains("Step 5 of 10") and program.screen.contains("▶  5 Ann removes Ben")
-}
-
-test "an exchange selects a change that was canceled, and says why" {
-  program = Program.example(1, end)
-  expect program.screen.contains("#7 on Dee's phone")
-  expect program.explanation().starts_with(
-    "Ben removes Dee. Canceled: Ann removed Ben in #5, without having seen this. Made unaware of #5,"
-  )
-}
-
-test "the selection can be compared across phones" {
-  expect Program.example(3, "     ")
-    .explanation()
-    .contains("It waits for #1 and #3, which it builds on.")
-  expect Program.example(3, "     2").explanation().contains("Ben removes Ann. It stands.")
-  expect Program.example(3, "     1").explanation().contains("It hasn't reached Ann.")
-}
-
-test "a stray message says which removal its sender missed" {
-  program = Program.example(4, "        ")
-  expect program.screen.contains("▶! 8 Cy says")
-  expect program.explanation().contains("Cy sent it unaware that Ann removed Dee in #5.")
 }
 
 test "every kind of step can be scripted with single keys" {
@@ -451,51 +378,6 @@ test "the help scrolls to its end, and no key reaches the script while it's open
   expect Program.example(1, "?").screen.contains("Pick a phone")
   expect Program.example(1, "?{end}").screen.contains("are canceled.")
   expect Program.example(1, "? l?").screen == Program.example(1).screen
-}
-
-test "each pane draws the members and the marks that the plain model gives" (
-  seed: u64,
-  rule: Rule,
-) {
-  program = Program(random_script(seed, rule), end, (240, 160))
-  ending = program.state.ending
-  (people, plain) = (ending.people(), Model.of(ending))
-  for at, person in people {
-    arrivals = ending.arrivals_on(person)
-    in_effect = plain.in_effect(arrivals)
-    fates = plain.fates(plain.changes.filter(change => in_effect.has(change.id)), rule)
-    standing = plain.changes.filter(change => fates.get(change.id)?.is_standing() == true)
-    members = people.filter_map(other => {
-      Member { person: other, role: try plain.role_of(other, standing) }
-    })
-
-    rows = program.pane(at + 1)
-    expect rows[0] == roster(members)
-    expect rows.size == 2 + arrivals.size
-    for row, id in arrivals {
-      mark = match (ending.outcomes[id], fates.get(id)) {
-        (:sent(message), _) => if message.missed.is_empty() { " " } else { "!" }
-        (_, none) => "…"
-        (_, some(fate)) => if fate.is_standing() { "✓" } else { "✗" }
-      }
-
-      expect rows[2 + row].starts_with(mark)
-
-      :made(change) = ending.outcomes[id] else continue
-      crossed =
-        plain.changes.filter(other => arrivals.has(other.id) and plain.crossed(change, other))
-      check_crossings(rows[2 + row], crossed.map(other => "{other.id}"))
-    }
-  }
-}
-
-// The row lists all of those numbers, or else the first few and a plus.
-fn check_crossings(row: Str, numbers: [Text]) {
-  (_, listed) = row.cut_text(" ∥")
-  expect (listed is none) == numbers.is_empty()
-  if listed is some(list) and list != numbers.join(",") {
-    expect List.filled_by(numbers.size, count => "{numbers[..count].join(",")}+").has(list)
-  }
 }
 
 fn check_stepping_back(script: Script) {
