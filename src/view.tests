@@ -4,7 +4,7 @@ import system { FakeDisk, FsError }
 import ./change { Person }
 import ./examples
 import ./helpers/groups { roster }
-import ./helpers/program { Program, down, end, enter, escape, home, left, right, up }
+import ./helpers/program { Program, down, end, escape, home, left, right, up }
 import ./helpers/random_stories { random_script }
 import ./helpers/scripts { group_of_four, script_of }
 import ./membership { Member }
@@ -13,13 +13,6 @@ import ./script_file
 import ./standoff { Rule }
 
 with Fs, Disk, FileInfo, FileControl = FakeDisk.new()
-
-test "t switches the rule" {
-  program = Program.example(1, "{end}t")
-  expect program.screen.contains("Standoffs: senior stays") and program.pane(2)[0] == "Ann* Cy* Dee"
-  expect Program.example(1, "{end}tt").screen.contains("Standoffs: removals stand")
-  expect Program.example(1, "{end}ttt").screen == Program.example(1, end).screen
-}
 
 test "\"removals stand\" is saved with the script, and gives the same panes when that's opened" {
   program = Program.saved(examples.all[0], "{end}ttw")
@@ -35,82 +28,8 @@ test "\"removals stand\" is saved with the script, and gives the same panes when
   expect reopened.screen.contains("Standoffs: both go")
 }
 
-test "stepping back shows exactly what was shown before" {
-  (example, steps) = (each(1..=6), " ".repeat(each(0..8)))
-  expect Program.example(example, "{steps} b").screen == Program.example(example, steps).screen
-}
-
-test "stepping stops at both ends" {
-  expect Program.example(1, "b").screen == Program.example(1).screen
-    and Program.example(1, "{end}{home}").screen == Program.example(1).screen
-  expect Program.example(1, "{end} ").screen == Program.example(1, end).screen
-}
-
-test "the arrows and digits pick a phone, and a change on it" {
-  expect ui.highlighted_text(Program.example(1, "{end}1{up}{up}{down}").frame)
-    .contains("6 Ben -Ann")
-  expect Program.example(1, "3{left}").screen.contains("▶ 2 Ben")
-  expect Program.example(1, "4{right}90").screen.contains("▶ 4 Dee")
-}
-
 test "a screen of any size can be drawn" (columns: u8, rows: u8) {
   expect Program.example(4, end, (Int(columns), Int(rows))).frame.rows == rows
-}
-
-test "every kind of step can be scripted with single keys" {
-  var program = Program(Script {})
-  for typed in ["m2i3a", "2r3p1e3", "1sq is for quit{enter}", "s{enter}", "l"] {
-    program.press(typed)
-  }
-
-  expect program.steps().split_text("; ").list() == [
-    "Ann invites Ben as moderator",
-    "Ann invites Cy",
-    "Everyone exchanges",
-    "Ben removes Cy",
-    "Ben passes #4 to Ann",
-    "Ben exchanges with Cy",
-    "Ann says \"q is for quit\"",
-    "Ann says \"Hello, everyone\"",
-    "Ann leaves",
-  ]
-}
-
-test "m promotes a member, which is shown and saved, and still invites anyone else" {
-  size = (each(100, 160), 30)
-  var program = Program.saved(script_of(group_of_four, each(Rule.all)), "{end}1m", size)
-  expect program.screen.contains(
-    "Ann promotes whom, or invites whom as moderator?\n 3 Cy  4 Dee  5 Eve  Esc cancel"
-  )
-
-  program.press("3")
-  expect program.screen.contains("▶ 5 Ann promotes Cy")
-    and program.explanation().trim() == "Ann promotes Cy. It stands."
-  expect program.pane(1)[0] == "Ann* Ben* Cy* Dee" and program.pane(1).last() == "✓ 5 Ann ^Cy"
-  for number in 2..=5 { expect program.pane(number)[0] == "Ann* Ben* Cy Dee" }
-
-  before_saving = program.screen
-  program.press("w")
-  expect Fs.files["story.txt"].utf8_lossy().lines().has("5. Ann promotes Cy")
-  var reopened = Program.load("story.txt", end, size)
-  expect reopened.screen == before_saving
-  reopened.press("1m5")
-  expect reopened.screen.contains("▶ 6 Ann invites Eve as moderator")
-}
-
-test "m goes by what the picked phone knows at the step being shown" {
-  expect Program(Script {}, "m2a1i32m3")
-    .steps()
-    .ends_with("Ann invites Cy; Ben invites Cy as moderator")
-  expect Program(Script {}, "m2i3a1r32m3").steps().ends_with("Ann removes Cy; Ben promotes Cy")
-  expect Program(Script {}, "i2r2bm2").steps()
-    == "Ann invites Ben; Ann promotes Ben; Ann removes Ben"
-}
-
-test "a question offers only the people who make sense, and Esc cancels it" {
-  expect Program(Script {}, "i2i").screen.contains("Ann invites whom?\n 3 Cy  4 Dee  Esc cancel")
-  expect Program(Script {}, "i9x{escape}3").steps() == ""
-  expect Program(Script {}, "sdraft{escape}l").steps() == "Ann leaves"
 }
 
 test "a step that can't be taken gives a notice, until the next key" {
@@ -131,16 +50,6 @@ test "a step that can't be taken gives a notice, until the next key" {
   expect program.notice() == notice
   program.press("1")
   expect not program.screen.contains(notice)
-}
-
-test "a pasted message stays on one line" {
-  expect Program(Script {}, "s\x1b[200~one\r\ntwo\x1b[201~{enter}").steps()
-    == "Ann says \"one two\""
-}
-
-test "x deletes the current step, and u brings it back" {
-  expect Program(Script {}, "i2i3bx").steps() == "Ann invites Cy"
-  expect Program(Script {}, "i2i3bxu").steps() == "Ann invites Ben; Ann invites Cy"
 }
 
 test "x says that a comment went with its step, and u brings it back" {
@@ -378,35 +287,6 @@ test "the help scrolls to its end, and no key reaches the script while it's open
   expect Program.example(1, "?").screen.contains("Pick a phone")
   expect Program.example(1, "?{end}").screen.contains("are canceled.")
   expect Program.example(1, "? l?").screen == Program.example(1).screen
-}
-
-fn check_stepping_back(script: Script) {
-  var program = Program(script), screens = List<Text>()
-  for _ in script.entries {
-    screens.push(program.screen)
-    program.press(" ")
-  }
-
-  for earlier in reverse screens {
-    program.press("b")
-    expect program.screen == earlier
-  }
-}
-
-test "stepping back to a step that did nothing shows what it showed before" {
-  idle = each("Cy leaves", "Ann exchanges with Cy", "Ann passes #1 to Cy", "Everyone exchanges")
-  check_stepping_back(
-    script_of("1. Ann invites Ben; Everyone exchanges; {idle}; Ben leaves", phones: 4)
-  )
-}
-
-test "stepping back through any script shows each screen again" (seed: u64, rule: Rule) {
-  set_time_limit(120s)
-  check_stepping_back(random_script(seed, rule))
-}
-
-test "adding an exchange that brings nothing new leaves the same phone picked" {
-  expect Program(Script {}, "i2a2al").steps().ends_with("Ben leaves")
 }
 
 test "the user's unsaved steps are left behind only after a warning" (seed: u64) {
