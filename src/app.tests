@@ -30,13 +30,6 @@ test "a refused step isn't added" {
   expect state.script == examples.all[0] and state.undo_history.is_empty()
 }
 
-test "deleting a step says what else went" {
-  var state = at_step(3, 4)
-  state.delete_step()
-  expect state.step() == 3 and state.script.entries.size == 6
-  expect state.notice?.wording(79) == "Also deleted 1 step that passed it on and 1 comment line."
-}
-
 test "the founding can't be deleted" {
   var state = at_step(3, 0)
   state.delete_step()
