@@ -1,4 +1,4 @@
-// A Session runs the view with no terminal.
+// The screen as a whole. Each pane has its own tests.
 import random
 import system { FakeDisk }
 import ./change { Person }
@@ -14,6 +14,27 @@ with Fs, Disk, FileInfo, FileControl = FakeDisk.new()
 test "a screen of any size can be drawn" (columns: u8, rows: u8) {
   expect Program.example(4, end, (Int(columns), Int(rows))).frame.rows == rows
 }
+
+test "no run of keys breaks the screen, or makes a script that can't be read back" (seed: u64) {
+  keys = [up, down, left, right, home, end, escape]
+    + "   bb112233445immrreeplasxtccu+o?wy\r".char_list().map(char => "{char}")
+  var rng = random.new(seed)
+  var program = Program.example(1 + rng.below(6))
+  for _ in 0..60 { program.press(keys[rng.below(keys.size)]) }
+  expect script_file.read(script_file.write(program.state.script)) == program.state.script
+}
+
+test "every key hint fits in 80 columns" {
+  expect Program.example(1).screen.lines().last()
+    == " Space next b back ←→ phone ↑↓ pick t rule c compare o open w save ? help q quit"
+  expect Program.example(1, size: (100, 24)).screen.contains("t rule  c compare  o open")
+  expect Program.example(1, "c").screen.lines().last_items(2) == [
+    " ↑↓ pick a row  Enter go to its step  PgUp PgDn scroll the columns",
+    " Space next  b back  t rule  c Esc close  w save  ? help  q quit",
+  ]
+}
+
+// The line "Once all have caught up"
 
 fn Program.caught_up_line(self) -> Text {
   @screen.lines().first_where(line => line.starts_with(" Once all")) else panic("it isn't shown")
@@ -75,54 +96,4 @@ test "a caught-up group of any size is shown whole, and words are dropped only t
   for name in names.words() {
     expect compared.words().filter(word => word == name).size == 3
   }
-}
-
-test "no run of keys breaks the screen, or makes a script that can't be read back" (seed: u64) {
-  keys = [up, down, left, right, home, end, escape]
-    + "   bb112233445immrreeplasxtccu+o?wy\r".char_list().map(char => "{char}")
-  var rng = random.new(seed)
-  var program = Program.example(1 + rng.below(6))
-  for _ in 0..60 { program.press(keys[rng.below(keys.size)]) }
-  expect script_file.read(script_file.write(program.state.script)) == program.state.script
-}
-
-test "o opens an example or an empty script, and u goes back" {
-  expect Program.example(1, "o").screen.contains("3        Changes arrive out of order")
-  expect Program.example(1, "{end}o93").screen == Program.example(3).screen
-  expect Program.example(1, "o0").screen.contains("Step 0 of 0")
-  expect Program.example(1, "{end}o3u").screen == Program.example(1, end).screen
-}
-
-test "every key hint fits in 80 columns" {
-  expect Program.example(1).screen.lines().last()
-    == " Space next b back ←→ phone ↑↓ pick t rule c compare o open w save ? help q quit"
-  expect Program.example(1, size: (100, 24)).screen.contains("t rule  c compare  o open")
-  expect Program.example(1, "c").screen.lines().last_items(2) == [
-    " ↑↓ pick a row  Enter go to its step  PgUp PgDn scroll the columns",
-    " Space next  b back  t rule  c Esc close  w save  ? help  q quit",
-  ]
-}
-
-test "the help covers the comparison and the third rule, and opens over the comparison too" {
-  expect Program.example(1, "?").screen.contains("Compare the rules side by side")
-  expect Program.example(1, "c?{end}").screen.contains("Pushed through")
-  expect Program.example(1, "c?{end}").screen.contains("no removal is ever canceled")
-  expect Program.example(1, "c? t{escape}").screen == Program.example(1, "c").screen
-}
-
-test "the help covers promotions" {
-  expect Program.example(1, "?").screen.contains("Promote a member")
-  expect Program.example(1, "?").screen.contains("+ ^ - *  Invites, promotes, removes")
-}
-
-test "the help says how seniority is measured, and what happens if every role is in dispute" {
-  program = Program.example(1, "?{end}")
-  expect program.screen.contains("built on the fewest changes. A tie goes by name.")
-  expect program.screen.contains("When every author's role is in dispute, all the removals stand.")
-}
-
-test "the help scrolls to its end, and no key reaches the script while it's open" {
-  expect Program.example(1, "?").screen.contains("Pick a phone")
-  expect Program.example(1, "?{end}").screen.contains("are canceled.")
-  expect Program.example(1, "? l?").screen == Program.example(1).screen
 }
