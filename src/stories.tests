@@ -48,52 +48,17 @@ fn groups(world: World, rule: Rule) -> List<Group> {
     + [Group.on(holding(world.changes()), rule)]
 }
 
-test "any order of arrival gives the same group" (seed: u64, rule: Rule) {
-  world = story(seed, rule)
-  var rng = random.new(seed)
+// What each phone says has become of each change that it holds.
+fn explanations(world: World, rule: Rule) -> Text {
+  shown = Scene.new(world, rule)
+  var text = ""
   for person in world.people() {
-    var shuffled = copy world.phone(person).held
-    rng.shuffle(edit shuffled)
-    expect Group.on(holding(shuffled + shuffled), rule) == Group.on(world.phone(person), rule)
-  }
-}
-
-test "a change takes effect exactly when its whole past has arrived" (seed: u64, rule: Rule) {
-  world = story(seed, rule)
-  model = Model.of(world)
-  for person in world.people() {
-    applied = Group.on(world.phone(person), rule).rulings.map(ruling => ruling.change.id)
-    expect Set.of(applied) == model.in_effect(world.arrivals_on(person))
-  }
-
-  for a in model.changes {
-    for b in model.changes {
-      expect a.knew_of(b) == model.knew(a, b)
-      expect a.crossed(b) == model.crossed(a, b)
+    for change in world.phone(person).held {
+      text.add("{person.title} #{change.id}: {explanation.of_status(shown, person, change)}\n")
     }
   }
-}
 
-test "outside a standoff, a change stands exactly if it's justified" (seed: u64, rule: Rule) {
-  model = Model.of(story(seed, rule))
-  group = Group.on(holding(model.changes), rule)
-  for ruling in group.rulings {
-    if rule == :removals_stand and ruling.change.action is :remove(_) {
-      expect ruling.stands()
-    } else if fate_of(ruling.verdict) is :stands_in_standoff | :prevails | :outranked {
-      expect ruling.change.action is :remove(_)
-    } else {
-      expect ruling.stands() == model.is_justified(ruling.change, standing(group), standing(group))
-    }
-  }
-}
-
-test "every change meets the model's fate, in a standoff too" (seed: u64, rule: Rule) {
-  world = story(seed, rule)
-  model = Model.of(world)
-  for group in groups(world, rule) {
-    expect fates(group) == model.fates(group.rulings.map(ruling => ruling.change), rule)
-  }
+  text
 }
 
 fn culprit(reason: Reason) -> Id? {
@@ -135,6 +100,109 @@ fn has_true_reason(ruling: Ruling, group: Group, model: Model) -> Bool {
   }
 }
 
+// Delivers the changes in a random order, and passes on the group before and after each arrival.
+fn for_each_arrival(model: Model, seed: u64, rule: Rule, check: fn(Group, Group)) {
+  var rng = random.new(seed), phone = Phone.new(), before = Group.on(Phone.new(), rule)
+
+  // A full shuffle would leave nearly everything waiting until the end.
+  max_delay = 1 + rng.below(2 * model.changes.size)
+  due = Map.of_pairs(
+    List.filled_by(model.changes.size, at => (model.changes[at].id, at + rng.below(max_delay)))
+  )
+  for change in model.changes.sorted_by(change => due[change.id]) {
+    phone.receive(change)
+    after = Group.on(phone, rule)
+    expect Set.of(fates(after).keys()) == model.in_effect(phone.held.map(held => held.id))
+    check(before, after)
+    before = after
+  }
+}
+
+// The change that arrived, unless it has to wait, and the waiting ones that it released.
+fn took_effect(before: Group, after: Group) -> List<Change> {
+  after.rulings.map(ruling => ruling.change).filter(change => before.ruling(change.id) is none)
+}
+
+// Order and waiting
+
+test "any order of arrival gives the same group" (seed: u64, rule: Rule) {
+  world = story(seed, rule)
+  var rng = random.new(seed)
+  for person in world.people() {
+    var shuffled = copy world.phone(person).held
+    rng.shuffle(edit shuffled)
+    expect Group.on(holding(shuffled + shuffled), rule) == Group.on(world.phone(person), rule)
+  }
+}
+
+test "a change takes effect exactly when its whole past has arrived" (seed: u64, rule: Rule) {
+  world = story(seed, rule)
+  model = Model.of(world)
+  for person in world.people() {
+    applied = Group.on(world.phone(person), rule).rulings.map(ruling => ruling.change.id)
+    expect Set.of(applied) == model.in_effect(world.arrivals_on(person))
+  }
+
+  for a in model.changes {
+    for b in model.changes {
+      expect a.knew_of(b) == model.knew(a, b)
+      expect a.crossed(b) == model.crossed(a, b)
+    }
+  }
+}
+
+// Gives the changes new numbers, as if the script had listed crossed changes in another order.
+fn renumbered(model: Model, edit rng: random.Rng) -> (List<Change>, Map<Id, Id>) {
+  var new_ids = Map<Id, Id>(), changes = List<Change>()
+  while changes.size < model.changes.size {
+    ready = model.changes.filter(
+      change => not new_ids.has(change.id) and model.pasts[change.id].all(id => new_ids.has(id))
+    )
+    next = ready[rng.below(ready.size)]
+    new_ids[next.id] = changes.size
+    var builds_on = next.builds_on
+    for edit id in builds_on { id = new_ids[id] }
+    changes.push(Change { ..next, id: changes.size, builds_on })
+  }
+
+  (changes, new_ids)
+}
+
+test "which of two crossed changes was made first decides nothing" (seed: u64, rule: Rule) {
+  model = Model.of(story(seed, rule))
+  var rng = random.new(seed)
+  (changes, new_ids) = renumbered(model, edit rng)
+  group = Group.on(holding(model.changes), rule)
+  other = Group.on(holding(changes), rule)
+  expect other.members == group.members
+  expect Set.of(standing(other).map(change => change.id))
+    == Set.of(standing(group).map(change => new_ids[change.id]))
+}
+
+// Fates and reasons
+
+test "outside a standoff, a change stands exactly if it's justified" (seed: u64, rule: Rule) {
+  model = Model.of(story(seed, rule))
+  group = Group.on(holding(model.changes), rule)
+  for ruling in group.rulings {
+    if rule == :removals_stand and ruling.change.action is :remove(_) {
+      expect ruling.stands()
+    } else if fate_of(ruling.verdict) is :stands_in_standoff | :prevails | :outranked {
+      expect ruling.change.action is :remove(_)
+    } else {
+      expect ruling.stands() == model.is_justified(ruling.change, standing(group), standing(group))
+    }
+  }
+}
+
+test "every change meets the model's fate, in a standoff too" (seed: u64, rule: Rule) {
+  world = story(seed, rule)
+  model = Model.of(world)
+  for group in groups(world, rule) {
+    expect fates(group) == model.fates(group.rulings.map(ruling => ruling.change), rule)
+  }
+}
+
 test "the reason given for canceling a change is true" (seed: u64, rule: Rule) {
   world = story(seed, rule)
   model = Model.of(world)
@@ -161,6 +229,8 @@ test "there's a true objection to exactly the changes that aren't justified" (
   }
 }
 
+// What an invitation can't undo
+
 test "an invitation or a promotion undoes no removal that it was unaware of" (
   seed: u64,
   rule: Rule,
@@ -176,37 +246,6 @@ test "an invitation or a promotion undoes no removal that it was unaware of" (
       standing(before).any(exit => is_exit_of(exit, whom) and not model.knew(invitation, exit))
     if is_unaware { expect after.members == before.members }
   }
-}
-
-// Delivers the changes in a random order, and passes on the group before and after each arrival.
-fn for_each_arrival(model: Model, seed: u64, rule: Rule, check: fn(Group, Group)) {
-  var rng = random.new(seed), phone = Phone.new(), before = Group.on(Phone.new(), rule)
-
-  // A full shuffle would leave nearly everything waiting until the end.
-  max_delay = 1 + rng.below(2 * model.changes.size)
-  due = Map.of_pairs(
-    List.filled_by(model.changes.size, at => (model.changes[at].id, at + rng.below(max_delay)))
-  )
-  for change in model.changes.sorted_by(change => due[change.id]) {
-    phone.receive(change)
-    after = Group.on(phone, rule)
-    expect Set.of(fates(after).keys()) == model.in_effect(phone.held.map(held => held.id))
-    check(before, after)
-    before = after
-  }
-}
-
-// The change that arrived, unless it has to wait, and the waiting ones that it released.
-fn took_effect(before: Group, after: Group) -> List<Change> {
-  after.rulings.map(ruling => ruling.change).filter(change => before.ruling(change.id) is none)
-}
-
-test "in any order, only an exit that takes effect alters a fate" (seed: u64, rule: Rule) {
-  check_invitations_alter_nothing(seed, rule)
-}
-
-test "a change that's canceled for two reasons may be given either, and stays canceled" {
-  check_invitations_alter_nothing(11242275358295804131, :both_go)
 }
 
 fn check_invitations_alter_nothing(seed: u64, rule: Rule) {
@@ -230,6 +269,14 @@ fn check_invitations_alter_nothing(seed: u64, rule: Rule) {
 
     expect group == after
   })
+}
+
+test "in any order, only an exit that takes effect alters a fate" (seed: u64, rule: Rule) {
+  check_invitations_alter_nothing(seed, rule)
+}
+
+test "a change that's canceled for two reasons may be given either, and stays canceled" {
+  check_invitations_alter_nothing(11242275358295804131, :both_go)
 }
 
 test "in any order, unaware invitations alone bring nobody back" (seed: u64, rule: Rule) {
@@ -269,6 +316,8 @@ test "under \"removals stand\", only an invitation that knew of a removal undoes
   })
 }
 
+// Members, promotions and messages
+
 test "the members are those invited since they last went" (seed: u64, rule: Rule) {
   world = story(seed, rule)
   model = Model.of(world)
@@ -279,32 +328,31 @@ test "the members are those invited since they last went" (seed: u64, rule: Rule
   }
 }
 
-// Gives the changes new numbers, as if the script had listed crossed changes in another order.
-fn renumbered(model: Model, edit rng: random.Rng) -> (List<Change>, Map<Id, Id>) {
-  var new_ids = Map<Id, Id>(), changes = List<Change>()
-  while changes.size < model.changes.size {
-    ready = model.changes.filter(
-      change => not new_ids.has(change.id) and model.pasts[change.id].all(id => new_ids.has(id))
-    )
-    next = ready[rng.below(ready.size)]
-    new_ids[next.id] = changes.size
-    var builds_on = next.builds_on
-    for edit id in builds_on { id = new_ids[id] }
-    changes.push(Change { ..next, id: changes.size, builds_on })
+test "a phone promotes exactly when it shows a moderator and a plain member" (
+  seed: u64,
+  rule: Rule,
+) {
+  world = played(random_promotions(seed, rule), rule)
+  model = Model.of(world)
+  for by in world.people() {
+    stand = standing(Group.on(world.phone(by), rule))
+    for whom in world.people() {
+      expect (world.refusal(:promote(by, whom), rule) is none)
+        == (model.role_of(by, stand) == :moderator and model.role_of(whom, stand) == :member)
+    }
   }
-
-  (changes, new_ids)
 }
 
-test "which of two crossed changes was made first decides nothing" (seed: u64, rule: Rule) {
-  model = Model.of(story(seed, rule))
-  var rng = random.new(seed)
-  (changes, new_ids) = renumbered(model, edit rng)
-  group = Group.on(holding(model.changes), rule)
-  other = Group.on(holding(changes), rule)
-  expect other.members == group.members
-  expect Set.of(standing(other).map(change => change.id))
-    == Set.of(standing(group).map(change => new_ids[change.id]))
+test "a promotion that stands makes a moderator until they next go" (seed: u64, rule: Rule) {
+  world = played(random_promotions(seed, rule), rule)
+  model = Model.of(world)
+  for group in groups(world, rule) {
+    for change in standing(group) {
+      :promote(whom) = change.action else continue
+      has_gone = standing(group).any(exit => is_exit_of(exit, whom) and model.knew(exit, change))
+      expect has_gone or group.role_of(whom) == :moderator
+    }
+  }
 }
 
 test "a message is highlighted exactly if its sender missed an exit" (seed: u64, rule: Rule) {
@@ -324,6 +372,8 @@ test "a message is highlighted exactly if its sender missed an exit" (seed: u64,
     expect message.is_highlighted() == (missed.size > 0)
   }
 }
+
+// What the stories reach
 
 test "the stories reach every kind of verdict, and changes that wait" {
   var verdicts = List<Verdict>(), has_waited = false
@@ -363,33 +413,6 @@ test "the feuds often reach each end of a standoff, and the model agrees on them
   expect Fate.all.all(fate => counts[fate] >= 100)
 }
 
-test "a phone promotes exactly when it shows a moderator and a plain member" (
-  seed: u64,
-  rule: Rule,
-) {
-  world = played(random_promotions(seed, rule), rule)
-  model = Model.of(world)
-  for by in world.people() {
-    stand = standing(Group.on(world.phone(by), rule))
-    for whom in world.people() {
-      expect (world.refusal(:promote(by, whom), rule) is none)
-        == (model.role_of(by, stand) == :moderator and model.role_of(whom, stand) == :member)
-    }
-  }
-}
-
-test "a promotion that stands makes a moderator until they next go" (seed: u64, rule: Rule) {
-  world = played(random_promotions(seed, rule), rule)
-  model = Model.of(world)
-  for group in groups(world, rule) {
-    for change in standing(group) {
-      :promote(whom) = change.action else continue
-      has_gone = standing(group).any(exit => is_exit_of(exit, whom) and model.knew(exit, change))
-      expect has_gone or group.role_of(whom) == :moderator
-    }
-  }
-}
-
 // About one story in 5,000 promotes someone whose canceled removal stands after all. These do.
 const rare_seeds: List<Int> = [14278, 14839, 17274]
 
@@ -415,9 +438,14 @@ test "the promotions meet every fate, and the model agrees on them all" {
   expect verdicts.any(verdict => verdict is :canceled(:subject_removed(_)))
 }
 
-// The digest is of how the program played before promotions. It covers each refusal, message, fate
-// and member, but not which of its reasons a canceled change shows.
-test "stories with no promotions play exactly as they did before there were any" {
+// Recorded stories
+//
+// Each digest stands for answers that the program has given. If one fails after an edit that wasn't
+// meant to change them, mend the edit. To see what differs, `trace(record)` before and after it. If
+// the rules, an explanation's wording or the random stories were meant to change, check that those
+// are the only differences, paste in the digest that the failure prints, and say why in the commit.
+
+test "the recorded stories keep their refusals, messages, fates and members" {
   set_time_limit(120s)
   var record = ""
   for seed in 0..90 {
@@ -433,22 +461,9 @@ test "stories with no promotions play exactly as they did before there were any"
     == "e832555789addfac24fda19f1cc5b317a6f9fd42a47d7a9f86310c09aafe5a61"
 }
 
-// What each phone says has become of each change that it holds.
-fn explanations(world: World, rule: Rule) -> Text {
-  shown = Scene.new(world, rule)
-  var text = ""
-  for person in world.people() {
-    for change in world.phone(person).held {
-      text.add("{person.title} #{change.id}: {explanation.of_status(shown, person, change)}\n")
-    }
-  }
-
-  text
-}
-
 // A change may have several true reasons, and the claims and the model accept any of them. This
 // records which one is shown. It goes by the words, so that renaming a case doesn't disturb it.
-test "the recorded stories give the same reasons as ever" {
+test "the recorded stories keep their reasons" {
   set_time_limit(120s)
   var record = ""
   for seed in List.filled_by(90, seed => Int(seed)) + rare_seeds {

@@ -32,6 +32,32 @@ test "a change that's passed early waits, and is handed on while it waits" {
   expect roster(group_on(world, :cy).members) == "Ann* Ben* Dee"
 }
 
+test "an invitation can release a waiting removal, which can cancel a removal that it crossed" {
+  var world = World.new(4)
+  is_removal_waiting = each(true, false)
+  steps: List<Step> = [
+    :invite(:ann, :ben, :moderator),
+    :invite(:ann, :dee, :member),
+    :exchange_all,
+    :remove(:ann, :dee),
+    :invite(:ben, :cy, :moderator),
+    :exchange(:ben, :cy),
+    :remove(:cy, :ann),
+  ]
+  for step in steps { world.play(step, :both_go) }
+  if is_removal_waiting { world.play(:pass(:cy, 7, :ann), :both_go) }
+  expect roster(group_on(world, :ann).members) == "Ann* Ben*"
+
+  world.play(:pass(:ben, 5, :ann), :both_go)
+  verdict = group_on(world, :ann).ruling(4)?.verdict
+  if is_removal_waiting {
+    expect roster(group_on(world, :ann).members) == "Ben* Cy* Dee"
+      and verdict == :canceled(:author_removed(7))
+  } else {
+    expect roster(group_on(world, :ann).members) == "Ann* Ben* Cy*" and verdict == :stands
+  }
+}
+
 test "passing something twice delivers it once" {
   expect after([:pass(:ann, 1, :ben)]).outcomes[4] == :delivered([])
 }
@@ -70,12 +96,6 @@ test "a removed moderator carries on until the removal arrives" {
   expect world.outcomes[7] == :refused(:not_in_group(:ben, :ben))
 }
 
-test "rewinding gives the world as it was" {
-  steps: List<Step> = [:remove(:ann, :ben), :leave(:dee), :pass(:ann, 4, :cy), :exchange_all]
-  done = each(0..=4)
-  expect after(steps).rewound(3 + done) == after(steps[..done])
-}
-
 // The ids of the exits that the last step's message missed.
 fn missed_by_last(steps: [Step]) -> List<Id> {
   some(:sent(message)) = after(steps).outcomes.last() else panic("no message was sent")
@@ -110,32 +130,6 @@ test "a message that hasn't arrived doesn't hold up a later removal" {
   expect roster(group_on(world, :ben).members) == "Ann* Ben*"
 }
 
-test "an invitation can release a waiting removal, which can cancel a removal that it crossed" {
-  var world = World.new(4)
-  is_removal_waiting = each(true, false)
-  steps: List<Step> = [
-    :invite(:ann, :ben, :moderator),
-    :invite(:ann, :dee, :member),
-    :exchange_all,
-    :remove(:ann, :dee),
-    :invite(:ben, :cy, :moderator),
-    :exchange(:ben, :cy),
-    :remove(:cy, :ann),
-  ]
-  for step in steps { world.play(step, :both_go) }
-  if is_removal_waiting { world.play(:pass(:cy, 7, :ann), :both_go) }
-  expect roster(group_on(world, :ann).members) == "Ann* Ben*"
-
-  world.play(:pass(:ben, 5, :ann), :both_go)
-  verdict = group_on(world, :ann).ruling(4)?.verdict
-  if is_removal_waiting {
-    expect roster(group_on(world, :ann).members) == "Ben* Cy* Dee"
-      and verdict == :canceled(:author_removed(7))
-  } else {
-    expect roster(group_on(world, :ann).members) == "Ann* Ben* Cy*" and verdict == :stands
-  }
-}
-
 // What a step that isn't refused offers to this phone, which may have some of it already.
 fn offered(step: Step, before: World, person: Person) -> List<Id> {
   match step {
@@ -167,4 +161,10 @@ test "each step delivers just what it should, and can be rewound" (seed: u64, ru
         == world.changes().filter(change => had.has(change.id) or fresh.has(change.id))
     }
   }
+}
+
+test "rewinding gives the world as it was" {
+  steps: List<Step> = [:remove(:ann, :ben), :leave(:dee), :pass(:ann, 4, :cy), :exchange_all]
+  done = each(0..=4)
+  expect after(steps).rewound(3 + done) == after(steps[..done])
 }
