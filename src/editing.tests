@@ -1,7 +1,7 @@
 // The keys that edit a script. app.tests has the same edits without a screen, and notice.tests has
 // what they report.
 import system { FakeDisk }
-import ./helpers/program { Program, end, enter, escape }
+import ./helpers/program { Program, backspace, delete, end, enter, escape }
 import ./helpers/scripts { group_of_four, script_of }
 import ./script { Script }
 import ./standoff { Rule }
@@ -31,6 +31,19 @@ test "a question offers only the people who make sense, and Esc cancels it" {
   expect Program(Script {}, "i2i").screen.contains("Ann invites whom?\n 3 Cy  4 Dee  Esc cancel")
   expect Program(Script {}, "i9x{escape}3").steps() == ""
   expect Program(Script {}, "sdraft{escape}l").steps() == "Ann leaves"
+}
+
+test "r offers the other members, and e and p offer every other phone" {
+  var program = Program(script_of(group_of_four), "{end}1")
+  for (key, question, choices) in [
+    ("r", "Ann removes whom?", "2 Ben  3 Cy  4 Dee"),
+    ("e", "Ann exchanges histories with whom?", "2 Ben  3 Cy  4 Dee  5 Eve"),
+    ("p", "Ann passes only #3 to whom?", "2 Ben  3 Cy  4 Dee  5 Eve"),
+  ] {
+    program.press(key)
+    expect program.screen.lines().last_items(2) == [" {question}", " {choices}  Esc cancel"]
+    program.press(escape)
+  }
 }
 
 test "m promotes a member, which is shown and saved, and still invites anyone else" {
@@ -76,6 +89,15 @@ test "adding an exchange that brings nothing new leaves the same phone picked" {
 test "x deletes the current step, and u brings it back" {
   expect Program(Script {}, "i2i3bx").steps() == "Ann invites Cy"
   expect Program(Script {}, "i2i3bxu").steps() == "Ann invites Ben; Ann invites Cy"
+}
+
+test "Enter, Backspace and Delete do as Space, b and x" {
+  var program = Program(script_of(group_of_four), "{enter}{enter}{enter}{backspace}")
+  expect program.screen.contains("Step 2 of 4")
+
+  program.press(delete)
+  expect program.screen.contains("Step 1 of 3")
+  expect program.steps() == "Ann invites Ben as moderator; Ann invites Dee; Everyone exchanges"
 }
 
 test "t switches the rule" {

@@ -65,6 +65,13 @@ test "a file with a mistake is reported and left alone" {
   expect Log.lines.any(line => line.contains("group-script.txt: line 2: expected a step"))
 }
 
+test "a setting that comes after a step is reported with its file and line" {
+  Env.arguments = ["x.txt"]
+  Fs.files["x.txt"] = copy "Ann leaves\nphones 5\n".bytes
+  expect main() == 1
+  expect Log.lines == ["whos-still-in: x.txt: line 2: `phones` has to come before the first step"]
+}
+
 test "a file that can't be read isn't taken for a new one" {
   Fs.files[default_file] = [0xff]
   expect main() == 1 and Log.lines.any(line => line.contains("group-script.txt"))

@@ -30,6 +30,18 @@ test "a step that can't be taken gives a notice, until the next key" {
   expect not program.screen.contains(notice)
 }
 
+test "x at the start and + with nine phones say why they do nothing" {
+  var program = Program(script_of(group_of_four), "x")
+  expect program.notice() == "The start of the group can't be deleted."
+  for _ in 0..4 {
+    program.press("+")
+    expect program.notice().starts_with("Ann: i invite")
+  }
+
+  program.press("+")
+  expect program.notice() == "Each of the 9 digit keys already has a phone."
+}
+
 test "deleting a step says what else went" {
   program = Program.example(3, "    x")
   expect program.screen.contains("Step 3 of 6")
@@ -52,6 +64,13 @@ test "x reports the passes, the comments and the refused steps on one row" {
   steps = "5. Ann removes Ben; # One; # Two; Ann passes #5 to Cy; # Three; Ann invites Ben"
   expect Program.saved(script_of("{group_of_four}; {steps}"), "     x").notice()
     == "Also deleted 1 step that passed it on and 3 comment lines. 1 step now refused."
+}
+
+test "x says \"passes\" where the full words wouldn't fit" {
+  removal = "5. Ann removes Ben; # One; # Two; Ann passes #5 to Cy; Ann passes #5 to Dee"
+  script = script_of("{group_of_four}; {removal}; Ann invites Ben; Ann promotes Ben")
+  expect Program(script, "     x").notice()
+    == "Also deleted 2 passes and 2 comment lines. 2 steps now refused."
 }
 
 // The number that the notice gives before one of those phrases, or 0 if it has none of them.
