@@ -1,4 +1,8 @@
 // The people in the simulation, and the changes to the group that their phones make.
+//
+// Throughout the code, a *grant* is a change that gives someone a role: an invitation, a promotion
+// or the founding, which counts as Ann's invitation. An *exit* is one that takes someone out: a
+// removal or a departure.
 
 // Each person has one phone, which a digit key picks.
 pub table Person | title: Str {

@@ -78,9 +78,9 @@ spec fn has_escaped(rulings: [Ruling], person: Person, id: Id) -> Bool {
     removal.change.id == id
       and removal.change.action == :remove(person)
       and removal.verdict is :canceled(_)
-      and every entry in rulings {
-        if entry.stands() and entry.change.admits(person) {
-          not entry.change.knew_of(removal.change)
+      and every grant in rulings {
+        if grant.stands() and grant.change.admits(person) {
+          not grant.change.knew_of(removal.change)
         }
       }
   }
@@ -96,8 +96,8 @@ spec fn is_pushed_through(rulings: [Ruling], id: Id) -> Bool {
 }
 
 spec fn has_never_joined(rulings: [Ruling], person: Person) -> Bool {
-  (any entry in rulings { entry.change.admits(person) }) and every entry in rulings {
-    if entry.change.admits(person) { entry.verdict is :canceled(_) }
+  (any grant in rulings { grant.change.admits(person) }) and every grant in rulings {
+    if grant.change.admits(person) { grant.verdict is :canceled(_) }
   }
 }
 
@@ -113,12 +113,12 @@ fn invitations(rulings: [Ruling], person: Person) -> List<Ruling> {
 fn escaped_removals(rulings: [Ruling], person: Person) -> List<Id> {
   claim every id: Id { result.has(id) == has_escaped(rulings, person, id) }
 
-  standing = invitations(rulings, person).filter(entry => entry.stands())
+  standing = invitations(rulings, person).filter(grant => grant.stands())
   rulings
     .filter(ruling => {
       ruling.change.action == :remove(person)
         and not ruling.stands()
-        and not standing.any(entry => entry.change.knew_of(ruling.change))
+        and not standing.any(grant => grant.change.knew_of(ruling.change))
     })
     .map(ruling => ruling.change.id)
 }
@@ -138,8 +138,8 @@ fn pushed_through(rulings: [Ruling]) -> List<Id> {
 fn never_joined(rulings: [Ruling], person: Person) -> Bool {
   claim result == has_never_joined(rulings, person)
 
-  entries = invitations(rulings, person)
-  not entries.is_empty() and not entries.any(entry => entry.stands())
+  grants = invitations(rulings, person)
+  not grants.is_empty() and not grants.any(grant => grant.stands())
 }
 
 fn messages_to(person: Person, messages: [Message]) -> List<Id> {

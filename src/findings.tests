@@ -1,6 +1,6 @@
 import ./helpers/random_stories { random_script }
 import ./helpers/scripts { group_of_three, script_of }
-import ./model { Model, is_entry_of }
+import ./model { Model, is_invitation_of }
 import ./standoff { Rule }
 import ./world { World }
 
@@ -46,14 +46,14 @@ fn expected(world: World, rule: Rule) -> Findings {
   }
 
   for person in Person.all {
-    entries = standing.filter(change => is_entry_of(change, person))
+    grants = standing.filter(change => is_invitation_of(change, person))
     var removals = List<Id>(), messages = List<Id>()
     for id, outcome in world.outcomes {
       if outcome is :sent(message) and message.recipients.has(person) { messages.push(id) }
       if outcome is :made(change)
           and change.action == :remove(person)
           and not standing.has(change) {
-        if entries.all(entry => not model.knew(entry, change)) { removals.push(id) }
+        if grants.all(grant => not model.knew(grant, change)) { removals.push(id) }
       }
     }
 
@@ -61,7 +61,7 @@ fn expected(world: World, rule: Rule) -> Findings {
       found.still_in.push(Mention { person, ids: removals })
     }
 
-    if entries.is_empty() and model.changes.any(change => is_entry_of(change, person)) {
+    if grants.is_empty() and model.changes.any(change => is_invitation_of(change, person)) {
       found.never_joined.push(Mention { person, ids: messages })
     }
   }

@@ -11,7 +11,7 @@ pub data Group { rulings: List<Ruling>, members: List<Member> }
 pub fn Group.on(phone: Phone, rule: Rule) -> Group {
   // Nobody is a member without an invitation that stands, other than the founder.
   claim every member in result.members {
-    any entry in result.rulings { entry.stands() and entry.change.admits(member.person) }
+    any grant in result.rulings { grant.stands() and grant.change.admits(member.person) }
   }
 
   // An invitation made without knowledge of a removal or a departure never undoes it.
@@ -53,7 +53,7 @@ pub fn Group.on(phone: Phone, rule: Rule) -> Group {
   // A promotion gives no say to someone who never joined.
   claim every promotion in result.rulings {
     if promotion.stands() and promotion.change.action is :promote(whom) {
-      any entry in result.rulings { entry.stands() and entry.change.admits(whom) }
+      any grant in result.rulings { grant.stands() and grant.change.admits(whom) }
     }
   }
 
@@ -97,7 +97,7 @@ pub fn Group.on(phone: Phone, rule: Rule) -> Group {
     if rule is :removals_stand
         and exit.action is :remove(whom)
         and result.role_of(whom) is not none {
-      any entry in phone.applied() { entry.admits(whom) and entry.knew_of(exit) }
+      any grant in phone.applied() { grant.admits(whom) and grant.knew_of(exit) }
     }
   }
 

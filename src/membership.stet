@@ -40,9 +40,9 @@ pub data Member { person: Person, role: Role }
 
 // An invitation or a promotion counts only if it was made knowing of every removal and departure of
 // that person.
-fn still_counts(rulings: [Ruling], entry: Ruling, person: Person) -> Bool {
-  entry.stands() and rulings.all(exit => {
-    entry.change.knew_of(exit.change) or not (exit.stands() and exit.change.takes_out(person))
+fn still_counts(rulings: [Ruling], grant: Ruling, person: Person) -> Bool {
+  grant.stands() and rulings.all(exit => {
+    grant.change.knew_of(exit.change) or not (exit.stands() and exit.change.takes_out(person))
   })
 }
 
@@ -52,33 +52,33 @@ pub fn role_of(rulings: [Ruling], person: Person) -> Role? {
   claim (result is not none) == is_admitted(rulings, person)
   claim (result == :moderator) == is_moderator(rulings, person)
 
-  is_in = rulings.any(entry => entry.change.admits(person) and still_counts(rulings, entry, person))
+  is_in = rulings.any(grant => grant.change.admits(person) and still_counts(rulings, grant, person))
   if not is_in { return none }
 
-  is_appointed = rulings.any(entry => {
-    entry.change.subject() == person
-      and entry.change.role() == :moderator
-      and still_counts(rulings, entry, person)
+  is_appointed = rulings.any(grant => {
+    grant.change.subject() == person
+      and grant.change.role() == :moderator
+      and still_counts(rulings, grant, person)
   })
 
   if is_appointed { :moderator } else { :member }
 }
 
 pub spec fn is_admitted(rulings: [Ruling], person: Person) -> Bool {
-  any entry in rulings {
-    entry.change.admits(person) and is_current(rulings, entry, person)
+  any grant in rulings {
+    grant.change.admits(person) and is_current(rulings, grant, person)
   }
 }
 
 pub spec fn is_moderator(rulings: [Ruling], person: Person) -> Bool {
-  is_admitted(rulings, person) and any entry in rulings {
-    entry.change.makes_moderator(person) and is_current(rulings, entry, person)
+  is_admitted(rulings, person) and any grant in rulings {
+    grant.change.makes_moderator(person) and is_current(rulings, grant, person)
   }
 }
 
-spec fn is_current(rulings: [Ruling], entry: Ruling, person: Person) -> Bool {
-  entry.stands() and every exit in rulings {
-    if exit.stands() and exit.change.takes_out(person) { entry.change.knew_of(exit.change) }
+spec fn is_current(rulings: [Ruling], grant: Ruling, person: Person) -> Bool {
+  grant.stands() and every exit in rulings {
+    if exit.stands() and exit.change.takes_out(person) { grant.change.knew_of(exit.change) }
   }
 }
 

@@ -39,36 +39,37 @@ pub fn is_exit_of(change: Change, person: Person) -> Bool {
   change.action == :remove(person) or (change.action == :leave and change.author == person)
 }
 
-pub fn is_entry_of(change: Change, person: Person) -> Bool {
+pub fn is_invitation_of(change: Change, person: Person) -> Bool {
   (change.action is :invite(whom, _) and whom == person) or (change.id == 0 and person == :ann)
 }
 
 pub fn Model.role_of(self, person: Person, standing: [Change]) -> Role? {
   exits = standing.filter(exit => is_exit_of(exit, person))
-  entries =
-    standing.filter(entry => is_entry_of(entry, person) and exits.all(exit => @knew(entry, exit)))
-  if entries.is_empty() { return none }
+  grants = standing.filter(
+    grant => is_invitation_of(grant, person) and exits.all(exit => @knew(grant, exit))
+  )
+  if grants.is_empty() { return none }
   if standing.any(
     change => change.action == :promote(person) and exits.all(exit => @knew(change, exit))
   ) {
     return :moderator
   }
 
-  if entries.all(entry => entry.action is :invite(_, :member)) { :member } else { :moderator }
+  if grants.all(grant => grant.action is :invite(_, :member)) { :member } else { :moderator }
 }
 
-fn is_appointment_of(change: Change, person: Person) -> Bool {
+fn is_moderator_grant_of(change: Change, person: Person) -> Bool {
   change.action == :promote(person)
-    or (is_entry_of(change, person) and change.action is not :invite(_, :member))
+    or (is_invitation_of(change, person) and change.action is not :invite(_, :member))
 }
 
-pub fn Model.appointed_author(self, entry: Change, change: Change) -> Bool {
-  is_appointment_of(entry, change.author) and @knew(change, entry)
+pub fn Model.appointed_author(self, grant: Change, change: Change) -> Bool {
+  is_moderator_grant_of(grant, change.author) and @knew(change, grant)
 }
 
-// Whether the exit took away what the entry allowed the change's author to do.
-fn Model.ousts(self, exit: Change, entry: Change, change: Change) -> Bool {
-  is_exit_of(exit, change.author) and not @knew(entry, exit) and not @knew(exit, change)
+// Whether the exit took away what the grant allowed the change's author to do.
+fn Model.ousts(self, exit: Change, grant: Change, change: Change) -> Bool {
+  is_exit_of(exit, change.author) and not @knew(grant, exit) and not @knew(exit, change)
 }
 
 pub fn Model.bars(self, exit: Change, change: Change) -> Bool {
@@ -77,40 +78,40 @@ pub fn Model.bars(self, exit: Change, change: Change) -> Bool {
     and @crossed(exit, change)
 }
 
-// The entries that the change can rest on, despite those exits.
-fn Model.grounds(self, change: Change, entries: [Change], exits: [Change]) -> List<Change> {
-  entries.filter(entry => {
-    @appointed_author(entry, change) and not exits.any(exit => @ousts(exit, entry, change))
+// The grants that the change can rest on, despite those exits.
+fn Model.grounds(self, change: Change, grants: [Change], exits: [Change]) -> List<Change> {
+  grants.filter(grant => {
+    @appointed_author(grant, change) and not exits.any(exit => @ousts(exit, grant, change))
   })
 }
 
 // Whether the exit undid that invitation of the person whom the change promotes.
-fn Model.unseats(self, exit: Change, entry: Change, change: Change) -> Bool {
+fn Model.unseats(self, exit: Change, grant: Change, change: Change) -> Bool {
   change.action is :promote(whom)
     and is_exit_of(exit, whom)
-    and not @knew(entry, exit)
+    and not @knew(grant, exit)
     and not @knew(exit, change)
 }
 
-// The entries that made the person promoted a member, despite those exits.
-fn Model.seats(self, change: Change, entries: [Change], exits: [Change]) -> List<Change> {
+// The grants that made the person promoted a member, despite those exits.
+fn Model.seats(self, change: Change, grants: [Change], exits: [Change]) -> List<Change> {
   :promote(whom) = change.action else return []
-  entries.filter(entry => {
-    is_entry_of(entry, whom)
-      and @knew(change, entry)
-      and not exits.any(exit => @unseats(exit, entry, change))
+  grants.filter(grant => {
+    is_invitation_of(grant, whom)
+      and @knew(change, grant)
+      and not exits.any(exit => @unseats(exit, grant, change))
   })
 }
 
-// Whether the change deserves to stand, if those entries and those exits do.
-pub fn Model.is_justified(self, change: Change, entries: [Change], exits: [Change]) -> Bool {
+// Whether the change deserves to stand, if those grants and those exits do.
+pub fn Model.is_justified(self, change: Change, grants: [Change], exits: [Change]) -> Bool {
   if change.action is :found | :leave { return true }
-  if change.action is :promote(_) and @seats(change, entries, exits).is_empty() { return false }
-  not exits.any(exit => @bars(exit, change)) and not @grounds(change, entries, exits).is_empty()
+  if change.action is :promote(_) and @seats(change, grants, exits).is_empty() { return false }
+  not exits.any(exit => @bars(exit, change)) and not @grounds(change, grants, exits).is_empty()
 }
 
 // Whether the culprit is enough to cancel the change. An exit has to do that alone, even if every
-// invitation and promotion stood. A canceled entry has to leave the change without what that entry
+// invitation and promotion stood. A canceled grant has to leave the change without what that grant
 // gave it, even if nobody had been taken out since.
 pub fn Model.is_enough(self, culprit: Change, change: Change, standing: [Change]) -> Bool {
   if culprit.action is :remove(_) | :leave { return not @is_justified(change, @changes, [culprit]) }
@@ -175,7 +176,7 @@ fn Model.with_rivals(self, start: Change, others: [Change], now: Progress) -> Li
   loop {
     rival = others.first_where(
       other => not found.has(other) and found.any(removal => {
-        @grounds(removal, now.sure, now.sure).any(entry => @ousts(other, entry, removal))
+        @grounds(removal, now.sure, now.sure).any(grant => @ousts(other, grant, removal))
       })
     ) else return found
     found.push(rival)
@@ -186,8 +187,8 @@ fn Model.ring_fates(self, removals: [Change], now: Progress, rule: Rule) -> Map<
   if removals.size == 1 { return all_get(removals, :prevails) }
   if rule == :both_go { return all_get(removals, :stands_in_standoff) }
 
-  entries = removals.flat_map(removal => @grounds(removal, now.sure, now.sure))
-  senior = @senior(entries)
+  grants = removals.flat_map(removal => @grounds(removal, now.sure, now.sure))
+  senior = @senior(grants)
   all_get(removals.filter(removal => is_exit_of(removal, senior)), :outranked)
 }
 
@@ -195,11 +196,11 @@ fn all_get(changes: [Change], fate: Fate) -> Map<Id, Fate> {
   Map.of(changes, change => (change.id, fate))
 }
 
-// Whose entry built on the fewest changes. A tie goes by name.
-fn Model.senior(self, entries: [Change]) -> Person {
-  fewest = entries.map(entry => @pasts[entry.id].size).min()
-  earliest = entries.filter(entry => @pasts[entry.id].size == fewest)
-  tied = Person.all.filter(person => earliest.any(entry => is_appointment_of(entry, person)))
+// Whose grant built on the fewest changes. A tie goes by name.
+fn Model.senior(self, grants: [Change]) -> Person {
+  fewest = grants.map(grant => @pasts[grant.id].size).min()
+  earliest = grants.filter(grant => @pasts[grant.id].size == fewest)
+  tied = Person.all.filter(person => earliest.any(grant => is_moderator_grant_of(grant, person)))
   tied.sorted_by(person => person.title)[0]
 }
 
@@ -220,8 +221,8 @@ fn Model.standoff(self, now: Progress) -> List<Change> {
 fn Model.removals_behind(self, start: Change, now: Progress) -> List<Change> {
   var reached = Set<Id>(), to_visit: List<Change> = [start]
   while to_visit.pop() is some(change) {
-    // Where one entry is sure to hold, the others don't matter.
-    entries = if @grounds(change, now.sure, now.possible).is_empty() {
+    // Where one grant is sure to hold, the others don't matter.
+    grants = if @grounds(change, now.sure, now.possible).is_empty() {
       @grounds(change, now.possible, now.sure)
     } else {
       []
@@ -235,8 +236,8 @@ fn Model.removals_behind(self, start: Change, now: Progress) -> List<Change> {
 
     for other in now.undecided {
       matters = @bars(other, change)
-        or entries.any(entry => other == entry or @ousts(other, entry, change))
-        or seats.any(entry => other == entry or @unseats(other, entry, change))
+        or grants.any(grant => other == grant or @ousts(other, grant, change))
+        or seats.any(grant => other == grant or @unseats(other, grant, change))
       if matters and not reached.has(other.id) {
         reached.add(other.id)
         to_visit.push(other)

@@ -18,28 +18,28 @@ spec fn Outlook.may_fall(self, at: Int) -> Bool {
   @free.has(at) or (0 <= at < @states.size and is_canceled(@states[at]))
 }
 
-spec fn Outlook.can_hold(self, entry: Int, change: Change) -> Bool {
-  0 <= entry < @changes.size and @may_stand(entry) and every exit in 0..@changes.size {
-    if ousts(@changes[exit], @changes[entry], change) { @may_fall(exit) }
+spec fn Outlook.can_hold(self, grant: Int, change: Change) -> Bool {
+  0 <= grant < @changes.size and @may_stand(grant) and every exit in 0..@changes.size {
+    if ousts(@changes[exit], @changes[grant], change) { @may_fall(exit) }
   }
 }
 
-spec fn Outlook.can_lapse(self, entry: Int, change: Change) -> Bool {
-  0 <= entry < @changes.size
-    and (@may_fall(entry) or any exit in 0..@changes.size {
-      ousts(@changes[exit], @changes[entry], change) and @may_stand(exit)
+spec fn Outlook.can_lapse(self, grant: Int, change: Change) -> Bool {
+  0 <= grant < @changes.size
+    and (@may_fall(grant) or any exit in 0..@changes.size {
+      ousts(@changes[exit], @changes[grant], change) and @may_stand(exit)
     })
 }
 
 spec fn Outlook.can_meet(self, need: Need, change: Change) -> Bool {
-  any entry in 0..@changes.size {
-    meets(@changes[entry], need, change) and @can_hold(entry, change)
+  any grant in 0..@changes.size {
+    meets(@changes[grant], need, change) and @can_hold(grant, change)
   }
 }
 
 spec fn Outlook.can_lack(self, need: Need, change: Change) -> Bool {
-  every entry in 0..@changes.size {
-    if meets(@changes[entry], need, change) { @can_lapse(entry, change) }
+  every grant in 0..@changes.size {
+    if meets(@changes[grant], need, change) { @can_lapse(grant, change) }
   }
 }
 

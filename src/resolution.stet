@@ -1,4 +1,5 @@
-// The resolution rules, which decide whether each change stands or is canceled.
+// The resolution rules, which decide whether each change stands or is canceled. Here a grant is an
+// invitation, a promotion or the founding, and an exit is a removal or a departure.
 //
 // A removal cancels what its target did unseen by the remover, and that may be another removal. So
 // changes are settled in rounds. One stays open while a removal that would cancel it is open, and
@@ -24,13 +25,13 @@ type Resolver {
   changes: [Change],
   states: List<State>,
   // For each person, the changes that bring them in, make them a moderator, and take them out.
-  admissions: List<List<Size>>,
-  appointments: List<List<Size>>,
+  invitations: List<List<Size>>,
+  moderator_grants: List<List<Size>>,
   exits: List<List<Size>>,
 }
   claim @states.size == @changes.size
-  claim lists_admissions(@admissions, @changes)
-  claim lists_appointments(@appointments, @changes)
+  claim lists_invitations(@invitations, @changes)
+  claim lists_moderator_grants(@moderator_grants, @changes)
   claim lists_exits(@exits, @changes)
 
 pub fn resolve(changes: [Change], rule: Rule) -> List<Ruling> {
@@ -126,16 +127,16 @@ fn Resolver.new(changes: [Change], take states: List<State>) -> Resolver {
   proved require states.size == changes.size
   claim result.changes == changes and identical(result.states, old states)
 
-  var admissions = List.filled(max_phones, List<Size>())
-  var appointments = List.filled(max_phones, List<Size>())
+  var invitations = List.filled(max_phones, List<Size>())
+  var moderator_grants = List.filled(max_phones, List<Size>())
   var exits = List.filled(max_phones, List<Size>())
   for at, change in changes {
-    if change.admits(change.subject()) { admissions[Int(change.subject())].push(at) }
-    if change.role() == :moderator { appointments[Int(change.subject())].push(at) }
+    if change.admits(change.subject()) { invitations[Int(change.subject())].push(at) }
+    if change.role() == :moderator { moderator_grants[Int(change.subject())].push(at) }
     if change.role() is none { exits[Int(change.subject())].push(at) }
   }
 
-  Resolver { changes, states, admissions, appointments, exits }
+  Resolver { changes, states, invitations, moderator_grants, exits }
 }
 
 // Judges the earliest open change, and goes on only as far as the threats to it lead. The rest of
@@ -153,7 +154,7 @@ fn Resolver.run_round(edit self, first: Size, rule: Rule) {
   while at <= last {
     invariant at <= last + 1 and (has_settled_any or are_stuck(@changes, @states, last, at))
 
-    // Blaming the right entry relies on the earlier changes having been judged first.
+    // Blaming the right grant relies on the earlier changes having been judged first.
     invariant are_explained(@changes, @states) and heed_exits(@changes, @states, at)
 
     if @states[at] is :open(_) {

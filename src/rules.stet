@@ -1,24 +1,25 @@
 // Rules 1 to 3 of README.md, as claims state them. The resolver mustn't use these definitions.
+// change.stet says what a grant and an exit are.
 import ./change { Change, Id, founding }
 import ./membership { Need, Reason, Ruling, Verdict }
 
-// The entry made the change's author a moderator, and they knew it.
-pub spec fn appoints(entry: Change, change: Change) -> Bool {
-  entry.makes_moderator(change.author) and change.knew_of(entry)
+// The grant made the change's author a moderator, and they knew it.
+pub spec fn appoints(grant: Change, change: Change) -> Bool {
+  grant.makes_moderator(change.author) and change.knew_of(grant)
 }
 
-// The entry gave the change what it needs, and its author knew it.
-pub spec fn meets(entry: Change, need: Need, change: Change) -> Bool {
+// The grant gave the change what it needs, and its author knew it.
+pub spec fn meets(grant: Change, need: Need, change: Change) -> Bool {
   match need {
-    :author_is_moderator => appoints(entry, change)
+    :author_is_moderator => appoints(grant, change)
     :subject_is_member =>
-      change.action is :promote(whom) and entry.admits(whom) and change.knew_of(entry)
+      change.action is :promote(whom) and grant.admits(whom) and change.knew_of(grant)
   }
 }
 
-// The exit ends what the entry gave, and was made without having seen the change.
-pub spec fn ousts(exit: Change, entry: Change, change: Change) -> Bool {
-  exit.takes_out(entry.subject()) and not entry.knew_of(exit) and not exit.knew_of(change)
+// The exit ends what the grant gave, and was made without having seen the change.
+pub spec fn ousts(exit: Change, grant: Change, change: Change) -> Bool {
+  exit.takes_out(grant.subject()) and not grant.knew_of(exit) and not exit.knew_of(change)
 }
 
 // The change is an invitation or a promotion that crossed this exit of the person it's for.
@@ -42,9 +43,9 @@ pub spec fn is_justified(rulings: [Ruling], change: Change) -> Bool {
 }
 
 spec fn is_met(rulings: [Ruling], need: Need, change: Change) -> Bool {
-  any entry in rulings {
-    entry.stands() and meets(entry.change, need, change) and every exit in rulings {
-      not (exit.stands() and ousts(exit.change, entry.change, change))
+  any grant in rulings {
+    grant.stands() and meets(grant.change, need, change) and every exit in rulings {
+      not (exit.stands() and ousts(exit.change, grant.change, change))
     }
   }
 }
@@ -55,41 +56,41 @@ pub spec fn is_enough(rulings: [Ruling], reason: Reason, change: Change) -> Bool
     :unaware_of_exit(id) => any exit in rulings {
       exit.change.id == id and exit.stands() and bars(exit.change, change)
     }
-    :author_removed(id) => ends_every_entry(rulings, id, :author_is_moderator, change)
-    :subject_removed(id) => ends_every_entry(rulings, id, :subject_is_member, change)
-    :author_never_joined(id) => leaves_no_entry(rulings, id, :author_is_moderator, change)
-    :subject_never_joined(id) => leaves_no_entry(rulings, id, :subject_is_member, change)
-    :not_a_moderator => not has_entry(rulings, :author_is_moderator, change)
+    :author_removed(id) => ends_every_grant(rulings, id, :author_is_moderator, change)
+    :subject_removed(id) => ends_every_grant(rulings, id, :subject_is_member, change)
+    :author_never_joined(id) => leaves_no_grant(rulings, id, :author_is_moderator, change)
+    :subject_never_joined(id) => leaves_no_grant(rulings, id, :subject_is_member, change)
+    :not_a_moderator => not has_grant(rulings, :author_is_moderator, change)
     :not_a_member =>
-      change.action is :promote(_) and not has_entry(rulings, :subject_is_member, change)
+      change.action is :promote(_) and not has_grant(rulings, :subject_is_member, change)
     :outranked => false  // That takes rule 4.
   }
 }
 
-spec fn has_entry(rulings: [Ruling], need: Need, change: Change) -> Bool {
-  any entry in rulings { meets(entry.change, need, change) }
+spec fn has_grant(rulings: [Ruling], need: Need, change: Change) -> Bool {
+  any grant in rulings { meets(grant.change, need, change) }
 }
 
-// That exit stands, and would leave the need unmet even if no entry had been canceled.
-spec fn ends_every_entry(rulings: [Ruling], id: Id, need: Need, change: Change) -> Bool {
-  has_entry(rulings, need, change) and any exit in rulings {
-    exit.change.id == id and exit.stands() and every entry in rulings {
-      if meets(entry.change, need, change) { ousts(exit.change, entry.change, change) }
+// That exit stands, and would leave the need unmet even if no grant had been canceled.
+spec fn ends_every_grant(rulings: [Ruling], id: Id, need: Need, change: Change) -> Bool {
+  has_grant(rulings, need, change) and any exit in rulings {
+    exit.change.id == id and exit.stands() and every grant in rulings {
+      if meets(grant.change, need, change) { ousts(exit.change, grant.change, change) }
     }
   }
 }
 
-// That entry is canceled, and any that stands had been ended before it was made.
-spec fn leaves_no_entry(rulings: [Ruling], id: Id, need: Need, change: Change) -> Bool {
+// That grant is canceled, and any that stands had been ended before it was made.
+spec fn leaves_no_grant(rulings: [Ruling], id: Id, need: Need, change: Change) -> Bool {
   any lost in rulings {
     lost.change.id == id
       and not lost.stands()
       and meets(lost.change, need, change)
-      and every entry in rulings {
-        if entry.stands() and meets(entry.change, need, change) {
+      and every grant in rulings {
+        if grant.stands() and meets(grant.change, need, change) {
           any exit in rulings {
             exit.stands()
-              and ousts(exit.change, entry.change, change)
+              and ousts(exit.change, grant.change, change)
               and lost.change.knew_of(exit.change)
           }
         }
@@ -117,7 +118,7 @@ pub spec fn obeys_rules(rulings: [Ruling], ruling: Ruling) -> Bool {
 }
 
 // No removal or departure, whether it stands or not, conflicts with this change or with a chain of
-// appointments that leads to it from the founding. For a promotion, the same goes for an invitation
+// grants that leads to it from the founding. For a promotion, the same goes for an invitation
 // of the person promoted.
 pub spec fn is_unchallenged(rulings: [Ruling], at: Int) -> Bool {
   decreases max(at, 0)
@@ -127,10 +128,10 @@ pub spec fn is_unchallenged(rulings: [Ruling], at: Int) -> Bool {
   if change.action is :found | :leave { return true }
   if any exit in rulings { bars(exit.change, change) } { return false }
   every need: Need {
-    (need is :subject_is_member and change.action is not :promote(_)) or any entry in 0..at {
-      meets(rulings[entry].change, need, change)
-        and is_unchallenged(rulings, entry)
-        and every exit in rulings { not ousts(exit.change, rulings[entry].change, change) }
+    (need is :subject_is_member and change.action is not :promote(_)) or any grant in 0..at {
+      meets(rulings[grant].change, need, change)
+        and is_unchallenged(rulings, grant)
+        and every exit in rulings { not ousts(exit.change, rulings[grant].change, change) }
     }
   }
 }

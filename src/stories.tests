@@ -9,7 +9,7 @@ import ./helpers/random_stories {
   played, random_feud, random_promotions, random_steps, random_story,
 }
 import ./membership { Reason, Ruling, Verdict }
-import ./model as plain { Fate, Model, is_entry_of, is_exit_of }
+import ./model as plain { Fate, Model, is_invitation_of, is_exit_of }
 import ./phone { Phone }
 import ./resolution
 import ./scene { Scene }
@@ -84,15 +84,15 @@ fn has_true_reason(ruling: Ruling, group: Group, model: Model) -> Bool {
     :author_removed(id) => standing(group).any(exit => {
       exit.id == id and exit.action == :remove(change.author) and not model.knew(exit, change)
     })
-    :author_never_joined(id) => group.ruling(id) is some(entry)
-      and not entry.stands()
-      and model.appointed_author(entry.change, change)
+    :author_never_joined(id) => group.ruling(id) is some(grant)
+      and not grant.stands()
+      and model.appointed_author(grant.change, change)
     :outranked => change.action is :remove(_)
     :subject_never_joined(id) => change.action is :promote(whom)
-      and group.ruling(id) is some(entry)
-      and not entry.stands()
-      and is_entry_of(entry.change, whom)
-      and model.knew(change, entry.change)
+      and group.ruling(id) is some(grant)
+      and not grant.stands()
+      and is_invitation_of(grant.change, whom)
+      and model.knew(change, grant.change)
     :subject_removed(id) => change.action is :promote(whom) and standing(group).any(exit => {
       exit.id == id and exit.action == :remove(whom) and model.knew(change, exit)
     })
@@ -289,7 +289,7 @@ test "in any order, unaware invitations alone bring nobody back" (seed: u64, rul
       for exit in standing(before).filter(change => is_exit_of(change, person)) {
         if standing(after).has(exit) {
           expect standing(after).any(
-            entry => entry.action is :invite(whom, _) and whom == person and model.knew(entry, exit)
+            grant => grant.action is :invite(whom, _) and whom == person and model.knew(grant, exit)
           )
         } else {
           expect has_new_exit and exit.action is :remove(_)
@@ -308,9 +308,9 @@ test "under \"removals stand\", only an invitation that knew of a removal undoes
       :remove(removed) = removal.action else panic("these are removals")
       expect after.role_of(removed) is none
         or standing(after).any(
-          entry => entry.action is :invite(whom, _)
+          grant => grant.action is :invite(whom, _)
             and whom == removed
-            and model.knew(entry, removal)
+            and model.knew(grant, removal)
         )
     }
   })

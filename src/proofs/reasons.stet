@@ -98,39 +98,39 @@ proof fn all_is_judged(rulings: [Ruling], changes: [Change], states: [State], ch
   }
 }
 
-// That exit is known to stand, and ends that entry for the change.
-spec fn ends(changes: [Change], states: [State], exit: Int, entry: Int, change: Change) -> Bool {
-  0 <= entry < changes.size
+// That exit is known to stand, and ends that grant for the change.
+spec fn ends(changes: [Change], states: [State], exit: Int, grant: Int, change: Change) -> Bool {
+  0 <= grant < changes.size
     and 0 <= exit < changes.size == states.size
     and is_upheld(states[exit])
-    and ousts(changes[exit], changes[entry], change)
+    and ousts(changes[exit], changes[grant], change)
 }
 
-// The reason names the entry if it's canceled, and otherwise an exit that ends it.
-spec fn ends_entry(
+// The reason names the grant if it's canceled, and otherwise an exit that ends it.
+spec fn ends_grant(
   changes: [Change],
   states: [State],
-  entry: Int,
+  grant: Int,
   need: Need,
   change: Change,
   reason: Reason,
 ) -> Bool {
   opaque
-  0 <= entry < changes.size == states.size and match (need, reason) {
+  0 <= grant < changes.size == states.size and match (need, reason) {
     (:author_is_moderator, :author_never_joined(id))
       | (:subject_is_member, :subject_never_joined(id)) =>
-        is_canceled(states[entry]) and changes[entry].id == id
+        is_canceled(states[grant]) and changes[grant].id == id
     (:author_is_moderator, :author_removed(id))
-      | (:subject_is_member, :subject_removed(id)) => not is_canceled(states[entry])
+      | (:subject_is_member, :subject_removed(id)) => not is_canceled(states[grant])
         and any exit in 0..changes.size {
-          changes[exit].id == id and ends(changes, states, exit, entry, change)
+          changes[exit].id == id and ends(changes, states, exit, grant, change)
         }
     else => false
   }
 }
 
-// The later entry knew of an exit that ends the earlier one.
-spec fn succeeds_entry(
+// The later grant knew of an exit that ends the earlier one.
+spec fn succeeds_grant(
   changes: [Change],
   states: [State],
   later: Int,
@@ -143,57 +143,57 @@ spec fn succeeds_entry(
   }
 }
 
-// Either all the known entries are canceled, or there's a last one that isn't. `lost` then succeeds
+// Either all the known grants are canceled, or there's a last one that isn't. `lost` then succeeds
 // that one, or is that one if none does.
 spec fn is_to_blame(
   changes: [Change],
   states: [State],
-  entries: [Size],
+  grants: [Size],
   lost: Size,
   change: Change,
 ) -> Bool {
   opaque
-  if any at in entries { not (at < changes.size == states.size) } { return false }
-  if every at in entries { is_canceled(states[at]) or not change.knew_of(changes[at]) } {
+  if any at in grants { not (at < changes.size == states.size) } { return false }
+  if every at in grants { is_canceled(states[at]) or not change.knew_of(changes[at]) } {
     return true
   }
 
-  any ended in entries {
+  any ended in grants {
     change.knew_of(changes[ended])
       and not is_canceled(states[ended])
-      and (every at in entries {
+      and (every at in grants {
         if at > ended and change.knew_of(changes[at]) { is_canceled(states[at]) }
       })
-      and (succeeds_entry(changes, states, lost, ended, change)
-        or (lost == ended and every at in entries {
-          not (change.knew_of(changes[at]) and succeeds_entry(changes, states, at, ended, change))
+      and (succeeds_grant(changes, states, lost, ended, change)
+        or (lost == ended and every at in grants {
+          not (change.knew_of(changes[at]) and succeeds_grant(changes, states, at, ended, change))
         }))
   }
 }
 
-// An exit that ends the last entry that isn't canceled comes after it, and so ends all the earlier
+// An exit that ends the last grant that isn't canceled comes after it, and so ends all the earlier
 // ones too.
 proof fn blame_is_enough(
   changes: [Change],
   states: [State],
-  entries: [Size],
+  grants: [Size],
   lost: Size,
   need: Need,
   change: Change,
   state: State,
 ) {
-  require states.size == changes.size and entries.has(lost)
-  require every at in entries {
+  require states.size == changes.size and grants.has(lost)
+  require every at in grants {
     at < changes.size and change.knew_of(changes[at]) == meets(changes[at], need, change)
   }
 
   require every at in 0..changes.size {
-    if meets(changes[at], need, change) { entries.has(at) }
+    if meets(changes[at], need, change) { grants.has(at) }
   }
 
-  require change.knew_of(changes[lost]) and is_to_blame(changes, states, entries, lost, change)
+  require change.knew_of(changes[lost]) and is_to_blame(changes, states, grants, lost, change)
   require if state is :settled(:canceled(reason)) {
-    ends_entry(changes, states, lost, need, change, reason)
+    ends_grant(changes, states, lost, need, change, reason)
   }
 
   claim if has_judged_past(changes, states, change) { is_explained(changes, states, change, state) }

@@ -106,7 +106,7 @@ proof fn conclusions_are_the_rules(
   claim if settled_only(changes, states).can_cancel(change) { not is_justified(rulings, change) }
 }
 
-spec fn lists_appointments(lists: [List<Size>], changes: [Change]) -> Bool {
+spec fn lists_moderator_grants(lists: [List<Size>], changes: [Change]) -> Bool {
   lists.size == max_phones and every person: Person {
     (every at in lists[Int(person)] { at < changes.size and changes[at].makes_moderator(person) })
       and every at in 0..changes.size {
@@ -115,7 +115,7 @@ spec fn lists_appointments(lists: [List<Size>], changes: [Change]) -> Bool {
   }
 }
 
-spec fn lists_admissions(lists: [List<Size>], changes: [Change]) -> Bool {
+spec fn lists_invitations(lists: [List<Size>], changes: [Change]) -> Bool {
   lists.size == max_phones and every person: Person {
     (every at in lists[Int(person)] { at < changes.size and changes[at].admits(person) })
       and every at in 0..changes.size {
@@ -245,7 +245,7 @@ proof fn stuck_round_is_deadlock(changes: List<Change>, states: List<State>, las
   prove frees_up_to(states, last, free)
 }
 
-// An unchallenged change can't be part of a deadlock, since its author's appointment isn't.
+// An unchallenged change can't be part of a deadlock, since its author's grant isn't.
 proof fn unchallenged_is_safe(rulings: [Ruling], now: Outlook, count: Int) {
   require are_rulings_of(rulings, now.changes, now.states)
     and now.is_deadlock()

@@ -1,30 +1,30 @@
 // Picks the reason that a canceled change shows.
 part of resolution
 
-// When none of the entries holds for the change, this is the one whose loss explains that. A
+// When none of the grants holds for the change, this is the one whose loss explains that. A
 // canceled one made no difference, unless all that aren't canceled had been ended before it was
 // made.
-fn Resolver.entry_to_blame(self, entries: [Size], change: Change) -> Size? {
-  proved require every at in entries { at < @changes.size }
-  claim (result is none) == every at in entries { not change.knew_of(@changes[at]) }
-  claim if result is some(lost) { entries.has(lost) and change.knew_of(@changes[lost]) }
-  claim if result is some(lost) { is_to_blame(@changes, @states, entries, lost, change) }
+fn Resolver.grant_to_blame(self, grants: [Size], change: Change) -> Size? {
+  proved require every at in grants { at < @changes.size }
+  claim (result is none) == every at in grants { not change.knew_of(@changes[at]) }
+  claim if result is some(lost) { grants.has(lost) and change.knew_of(@changes[lost]) }
+  claim if result is some(lost) { is_to_blame(@changes, @states, grants, lost, change) }
 
-  known = entries.filter(at => change.knew_of(@changes[at]))
+  known = grants.filter(at => change.knew_of(@changes[at]))
   ended =
     known.filter(at => @states[at] is not :settled(:canceled(_))).max() else return known.last()
-  prove every at in entries {
+  prove every at in grants {
     if at > ended and change.knew_of(@changes[at]) { is_canceled(@states[at]) }
   }
 
   @successor(known, ended, change) else ended
 }
 
-// The latest of the entries that knew of a removal or a departure which ends the earlier one.
-fn Resolver.successor(self, entries: [Size], earlier: Size, change: Change) -> Size? {
+// The latest of the grants that knew of a removal or a departure which ends the earlier one.
+fn Resolver.successor(self, grants: [Size], earlier: Size, change: Change) -> Size? {
   claim match result {
-    some(later) => entries.has(later) and succeeds_entry(@changes, @states, later, earlier, change)
-    none => every at in entries { not succeeds_entry(@changes, @states, at, earlier, change) }
+    some(later) => grants.has(later) and succeeds_grant(@changes, @states, later, earlier, change)
+    none => every at in grants { not succeeds_grant(@changes, @states, at, earlier, change) }
   }
 
   endings = @exits[Int(@changes[earlier].subject())].filter(exit => {
@@ -37,5 +37,5 @@ fn Resolver.successor(self, entries: [Size], earlier: Size, change: Change) -> S
     endings.has(exit) == ends(@changes, @states, exit, earlier, change)
   }
 
-  entries.last_where(at => endings.any(exit => @changes[at].knew_of(@changes[exit])))
+  grants.last_where(at => endings.any(exit => @changes[at].knew_of(@changes[exit])))
 }

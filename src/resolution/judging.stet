@@ -99,21 +99,21 @@ fn Resolver.footing(self, need: Need, change: Change) -> State {
     is_explained(@changes, @states, change, result)
   }
 
-  entries = match need {
-    :author_is_moderator => @appointments[Int(change.author)]
-    :subject_is_member => @admissions[Int(change.subject())]
+  grants = match need {
+    :author_is_moderator => @moderator_grants[Int(change.author)]
+    :subject_is_member => @invitations[Int(change.subject())]
   }
 
   var state: State? = none
-  for i, at in reverse entries {
+  for i, at in reverse grants {
     invariant if state is some(so_far) { is_ordinary(so_far) and not is_upheld(so_far) }
-    invariant state is some(:open(_)) or every done in entries[i..] {
+    invariant state is some(:open(_)) or every done in grants[i..] {
       if change.knew_of(@changes[done]) { settled_only(@changes, @states).can_lapse(done, change) }
     }
 
     invariant every free: List<Int> {
       if state is some(so_far) and frees_doubts(@changes, @states, free, change, so_far) {
-        outlook(@changes, @states, free).can_meet(need, change) and every done in entries[i..] {
+        outlook(@changes, @states, free).can_meet(need, change) and every done in grants[i..] {
           if change.knew_of(@changes[done]) {
             outlook(@changes, @states, free).can_lapse(done, change)
           }
@@ -129,51 +129,51 @@ fn Resolver.footing(self, need: Need, change: Change) -> State {
 
   if state is some(:open(threats)) { return :open(threats) }
 
-  lost = @entry_to_blame(entries, change) else return :settled(
+  lost = @grant_to_blame(grants, change) else return :settled(
     :canceled(if need is :author_is_moderator { :not_a_moderator } else { :not_a_member })
   )
   lapsed = @footing_by(lost, need, change)
-  proof blame_is_enough(@changes, @states, entries, lost, need, change, lapsed)
+  proof blame_is_enough(@changes, @states, grants, lost, need, change, lapsed)
   lapsed
 }
 
 // An invitation or a promotion holds for a change if it stands, and each removal of its subject is
 // known to have come before it or after the change.
-fn Resolver.footing_by(self, entry_at: Size, need: Need, change: Change) -> State {
+fn Resolver.footing_by(self, grant_at: Size, need: Need, change: Change) -> State {
   claim is_ordinary(result)
-  claim if is_upheld(result) { settled_only(@changes, @states).can_hold(entry_at, change) }
+  claim if is_upheld(result) { settled_only(@changes, @states).can_hold(grant_at, change) }
 
-  claim is_canceled(result) == settled_only(@changes, @states).can_lapse(entry_at, change)
+  claim is_canceled(result) == settled_only(@changes, @states).can_lapse(grant_at, change)
 
   claim every free: List<Int> {
-    if change.knew_of(@changes[entry_at])
+    if change.knew_of(@changes[grant_at])
         and frees_doubts(@changes, @states, free, change, result) {
-      outlook(@changes, @states, free).can_hold(entry_at, change)
-        and outlook(@changes, @states, free).can_lapse(entry_at, change)
+      outlook(@changes, @states, free).can_hold(grant_at, change)
+        and outlook(@changes, @states, free).can_lapse(grant_at, change)
     }
   }
 
   claim if result is :settled(:canceled(reason)) {
-    ends_entry(@changes, @states, entry_at, need, change, reason)
+    ends_grant(@changes, @states, grant_at, need, change, reason)
   }
 
-  entry = @changes[entry_at]
-  if @states[entry_at] is :settled(:canceled(_)) {
+  grant = @changes[grant_at]
+  if @states[grant_at] is :settled(:canceled(_)) {
     return :settled(:canceled(match need {
-      :author_is_moderator => :author_never_joined(entry.id)
-      :subject_is_member => :subject_never_joined(entry.id)
+      :author_is_moderator => :author_never_joined(grant.id)
+      :subject_is_member => :subject_never_joined(grant.id)
     }))
   }
 
   still_in = @survives(
-    entry.subject(),
-    exit => not entry.knew_of(exit) and not exit.knew_of(change),
+    grant.subject(),
+    exit => not grant.knew_of(exit) and not exit.knew_of(change),
     exit => match need {
       :author_is_moderator => :author_removed(exit.id)
       :subject_is_member => :subject_removed(exit.id)
     },
   )
-  both(@states[entry_at], still_in)
+  both(@states[grant_at], still_in)
 }
 
 // The state of something that needs both to stand.

@@ -59,7 +59,7 @@ fn Resolver.end_standoff(edit self, removals: [Size], rule: Rule) {
   proof stay_explained(@changes, old @states, @states)
 }
 
-// Seniority dates from the earliest appointment that stands and that the removal can still rest on.
+// Seniority dates from the earliest grant that stands and that the removal can still rest on.
 fn Resolver.party(self, removal: Change) -> Party {
   claim result.removal == removal
   claim every at in 0..@changes.size {
@@ -72,37 +72,37 @@ fn Resolver.party(self, removal: Change) -> Party {
     any at in 0..@changes.size { @can_rest_on(at, removal) and count == @past_size(at) }
   }
 
-  appointments = @appointments[Int(removal.author)].filter(at => {
+  grants = @moderator_grants[Int(removal.author)].filter(at => {
     removal.knew_of(@changes[at])
       and @states[at] is :settled(:stands)
       and @footing_by(at, :author_is_moderator, removal) is not :settled(:canceled(_))
   })
 
-  earlier_counts = appointments.map(at => @changes.count(other => @changes[at].knew_of(other)))
-  prove every at in appointments { @can_rest_on(at, removal) }
-  prove every at in @appointments[Int(removal.author)] {
-    if @can_rest_on(at, removal) { appointments.has(at) }
+  earlier_counts = grants.map(at => @changes.count(other => @changes[at].knew_of(other)))
+  prove every at in grants { @can_rest_on(at, removal) }
+  prove every at in @moderator_grants[Int(removal.author)] {
+    if @can_rest_on(at, removal) { grants.has(at) }
   }
 
-  prove every i in 0..appointments.size { earlier_counts[i] == @past_size(appointments[i]) }
+  prove every i in 0..grants.size { earlier_counts[i] == @past_size(grants[i]) }
 
   prove every at in 0..@changes.size {
-    if @can_rest_on(at, removal) { appointments.has(at) }
+    if @can_rest_on(at, removal) { grants.has(at) }
   }
 
-  Party { removal, joined_after: earlier_counts.min(), rivals: @rivals(removal, appointments) }
+  Party { removal, joined_after: earlier_counts.min(), rivals: @rivals(removal, grants) }
 }
 
-// The open removals that would end one of those appointments before this removal.
-fn Resolver.rivals(self, removal: Change, appointments: [Size]) -> List<Id> {
-  appointments.flat_map(at => {
+// The open removals that would end one of those grants before this removal.
+fn Resolver.rivals(self, removal: Change, grants: [Size]) -> List<Id> {
+  grants.flat_map(at => {
     :open(threats) =
       @footing_by(at, :author_is_moderator, removal) else panic("the removal is open")
     threats.map(threat => @changes[threat].id)
   })
 }
 
-// The appointment stands, and nothing that's settled so far has ended it for this change.
+// The grant stands, and nothing that's settled so far has ended it for this change.
 spec fn Resolver.can_rest_on(self, at: Int, change: Change) -> Bool {
   0 <= at < @changes.size
     and appoints(@changes[at], change)
