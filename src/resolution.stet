@@ -5,6 +5,9 @@
 // changes are settled in rounds. One stays open while a removal that would cancel it is open, and
 // when a round settles nothing, the open removals are in a standoff. Under "removals stand" no
 // removal is ever open, so there's only the invitations and promotions to judge.
+//
+// This file runs the rounds. The parts in resolution/ judge a change, pick the reason for canceling
+// it, and end standoffs.
 part resolution/blame, resolution/judging, resolution/standoffs
 part outlook, proofs/reasons, proofs/resolution
 

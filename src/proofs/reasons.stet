@@ -171,6 +171,16 @@ spec fn is_to_blame(
   }
 }
 
+// Of these positions, the ones that the change knew of are exactly the grants that meet its need.
+spec fn lists_grants_for(grants: [Size], changes: [Change], need: Need, change: Change) -> Bool {
+  (every at in grants {
+    at < changes.size and change.knew_of(changes[at]) == meets(changes[at], need, change)
+  })
+    and every at in 0..changes.size {
+      if meets(changes[at], need, change) { grants.has(at) }
+    }
+}
+
 // An exit that ends the last grant that isn't canceled comes after it, and so ends all the earlier
 // ones too.
 proof fn blame_is_enough(
@@ -180,21 +190,14 @@ proof fn blame_is_enough(
   lost: Size,
   need: Need,
   change: Change,
-  state: State,
+  reason: Reason,
 ) {
-  require states.size == changes.size and grants.has(lost)
-  require every at in grants {
-    at < changes.size and change.knew_of(changes[at]) == meets(changes[at], need, change)
-  }
+  require states.size == changes.size and lists_grants_for(grants, changes, need, change)
+  require grants.has(lost) and change.knew_of(changes[lost])
+  require is_to_blame(changes, states, grants, lost, change)
+  require ends_grant(changes, states, lost, need, change, reason)
 
-  require every at in 0..changes.size {
-    if meets(changes[at], need, change) { grants.has(at) }
+  claim if has_judged_past(changes, states, change) {
+    stays_enough(changes, states, reason, change)
   }
-
-  require change.knew_of(changes[lost]) and is_to_blame(changes, states, grants, lost, change)
-  require if state is :settled(:canceled(reason)) {
-    ends_grant(changes, states, lost, need, change, reason)
-  }
-
-  claim if has_judged_past(changes, states, change) { is_explained(changes, states, change, state) }
 }

@@ -75,7 +75,7 @@ fn Resolver.party(self, removal: Change) -> Party {
   grants = @moderator_grants[Int(removal.author)].filter(at => {
     removal.knew_of(@changes[at])
       and @states[at] is :settled(:stands)
-      and @footing_by(at, :author_is_moderator, removal) is not :settled(:canceled(_))
+      and @support(at, removal) is not :lost
   })
 
   earlier_counts = grants.map(at => @changes.count(other => @changes[at].knew_of(other)))
@@ -96,8 +96,7 @@ fn Resolver.party(self, removal: Change) -> Party {
 // The open removals that would end one of those grants before this removal.
 fn Resolver.rivals(self, removal: Change, grants: [Size]) -> List<Id> {
   grants.flat_map(at => {
-    :open(threats) =
-      @footing_by(at, :author_is_moderator, removal) else panic("the removal is open")
+    :in_doubt(threats) = @support(at, removal) else panic("the removal is open")
     threats.map(threat => @changes[threat].id)
   })
 }
