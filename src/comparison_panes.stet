@@ -1,7 +1,7 @@
 // The comparison: a column for each rule, above a row for each step that they treat differently.
 import bytes { encode_to, try_decode }
 import extra/term_ui as ui
-import extra/tui { Run, Style }
+import extra/tui { Run }
 import ./app { App }
 import ./change { Id }
 import ./comparison { Column, Comparison, Mark, Row }
@@ -135,21 +135,11 @@ fn words_in_parts(state: App, step: Id, room: Size) -> List<Text> {
 fn step_row(words: Str, marks: [Mark], is_picked: Bool) -> List<Run> {
   var runs: List<Run> = [run("{if is_picked { "▶" } else { " " }} {words}")]
   for at, mark in marks {
-    (symbol, style) = look_of(mark)
+    sign = look.of_mark(mark)
     width = headings[at].size
-    runs.push(run(symbol.pad_start(width / 2 + 2).pad_end(width), style))
+    runs.push(run(sign.symbol.pad_start(width / 2 + 2).pad_end(width), sign.style))
   }
 
   for edit part in runs { part.style.reverse = is_picked }
   runs
-}
-
-fn look_of(mark: Mark) -> (Str, Style) {
-  match mark {
-    :stands => ("✓", look.plain)
-    :canceled => ("✗", look.canceled)
-    :refused => ("⊘", look.canceled)
-    :stray => ("!", look.alarm)
-    :unmarked => (" ", look.plain)
-  }
 }

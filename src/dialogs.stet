@@ -2,7 +2,7 @@
 import extra/term_ui as ui
 import extra/tui { Style }
 import ./examples
-import ./look
+import ./look { Sign }
 
 const key_help = [
   ("Space b", "Take the next step, or go back one. Home and End jump."),
@@ -18,14 +18,14 @@ const key_help = [
   ("o w", "Open an example or an empty script. Save this one."),
 ]
 
-const marks = [
-  ("✓", look.plain, "The change stands."),
-  ("✗", look.canceled, "The rules below canceled it."),
-  ("…", look.waiting, "It waits for changes that it builds on."),
-  ("∥4,5", look.crossed, "It was made unaware of #4 and #5, and they of it."),
-  ("!", look.alarm, "A message to someone whose removal the sender had missed."),
-  ("⊘", look.canceled, "The phone refuses this step of the script."),
-  ("+ ^ - *", look.plain, "Invites, promotes, removes, moderator."),
+// Each sign, with any sample that follows it, and its meaning.
+const signs = [
+  (Sign.stands, "", "The change stands."),
+  (Sign.canceled, "", "The rules below canceled it."),
+  (Sign.waiting, "", "It waits for changes that it builds on."),
+  (Sign.crossed, "4,5", "It was made unaware of #4 and #5, and they of it."),
+  (Sign.stray, "", "A message to someone whose removal the sender had missed."),
+  (Sign.refused, "", "The phone refuses this step of the script."),
 ]
 
 const findings = [
@@ -46,12 +46,13 @@ const rules = [
 pub fn show_help() {
   ui.dialog("help", "Help (↑↓ scroll, Esc closes)", width: :fixed(76), height: :percent(95), () => {
     ui.scroll("help", () => {
-      for (keys, meaning) in key_help { entry(keys, look.key, meaning) }
+      for (keys, meaning) in key_help { define(keys, look.key, meaning) }
       ui.separator()
-      for (mark, style, meaning) in marks { entry(mark, style, meaning) }
+      for (sign, sample, meaning) in signs { define("{sign.symbol}{sample}", sign.style, meaning) }
+      define("+ ^ - *", look.plain, "Invites, promotes, removes, moderator.")
       ui.separator()
       ui.text("What the comparison can find under a rule:")
-      for (finding, meaning) in findings { entry(finding, look.alarm, meaning, term_width: 16) }
+      for (finding, meaning) in findings { define(finding, look.alarm, meaning, term_width: 16) }
       ui.separator()
       for rule in rules { ui.text("• {rule}") }
     })
@@ -60,13 +61,13 @@ pub fn show_help() {
 
 pub fn show_examples() {
   ui.dialog("examples", "Open a script (Esc closes)", width: :fixed(64), () => {
-    for at, example in examples.all { entry("{at + 1}", look.key, example.title()) }
+    for at, example in examples.all { define("{at + 1}", look.key, example.title()) }
     ui.separator()
-    entry("0", look.key, "An empty script, for a story of your own")
+    define("0", look.key, "An empty script, for a story of your own")
   })
 }
 
-fn entry(term: Str, style: Style, meaning: Str, term_width: Size = 9) {
+fn define(term: Str, style: Style, meaning: Str, term_width: Size = 9) {
   ui.row(() => {
     ui.label(term, style: style, width: :fixed(term_width))
     ui.text(meaning, width: :fill)

@@ -1,5 +1,6 @@
-// The marks and colors that the panes share. Each color has a mark, for terminals with no colors.
+// The signs and colors that the panes share. Each color has a sign, for terminals with no colors.
 import extra/tui { Frame, Run, Style }
+import ./comparison { Mark }
 import ./scene { Status }
 
 pub const plain = Style {}
@@ -13,12 +14,34 @@ pub const alarm = Style { color: :yellow, bold: true }
 
 pub fn run(text: Str, style: Style = plain) -> Run { Run { text, style } }
 
-pub fn of_status(status: Status) -> (Str, Style) {
+// What's drawn beside a step, a change or a message.
+pub table Sign | symbol: Str | style: Style {
+  stands       | "✓"         | plain
+  canceled     | "✗"         | canceled
+  waiting      | "…"         | waiting
+  crossed      | "∥"         | crossed
+  stray        | "!"         | alarm
+  refused      | "⊘"         | canceled
+  blank        | " "         | plain
+  muted        | " "         | muted
+}
+
+pub fn of_status(status: Status) -> Sign {
   match status {
-    :absent => (" ", muted)
-    :waiting => ("…", waiting)
-    :ruled(:canceled(_)) => ("✗", canceled)
-    :ruled(:stands | :stands_in_standoff | :prevails | :stands_by_rule) => ("✓", plain)
+    :absent => :muted
+    :waiting => :waiting
+    :ruled(:canceled(_)) => :canceled
+    :ruled(:stands | :stands_in_standoff | :prevails | :stands_by_rule) => :stands
+  }
+}
+
+pub fn of_mark(mark: Mark) -> Sign {
+  match mark {
+    :stands => :stands
+    :canceled => :canceled
+    :refused => :refused
+    :stray => :stray
+    :unmarked => :blank
   }
 }
 

@@ -3,7 +3,7 @@ import extra/term_ui as ui
 import extra/tui { Frame, Run, Style }
 import ./app { App }
 import ./change { Change, Id, Person }
-import ./look { run }
+import ./look { Sign, run }
 import ./membership { Member }
 import ./message { Message }
 import ./scene { Scene }
@@ -93,21 +93,21 @@ fn history_row(state: App, person: Person, id: Id, columns: Size) -> List<Run> {
 }
 
 fn change_row(state: App, person: Person, change: Change, number: Str, columns: Size) -> List<Run> {
-  (mark, style) = look.of_status(state.scene.status(person, change))
-  text = "{mark} {number} {summary(change, columns >= min_columns_for_words)}"
+  sign = look.of_status(state.scene.status(person, change))
+  text = "{sign.symbol} {number} {summary(change, columns >= min_columns_for_words)}"
   crossings = state.scene.crossings(person, change)
-  if crossings.is_empty() { return [run(text, style)] }
+  if crossings.is_empty() { return [run(text, sign.style)] }
 
-  crossed_style = Style { ..look.crossed, bold: crossings.has(state.selected) }
+  crossed_style = Style { ..Sign.crossed.style, bold: crossings.has(state.selected) }
   [
-    run(text, style),
+    run(text, sign.style),
     run(crossing_list(crossings, columns - tui.display_width(text)), crossed_style),
   ]
 }
 
 // Lists as many whole numbers as fit, and ends in a plus if there are more.
 fn crossing_list(ids: [Id], room: Int) -> Text {
-  var list = " ∥"
+  var list = " {Sign.crossed.symbol}"
   for at, id in ids {
     longer = "{list}{if at > 0 { "," } else { "" }}{id}"
     if tui.display_width(longer) + (if at < ids.size - 1 { 1 } else { 0 }) > room {
@@ -133,7 +133,12 @@ fn summary(change: Change, has_room: Bool) -> Text {
 }
 
 fn message_row(person: Person, message: Message, number: Str, columns: Size) -> List<Run> {
-  (mark, style) = if message.is_highlighted() { ("!", look.alarm) } else { (" ", look.muted) }
+  sign: Sign = if message.is_highlighted() { :stray } else { :muted }
   contents = if message.is_readable_by(person) { "\"{message.text}\"" } else { "(sealed)" }
-  [run(tui.truncate("{mark} {number} {message.sender.title} {contents}", columns), style)]
+  [
+    run(
+      tui.truncate("{sign.symbol} {number} {message.sender.title} {contents}", columns),
+      sign.style,
+    ),
+  ]
 }

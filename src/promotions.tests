@@ -18,7 +18,7 @@ fn after_group_of_four(steps: Str, only: Rule? = none) -> Scene {
 fn Scene.marks(self) -> Text {
   @world.outcomes[5..]
     .filter_map(outcome => match outcome {
-      :made(change) => "{look.of_status(@status(:ann, change)).0}"
+      :made(change) => "{look.of_status(@status(:ann, change)).symbol}"
       :refused(_) => "⊘"
       :sent(_) | :delivered(_) => none
     })

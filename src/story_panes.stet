@@ -4,7 +4,7 @@ import extra/tui { Frame, Run, Style }
 import ./app { App }
 import ./change { Change, Id }
 import ./explanation
-import ./look { run }
+import ./look { Sign, run }
 import ./message { Message }
 import ./script_file
 
@@ -27,16 +27,16 @@ fn script_row(state: App, number: Id, columns: Size) -> Run {
     script_file.sentence(state.script.entries[number - 1].step)
   }
 
-  (mark, style) = match state.ending.outcomes[number] {
-    :refused(_) => ("⊘", look.canceled)
-    :sent(message) if message.is_highlighted() => ("!", look.alarm)
-    :sent(_) | :made(_) | :delivered(_) => (" ", look.plain)
+  sign: Sign = match state.ending.outcomes[number] {
+    :refused(_) => :refused
+    :sent(message) if message.is_highlighted() => :stray
+    :sent(_) | :made(_) | :delivered(_) => :blank
   }
 
   pointer = if number == state.step() { "▶" } else { " " }
   padded = "{number}".pad_start("{state.script.entries.size}".size)
-  run(tui.truncate("{pointer}{mark}{padded} {sentence}", columns), Style {
-    ..style,
+  run(tui.truncate("{pointer}{sign.symbol}{padded} {sentence}", columns), Style {
+    ..sign.style,
     bold: number == state.step(),
     dim: number > state.step(),
   })
@@ -59,7 +59,7 @@ pub fn show_explanation(state: App) {
 }
 
 fn explain_change(state: App, selected: Change) {
-  (_, style) = look.of_status(state.scene.status(state.phone, selected))
+  style = look.of_status(state.scene.status(state.phone, selected)).style
   status = explanation.of_status(state.scene, state.phone, selected)
   ui.styled_text([run("{explanation.headline(selected)}. ", look.strong), run(status, style)])
   if explanation.of_crossings(state.scene, state.phone, selected) is some(crossings) {

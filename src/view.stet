@@ -6,7 +6,7 @@ import ./comparison_panes
 import ./dialogs
 import ./footer
 import ./keys
-import ./look { run }
+import ./look { Sign, run }
 import ./phone_pane
 import ./story_panes
 
@@ -55,13 +55,13 @@ fn eventual_members(state: App) {
     ui.styled_text(members, wraps: false, width: :fill)
     if count > 0 {
       room = columns - tui.row_width(members) - gap
-      ui.label(stray_count(count, room), style: look.alarm, width: :fit)
+      ui.label(stray_count(count, room), style: Sign.stray.style, width: :fit)
     }
   }))
 }
 
 fn stray_count(count: Size, columns: Int) -> Text {
-  in_full = "! {count.with_noun("stray message", "stray messages")} "
-  bare = "! {count.with_commas()} "
+  in_full = "{Sign.stray.symbol} {count.with_noun("stray message", "stray messages")} "
+  bare = "{Sign.stray.symbol} {count.with_commas()} "
   look.first_that_fits([in_full, "{bare}stray ", bare], columns)
 }
