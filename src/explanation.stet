@@ -1,9 +1,12 @@
 // Says in words what became of a step, a change or a message, and why.
 import ./change { Change, Id, Person }
+import ./group { Group }
 import ./membership { Reason, Verdict }
 import ./message { Message }
 import ./resolution
 import ./scene { Scene }
+import ./script_file
+import ./step { Step }
 import ./world { Refusal }
 
 // Joins words as in "Ann, Ben and Cy".
@@ -18,15 +21,8 @@ fn listed(words: [Text]) -> Text {
 fn numbers(ids: [Id]) -> Text { listed(ids.map(id => "#{id}")) }
 
 pub fn headline(change: Change) -> Text {
-  author = change.author.title
-  match change.action {
-    :found => "{author} starts the group"
-    :invite(whom, :member) => "{author} invites {whom.title}"
-    :invite(whom, :moderator) => "{author} invites {whom.title} as moderator"
-    :promote(whom) => "{author} promotes {whom.title}"
-    :remove(whom) => "{author} removes {whom.title}"
-    :leave => "{author} leaves"
-  }
+  made_by = Step.making(change) else return "{change.author.title} starts the group"
+  script_file.sentence(made_by)
 }
 
 pub fn of_refusal(refusal: Refusal) -> Text {
@@ -78,12 +74,17 @@ pub fn of_status(scene: Scene, person: Person, change: Change) -> Text {
     :ruled(:stands | :stands_by_rule) => "It stands."
     :ruled(:stands_in_standoff) =>
       "It stands. It's in a standoff, where each side's removal counts."
-    :ruled(:prevails)
-      if scene.group_on(person).rulings.any(ruling => ruling.change.action is :promote(_)) => "It stands. It's in a standoff with someone whose own invitation or promotion was in dispute."
-    :ruled(:prevails) =>
-      "It stands. It's in a standoff with someone whose own invitation was in dispute."
+    :ruled(:prevails) => of_prevailing(scene.group_on(person))
     :ruled(:canceled(reason)) => "Canceled: {of_reason(scene, change, reason)}"
   }
+}
+
+// The verdict doesn't say which kind of grant was in dispute. It can't be a promotion on a phone
+// that has applied none, so there the sentence leaves them out.
+fn of_prevailing(seen: Group) -> Text {
+  has_promotions = seen.rulings.any(ruling => ruling.change.action is :promote(_))
+  grant = if has_promotions { "invitation or promotion" } else { "invitation" }
+  "It stands. It's in a standoff with someone whose own {grant} was in dispute."
 }
 
 fn of_reason(scene: Scene, change: Change, reason: Reason) -> Text {

@@ -66,7 +66,7 @@ pub fn Scene.unseen_crossings(self, person: Person, change: Change) -> List<Id> 
 }
 
 pub fn Scene.highlighted_messages(self) -> List<Message> {
-  @world.outcomes.filter_map(outcome => {
-    if outcome is :sent(message) and message.is_highlighted() { message } else { none }
-  })
+  var messages = @world.messages()
+  messages.retain(message => message.is_highlighted())
+  messages
 }

@@ -1,5 +1,5 @@
 // The things that a script can make the phones do.
-import ./change { Id, Person, Role }
+import ./change { Change, Id, Person, Role }
 
 pub type Step =
   | invite(by: Person, whom: Person, role: Role)
@@ -19,5 +19,16 @@ pub fn Step.actor(self) -> Person? {
     :invite(by, _, _) | :promote(by, _) | :remove(by, _) | :leave(by) | :say(by, _) => by
     :exchange(by, _) | :pass(by, _, _) => by
     :exchange_all => none
+  }
+}
+
+// The step that makes this change, or none for the founding.
+pub fn Step.making(change: Change) -> Step? {
+  match change.action {
+    :found => none
+    :invite(whom, role) => :invite(change.author, whom, role)
+    :promote(whom) => :promote(change.author, whom)
+    :remove(whom) => :remove(change.author, whom)
+    :leave => :leave(change.author)
   }
 }
