@@ -45,7 +45,7 @@ test "phones can be added until the digits run out, and undone while one is pick
   expect state.script.phones == 8 and Int(state.phone) < 8
 }
 
-test "the selection moves off a change that the other rule refuses" {
+test "the selection moves off a change that the next rule refuses" {
   var state = at_step(1, 10)
   state.switch_rule()
   state.add_step(:leave(:ann))

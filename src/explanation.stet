@@ -92,8 +92,8 @@ fn of_reason(scene: Scene, change: Change, reason: Reason) -> Text {
   match reason {
     :unaware_of_exit(id) => "{author} didn't know that {exit_by_id(scene, id)}."
     :author_removed(id) => "{exit_by_id(scene, id)}, without having seen this."
-    :author_never_joined(id) => "#{id}, which made {author} a moderator, was canceled."
-    :subject_never_joined(id) => "#{id}, which invited {subject}, was canceled."
+    :author_grant_canceled(id) => "#{id}, which made {author} a moderator, was canceled."
+    :subject_invitation_canceled(id) => "#{id}, which invited {subject}, was canceled."
     :subject_removed(id) => "{exit_by_id(scene, id)}, so {subject} was no longer a member."
     :outranked => "it lost a standoff, where {subject} was the senior moderator."
     :not_a_moderator => "{author} wasn't a moderator."

@@ -50,7 +50,7 @@ test "a removal isn't blamed for what its target did after being invited back" {
     == "Canceled: #8, which made Dee a moderator, was canceled."
 }
 
-test "a removal that stands by the rule for standoffs says so" {
+test "a removal that stands in a standoff says so" {
   expect status_on_ann("Ann removes Ben; Ben removes Ann", each(4, 5))
     == "It stands. It's in a standoff, where each side's removal counts."
 }

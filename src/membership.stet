@@ -8,9 +8,9 @@ pub type Reason =
   // The author was removed by someone who hadn't seen the change.
   | author_removed(Id)
   // The invitation or promotion that made the author a moderator was canceled.
-  | author_never_joined(Id)
+  | author_grant_canceled(Id)
   // The invitation of the person promoted was canceled.
-  | subject_never_joined(Id)
+  | subject_invitation_canceled(Id)
   // The person promoted was out by this removal, which the author had seen canceled.
   | subject_removed(Id)
   // A removal in a standoff was aimed at the most senior moderator there.
@@ -26,7 +26,8 @@ pub type Need = author_is_moderator | subject_is_member
 pub type Verdict =
   | stands
   | stands_in_standoff
-  // In a standoff, only people whose own invitations were in dispute threatened this removal.
+  // In a standoff, this removal was threatened only by people whose own invitations or promotions
+  // were in dispute.
   | prevails
   // Under "removals stand", every removal has this verdict, whatever rules 1 to 3 would say.
   | stands_by_rule

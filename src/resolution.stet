@@ -18,7 +18,7 @@ import ./rules {
   appoints, bars, is_enough, is_founded_once, is_from_standoff, is_justified, is_unchallenged,
   meets, obeys_rules, ousts,
 }
-import ./standoff { Party, Rule }
+import ./standoff { Party, Rule, Seniority }
 
 // An open change has the positions of the open removals that could cancel it.
 type State = settled(Verdict) | open(threats: Set<Size>)

@@ -74,7 +74,7 @@ test "canceling an invitation cancels what was done with it, unless there's anot
   invited = phones.act(:ben, :invite(:eve, :moderator))
   phones.sync([:ben, :eve])
   by_eve = phones.act(:eve, :invite(:fay, :member))
-  expect phones.verdict(by_eve) == :canceled(:author_never_joined(invited))
+  expect phones.verdict(by_eve) == :canceled(:author_grant_canceled(invited))
 
   _ = phones.act(:cy, :invite(:eve, :moderator))
   phones.sync([:cy, :eve])
@@ -136,7 +136,7 @@ test "a standoff that hangs on another is settled after it" {
   expect roster(phones.group().members) == "nobody"
 }
 
-test "under the other rule the senior moderator stays, whoever acted first" {
+test "under \"senior stays\" the senior moderator stays, whoever acted first" {
   var phones = Offline { ..Offline.new(), rule: :senior_stays }
   (first, second) = each((Person.ben, Person.cy), (Person.cy, Person.ben))
   ids = [phones.act(first, :remove(second)), phones.act(second, :remove(first))]
@@ -196,7 +196,7 @@ test "inviting an ally to remove the remover doesn't undo a removal" {
   phones.sync([:ann, :eve])
   by_ally = phones.act(:eve, :remove(:dee))
   expect phones.verdict(removal) == :prevails
-  expect phones.verdict(by_ally) == :canceled(:author_never_joined(invited))
+  expect phones.verdict(by_ally) == :canceled(:author_grant_canceled(invited))
   expect roster(phones.group().members) == "Ben* Cy* Dee*"
 }
 

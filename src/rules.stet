@@ -58,8 +58,8 @@ pub spec fn is_enough(rulings: [Ruling], reason: Reason, change: Change) -> Bool
     }
     :author_removed(id) => ends_every_grant(rulings, id, :author_is_moderator, change)
     :subject_removed(id) => ends_every_grant(rulings, id, :subject_is_member, change)
-    :author_never_joined(id) => leaves_no_grant(rulings, id, :author_is_moderator, change)
-    :subject_never_joined(id) => leaves_no_grant(rulings, id, :subject_is_member, change)
+    :author_grant_canceled(id) => leaves_no_grant(rulings, id, :author_is_moderator, change)
+    :subject_invitation_canceled(id) => leaves_no_grant(rulings, id, :subject_is_member, change)
     :not_a_moderator => not has_grant(rulings, :author_is_moderator, change)
     :not_a_member =>
       change.action is :promote(_) and not has_grant(rulings, :subject_is_member, change)

@@ -1,4 +1,4 @@
-// A script: which phones there are, the rule for standoffs, and the steps to play.
+// A script: which phones there are, which of the three rules they follow, and the steps to play.
 import ./change { Id }
 import ./standoff { Rule }
 import ./step { Step }

@@ -23,7 +23,7 @@ test "deleting a change deletes its passes, and renumbers the others" {
   expect script == with_steps([invite_cy, :pass(:ann, 1, :cy), :pass(:ben, 0, :cy)])
 }
 
-test "a step that one rule allows may be refused under the other" {
+test "a step that one rule allows may be refused under another" {
   var script = with_steps([
     invite_ben,
     :exchange_all,

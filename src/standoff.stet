@@ -23,13 +23,18 @@ pub spec fn Rule.can_give(self, verdict: Verdict) -> Bool {
     and (self is :removals_stand or verdict is not :stands_by_rule)
 }
 
+// This goes by the invitation or promotion that made someone a moderator.
+pub type Seniority =
+  // It stands, and built on this many changes. The one with the fewest is the most senior.
+  | established(past_size: Size)
+  // It hangs on the standoff itself.
+  | in_dispute
+
 // A removal in a standoff.
 pub data Party {
   removal: Change,
-  // How many changes its author's invitation or promotion built on, so the lowest is the most
-  // senior. It's none if that's in dispute, which is when it hangs on the standoff itself.
-  joined_after: Size?,
-  // The removals that would take away an invitation of its author's that isn't in dispute.
+  seniority: Seniority,  // of its author
+  // The removals that would end an invitation or a promotion of its author's that isn't in dispute.
   rivals: List<Id>,
 }
 
@@ -56,16 +61,19 @@ pub fn settle(parties: [Party], rule: Rule) -> Map<Id, Verdict> {
 }
 
 spec fn has_established(parties: [Party]) -> Bool {
-  any party in parties { party.joined_after is not none }
+  any party in parties { party.seniority is :established(_) }
 }
 
 spec fn is_established(parties: [Party], id: Id) -> Bool {
-  any party in parties { party.removal.id == id and party.joined_after is not none }
+  any party in parties {
+    party.removal.id == id and party.seniority is :established(_)
+  }
 }
 
-// The parts of a standoff to rule on. Removals by people whose invitations are in dispute have to
-// wait, or someone who's being removed could undo that by inviting an ally. Without them, the
-// others fall into rings and lone removals, and those that no other one threatens go first.
+// The parts of a standoff to rule on. Removals by people whose invitations or promotions are in
+// dispute have to wait, or someone who's being removed could undo that by inviting or promoting an
+// ally. Without them, the others fall into rings and lone removals, and those that no other one
+// threatens go first.
 fn first_to_settle(parties: [Party]) -> List<List<Party>> {
   claim every ring in result {
     every party in ring {
@@ -73,7 +81,7 @@ fn first_to_settle(parties: [Party]) -> List<List<Party>> {
     }
   }
 
-  established = parties.filter(party => party.joined_after is not none)
+  established = parties.filter(party => party.seniority is :established(_))
   if established.is_empty() { return [parties] }
 
   nodes = Map.of_pairs(List.filled_by(established.size, at => (established[at].removal.id, at)))
@@ -101,7 +109,7 @@ fn decide(parties: [Party], rule: Rule) -> Map<Id, Verdict> {
     }
   }
 
-  if parties.any(party => party.joined_after is none) {
+  if parties.any(party => party.seniority is :in_dispute) {
     return rule_on(parties, :stands_in_standoff)
   }
 
@@ -110,12 +118,11 @@ fn decide(parties: [Party], rule: Rule) -> Map<Id, Verdict> {
   match rule {
     :both_go => rule_on(parties, :stands_in_standoff)
     :senior_stays => {
-      senior = parties.min_by(
-        party => (
-          party.joined_after else panic("disputed invitations were handled above"),
-          Int(party.removal.author),
-        )
-      ) else panic("a standoff isn't empty")
+      senior = parties.min_by(party => {
+        :established(past_size) = party.seniority else panic("disputes were handled above")
+        (past_size, Int(party.removal.author))
+      }) else panic("a standoff isn't empty")
+
       against = parties.filter(party => party.removal.takes_out(senior.removal.author))
       rule_on(against, :canceled(:outranked))
     }
@@ -131,7 +138,7 @@ spec fn have_different_ids(parties: [Party]) -> Bool {
 
 // Rules 4 and 5 of README.md. It's none for a removal that's left to the ordinary rules.
 spec fn due_verdict(parties: [Party], rule: Rule, party: Party) -> Verdict? {
-  if any other in parties { other.joined_after is none } { return :stands_in_standoff }
+  if any other in parties { other.seniority is :in_dispute } { return :stands_in_standoff }
   if parties.size == 1 { return :prevails }
   if rule is :both_go { return :stands_in_standoff }
 
@@ -144,8 +151,8 @@ spec fn due_verdict(parties: [Party], rule: Rule, party: Party) -> Verdict? {
 }
 
 spec fn outranks(a: Party, b: Party) -> Bool {
-  a.joined_after is some(first)
-    and b.joined_after is some(second)
+  a.seniority is :established(first)
+    and b.seniority is :established(second)
     and (first < second or (first == second and Int(a.removal.author) < Int(b.removal.author)))
 }
 

@@ -64,7 +64,7 @@ fn explanations(world: World, rule: Rule) -> Text {
 fn culprit(reason: Reason) -> Id? {
   match reason {
     :unaware_of_exit(id) | :author_removed(id) | :subject_removed(id) => id
-    :author_never_joined(id) | :subject_never_joined(id) => id
+    :author_grant_canceled(id) | :subject_invitation_canceled(id) => id
     :outranked | :not_a_moderator | :not_a_member => none
   }
 }
@@ -84,11 +84,11 @@ fn has_true_reason(ruling: Ruling, group: Group, model: Model) -> Bool {
     :author_removed(id) => standing(group).any(exit => {
       exit.id == id and exit.action == :remove(change.author) and not model.knew(exit, change)
     })
-    :author_never_joined(id) => group.ruling(id) is some(grant)
+    :author_grant_canceled(id) => group.ruling(id) is some(grant)
       and not grant.stands()
       and model.appointed_author(grant.change, change)
     :outranked => change.action is :remove(_)
-    :subject_never_joined(id) => change.action is :promote(whom)
+    :subject_invitation_canceled(id) => change.action is :promote(whom)
       and group.ruling(id) is some(grant)
       and not grant.stands()
       and is_invitation_of(grant.change, whom)
@@ -388,7 +388,7 @@ test "the stories reach every kind of verdict, and changes that wait" {
   expect verdicts.has(:canceled(:outranked)) and verdicts.has(:prevails)
   expect verdicts.any(verdict => verdict is :canceled(:unaware_of_exit(_)))
   expect verdicts.any(verdict => verdict is :canceled(:author_removed(_)))
-  expect verdicts.any(verdict => verdict is :canceled(:author_never_joined(_)))
+  expect verdicts.any(verdict => verdict is :canceled(:author_grant_canceled(_)))
   expect not verdicts.has(:canceled(:not_a_moderator))
 }
 
@@ -433,8 +433,8 @@ test "the promotions meet every fate, and the model agrees on them all" {
   expect verdicts.has(:stands)
   expect verdicts.any(verdict => verdict is :canceled(:unaware_of_exit(_)))
   expect verdicts.any(verdict => verdict is :canceled(:author_removed(_)))
-  expect verdicts.any(verdict => verdict is :canceled(:author_never_joined(_)))
-  expect verdicts.any(verdict => verdict is :canceled(:subject_never_joined(_)))
+  expect verdicts.any(verdict => verdict is :canceled(:author_grant_canceled(_)))
+  expect verdicts.any(verdict => verdict is :canceled(:subject_invitation_canceled(_)))
   expect verdicts.any(verdict => verdict is :canceled(:subject_removed(_)))
 }
 

@@ -117,8 +117,8 @@ spec fn ends_grant(
 ) -> Bool {
   opaque
   0 <= grant < changes.size == states.size and match (need, reason) {
-    (:author_is_moderator, :author_never_joined(id))
-      | (:subject_is_member, :subject_never_joined(id)) =>
+    (:author_is_moderator, :author_grant_canceled(id))
+      | (:subject_is_member, :subject_invitation_canceled(id)) =>
         is_canceled(states[grant]) and changes[grant].id == id
     (:author_is_moderator, :author_removed(id))
       | (:subject_is_member, :subject_removed(id)) => not is_canceled(states[grant])

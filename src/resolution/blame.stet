@@ -42,8 +42,8 @@ fn Resolver.why_lost(self, grant_at: Size, need: Need, change: Change) -> Reason
 
   if @states[grant_at] is :settled(:canceled(_)) {
     return match need {
-      :author_is_moderator => :author_never_joined(@changes[grant_at].id)
-      :subject_is_member => :subject_never_joined(@changes[grant_at].id)
+      :author_is_moderator => :author_grant_canceled(@changes[grant_at].id)
+      :subject_is_member => :subject_invitation_canceled(@changes[grant_at].id)
     }
   }
 

@@ -38,8 +38,8 @@ fn Resolver.end_standoff(edit self, removals: [Size], rule: Rule) {
   claim if are_given_by(old @states, rule) { are_given_by(@states, rule) }
   claim if are_explained(@changes, old @states) { are_explained(@changes, @states) }
 
-  // Rule 5: a removal by someone whose invitation is in dispute gets no verdict, so long as the
-  // standoff holds a removal by a moderator whose invitation isn't.
+  // Rule 5: a removal by someone whose invitation or promotion is in dispute gets no verdict, so
+  // long as the standoff holds a removal by an established moderator.
   claim if any at in removals { not (old self).is_in_dispute(@changes[at]) } {
     every at in removals {
       if (old self).is_in_dispute(@changes[at]) { is_open(@states, at) }
@@ -64,11 +64,11 @@ fn Resolver.party(self, removal: Change) -> Party {
   claim result.removal == removal
   claim every at in 0..@changes.size {
     if @can_rest_on(at, removal) {
-      result.joined_after is some(count) and count <= @past_size(at)
+      result.seniority is :established(count) and count <= @past_size(at)
     }
   }
 
-  claim if result.joined_after is some(count) {
+  claim if result.seniority is :established(count) {
     any at in 0..@changes.size { @can_rest_on(at, removal) and count == @past_size(at) }
   }
 
@@ -90,7 +90,12 @@ fn Resolver.party(self, removal: Change) -> Party {
     if @can_rest_on(at, removal) { grants.has(at) }
   }
 
-  Party { removal, joined_after: earlier_counts.min(), rivals: @rivals(removal, grants) }
+  seniority: Seniority = match earlier_counts.min() {
+    some(count) => :established(count)
+    none => :in_dispute
+  }
+
+  Party { removal, seniority, rivals: @rivals(removal, grants) }
 }
 
 // The open removals that would end one of those grants before this removal.
@@ -109,8 +114,8 @@ spec fn Resolver.can_rest_on(self, at: Int, change: Change) -> Bool {
     and not settled_only(@changes, @states).can_lapse(at, change)
 }
 
-// No invitation that's known to stand allows the open removal, so its author's hangs on the
-// standoff.
+// No invitation or promotion that's known to stand allows the open removal, so its author's role
+// hangs on the standoff.
 spec fn Resolver.is_in_dispute(self, removal: Change) -> Bool {
   every at in 0..@changes.size { not @can_rest_on(at, removal) }
 }
