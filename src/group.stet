@@ -8,30 +8,13 @@ import ./standoff { Rule }
 
 pub data Group { rulings: List<Ruling>, members: List<Member> }
 
+// The claims here are what the program promises about the group on a phone. README.md numbers the
+// rules, and says the same in plain words.
 pub fn Group.on(phone: Phone, rule: Rule) -> Group {
-  // Nobody is a member without an invitation that stands, other than the founder.
-  claim every member in result.members {
-    any grant in result.rulings { grant.stands() and grant.change.admits(member.person) }
-  }
+  // Members
 
-  // An invitation made without knowledge of a removal or a departure never undoes it.
-  claim every exit in result.rulings {
-    every member in result.members {
-      if exit.stands() and exit.change.takes_out(member.person) {
-        any held in phone.held { held.admits(member.person) and held.knew_of(exit.change) }
-      }
-    }
-  }
-
-  // Nor can it get the removal canceled while the remover is a moderator in good standing. Only
-  // seniority can do that, and only under the rule that says so.
-  claim every exit in result.rulings {
-    if exit.change.action is :remove(_) and rules.is_justified(result.rulings, exit.change) {
-      exit.stands() or (rule is :senior_stays and exit.verdict is :canceled(:outranked))
-    }
-  }
-
-  // Nobody is left out who has such an invitation.
+  // Someone is a member exactly if they have an invitation that stands, and that knew of each of
+  // their removals and departures that stands. The founding counts as an invitation.
   claim every person: Person {
     (any member in result.members { member.person == person })
       == membership.is_admitted(result.rulings, person)
@@ -43,46 +26,13 @@ pub fn Group.on(phone: Phone, rule: Rule) -> Group {
     (member.role == :moderator) == membership.is_moderator(result.rulings, member.person)
   }
 
-  // A promotion that stands makes a moderator, until a removal or a departure that knew of it.
-  claim every promotion in result.rulings {
-    if promotion.stands() and promotion.change.action is :promote(whom) {
-      result.role_of(whom) == :moderator or has_gone_since(result.rulings, whom, promotion.change)
+  // An invitation made without knowledge of a removal or a departure never undoes it.
+  claim every exit in result.rulings {
+    every member in result.members {
+      if exit.stands() and exit.change.takes_out(member.person) {
+        any held in phone.held { held.admits(member.person) and held.knew_of(exit.change) }
+      }
     }
-  }
-
-  // A promotion gives no say to someone who never joined.
-  claim every promotion in result.rulings {
-    if promotion.stands() and promotion.change.action is :promote(whom) {
-      any grant in result.rulings { grant.stands() and grant.change.admits(whom) }
-    }
-  }
-
-  // Under "removals stand" every removal stands by that rule, and otherwise nothing does.
-  claim every ruling in result.rulings {
-    (ruling.verdict is :stands_by_rule)
-      == (rule is :removals_stand and ruling.change.action is :remove(_))
-  }
-
-  // Outside a standoff, any other change stands exactly if the rules say so.
-  claim every ruling in result.rulings { rules.obeys_rules(result.rulings, ruling) }
-
-  // Unless it lost by seniority, a canceled change has a reason that's enough to cancel it.
-  claim every ruling in result.rulings {
-    if ruling.verdict is :canceled(reason) and rules.is_founded_once(result.rulings) {
-      reason is :outranked or rules.is_enough(result.rulings, reason, ruling.change)
-    }
-  }
-
-  // A standoff is declared only where those rules can't decide.
-  claim every ruling in result.rulings {
-    if rules.is_from_standoff(ruling.verdict) {
-      resolution.is_deadlocked(result.rulings, ruling.change)
-    }
-  }
-
-  // A change that nothing conflicts with stands, under every rule.
-  claim every at, ruling in result.rulings {
-    if rules.is_unchallenged(result.rulings, at) { ruling.verdict is :stands | :stands_by_rule }
   }
 
   // Whatever else happens, someone who left is back only by an invitation that knew of it.
@@ -101,8 +51,62 @@ pub fn Group.on(phone: Phone, rule: Rule) -> Group {
     }
   }
 
+  // Promotions
+
+  // A promotion that stands makes a moderator, until a removal or a departure that knew of it.
+  claim every promotion in result.rulings {
+    if promotion.stands() and promotion.change.action is :promote(whom) {
+      result.role_of(whom) == :moderator or has_gone_since(result.rulings, whom, promotion.change)
+    }
+  }
+
+  // A promotion gives no say to someone who never joined.
+  claim every promotion in result.rulings {
+    if promotion.stands() and promotion.change.action is :promote(whom) {
+      any grant in result.rulings { grant.stands() and grant.change.admits(whom) }
+    }
+  }
+
+  // Verdicts
+
   // The rulings are on the changes that aren't waiting, and on no others.
   claim result.rulings.map(ruling => ruling.change) == phone.applied()
+
+  // Under "removals stand" every removal stands by that rule, and otherwise nothing does.
+  claim every ruling in result.rulings {
+    (ruling.verdict is :stands_by_rule)
+      == (rule is :removals_stand and ruling.change.action is :remove(_))
+  }
+
+  // Outside a standoff, any other change stands exactly if rules 1 to 3 say so.
+  claim every ruling in result.rulings { rules.obeys_rules(result.rulings, ruling) }
+
+  // A standoff is declared only where those rules can't decide.
+  claim every ruling in result.rulings {
+    if rules.is_from_standoff(ruling.verdict) {
+      resolution.is_deadlocked(result.rulings, ruling.change)
+    }
+  }
+
+  // A change that nothing conflicts with stands, under every rule.
+  claim every at, ruling in result.rulings {
+    if rules.is_unchallenged(result.rulings, at) { ruling.verdict is :stands | :stands_by_rule }
+  }
+
+  // A removal by a moderator in good standing is canceled only by seniority, and only under the
+  // rule that says so.
+  claim every exit in result.rulings {
+    if exit.change.action is :remove(_) and rules.is_justified(result.rulings, exit.change) {
+      exit.stands() or (rule is :senior_stays and exit.verdict is :canceled(:outranked))
+    }
+  }
+
+  // Unless it lost by seniority, a canceled change has a reason that's enough to cancel it.
+  claim every ruling in result.rulings {
+    if ruling.verdict is :canceled(reason) and rules.is_founded_once(result.rulings) {
+      reason is :outranked or rules.is_enough(result.rulings, reason, ruling.change)
+    }
+  }
 
   rulings = resolution.resolve(phone.applied(), rule)
   prove every promotion in rulings {
