@@ -17,7 +17,7 @@ test "each example ends as its notes say, on every phone and with no step refuse
   )
   scene = Scene.new(Script { ..all[number - 1], rule }.played(), rule)
   expect scene.world.outcomes.all(outcome => outcome is not :refused(_))
-  expect scene.highlighted_messages().size == highlighted
+  expect scene.stray_count() == highlighted
   expect agreed_roster(scene) == members
 }
 

@@ -142,7 +142,8 @@ test "only the sender and the recipients can read a message" {
   scene = scene_of(
     "{group_of_three}; Ann removes Cy; Ben says \"psst\"; Ben exchanges with Cy; Cy exchanges with Dee"
   )
-  [message] = scene.highlighted_messages() else panic("one message is highlighted")
+  [message] = scene.world.messages() else panic("there's one message")
+  expect message.is_highlighted()
   expect of_message(scene, :cy, message) == "To Ann and Cy: \"psst\""
   expect of_message(scene, :dee, message) == "To Ann and Cy. Dee carries it, but can't read it."
   expect of_message(scene, :ann, message) == "To Ann and Cy. It hasn't reached Ann."
@@ -155,7 +156,8 @@ test "a highlighted message says if the removal didn't last" {
     ("Ben removes Cy; Ben invites Cy", " Cy has been invited back."),
   )
   scene = scene_of("{group_of_three}; {steps}; Ann says \"psst\"")
-  [message] = scene.highlighted_messages() else panic("one message is highlighted")
+  [message] = scene.world.messages() else panic("there's one message")
+  expect message.is_highlighted()
   expect of_missed_exit(scene, message, message.missed[0])
     == "Ann sent it unaware that Ben removed Cy in #4.{fate}"
 }

@@ -65,7 +65,7 @@ test "crossed promotions both stand, and a message sent meanwhile isn't stray" {
   expect scene.marks() == "✓ ✓" and agreed_roster(scene) == "Ann* Ben* Cy* Dee"
   [.., by_ann, by_ben] = scene.world.changes() else panic("there are two promotions")
   expect scene.crossings(:dee, by_ann) == [6] and scene.crossings(:dee, by_ben) == [5]
-  expect scene.world.messages().size == 1 and scene.highlighted_messages().is_empty()
+  expect scene.world.messages().size == 1 and scene.stray_count() == 0
 }
 
 test "a removed moderator's promotion is canceled, with what was done with it" {

@@ -2,7 +2,6 @@
 import ./change { Change, Id, Person }
 import ./group { Group }
 import ./membership { Verdict }
-import ./message { Message }
 import ./standoff { Rule }
 import ./world { World }
 
@@ -65,8 +64,7 @@ pub fn Scene.unseen_crossings(self, person: Person, change: Change) -> List<Id> 
     .map(other => other.id)
 }
 
-pub fn Scene.highlighted_messages(self) -> List<Message> {
-  var messages = @world.messages()
-  messages.retain(message => message.is_highlighted())
-  messages
+// Every frame shows this, so it counts in place where `World.messages` would copy each message.
+pub fn Scene.stray_count(self) -> Size {
+  @world.outcomes.count(outcome => outcome is :sent(message) and message.is_highlighted())
 }

@@ -49,18 +49,18 @@ fn header(state: App) {
 fn eventual_members(state: App) {
   members = [run(" Once all have caught up: ", look.muted)]
     + phone_pane.member_list(state.scene.caught_up.members)
-  count = state.scene.highlighted_messages().size
+  count = state.scene.stray_count()
   gap = 2
   ui.with_size(height: :fixed(1), (columns, _) => ui.row(gap: gap, () => {
     ui.styled_text(members, wraps: false, width: :fill)
     if count > 0 {
       room = columns - tui.row_width(members) - gap
-      ui.label(stray_count(count, room), style: Sign.stray.style, width: :fit)
+      ui.label(stray_label(count, room), style: Sign.stray.style, width: :fit)
     }
   }))
 }
 
-fn stray_count(count: Size, columns: Int) -> Text {
+fn stray_label(count: Size, columns: Int) -> Text {
   in_full = "{Sign.stray.symbol} {count.with_noun("stray message", "stray messages")} "
   bare = "{Sign.stray.symbol} {count.with_commas()} "
   look.first_that_fits([in_full, "{bare}stray ", bare], columns)
