@@ -1,25 +1,79 @@
 # Who's Still in the Group
 
-A full-screen terminal program that steps through invitations, promotions, removals and departures in
-a group chat with no server. You script what each simulated phone does offline, and when the phones
-exchange histories. Each phone's pane shows its members and what it has seen, in the order of arrival.
+A group chat with no server has nobody to say what happened first. If two moderators remove each other
+while they're offline, every phone still has to reach the same answer about who's in the group.
 
-    ╭ 3 Cy ────────────╮    *     moderator
-    │Cy* Dee           │    + ^ - invites, promotes, removes
-    │has every change  │    ✓ ✗   stands, or was canceled by the rules
-    │✓  3 Ann +Dee     │    ∥5    made unaware of #5, and #5 of it
-    │✓  6 Ben -Ann ∥5  │    …     waiting for changes that it builds on
-    │✗  7 Ben -Dee ∥5  │    !     a message to someone whose removal
-    │✓  5 Ann -Ben ∥6,7│          the sender had missed
-    ╰──────────────────╯
+This full-screen terminal program is for the people who build such a messenger, and have to choose its
+rules or explain them to others. You script the invitations, promotions, removals and departures on
+several simulated phones, and choose when the phones exchange histories. The program shows what each
+phone makes of them, step by step, and compares three rules for settling the conflicts.
 
-## Running it
+## A first run
+You need Stet, and a UTF-8 terminal of 80 by 24 or more. In the project's folder, run:
 
     stet build
-    tmp/main                           # opens group-script.txt, or else lists the examples
-    tmp/main examples/1-standoff.txt   # opens that script, and saves to it
+    tmp/main examples/1-standoff.txt
 
-It's laid out for a UTF-8 terminal of 80 by 24 or more.
+**Press Space six times.** Ann sets up a group of four, and then she and Ben remove each other offline.
+Each phone has a pane, with its members at the top. Below them are the changes that it has seen, in the
+order of arrival. Ann and Ben each think that they've won:
+
+    ╭ 1 Ann ───────────╮╭ ▶ 2 Ben ─────────╮╭ 3 Cy ────────────╮╭ 4 Dee ───────────╮
+    │Ann* Cy* Dee      ││Ben* Cy* Dee      ││Ann* Ben* Cy* Dee ││Ann* Ben* Cy* Dee │
+    │1 unseen          ││1 unseen          ││2 unseen          ││2 unseen          │
+    │✓ 0 Ann starts    ││✓ 0 Ann starts    ││✓ 0 Ann starts    ││✓ 0 Ann starts    │
+    │✓ 1 Ann +Ben*     ││✓ 1 Ann +Ben*     ││✓ 1 Ann +Ben*     ││✓ 1 Ann +Ben*     │
+    │✓ 2 Ann +Cy*      ││✓ 2 Ann +Cy*      ││✓ 2 Ann +Cy*      ││✓ 2 Ann +Cy*      │
+    │✓ 3 Ann +Dee      ││✓ 3 Ann +Dee      ││✓ 3 Ann +Dee      ││✓ 3 Ann +Dee      │
+    │✓ 5 Ann -Ben      ││✓ 6 Ben -Ann      ││                  ││                  │
+    ╰──────────────────╯╰──────────────────╯╰──────────────────╯╰──────────────────╯
+
+**Press End.** Ben has removed Dee too, and then everyone has exchanged histories. The changes arrived
+in different orders, but all four phones agree that Cy and Dee are left:
+
+    ╭ 1 Ann (not in) ──╮╭ 2 Ben (not in) ──╮╭ 3 Cy ────────────╮╭ ▶ 4 Dee ─────────╮
+    │Cy* Dee           ││Cy* Dee           ││Cy* Dee           ││Cy* Dee           │
+    │has every change  ││has every change  ││has every change  ││has every change  │
+    │✓  0 Ann starts   ││✓  0 Ann starts   ││✓  0 Ann starts   ││✓  0 Ann starts   │
+    │✓  1 Ann +Ben*    ││✓  1 Ann +Ben*    ││✓  1 Ann +Ben*    ││✓  1 Ann +Ben*    │
+    │✓  2 Ann +Cy*     ││✓  2 Ann +Cy*     ││✓  2 Ann +Cy*     ││✓  2 Ann +Cy*     │
+    │✓  3 Ann +Dee     ││✓  3 Ann +Dee     ││✓  3 Ann +Dee     ││✓  3 Ann +Dee     │
+    │✓  5 Ann -Ben ∥6,7││✓  6 Ben -Ann ∥5  ││✓  6 Ben -Ann ∥5  ││✓  5 Ann -Ben ∥6,7│
+    │✓  6 Ben -Ann ∥5  ││✗  7 Ben -Dee ∥5  ││✗  7 Ben -Dee ∥5  ││✓  6 Ben -Ann ∥5  │
+    │✗  7 Ben -Dee ∥5  ││✓  5 Ann -Ben ∥6,7││✓  5 Ann -Ben ∥6,7││✗  7 Ben -Dee ∥5  │
+    ╰──────────────────╯╰──────────────────╯╰──────────────────╯╰──────────────────╯
+
+The pane at the bottom right explains #7: "Ben removes Dee. Canceled: Ann removed Ben in #5, without
+having seen this."
+
+**Press `c`** to compare the rules. So far the rule has been "both go". Under "senior stays" Ann would
+still be in, and under "removals stand" only Cy would be left:
+
+    ╭ ▶ both go ─────────────╮╭ senior stays ───────────╮╭ removals stand ─────────╮
+    │Cy* Dee                 ││Ann* Cy* Dee             ││Cy*                      │
+    │Still in: Dee (#7)      ││Still in: Ann (#6),      ││Pushed through: #5, #6,  │
+    │Pushed through: #5, #6  ││Dee (#7)                 ││#7                       │
+    ╰────────────────────────╯╰─────────────────────────╯╰─────────────────────────╯
+    ╭ Where the rules differ ──────────────────────────────────────────────────────╮
+    │                                         both go  senior stays  removals stand│
+    │▶  #6 Ben removes Ann                       ✓           ✗              ✓      │
+    │   #7 Ben removes Dee                       ✗           ✗              ✓      │
+    ╰──────────────────────────────────────────────────────────────────────────────╯
+
+**Press `q`** to quit. To write a story of your own, run `tmp/main my-story.txt`. If that file doesn't
+exist yet, the program offers its six examples and an empty script, and `w` saves to the file. If you
+name no file, it uses group-script.txt.
+
+## Signs and keys
+| Sign | What it means |
+|-|-|
+| `*` | This person is a moderator |
+| `+` `^` `-` | The first person invites, promotes or removes the second |
+| ✓ ✗ | The change stands, or the rules canceled it |
+| ∥5 | The change was made unaware of #5, and #5 of it |
+| … | The change is waiting for others that it builds on |
+| ! | The message is *stray*: it went to someone whose removal or departure the sender had missed |
+| ⊘ | The phone refuses this step of the script |
 
 | Keys | What they do |
 |-|-|
@@ -93,17 +147,6 @@ end with `Everyone exchanges`.
 `c` opens a column for each rule, with the chosen one marked. Each plays the script under its own rule,
 up to the step being shown, so a step may be refused in one column alone.
 
-    ╭ ▶ both go ─────────────╮╭ senior stays ───────────╮╭ removals stand ─────────╮
-    │Cy* Dee                 ││Ann* Cy* Dee             ││Cy*                      │
-    │Still in: Dee (#7)      ││Still in: Ann (#6),      ││Pushed through: #5, #6,  │
-    │Pushed through: #5, #6  ││Dee (#7)                 ││#7                       │
-    ╰────────────────────────╯╰─────────────────────────╯╰─────────────────────────╯
-    ╭ Where the rules differ ──────────────────────────────────────────────────────╮
-    │                                         both go  senior stays  removals stand│
-    │▶  #6 Ben removes Ann                       ✓           ✗              ✓      │
-    │   #7 Ben removes Dee                       ✗           ✗              ✓      │
-    ╰──────────────────────────────────────────────────────────────────────────────╯
-
 A column gives the group once all have caught up, and then whichever of these findings apply:
 
 - **No moderator**: there are members, but none is a moderator.
@@ -112,7 +155,8 @@ A column gives the group once all have caught up, and then whichever of these fi
 - **Pushed through**: each removal that stands although rules 1 to 3 would cancel it, given the other
   changes that stand.
 - **Never joined**: each person who was invited but has no invitation that stands, with the numbers of
-  any messages addressed to them. A promotion doesn't count as an invitation, here or for "Still in".
+  any messages addressed to them. Here and for "Still in", the founding counts as Ann's invitation, and
+  a promotion doesn't count as one.
 
 Below is a row for each step so far whose mark isn't the same under all three rules. A mark is ✓ or ✗
 once all have caught up, ⊘ for a refused step, ! for a stray message, or else blank.
@@ -125,9 +169,9 @@ once all have caught up, ⊘ for a refused step, ! for a stray message, or else 
 | `c`, Esc | Close it |
 
 ## Scripts
-A script is a text file. Ann starts the group, and the others are Ben, Cy, Dee, Eve, Fay, Gus, Hal
-and Ida. Numbers are optional, except on a step that a later one passes on. The rule is `both go`,
-`senior stays` or `removals stand`.
+A script is a text file. It has 2 to 9 phones, or 4 if it doesn't say. Ann starts the group, and the
+others are Ben, Cy, Dee, Eve, Fay, Gus, Hal and Ida. The rule is `both go`, unless the script names
+`senior stays` or `removals stand`. Numbers are optional, except on a step that a later one passes on.
 
     # The first comment is the title
     phones 3
@@ -149,83 +193,94 @@ deletes it with that step. It also deletes the steps that pass on what that step
 comments. The bottom of the screen says how many of those steps and comment lines went, and `u` brings
 them back. The comment above the first step belongs to the whole script.
 
+## Speed
+The program is built for scripts of a few hundred steps. At 300 steps, a key usually takes no more than
+0.1 s. The slowest script that's been found has two camps that keep removing each other and inviting
+each other back before they meet:
+
+| Steps | Switching the rule | Opening the comparison | A step in the comparison |
+|-|-|-|-|
+| 300 | 0.25 s | 0.4 s | 0.05 s |
+| 500 | 1.6 s | 2.7 s | 0.16 s |
+
+Playing a script takes time that grows with the cube of its length, or with the fourth power if it's
+all one standoff. With many small standoffs, 1,000 steps take about a second, and 2,700 take 15 s. With
+one large one, 1,250 steps can take 20 s or more. An edit plays the later steps again, and an undo plays
+them all. Opening the comparison plays them all under each rule, and stepping in it plays nothing again.
+
 ## What's proved
-The proofs are about what the phones work out, after any steps and under any rule. These are only
-tested:
+`stet prove` checks the statements below for any steps, and under each of the three rules. They're about
+the answers that the program works out, and not about how it draws them. The rules' numbers are those
+under "The resolution rules".
 
-- that a script's steps are played in order, under the rule that it names;
-- that "once all have caught up" takes in every change, on the main screen and in the comparison;
-- what's drawn, including how the reason for canceling a change is worded, and why a step is refused;
-- that the program always reaches an answer, without a panic or an endless loop.
-
-Apart from those, the following is proved.
-
-- **Order of arrival.** Under each of the three rules, two phones that hold the same changes work out
-  the same members and cancel the same changes.
-- **Waiting.** Each change records as known exactly the changes that had taken effect on its author's
-  phone. It takes effect on a phone exactly when it and all of those have been made or delivered
-  there. What an exchange or a pass delivers is only tested.
-- **Which changes stand.** Unless a standoff or rule 6 decides it, a change stands exactly when rules
-  1 to 3 say so, given the others that stand. A departure always stands. So does any change, if no
-  removal or departure conflicts with it or with the invitations and promotions that it rests on.
-- **Reasons.** Unless a change lost by seniority, the reason that a phone gives for canceling it is true
-  there, and enough by rules 1 to 3. A removal or a departure is blamed only if it stands and would
-  cancel the change by itself. A canceled invitation or promotion is blamed only if each other one that
-  could have served was canceled too, or ended by a removal or a departure that it knew of. The same
-  goes for what "removals stand" says of the ordinary rules. The proof assumes that the group is
-  started only once, as it is in any script.
-- **Removals stand.** Rule 6 upholds every removal when it's chosen, and nothing else. Someone whose
-  removal a phone has applied is then a member there only if it has applied an invitation that knew of
-  that removal.
-- **Standoffs.** A standoff decides only removals, and only those that rules 1 to 3 can't decide. It
-  never cancels a removal that those rules would uphold in the end, except by seniority under "senior
-  stays". Removals by someone whose role is in dispute wait for those by the other moderators.
-  **Who wins a standoff is only partly proved.** Seniority, whose role is in dispute, and the verdicts
-  on a given set of removals are each worked out as rules 4 and 5 say. Finding those sets, settling
-  them in the right order under the chosen rule, and recording the verdicts are only tested.
+- **Order of arrival.** Two phones that hold the same changes work out the same members and cancel the
+  same changes.
+- **Waiting.** A new change builds on exactly the changes that had taken effect on its author's phone.
+  It takes effect on a phone exactly when it and all of those have been made or delivered there.
 - **Members.** Someone is a member exactly if they have an invitation that stands, and that knew of
   each of their removals and departures that stands. A member is a moderator exactly if such an
   invitation, or such a promotion, made them one. The founding counts as Ann's invitation. So an
   invitation made unaware of a departure, or of a removal that stands, never brings that person back,
   and no promotion does. A removal that's made with such an invitation can still take out the remover,
   or tip a standoff against them (see above).
-- **Promotions.** One that stands makes that person a moderator on the phone, unless a removal or a
-  departure of theirs stands there that knew of it. None stands for someone who never joined.
-- **Who may act.** A phone invites, promotes, removes, leaves or sends exactly when the group on it
-  allows that. It promotes exactly when it shows its owner as a moderator and the other person as a
-  plain member. Whether `m` invites or promotes is only tested.
-- **Messages.** One is addressed to exactly the other members on the sender's phone. It's marked as
+- **Promotions.** A promotion that stands on a phone makes that person a moderator there, unless they've
+  gone since, by a removal or a departure that stands and knew of it. No promotion stands for someone
+  who never joined.
+- **Which changes stand.** A departure always stands. So does any change, if no removal or departure
+  conflicts with it or with the invitations and promotions that it rests on. A change stands exactly
+  when rules 1 to 3 say so, given the others that stand, unless it's a removal that's decided by a
+  standoff or by "removals stand".
+- **Removals stand.** When "removals stand" is chosen, no removal is ever canceled. Once someone's
+  removal has taken effect on a phone, they're a member there only if an invitation that knew of it has
+  taken effect too. No other kind of change gets that protection, and none does under the other two
+  rules.
+- **Standoffs.** A standoff decides only removals, and only those that rules 1 to 3 can't decide. It
+  never cancels a removal that those rules would uphold in the end, except by seniority under "senior
+  stays". Removals by someone whose role is in dispute wait for those by the other moderators. Each
+  author's seniority, whether their role is in dispute, and the verdicts on a given set of removals are
+  worked out as rules 4 and 5 say. That's only part of deciding who wins, as the next section says.
+- **Reasons.** Unless a change lost by seniority, the reason that a phone finds for canceling it is true
+  there, and is enough to cancel it by rules 1 to 3. A removal or a departure is blamed only if it
+  stands and would cancel the change by itself. A canceled invitation or promotion is blamed only if
+  each other one that could have served was canceled too, or ended by a removal or a departure that the
+  blamed one knew of. The same holds when a phone says why a removal would have been canceled, but for
+  "removals stand". The proof assumes that the group is started only once, as it is in any script.
+- **Who may act.** A phone goes by the group that it shows. Its owner can leave or send a message
+  exactly when they're a member there. They can invite someone who isn't in the group, promote a plain
+  member or remove another member exactly when they're a moderator there.
+- **Messages.** A message is addressed to exactly the other members on the sender's phone. It counts as
   stray exactly when a recipient's removal or departure had been made on some phone, and hadn't taken
   effect on the sender's.
-- **Stepping back.** Rewinding the simulation gives each phone the changes that it had then. That the
-  screen is the same again is only tested.
+- **Stepping back.** Rewinding the simulation gives each phone the changes that it had then.
 - **The comparison.** Each column has the same members as the line "Once all have caught up" has at
   that step, when that rule is chosen. Given a group and the messages, the four findings name exactly
-  what's described above. A step has a row exactly if its marks differ, but the marks themselves are
-  only tested. The comparison's keys leave the script alone, except that `t` switches its rule. That
-  the editing keys are off while it's open is only tested.
+  what's described above. Given each step's marks, a step has a row exactly if they differ. The
+  comparison's own keys leave the script alone, except that `t` switches its rule.
 
 ## What's only tested
-Random stories, some full of standoffs and some of promotions, are compared with a plain model of all
-six rules. That covers each change's fate on each phone, the members, marks and crossings that the
-panes draw, and the comparison's findings. The stories also check that:
+Everything else is only tested, by `stet test --scripts`. The tests use written examples and random
+stories, some full of standoffs and some of promotions. They compare the stories with a plain model of
+rules 1 to 6, which shares no logic with the program.
 
-- In any order of arrival, an invitation or a promotion that takes effect alters no other change's
-  fate. But its arrival can release a removal or a departure that was waiting for it, and that one
-  can. Say Ann has removed Dee, and holds Cy's removal of Ann, which waits for Cy's invitation. When
-  that arrives, Ann is out. Unless removals stand, her removal of Dee is canceled, and Dee is back.
-- 180 stories with no promotions give the same refusals, messages, fates and members as they did
-  before there were any.
-- It doesn't matter which of two crossed changes came first.
-- Each column of the comparison, with its marks, agrees with the script played afresh under its rule.
-
-Editing, the rest of the screen, and loading and saving are only tested too. That includes what `x`
-reports, and that no member of the caught-up group and no reason for a failed save is cut off at
-80 by 24. That each standoff settles at least one removal is checked as the program runs.
-
-Playing a script takes time that grows with the cube of its length, or with the fourth power if it's
-all one standoff. With many small standoffs, 1,000 steps take about a second, and 2,700 take 15. With
-one large one, 500 steps take under a second, and 1,250 take 20. An edit plays the later steps again,
-and an undo plays them all. Opening the comparison plays them all under each rule, and stepping in it
-plays nothing again. On the scripts of 300 steps that were timed, opening the comparison took
-up to 100 ms, and no other key more than 50.
+- **Playing a script.** The steps are played in order, under the rule that the script names. An exchange
+  or a pass delivers just what it should, and "once all have caught up" takes in every change.
+- **Who wins a standoff.** The program finds the sets of removals that are in a standoff, settles them
+  in the right order under the chosen rule, and records the verdicts. Every change meets the same fate
+  as in the model.
+- **Crossed changes.** It doesn't matter which of two crossed changes was made first.
+- **Late invitations.** In any order of arrival, an invitation or a promotion that takes effect alters
+  no other change's fate. But its arrival can release a removal or a departure that was waiting for it,
+  and that one can. Say Ann has removed Dee, and holds Cy's removal of Ann, which waits for Cy's
+  invitation. When that arrives, Ann is out. Unless removals stand, her removal of Dee is canceled, and
+  Dee is back.
+- **The screen.** The panes draw the right members, signs and crossings, and stepping back shows the
+  same screen again. The explanations say why a change was canceled or a step was refused. At 80 by 24,
+  no member of the caught-up group and no reason for a failed save is cut off.
+- **The comparison.** Each column's marks and findings agree with the script played afresh under its
+  rule. The editing keys are off while the comparison is open.
+- **Editing and files.** The keys edit, load and save a script as described above. That includes whether
+  `m` invites or promotes, and what `x` reports.
+- **The same answers as before.** A record of 180 stories fixes their refusals, messages, fates and
+  members. A record of 279 fixes which reason each canceled change shows.
+- **Reaching an answer.** The program finishes its work without a crash or an endless loop. It also
+  checks as it runs that each standoff settles at least one removal.
