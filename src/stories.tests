@@ -1,4 +1,4 @@
-// The rules in NOTES.md, tried on random stories against the plain model in model.tests.
+// The rules in README.md and NOTES.md, tried on random stories against the model in model.tests.
 import codec
 import random
 import sha256
