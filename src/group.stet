@@ -114,6 +114,7 @@ pub fn Group.on(phone: Phone, rule: Rule) -> Group {
       membership.is_moderator(rulings, whom) or has_gone_since(rulings, whom, promotion.change)
     }
   } by {
+    // This needs only that the promotion obeys the rules, and that ids are distinct.
     promotion_lasts(rulings, promotion)
   }
 

@@ -71,6 +71,7 @@ proof fn clock_is_exact(
   prove every named in applied {
     if named.knew_of(other) { applied.has(other) }
   } by {
+    // Its whole past has arrived, and that includes the past of the other.
     history.past_has_its_past(phone.held, made, named, other)
   }
 }

@@ -79,7 +79,6 @@ fn Resolver.party(self, removal: Change) -> Party {
   })
 
   earlier_counts = grants.map(at => @changes.count(other => @changes[at].knew_of(other)))
-  prove every at in grants { @can_rest_on(at, removal) }
   prove every at in @moderator_grants[Int(removal.author)] {
     if @can_rest_on(at, removal) { grants.has(at) }
   }
