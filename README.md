@@ -232,8 +232,7 @@ under "The resolution rules".
   standoff or by "removals stand".
 - **Removals stand.** When "removals stand" is chosen, no removal is ever canceled. Once someone's
   removal has taken effect on a phone, they're a member there only if an invitation that knew of it has
-  taken effect too. No other kind of change gets that protection, and none does under the other two
-  rules.
+  taken effect too. That rule protects only removals, and has no effect unless it's chosen.
 - **Standoffs.** A standoff decides only removals, and only those that rules 1 to 3 can't decide. It
   never cancels a removal that those rules would uphold in the end, except by seniority under "senior
   stays". Removals by someone whose role is in dispute wait for those by the other moderators. Each
